@@ -1,0 +1,49 @@
+// The five-minute grid that every station's samples are aligned to.
+import time { Date, YearMonth }
+
+// Five minutes of UTC, numbered from the start of 1970.
+pub type Interval = distinct Int
+
+pub const length = 5m
+
+// The furthest that alignment moves a sample.
+pub const max_shift = 150s
+
+const length_micros = 300_000_000
+
+// Returns the interval that a sample belongs to, which is the one that it overlaps most. A sample
+// is never split, since nobody measured how its traffic was spread.
+pub fn nearest(sample_start: Moment) -> Interval {
+  // A sample moves by 150 seconds at most, and a tie goes to the later interval.
+  claim -150_000_000 <= sample_start.micros() - Int(result) * 300_000_000 < 150_000_000
+
+  Interval((sample_start.micros() + length_micros / 2).floor_div(length_micros))
+}
+
+pub fn containing(moment: Moment) -> Interval {
+  claim 0 <= moment.micros() - Int(result) * 300_000_000 < 300_000_000
+
+  Interval(moment.micros().floor_div(length_micros))
+}
+
+pub fn Interval.start(self) -> Moment { Moment.from_seconds(Int(self) * 300) }
+
+// The intervals from `first` up to `end`, which isn't included.
+pub data Span { first: Interval, end: Interval }
+
+pub fn Span.has(self, interval: Interval) -> Bool { @first <= interval < @end }
+
+pub fn Span.size(self) -> Int { max(Int(@end - @first), 0) }
+
+pub fn of_day(day: Date) -> Span {
+  first = containing(day.start_of_day())
+  Span { first, end: first + 288 }
+}
+
+pub fn of_month(month: YearMonth) -> Span {
+  Span { first: of_day(month.first_day()).first, end: of_day(month.last_day()).end }
+}
+
+// Returns the first interval whose samples aren't due yet. They're due once the next interval is
+// over too, since a sample may end `max_shift` after its own does, and then has to be sent.
+pub fn first_not_due(now: Moment) -> Interval { containing(now) - 1 }
