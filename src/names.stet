@@ -6,6 +6,7 @@ fn is_slug(text: Str) -> Bool {
 }
 
 pub type CustomerId = Text where is_slug(it), "must be 1 to 64 lower-case letters, digits or dashes"
+pub type StationId = Text where is_slug(it), "must be 1 to 64 lower-case letters, digits or dashes"
 
 // A name or a reason, for people to read.
 pub type Label = Text where not it.is_blank() and it.size <= 500, "must be 1 to 500 bytes of text"

@@ -1,0 +1,58 @@
+// A contract's terms, and what they charge for a month.
+import json { Json }
+import ./names { StationId }
+
+pub type Usd = Decimal(2)
+pub type FineUsd = Decimal(4)
+pub type Percent = Decimal(2)
+
+pub type Mbps = Int where 0 <= it <= 100_000_000
+pub type Fee = Usd where 0 <= it <= 1_000_000_000
+pub type BurstPrice = FineUsd where 0 <= it <= 10_000
+pub type FreeShare = Percent where 0 <= it < 100
+
+pub type Stations = List<StationId>
+  where 1 <= it.size <= 32 and Set.of(it).size == it.size, "must be 1 to 32 different stations"
+
+pub data Terms is Json {
+  stations: Stations,  // where the customer's traffic lands
+  committed_mbps: Mbps,
+  monthly_fee: Fee,                  // pays for the committed rate
+  burst_price_per_mbps: BurstPrice,  // for the part of the billed rate that's above it
+  free_burst_percent: FreeShare = 5,
+}
+
+pub fn Terms.committed_bits_per_second(self) -> Int {
+  claim result == @committed_mbps * 1_000_000
+
+  @committed_mbps * 1_000_000
+}
+
+// Returns how many of a month's intervals are forgiven.
+pub fn Terms.free_bursts(self, intervals_in_month: Size) -> Size {
+  // It's the contract's percentage of the month, rounded down.
+  claim result * 10_000 <= intervals_in_month * @free_burst_percent.units < (result + 1) * 10_000
+
+  Int(i128(intervals_in_month) * @free_burst_percent.units / 10_000)
+}
+
+// A price's unit is a hundredth of a cent, and it's for a million bits per second.
+const parts_per_cent = 100_000_000
+
+// What a billed rate costs on top of the fee, exactly, in hundred-millionths of a cent.
+pub spec fn exact_burst_cost(terms: Terms, bits_per_second: Int) -> Int {
+  max(bits_per_second - terms.committed_mbps * 1_000_000, 0) * terms.burst_price_per_mbps.units
+}
+
+// Returns what a month that's billed at this rate costs on top of the monthly fee.
+pub fn Terms.burst_charge(self, bits_per_second: Int) -> Usd {
+  // It's the exact cost to the nearest cent, and half a cent rounds up.
+  claim -50_000_000
+    < result.units * 100_000_000 - exact_burst_cost(self, bits_per_second)
+    <= 50_000_000
+
+  committed = @committed_bits_per_second()
+  if bits_per_second <= committed { return 0 }
+  cost = i128(bits_per_second - committed) * @burst_price_per_mbps.units
+  Usd.units(Int((cost + parts_per_cent / 2) / parts_per_cent))
+}

@@ -1,0 +1,30 @@
+fn gigabit() -> Terms {
+  Terms { stations: ["nassau"], committed_mbps: 1000, monthly_fee: 4000, burst_price_per_mbps: 5.5 }
+}
+
+test "five percent of a month's intervals are free, unless the contract says otherwise" {
+  expect gigabit().free_bursts(8640) == 432
+  expect gigabit().free_bursts(8928) == 446
+  expect Terms { ..gigabit(), free_burst_percent: 2.5 }.free_bursts(8064) == 201
+  expect Terms { ..gigabit(), free_burst_percent: 0 }.free_bursts(8064) == 0
+}
+
+test "only the rate above the commitment is charged, to the nearest cent" {
+  expect gigabit().burst_charge(0) == 0
+  expect gigabit().burst_charge(1_000_000_000) == 0
+  expect gigabit().burst_charge(1_200_000_000) == 1100
+  expect gigabit().burst_charge(1_000_009_999) == 0.05
+  expect gigabit().burst_charge(1_000_010_000) == 0.06
+}
+
+test "the highest price of the fastest traffic is exact" {
+  terms = Terms { ..gigabit(), committed_mbps: 0, burst_price_per_mbps: 10_000 }
+  expect terms.burst_charge(32 * 100_000_000_000_000) == 32_000_000_000_000
+}
+
+test "terms list each station once" {
+  stations = each(`[]`, `["nassau","nassau"]`, `["Nassau"]`)
+  text = json.encode(gigabit()).replace(`["nassau"]`, stations)
+  expect json.try_decode<Terms>(json.encode(gigabit())) == gigabit()
+  expect json.try_decode<Terms>(text) is none
+}
