@@ -22,11 +22,7 @@ pub data Terms is Json {
   free_burst_percent: FreeShare = 5,
 }
 
-pub fn Terms.committed_bits_per_second(self) -> Int {
-  claim result == @committed_mbps * 1_000_000
-
-  @committed_mbps * 1_000_000
-}
+pub fn Terms.committed_bits_per_second(self) -> Int { @committed_mbps * 1_000_000 }
 
 // Returns how many of a month's intervals are forgiven.
 pub fn Terms.free_bursts(self, intervals_in_month: Size) -> Size {

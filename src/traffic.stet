@@ -1,0 +1,41 @@
+// What was measured, and which of it an emergency excuses.
+import ./intervals { Interval }
+import ./names { StationId }
+
+pub type BitsPerSecond = Int where 0 <= it <= 100_000_000_000_000
+
+// A customer's average rate at one station, over the five minutes from `start`.
+pub data Sample { station: StationId, start: Moment, bits_per_second: BitsPerSecond }
+
+// The samples that have arrived for one of a customer's intervals. There may be none.
+pub data Traffic { interval: Interval, samples: List<Sample> }
+
+pub fn Traffic.total(self) -> Int { @samples.sum(sample => sample.bits_per_second) }
+
+// The time of an emergency. It has no `end` while it's still going on.
+pub data Period { start: Moment, end: Moment? }
+
+// Returns whether a sample in this interval could have been measured during the emergency, which
+// takes in `max_shift` on each side. This doesn't look at when the samples really started, or a
+// late one could excuse its interval, and take a bill below the floor that the customer was shown.
+pub fn Period.excuses(self, interval: Interval) -> Bool {
+  claim result == reaches(self, interval)
+
+  earliest = Int(interval) * 300_000_000 - 150_000_000
+  latest = earliest + 600_000_000
+  @start.micros() < latest and (@end is none or (@end is some(end) and end.micros() > earliest))
+}
+
+// The emergency overlaps the time from 150 seconds before the interval to 150 seconds after it.
+pub spec fn reaches(period: Period, interval: Interval) -> Bool {
+  period.start.micros() < (Int(interval) * 300 + 450) * 1_000_000
+    and if period.end is some(end) { end.micros() > (Int(interval) * 300 - 150) * 1_000_000 }
+}
+
+// If any moment of a sample's five minutes was in an emergency, its interval is excused.
+pub proof fn emergency_traffic_is_excused(period: Period, sample_start: Moment, moment: Moment) {
+  require sample_start.micros() <= moment.micros() < sample_start.micros() + 300_000_000
+  require period.start <= moment, if period.end is some(end) { moment < end }
+
+  claim reaches(period, intervals.nearest(sample_start))
+}
