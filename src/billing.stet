@@ -1,6 +1,6 @@
 // Ranks a month's intervals, and works out its bill.
-import ./pricing { Terms, Usd }
-import ./traffic { Period, Traffic }
+import ./pricing { exact_burst_cost, Terms, Usd }
+import ./traffic { reaches, Period, Traffic }
 
 // The bill if no more traffic arrives. That's the lowest that is still possible.
 pub data Bill {
@@ -22,13 +22,58 @@ fn is_ranked(traffic: Traffic, emergencies: [Period]) -> Bool {
   not traffic.samples.is_empty() and not is_excused(traffic, emergencies)
 }
 
+// The next four are the claims' own words, and share no code with what they check.
+spec fn summed(traffic: Traffic) -> Int { traffic.samples.sum(sample => sample.bits_per_second) }
+
+spec fn counts(traffic: Traffic, emergencies: [Period]) -> Bool {
+  traffic.samples.size > 0 and every period in emergencies { not reaches(period, traffic.interval) }
+}
+
+spec fn busier_than(month: [Traffic], emergencies: [Period], rate: Int) -> Int {
+  month.count(traffic => counts(traffic, emergencies) and summed(traffic) > rate)
+}
+
+spec fn is_right(bill: Bill, month: [Traffic], emergencies: [Period], terms: Terms) -> Bool {
+  bill.free_bursts == month.size * terms.free_burst_percent.units / 10_000
+    and bill.bursts == busier_than(month, emergencies, terms.committed_mbps * 1_000_000)
+    and bill.total.units == terms.monthly_fee.units + bill.burst_charge.units
+    and bill.burst_charge >= 0
+    and if bill.price_setter is some(setter) {
+      // It's one of the month's measured intervals, outside every emergency. All that are busier
+      // are free, and there aren't enough free bursts to forgive its own total too.
+      month.has(setter)
+        and counts(setter, emergencies)
+        and busier_than(month, emergencies, summed(setter)) <= bill.free_bursts
+        and busier_than(month, emergencies, summed(setter) - 1) > bill.free_bursts
+        and -50_000_000
+          < bill.burst_charge.units * 100_000_000 - exact_burst_cost(terms, summed(setter))
+          <= 50_000_000
+    } else {
+      month.count(traffic => counts(traffic, emergencies)) <= bill.free_bursts
+        and bill.burst_charge == 0
+    }
+}
+
 // `month` has each of the month's intervals in order, including those that are still to come.
 pub fn bill_for(month: [Traffic], emergencies: [Period], terms: Terms) -> Bill {
+  claim is_right(result, month, emergencies, terms)
+
+  // Nobody who stays within their free bursts pays more than the fee, and nobody pays less.
+  claim if result.bursts <= result.free_bursts { result.total == terms.monthly_fee }
+  claim result.total >= terms.monthly_fee
+
   free_bursts = terms.free_bursts(month.size)
   ranked = month.filter(traffic => is_ranked(traffic, emergencies))
   committed = terms.committed_bits_per_second()
   bursts = ranked.count(traffic => traffic.total() > committed)
+  prove bursts == ranked.count(traffic => summed(traffic) > committed)
+  prove bursts == busier_than(month, emergencies, committed)
   price_setter = busiest_after(ranked, free_bursts)
+  spec rate = if price_setter is some(setter) { summed(setter) } else { 0 }
+  prove ranked.count(traffic => summed(traffic) > rate) == busier_than(month, emergencies, rate)
+  prove ranked.count(traffic => summed(traffic) > rate - 1)
+    == busier_than(month, emergencies, rate - 1)
+  proof fewer_are_busier(month, month, emergencies, committed, rate - 1)
   burst_charge: Usd = if price_setter is some(setter) {
     terms.burst_charge(setter.total())
   } else {
@@ -41,8 +86,154 @@ pub fn bill_for(month: [Traffic], emergencies: [Period], terms: Terms) -> Bill {
 // Returns the busiest interval that's left once `forgiven` are set aside. If several have that
 // total, it's the earliest of them.
 fn busiest_after(ranked: [Traffic], forgiven: Size) -> Traffic? {
+  claim (result is none) == (ranked.size <= forgiven)
+  claim if result is some(found) {
+    ranked.has(found)
+      and ranked.count(traffic => summed(traffic) > summed(found)) <= forgiven
+      and ranked.count(traffic => summed(traffic) > summed(found) - 1) > forgiven
+  }
+
   if ranked.size <= forgiven { return none }
   totals = ranked.map(traffic => traffic.total()).sorted()
-  rate = totals[totals.size - 1 - forgiven]
+  at = totals.size - 1 - forgiven
+  rate = totals[at]
+  proof place_is_rank(totals, at)
+  proof sorting_keeps_counts(ranked, totals, rate)
+  proof sorting_keeps_counts(ranked, totals, rate - 1)
   ranked.first_where(traffic => traffic.total() == rate)
+}
+
+proof fn sorting_keeps_counts(ranked: [Traffic], totals: [Int], rate: Int) {
+  require is_permutation(totals, ranked.map(traffic => summed(traffic)))
+
+  claim ranked.count(traffic => summed(traffic) > rate) == totals.count(total => total > rate)
+}
+
+// In a rising list, only later items are larger than a given one, and no later item is smaller.
+proof fn place_is_rank(rising: [Int], at: Int) {
+  require 0 <= at < rising.size
+  require every i in 0..rising.size {
+    every j in i..rising.size { rising[i] <= rising[j] }
+  }
+
+  claim rising.count(item => item > rising[at]) <= rising.size - 1 - at
+  claim rising.count(item => item > rising[at] - 1) >= rising.size - at
+
+  prove rising == rising[..at + 1] + rising[at + 1..]
+
+  count_join(rising[..at + 1], rising[at + 1..], item => item > rising[at])
+  prove rising[..at + 1].count(item => item > rising[at]) == 0
+  prove rising == rising[..at] + rising[at..]
+  count_join(rising[..at], rising[at..], item => item > rising[at] - 1)
+  prove rising[at..].count(item => item > rising[at] - 1) == rising.size - at
+}
+
+// Holds if every interval that counts in `smaller` counts in `larger` too, with at least its total.
+spec fn is_within(smaller: [Traffic], larger: [Traffic], emergencies: [Period]) -> Bool {
+  smaller.size == larger.size and every at in 0..smaller.size {
+    if counts(smaller[at], emergencies) {
+      counts(larger[at], emergencies) and summed(larger[at]) >= summed(smaller[at])
+    }
+  }
+}
+
+proof fn fewer_are_busier(
+  smaller: [Traffic],
+  larger: [Traffic],
+  emergencies: [Period],
+  low: Int,
+  high: Int,
+) {
+  require is_within(smaller, larger, emergencies)
+
+  claim if low <= high {
+    busier_than(smaller, emergencies, high) <= busier_than(larger, emergencies, low)
+  }
+
+  if smaller.size > 0 {
+    fewer_are_busier(smaller[..smaller.size - 1], larger[..larger.size - 1], emergencies, low, high)
+  }
+}
+
+proof fn bill_grows(
+  smaller: [Traffic],
+  larger: [Traffic],
+  emergencies: [Period],
+  terms: Terms,
+  low: Bill,
+  high: Bill,
+) {
+  require is_within(smaller, larger, emergencies)
+  require is_right(low, smaller, emergencies, terms), is_right(high, larger, emergencies, terms)
+
+  claim low.total <= high.total and low.bursts <= high.bursts
+
+  committed = terms.committed_mbps * 1_000_000
+  fewer_are_busier(smaller, larger, emergencies, committed, committed)
+  if low.price_setter is some(first) {
+    fewer_are_busier(smaller, larger, emergencies, summed(first) - 1, summed(first) - 1)
+    prove busier_than(larger, emergencies, summed(first) - 1)
+      <= larger.count(traffic => counts(traffic, emergencies))
+    if high.price_setter is some(second) {
+      fewer_are_busier(smaller, larger, emergencies, summed(second), summed(first) - 1)
+      prove summed(first) <= summed(second)
+      scaling_keeps_order(
+        max(summed(first) - committed, 0),
+        max(summed(second) - committed, 0),
+        terms.burst_price_per_mbps.units,
+      )
+      prove exact_burst_cost(terms, summed(first)) <= exact_burst_cost(terms, summed(second))
+    }
+  }
+}
+
+// However much traffic is added to a month, its bill doesn't go down, and no burst is given back.
+pub proof fn lowest_bill_is_a_floor(
+  now: [Traffic],
+  later: [Traffic],
+  emergencies: [Period],
+  terms: Terms,
+) {
+  require later.size == now.size
+  require every at in 0..now.size {
+    later[at].interval == now[at].interval
+      and later[at].samples.size >= now[at].samples.size
+      and summed(later[at]) >= summed(now[at])
+  }
+
+  claim bill_for(later, emergencies, terms).total >= bill_for(now, emergencies, terms).total
+  claim bill_for(later, emergencies, terms).bursts >= bill_for(now, emergencies, terms).bursts
+
+  bill_grows(
+    now,
+    later,
+    emergencies,
+    terms,
+    bill_for(now, emergencies, terms),
+    bill_for(later, emergencies, terms),
+  )
+}
+
+// Two months that differ only during emergencies have the same bursts and the same bill.
+pub proof fn emergency_traffic_is_free(
+  calm: [Traffic],
+  stormy: [Traffic],
+  emergencies: [Period],
+  terms: Terms,
+) {
+  require stormy.size == calm.size
+  require every at in 0..calm.size {
+    stormy[at].interval == calm[at].interval
+      and (stormy[at] == calm[at]
+        or any period in emergencies { reaches(period, calm[at].interval) })
+  }
+
+  claim bill_for(stormy, emergencies, terms).total == bill_for(calm, emergencies, terms).total
+  claim bill_for(stormy, emergencies, terms).bursts_remaining()
+    == bill_for(calm, emergencies, terms).bursts_remaining()
+
+  calm_bill = bill_for(calm, emergencies, terms)
+  stormy_bill = bill_for(stormy, emergencies, terms)
+  bill_grows(calm, stormy, emergencies, terms, calm_bill, stormy_bill)
+  bill_grows(stormy, calm, emergencies, terms, stormy_bill, calm_bill)
 }
