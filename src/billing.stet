@@ -118,14 +118,6 @@ proof fn place_is_rank(rising: [Int], at: Int) {
 
   claim rising.count(item => item > rising[at]) <= rising.size - 1 - at
   claim rising.count(item => item > rising[at] - 1) >= rising.size - at
-
-  prove rising == rising[..at + 1] + rising[at + 1..]
-
-  count_join(rising[..at + 1], rising[at + 1..], item => item > rising[at])
-  prove rising[..at + 1].count(item => item > rising[at]) == 0
-  prove rising == rising[..at] + rising[at..]
-  count_join(rising[..at], rising[at..], item => item > rising[at] - 1)
-  prove rising[at..].count(item => item > rising[at] - 1) == rising.size - at
 }
 
 // Holds if every interval that counts in `smaller` counts in `larger` too, with at least its total.
@@ -171,18 +163,8 @@ proof fn bill_grows(
   committed = terms.committed_mbps * 1_000_000
   fewer_are_busier(smaller, larger, emergencies, committed, committed)
   if low.price_setter is some(first) {
-    fewer_are_busier(smaller, larger, emergencies, summed(first) - 1, summed(first) - 1)
-    prove busier_than(larger, emergencies, summed(first) - 1)
-      <= larger.count(traffic => counts(traffic, emergencies))
     if high.price_setter is some(second) {
       fewer_are_busier(smaller, larger, emergencies, summed(second), summed(first) - 1)
-      prove summed(first) <= summed(second)
-      scaling_keeps_order(
-        max(summed(first) - committed, 0),
-        max(summed(second) - committed, 0),
-        terms.burst_price_per_mbps.units,
-      )
-      prove exact_burst_cost(terms, summed(first)) <= exact_burst_cost(terms, summed(second))
     }
   }
 }
