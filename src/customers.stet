@@ -1,15 +1,35 @@
 // The routes for customers.
+import error
 import json { Json }
 import server/http { Request, Response }
 import server/verbs { Verbs }
-import ./access { Admin }
+import ./access { Admin, Engineer, User, Viewer }
 import ./names { CustomerId, Label }
+import ./paging { Page, Wanted }
 import ./state { database, Customer }
 
-pub fn add_routes(edit router: http.Router<Text>) { router.write("PUT /customers/:customer", save) }
+pub fn add_routes(edit router: http.Router<User>) {
+  router.read("GET /customers", list)
+  router.read("GET /customers/:customer", show)
+  router.write("PUT /customers/:customer", save)
+}
 
 data Details is Json { name: Label }
 data Listed is Json { id: Text, name: Text }
+
+fn list(_: Engineer, request: Request, wanted: Wanted) -> Page<Listed> {
+  database.read(request, state => {
+    paging.reply(state.customers.all().page(wanted.cursor, wanted.limit, (id, customer) => {
+      some(Listed { id, name: customer.name })
+    }))
+  })
+}
+
+fn show(viewer: Viewer, request: Request) -> Listed {
+  database.read(request, state => {
+    Listed { id: viewer.customer, name: error.found(state.customers.get(viewer.customer)).name }
+  })
+}
 
 fn save(admin: Admin, request: Request, customer: CustomerId, details: Details) -> Response {
   database.write(request, admin.by, (state, _) => {

@@ -19,3 +19,13 @@ test "a customer needs an admin, a plain id and a name" {
     expect admin().put("/customers/reef", `{"name":" "}`).status() == 400
   })
 }
+
+test "customers are listed a page at a time" {
+  with_server(() => {
+    for id in ["reef", "palm"] { scene.add_customer(id) }
+    first = admin().get("/customers?limit=1")
+    expect first.json_at("items") == `[{"id":"palm","name":"palm"}]`
+    expect admin().get("/customers?cursor={first.text_at("next")}").body
+      == `{"items":[{"id":"reef","name":"reef"}],"next":null}`
+  })
+}

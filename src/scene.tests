@@ -1,7 +1,10 @@
 // Helpers for the tests that run the real server on a simulated network, disk and clock. A scene
 // starts on 2027-03-01, just after 09:00 UTC.
+import json
 import server/scenarios { TestClient, as_user }
 import ./main
+import ./names { CustomerId, StationId }
+import ./roles { AtStation, OfCustomer, Role }
 
 const admin_token = "a-token-for-the-tests-only"
 
@@ -11,4 +14,24 @@ pub fn with_server(scene: fn()) {
 
 pub fn admin() -> TestClient {
   as_user("root").with_header("authorization", "Bearer {admin_token}")
+}
+
+pub fn add_customer(id: Str) {
+  expect admin().put("/customers/{id}", `{"name":"` + id + `"}`).status() == 201
+}
+
+// Issues a key, and returns its id and a client that uses it.
+pub fn issue_key(label: Str, role: Role) -> (Text, TestClient) {
+  reply = admin().post("/keys", json.object().put("label", label).put("role", role).finish())
+  (reply.text_at("id"), as_user(label).with_login(reply, "token"))
+}
+
+pub fn engineer() -> TestClient { issue_key("engineer", :engineer).1 }
+
+pub fn collector_at(station: StationId) -> TestClient {
+  issue_key(station, :collector(AtStation { station })).1
+}
+
+pub fn signed_in_as(customer: CustomerId) -> TestClient {
+  issue_key(customer, :customer(OfCustomer { customer })).1
 }

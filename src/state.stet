@@ -1,18 +1,38 @@
 // The stored data, and the rules that every change to it has to pass.
+import error
 import server/saved_state { Tx }
 import server/store
-import ./names { CustomerId, Label }
+import ./names { Label }
+import ./roles { Role }
 
 pub data Customer { name: Label }
 
-pub type State { pub customers: store.Table<Text, Customer> = store.Table() }
+// Only the hash of a key's token is stored.
+pub data IssuedKey { hash: Text, label: Label, role: Role }
+pub data KeyIndexes { hash: store.Index<Text> }
+
+KeyIndexes is store.Indexes<Text, IssuedKey> {
+  fn add_keys(edit self, _id: Text, key: IssuedKey) { @hash.add_unique(key.hash) }
+}
+
+pub type State {
+  pub customers: store.Table<Text, Customer> = store.Table(),
+  pub keys: store.Table<Text, IssuedKey, store.InMemory, KeyIndexes> = store.Table(),
+}
+
 pub State is store.Tables
 
 pub const database = saved_state.Database<State>.new()
 
 pub State is saved_state.Stored {
+  // A key may be revoked while a request that used it is waiting for its turn.
+  fn check_caller(self, user: saved_state.AppUser, _now: Moment) {
+    hash = user.key_hash else return
+    if @keys.find(it => it.hash, hash) is none { fail error.new(401, code: "key_revoked") }
+  }
+
   fn rules(_before: State, after: State, edit _tx: Tx) {
     // A new table won't compile until it's listed here.
-    State { customers: _ } = after
+    State { customers: _, keys: _ } = after
   }
 }
