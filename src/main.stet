@@ -7,12 +7,14 @@ import server/config
 import server/http
 import server/saved_state
 import ./access
+import ./contracts
 import ./customers
 import ./issued_keys
 import ./state { database }
 
 fn add_routes(edit router: http.Router<access.User>) {
   customers.add_routes(edit router)
+  contracts.add_routes(edit router)
   issued_keys.add_routes(edit router)
   router.health("/healthz", () => true)
 }
@@ -22,7 +24,7 @@ pub fn main() {
   host = settings.host("HOST") else "127.0.0.1"
   port = settings.port("PORT") else 8080
   admins = config.tokens_from_env("ADMIN_TOKENS")
-  http_config = http.Config { max_body: 65_536, logged_params: ["customer", "id"] }
+  http_config = http.Config { max_body: 65_536, logged_params: ["customer", "month", "id"] }
 
   // Check the settings first, since opening the data may upgrade it, and that can't be undone.
   http_config.validate(host)

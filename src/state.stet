@@ -1,11 +1,16 @@
 // The stored data, and the rules that every change to it has to pass.
 import error
+import time { YearMonth }
 import server/saved_state { Tx }
 import server/store
 import ./names { Label }
+import ./pricing { Terms }
 import ./roles { Role }
 
 pub data Customer { name: Label }
+
+// What holds from one month until the customer's next Contract. With no terms, there's no service.
+pub data Contract { terms: Terms? }
 
 // Only the hash of a key's token is stored.
 pub data IssuedKey { hash: Text, label: Label, role: Role }
@@ -17,12 +22,19 @@ KeyIndexes is store.Indexes<Text, IssuedKey> {
 
 pub type State {
   pub customers: store.Table<Text, Customer> = store.Table(),
+  pub contracts: store.Table<(Text, YearMonth), Contract> = store.Table(),  // by customer
   pub keys: store.Table<Text, IssuedKey, store.InMemory, KeyIndexes> = store.Table(),
 }
 
 pub State is store.Tables
 
 pub const database = saved_state.Database<State>.new()
+
+// Returns none if the customer has no service in that month.
+pub fn State.terms_in(self, customer: Str, month: YearMonth) -> Terms? {
+  latest = @contracts.all().under(customer).through((customer, month)).reversed().limit(1).values()
+  (try latest.first()).terms
+}
 
 pub State is saved_state.Stored {
   // A key may be revoked while a request that used it is waiting for its turn.
@@ -33,6 +45,6 @@ pub State is saved_state.Stored {
 
   fn rules(_before: State, after: State, edit _tx: Tx) {
     // A new table won't compile until it's listed here.
-    State { customers: _, keys: _ } = after
+    State { customers: _, contracts: _, keys: _ } = after
   }
 }
