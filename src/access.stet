@@ -6,6 +6,7 @@ import server/auth
 import server/config
 import server/http { SignedIn }
 import server/verbs { NoDatabase }
+import ./names { StationId }
 import ./roles { Role }
 import ./state { database }
 
@@ -49,6 +50,17 @@ pub Engineer is verbs.Caller<User> {
   fn admit(take by: SignedIn<User>, _given: (), edit _tx: NoDatabase) -> Engineer {
     if not by.id.role.may_engineer() { fail error.forbidden() }
     Engineer { by }
+  }
+}
+
+// A collector, which speaks only for its own station.
+pub check Collector { pub by: SignedIn<User>, pub station: StationId }
+
+pub Collector is verbs.Caller<User> {
+  checks = ["collector"]
+  fn admit(take by: SignedIn<User>, _given: (), edit _tx: NoDatabase) -> Collector {
+    :collector(at) = by.id.role else fail error.forbidden()
+    Collector { station: at.station, by }
   }
 }
 

@@ -6,15 +6,18 @@ import system
 import server/config
 import server/http
 import server/saved_state
+import server/saved_state_disk
 import ./access
 import ./contracts
 import ./customers
 import ./issued_keys
+import ./samples
 import ./state { database }
 
 fn add_routes(edit router: http.Router<access.User>) {
   customers.add_routes(edit router)
   contracts.add_routes(edit router)
+  samples.add_routes(edit router)
   issued_keys.add_routes(edit router)
   router.health("/healthz", () => true)
 }
@@ -28,7 +31,7 @@ pub fn main() {
 
   // Check the settings first, since opening the data may upgrade it, and that can't be undone.
   http_config.validate(host)
-  with saved_state.Store = database.open() {
+  with saved_state.Store = saved_state_disk.open(database) {
     cores.each(config.core_count(port), _ => {
       http.serve(
         host,

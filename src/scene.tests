@@ -51,3 +51,27 @@ pub fn usual_terms(free_burst_percent: FreeShare = 5) -> Terms {
 pub fn set_terms(customer: Str, month: Str, terms: Terms) -> Reply {
   admin().put("/customers/{customer}/contracts/{month}", json.encode(terms))
 }
+
+// Adds a customer who has had these terms since February.
+pub fn sign_up(customer: Str, terms: Terms = usual_terms()) {
+  add_customer(customer)
+  expect set_terms(customer, "2027-02", terms).status() == 200
+}
+
+// A batch of one customer's samples. Each is a time in 2027, such as "03-01T08:00:00", and its
+// Mbps.
+pub fn batch(customer: Str, samples: [(Str, Int)]) -> Text {
+  items = samples.map(((start, mbps)) => {
+    json.object()
+      .put("customer", customer)
+      .put("start", "2027-{start}Z")
+      .put("bits_per_second", mbps * 1_000_000)
+      .finish()
+  })
+
+  `{"samples":[` + items.join(",") + "]}"
+}
+
+pub fn send(collector: TestClient, customer: Str, samples: [(Str, Int)]) -> Reply {
+  collector.post("/samples", batch(customer, samples))
+}

@@ -3,14 +3,20 @@ import error
 import time { YearMonth }
 import server/saved_state { Tx }
 import server/store
+import ./intervals { Interval }
 import ./names { Label }
 import ./pricing { Terms }
 import ./roles { Role }
+import ./traffic { Sample }
 
 pub data Customer { name: Label }
 
 // What holds from one month until the customer's next Contract. With no terms, there's no service.
 pub data Contract { terms: Terms? }
+
+// The samples of one customer's interval, with at most one from each station.
+pub data Measured { samples: List<Sample> }
+  where Set.of(@samples.map(sample => sample.station)).size == @samples.size
 
 // Only the hash of a key's token is stored.
 pub data IssuedKey { hash: Text, label: Label, role: Role }
@@ -23,6 +29,8 @@ KeyIndexes is store.Indexes<Text, IssuedKey> {
 pub type State {
   pub customers: store.Table<Text, Customer> = store.Table(),
   pub contracts: store.Table<(Text, YearMonth), Contract> = store.Table(),  // by customer
+  // By customer. This grows by 105,000 rows a year for each, so it's kept on disk.
+  pub traffic: store.Table<(Text, Interval), Measured, store.OnDisk> = store.Table(),
   pub keys: store.Table<Text, IssuedKey, store.InMemory, KeyIndexes> = store.Table(),
 }
 
@@ -45,6 +53,6 @@ pub State is saved_state.Stored {
 
   fn rules(_before: State, after: State, edit _tx: Tx) {
     // A new table won't compile until it's listed here.
-    State { customers: _, contracts: _, keys: _ } = after
+    State { customers: _, contracts: _, traffic: _, keys: _ } = after
   }
 }

@@ -1,0 +1,94 @@
+import tasks
+import server/scenarios
+import ./scene { admin, batch, collector_at, send, sign_up, with_server }
+
+with scenarios
+
+const one_stored = `{"stored":1,"duplicates":0,"rejected":[]}`
+
+test "a station has one sample in an interval, and the first stands" {
+  with_server(() => {
+    sign_up("reef")
+    nassau = collector_at("nassau")
+    expect send(nassau, "reef", [("03-01T08:00:03", 70)]).body == one_stored
+    expect send(collector_at("kingston"), "reef", [("03-01T08:00:03", 70)]).body == one_stored
+    expect send(nassau, "reef", [
+      ("03-01T08:00:03", 71),
+      ("03-01T08:00:03", 70),
+      ("03-01T07:59:00", 70),
+    ]).body
+      == `{"stored":0,"duplicates":1,"rejected":[{"index":0,"reason":"conflict"},{"index":2,"reason":"conflict"}]}`
+  })
+}
+
+test "a sample needs a contract for its station, in the month that it's aligned to" {
+  with_server(() => {
+    sign_up("reef")
+    nassau = collector_at("nassau")
+    expect send(nassau, "reef", [("01-31T23:58:00", 1)]).body == one_stored
+    for reply in [
+      send(nassau, "reef", [("01-31T23:57:00", 1)]),
+      send(nassau, "palm", [("03-01T08:00:00", 1)]),
+      send(collector_at("castries"), "reef", [("03-01T08:00:00", 1)]),
+    ] {
+      expect reply.text_at("rejected.0.reason") == "not_contracted"
+    }
+  })
+}
+
+test "a sample is refused until its five minutes are over" {
+  with_server(() => {
+    sign_up("reef")
+    samples = [("03-01T08:59:00", 1), ("12-01T00:00:00", 1), ("03-01T08:55:50", 1)]
+    expect send(collector_at("nassau"), "reef", samples).body
+      == `{"stored":1,"duplicates":0,"rejected":[{"index":0,"reason":"not_finished"},{"index":1,"reason":"not_finished"}]}`
+  })
+}
+
+test "a malformed batch stores nothing, and only a collector may send one" {
+  with_server(() => {
+    sign_up("reef")
+    nassau = collector_at("nassau")
+    good = ("03-01T08:00:00", 1)
+    for bad in [("03-01T07:00:00", -1), ("03-01T07:00:00", 100_000_001), ("02-30T07:00:00", 1)] {
+      expect send(nassau, "reef", [good, bad]).status() == 400
+    }
+
+    expect send(admin(), "reef", [good]).status() == 403
+    expect send(nassau, "reef", [good]).body == one_stored
+  })
+}
+
+test "when collectors send at once, each station's sample is stored once" {
+  with_server(() => {
+    sign_up("reef")
+    (nassau, kingston) = (collector_at("nassau"), collector_at("kingston"))
+    collectors = [copy nassau, copy nassau, copy kingston]
+    stored = simulate(only: [], () => {
+      tasks.map_index(
+        3,
+        at => send(collectors[at], "reef", [("03-01T08:00:00", 70)]).int_at("stored"),
+      )
+    })
+
+    expect stored[0] + stored[1] == 1 and stored[2] == 1
+    for collector in collectors {
+      expect send(collector, "reef", [("03-01T08:00:00", 70)]).int_at("duplicates") == 1
+    }
+  })
+}
+
+test "whatever fails, an acknowledged batch is kept, and no batch is kept in part" {
+  with_server(() => {
+    sign_up("reef")
+    collectors = [collector_at("nassau"), collector_at("kingston")]
+    body = batch("reef", [("03-01T08:00:00", 70), ("03-01T08:05:00", 80)])
+    replies = simulate(() => tasks.map_index(2, at => collectors[at].post("/samples", body)))
+
+    for at, reply in replies {
+      retry = collectors[at].post("/samples", body)
+      counts = (retry.int_at("stored"), retry.int_at("duplicates"))
+      expect counts == (0, 2) or (counts == (2, 0) and reply.end is not :status(200))
+    }
+  })
+}
