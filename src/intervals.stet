@@ -47,3 +47,6 @@ pub fn of_month(month: YearMonth) -> Span {
 // Returns the first interval whose samples aren't due yet. They're due once the next interval is
 // over too, since a sample may end `max_shift` after its own does, and then has to be sent.
 pub fn first_not_due(now: Moment) -> Interval { containing(now) - 1 }
+
+// A caller's clock may be up to a minute ahead of ours.
+pub fn is_future(moment: Moment, now: Moment) -> Bool { moment > now + 1m }

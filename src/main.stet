@@ -10,6 +10,7 @@ import server/saved_state_disk
 import ./access
 import ./contracts
 import ./customers
+import ./emergencies
 import ./issued_keys
 import ./samples
 import ./state { database }
@@ -18,6 +19,7 @@ fn add_routes(edit router: http.Router<access.User>) {
   customers.add_routes(edit router)
   contracts.add_routes(edit router)
   samples.add_routes(edit router)
+  emergencies.add_routes(edit router)
   issued_keys.add_routes(edit router)
   router.health("/healthz", () => true)
 }

@@ -41,11 +41,8 @@ fn receive(collector: Collector, request: Request, sent: Batch) -> Response {
   })
 }
 
-// How far a collector's clock may be ahead of ours.
-const clock_tolerance = 1m
-
 fn record(edit state: State, customer: Str, take sample: Sample, now: Moment) -> Outcome {
-  if sample.start + intervals.length > now + clock_tolerance { return :refused(:not_finished) }
+  if intervals.is_future(sample.start + intervals.length, now) { return :refused(:not_finished) }
 
   interval = intervals.nearest(sample.start)
   samples = state.traffic.get((customer, interval))?.samples else []

@@ -75,3 +75,9 @@ pub fn batch(customer: Str, samples: [(Str, Int)]) -> Text {
 pub fn send(collector: TestClient, customer: Str, samples: [(Str, Int)]) -> Reply {
   collector.post("/samples", batch(customer, samples))
 }
+
+// An emergency's body. Its times are written as a batch's are.
+pub fn cable_break(start: Str, end: Str?) -> Text {
+  started = json.object().put("reason", "anchor").put("start", "2027-{start}Z")
+  if end is some(time) { started.put("end", "2027-{time}Z").finish() } else { started.finish() }
+}

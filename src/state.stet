@@ -7,7 +7,7 @@ import ./intervals { Interval }
 import ./names { Label }
 import ./pricing { Terms }
 import ./roles { Role }
-import ./traffic { Sample }
+import ./traffic { Period, Sample }
 
 pub data Customer { name: Label }
 
@@ -17,6 +17,9 @@ pub data Contract { terms: Terms? }
 // The samples of one customer's interval, with at most one from each station.
 pub data Measured { samples: List<Sample> }
   where Set.of(@samples.map(sample => sample.station)).size == @samples.size
+
+// An emergency applies to every customer.
+pub data Emergency { period: Period, reason: Label }
 
 // Only the hash of a key's token is stored.
 pub data IssuedKey { hash: Text, label: Label, role: Role }
@@ -31,6 +34,7 @@ pub type State {
   pub contracts: store.Table<(Text, YearMonth), Contract> = store.Table(),  // by customer
   // By customer. This grows by 105,000 rows a year for each, so it's kept on disk.
   pub traffic: store.Table<(Text, Interval), Measured, store.OnDisk> = store.Table(),
+  pub emergencies: store.Table<Text, Emergency> = store.Table(),
   pub keys: store.Table<Text, IssuedKey, store.InMemory, KeyIndexes> = store.Table(),
 }
 
@@ -53,6 +57,6 @@ pub State is saved_state.Stored {
 
   fn rules(_before: State, after: State, edit _tx: Tx) {
     // A new table won't compile until it's listed here.
-    State { customers: _, contracts: _, traffic: _, keys: _ } = after
+    State { customers: _, contracts: _, traffic: _, emergencies: _, keys: _ } = after
   }
 }

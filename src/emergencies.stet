@@ -1,0 +1,71 @@
+// The routes by which engineers mark the times when traffic was rerouted.
+import error
+import json { Json }
+import server/http { Request, Response }
+import server/verbs { Verbs }
+import ./access { Engineer, User }
+import ./intervals
+import ./names { Label }
+import ./paging { Page, Wanted }
+import ./state { database, Emergency }
+import ./traffic { Period }
+
+pub fn add_routes(edit router: http.Router<User>) {
+  router.read("GET /emergencies", list)
+  router.write("POST /emergencies", declare)
+  router.write("PUT /emergencies/:id", amend)
+  router.write("DELETE /emergencies/:id", withdraw)
+}
+
+pub data Listed { id: Text, start: Moment, end: Moment?, reason: Text }
+pub Listed is Json { writes_null = true }
+
+pub fn listed(id: Str, emergency: Emergency) -> Listed {
+  Listed { id, start: emergency.period.start, end: emergency.period.end, reason: emergency.reason }
+}
+
+data Declaration is Json { start: Moment, end: Moment? = none, reason: Label }
+
+// An end may be an estimate, but a start in the future can only be a mistake.
+fn Declaration.checked(self, now: Moment) -> Emergency {
+  error.check(not intervals.is_future(@start, now), "An emergency can't start in the future.")
+  if @end is some(end) {
+    error.check(@start < end, "An emergency has to end after it starts.")
+  }
+
+  Emergency { period: Period { start: @start, end: @end }, reason: @reason }
+}
+
+fn list(_: Engineer, request: Request, wanted: Wanted) -> Page<Listed> {
+  database.read(request, state => {
+    all = state.emergencies.all().reversed()
+    paging.reply(
+      all.page(wanted.cursor, wanted.limit, (id, emergency) => some(listed(id, emergency)))
+    )
+  })
+}
+
+fn declare(caller: Engineer, request: Request, declaration: Declaration) -> Response {
+  database.write(request, caller.by, (state, tx) => {
+    (id, emergency) = (tx.new_id(), declaration.checked(tx.now))
+    state.emergencies.insert(id, emergency)
+    http.json_of(201, listed(id, emergency))
+  })
+}
+
+fn amend(caller: Engineer, request: Request, id: Str, declaration: Declaration) -> Response {
+  database.write(request, caller.by, (state, tx) => {
+    if not state.emergencies.has(id) { fail error.not_found() }
+    emergency = declaration.checked(tx.now)
+    state.emergencies.put(id, emergency)
+    http.json_of(200, listed(id, emergency))
+  })
+}
+
+fn withdraw(caller: Engineer, request: Request, id: Str) -> Response {
+  database.write(request, caller.by, (state, _) => {
+    if not state.emergencies.has(id) { fail error.not_found() }
+    state.emergencies.remove(id)
+    http.empty(204)
+  })
+}
