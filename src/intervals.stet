@@ -6,10 +6,10 @@ pub type Interval = distinct Int
 
 pub const length = 5m
 
-// The furthest that alignment moves a sample.
-pub const max_shift = 150s
-
 const length_micros = 300_000_000
+
+// The furthest that alignment moves a sample.
+pub const max_shift_micros = length_micros / 2
 
 // Returns the interval that a sample belongs to, which is the one that it overlaps most. A sample
 // is never split, since nobody measured how its traffic was spread.
@@ -17,7 +17,7 @@ pub fn nearest(sample_start: Moment) -> Interval {
   // A sample moves by 150 seconds at most, and a tie goes to the later interval.
   claim -150_000_000 <= sample_start.micros() - Int(result) * 300_000_000 < 150_000_000
 
-  Interval((sample_start.micros() + length_micros / 2).floor_div(length_micros))
+  Interval((sample_start.micros() + max_shift_micros).floor_div(length_micros))
 }
 
 pub fn containing(moment: Moment) -> Interval {
@@ -28,10 +28,11 @@ pub fn containing(moment: Moment) -> Interval {
 
 pub fn Interval.start(self) -> Moment { Moment.from_seconds(Int(self) * 300) }
 
+// When it starts, in microseconds since 1970.
+pub fn Interval.micros(self) -> Int { Int(self) * length_micros }
+
 // The intervals from `first` up to `end`, which isn't included.
 pub data Span { first: Interval, end: Interval }
-
-pub fn Span.has(self, interval: Interval) -> Bool { @first <= interval < @end }
 
 pub fn Span.size(self) -> Int { max(Int(@end - @first), 0) }
 
@@ -45,7 +46,7 @@ pub fn of_month(month: YearMonth) -> Span {
 }
 
 // Returns the first interval whose samples aren't due yet. They're due once the next interval is
-// over too, since a sample may end `max_shift` after its own does, and then has to be sent.
+// over too, since a sample may end 150 seconds after its own does, and then has to be sent.
 pub fn first_not_due(now: Moment) -> Interval { containing(now) - 1 }
 
 // A caller's clock may be up to a minute ahead of ours.

@@ -12,6 +12,7 @@ import ./contracts
 import ./customers
 import ./emergencies
 import ./issued_keys
+import ./reports
 import ./samples
 import ./state { database }
 
@@ -20,6 +21,7 @@ fn add_routes(edit router: http.Router<access.User>) {
   contracts.add_routes(edit router)
   samples.add_routes(edit router)
   emergencies.add_routes(edit router)
+  reports.add_routes(edit router)
   issued_keys.add_routes(edit router)
   router.health("/healthz", () => true)
 }

@@ -3,11 +3,11 @@ import error
 import time { YearMonth }
 import server/saved_state { Tx }
 import server/store
-import ./intervals { Interval }
+import ./intervals { Interval, Span }
 import ./names { Label }
 import ./pricing { Terms }
 import ./roles { Role }
-import ./traffic { Period, Sample }
+import ./traffic { Period, Sample, Traffic }
 
 pub data Customer { name: Label }
 
@@ -46,6 +46,22 @@ pub const database = saved_state.Database<State>.new()
 pub fn State.terms_in(self, customer: Str, month: YearMonth) -> Terms? {
   latest = @contracts.all().under(customer).through((customer, month)).reversed().limit(1).values()
   (try latest.first()).terms
+}
+
+// Returns each of the span's intervals in order, with whatever samples the customer has in it.
+pub fn State.traffic_in(self, customer: Str, span: Span) -> List<Traffic> {
+  var found =
+    List.filled_by(span.size(), at => Traffic { interval: span.first + Interval(at), samples: [] })
+  for row in @traffic.all().from((customer, span.first)).before((customer, span.end)) {
+    found[Int(row.key().1 - span.first)].samples = row.value().samples
+  }
+
+  found
+}
+
+// Returns the emergencies that excuse any of the span's intervals, with their ids.
+pub fn State.emergencies_in(self, span: Span) -> List<(Text, Emergency)> {
+  @emergencies.all().to_list().filter(((_, emergency)) => emergency.period.touches(span))
 }
 
 pub State is saved_state.Stored {

@@ -1,5 +1,5 @@
 // What was measured, and which of it an emergency excuses.
-import ./intervals { Interval }
+import ./intervals { Interval, Span }
 import ./names { StationId }
 
 pub type BitsPerSecond = Int where 0 <= it <= 100_000_000_000_000
@@ -16,14 +16,24 @@ pub fn Traffic.total(self) -> Int { @samples.sum(sample => sample.bits_per_secon
 pub data Period { start: Moment, end: Moment? }
 
 // Returns whether a sample in this interval could have been measured during the emergency, which
-// takes in `max_shift` on each side. This doesn't look at when the samples really started, or a
+// takes in 150 seconds on each side. This doesn't look at when the samples really started, or a
 // late one could excuse its interval, and take a bill below the floor that the customer was shown.
 pub fn Period.excuses(self, interval: Interval) -> Bool {
   claim result == reaches(self, interval)
 
-  earliest = Int(interval) * 300_000_000 - 150_000_000
-  latest = earliest + 600_000_000
-  @start.micros() < latest and (@end is none or (@end is some(end) and end.micros() > earliest))
+  @touches(Span { first: interval, end: interval + 1 })
+}
+
+// Returns whether the emergency excuses any of the span's intervals.
+pub fn Period.touches(self, span: Span) -> Bool {
+  claim every interval: Interval {
+    if span.first <= interval < span.end and reaches(self, interval) { result }
+  }
+
+  earliest = span.first.micros() - intervals.max_shift_micros
+  latest = span.end.micros() + intervals.max_shift_micros
+  if @end is some(end) and end.micros() <= earliest { return false }
+  @start.micros() < latest
 }
 
 // The emergency overlaps the time from 150 seconds before the interval to 150 seconds after it.

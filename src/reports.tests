@@ -1,0 +1,95 @@
+import server/scenarios { Reply }
+import ./scene {
+  admin, cable_break, collector_at, engineer, send, set_terms, sign_up, signed_in_as, usual_terms,
+  with_server,
+}
+
+with scenarios
+
+// This gives two free bursts in a month of any length.
+fn sign_up_reef() { sign_up("reef", usual_terms(0.03)) }
+
+fn reef(month: Str) -> Reply { admin().get("/customers/reef/months/{month}") }
+
+fn standing(report: Reply) -> (Int, Text) {
+  (report.int_at("bursts_remaining"), report.json_at("lowest_possible_bill.total"))
+}
+
+test "bursts count down, and then the lowest bill rises" {
+  with_server(() => {
+    sign_up_reef()
+    (nassau, customer) = (collector_at("nassau"), signed_in_as("reef"))
+    expect standing(customer.get("/customers/reef/months/current")) == (2, "500.00")
+    for (clock, mbps, remaining, total) in [
+      ("01:00", 100, 2, "500.00"),
+      ("02:00", 400, 1, "500.00"),
+      ("03:00", 300, 0, "500.00"),
+      ("04:00", 150, 0, "600.00"),
+      ("05:00", 900, 0, "900.00"),
+    ] {
+      _ = send(nassau, "reef", [("03-01T{clock}:00", mbps)])
+      expect standing(customer.get("/customers/reef/months/current")) == (remaining, total)
+    }
+  })
+}
+
+test "a month that has ended shows the interval that set its price" {
+  with_server(() => {
+    sign_up_reef()
+    _ = send(collector_at("nassau"), "reef", [
+      ("02-01T00:00:00", 900),
+      ("02-10T20:00:40", 80),
+      ("02-28T23:55:00", 800),
+      ("02-28T23:58:00", 700),
+    ])
+    _ = send(collector_at("kingston"), "reef", [("02-10T19:59:10", 70), ("02-11T20:00:00", 120)])
+
+    february = reef("2027-02")
+    expect february.text_at("status") == "ended" and february.int_at("bursts_used") == 4
+    expect february.json_at("lowest_possible_bill")
+      == `{"monthly_fee":500.00,"burst_charge":100.00,"total":600.00}`
+    expect february.json_at("price_setting_interval")
+      == `{"start":"2027-02-10T20:00:00.000Z","bits_per_second":150000000,"samples":[`
+        + `{"station":"kingston","start":"2027-02-10T19:59:10.000Z","bits_per_second":70000000},`
+        + `{"station":"nassau","start":"2027-02-10T20:00:40.000Z","bits_per_second":80000000}]}`
+    expect reef("2027-03").int_at("bursts_used") == 1
+  })
+}
+
+test "an emergency gives back the bursts in it, in each month that it touches" {
+  with_server(() => {
+    sign_up_reef()
+    _ = send(collector_at("nassau"), "reef", [
+      ("02-28T22:00:00", 900),
+      ("02-28T23:57:00", 900),
+      ("03-01T02:00:00", 900),
+      ("03-01T08:00:00", 900),
+    ])
+
+    staff = engineer()
+    id = staff.post("/emergencies", cable_break("03-01T00:01:00", none)).text_at("id")
+    expect reef("2027-02").int_at("bursts_used") == 1 and reef("current").int_at("bursts_used") == 0
+    expect reef("2027-02").text_at("emergencies.0.reason") == "anchor"
+
+    _ = staff.put("/emergencies/{id}", cable_break("03-01T01:00:00", "03-01T03:00:00"))
+    expect reef("2027-02").int_at("bursts_used") == 2 and reef("current").int_at("bursts_used") == 1
+    expect reef("2027-02").int_at("emergencies.size") == 0
+  })
+}
+
+test "each month has its own terms, and each customer their own traffic" {
+  with_server(() => {
+    sign_up_reef()
+    sign_up("reef-2")
+    _ = send(collector_at("nassau"), "reef-2", [("03-01T01:00:00", 900)])
+    _ = set_terms("reef", "2027-04", Terms { ..usual_terms(), monthly_fee: 750 })
+
+    expect reef("2027-01").text_at("error") == "no_contract"
+    expect standing(reef("current")) == (2, "500.00")
+      and reef("current").text_at("status") == "running"
+    expect standing(reef("2027-04")) == (432, "750.00")
+      and reef("2027-04").text_at("status") == "upcoming"
+    expect reef("9999-12").json_at("price_setting_interval") == "null"
+    expect signed_in_as("reef-2").get("/customers/reef/months/current").status() == 404
+  })
+}
