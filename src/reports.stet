@@ -1,20 +1,23 @@
 // The routes that show a customer their month.
 import error
 import json { Json }
-import time { YearMonth }
+import time { Date, YearMonth }
 import server/http { Request }
 import server/verbs { Verbs }
 import ./access { User, Viewer }
 import ./billing
 import ./emergencies
 import ./intervals
+import ./missing
 import ./pricing { Terms, Usd }
 import ./state { database, State }
-import ./traffic { Traffic }
+import ./traffic { Period, Traffic }
 
 pub fn add_routes(edit router: http.Router<User>) {
   router.read("GET /customers/:customer/months/current", show_current_month)
   router.read("GET /customers/:customer/months/:month", show_month)
+  router.read("GET /customers/:customer/months/:month/missing", show_missing)
+  router.read("GET /customers/:customer/days/:day", show_day)
 }
 
 type Status = upcoming | running | ended
@@ -24,12 +27,15 @@ data SampleView { station: Text, start: Moment, bits_per_second: Int }
 data IntervalView {
   start: Moment,
   bits_per_second: Int?,  // none if no station has reported
+  is_emergency: Bool,
   samples: List<SampleView>,
 }
 
 IntervalView is Json { writes_null = true }
 
 data Charges { monthly_fee: Usd, burst_charge: Usd, total: Usd }
+
+data MissingCount { station: Text, count: Int }
 
 data Report {
   customer: Text,
@@ -41,6 +47,7 @@ data Report {
   bursts_remaining: Int,
   lowest_possible_bill: Charges,
   price_setting_interval: IntervalView?,
+  missing_samples: List<MissingCount>,
   emergencies: List<emergencies.Listed>,
 }
 
@@ -60,7 +67,8 @@ fn report(state: State, customer: Str, month: YearMonth, now: Moment) -> Report 
   span = intervals.of_month(month)
   traffic = state.traffic_in(customer, span)
   declared = state.emergencies_in(span)
-  bill = billing.bill_for(traffic, declared.map(((_, emergency)) => emergency.period), terms)
+  periods = declared.map(((_, emergency)) => emergency.period)
+  bill = billing.bill_for(traffic, periods, terms)
   Report {
     customer,
     month,
@@ -74,9 +82,51 @@ fn report(state: State, customer: Str, month: YearMonth, now: Moment) -> Report 
       burst_charge: bill.burst_charge,
       total: bill.total,
     },
-    price_setting_interval: bill.price_setter.map(setter => view_of(setter)),
+    price_setting_interval: bill.price_setter.map(setter => view_of(setter, periods)),
+    missing_samples: terms.stations.map(station => MissingCount {
+      station,
+      count: missing.intervals_without(station, traffic, intervals.first_not_due(now)).size,
+    }),
     emergencies: declared.map(((id, emergency)) => emergencies.listed(id, emergency)),
   }
+}
+
+data Gap { station: Text, start: Moment, end: Moment, count: Int }
+data Gaps is Json { gaps: List<Gap> }
+
+fn show_missing(viewer: Viewer, request: Request, month: YearMonth) -> Gaps {
+  not_due = intervals.first_not_due(Clock.now())
+  database.read(request, state => {
+    terms = terms_for(state, viewer.customer, month)
+    traffic = state.traffic_in(viewer.customer, intervals.of_month(month))
+    var gaps = List<Gap>()
+    for station in terms.stations {
+      for gap in missing.as_gaps(missing.intervals_without(station, traffic, not_due)) {
+        gaps.push(Gap {
+          station,
+          start: gap.first.start(),
+          end: gap.end.start(),
+          count: gap.size(),
+        })
+      }
+    }
+
+    Gaps { gaps }
+  })
+}
+
+data Day is Json { intervals: List<IntervalView> }
+
+// Shows all that a bill is made from, so that a customer can check it.
+fn show_day(viewer: Viewer, request: Request, day: Date) -> Day {
+  database.read(request, state => {
+    _ = terms_for(state, viewer.customer, day.year_month())
+    span = intervals.of_day(day)
+    periods = state.emergencies_in(span).map(((_, emergency)) => emergency.period)
+    Day {
+      intervals: state.traffic_in(viewer.customer, span).map(traffic => view_of(traffic, periods)),
+    }
+  })
 }
 
 fn terms_for(state: State, customer: Str, month: YearMonth) -> Terms {
@@ -90,10 +140,11 @@ fn status_of(month: YearMonth, now: Moment) -> Status {
   if month > current { :upcoming } else if month == current { :running } else { :ended }
 }
 
-fn view_of(traffic: Traffic) -> IntervalView {
+fn view_of(traffic: Traffic, periods: [Period]) -> IntervalView {
   IntervalView {
     start: traffic.interval.start(),
     bits_per_second: if traffic.samples.is_empty() { none } else { traffic.total() },
+    is_emergency: billing.is_excused(traffic, periods),
     samples: traffic.samples.sorted_by(sample => sample.station[..]).map(sample => SampleView {
       station: sample.station,
       start: sample.start,

@@ -49,7 +49,8 @@ test "a month that has ended shows the interval that set its price" {
     expect february.json_at("lowest_possible_bill")
       == `{"monthly_fee":500.00,"burst_charge":100.00,"total":600.00}`
     expect february.json_at("price_setting_interval")
-      == `{"start":"2027-02-10T20:00:00.000Z","bits_per_second":150000000,"samples":[`
+      == `{"start":"2027-02-10T20:00:00.000Z","bits_per_second":150000000,`
+        + `"is_emergency":false,"samples":[`
         + `{"station":"kingston","start":"2027-02-10T19:59:10.000Z","bits_per_second":70000000},`
         + `{"station":"nassau","start":"2027-02-10T20:00:40.000Z","bits_per_second":80000000}]}`
     expect reef("2027-03").int_at("bursts_used") == 1
@@ -91,5 +92,43 @@ test "each month has its own terms, and each customer their own traffic" {
       and reef("2027-04").text_at("status") == "upcoming"
     expect reef("9999-12").json_at("price_setting_interval") == "null"
     expect signed_in_as("reef-2").get("/customers/reef/months/current").status() == 404
+  })
+}
+
+test "samples that are due and haven't come are reported, until they come" {
+  with_server(() => {
+    sign_up_reef()
+    nassau = collector_at("nassau")
+    _ = send(nassau, "reef", [("03-01T00:00:00", 0), ("03-01T00:10:00", 50)])
+
+    // It's just after 09:00, so the 107 intervals up to 08:55 are due.
+    expect reef("current").json_at("missing_samples")
+      == `[{"station":"nassau","count":105},{"station":"kingston","count":107}]`
+    gaps = reef("2027-03/missing")
+    expect gaps.int_at("gaps.size") == 3
+    expect gaps.json_at("gaps.0")
+      == `{"station":"nassau","start":"2027-03-01T00:05:00.000Z","end":"2027-03-01T00:10:00.000Z","count":1}`
+    expect gaps.text_at("gaps.2.end") == "2027-03-01T08:55:00.000Z"
+
+    _ = send(nassau, "reef", [("03-01T00:05:00", 50)])
+    expect reef("2027-03/missing").text_at("gaps.0.start") == "2027-03-01T00:15:00.000Z"
+    expect reef("2027-02").int_at("missing_samples.0.count") == 8064
+    expect reef("2027-04/missing").body == `{"gaps":[]}`
+  })
+}
+
+test "a day tells a measured zero from a missing sample, and marks an emergency" {
+  with_server(() => {
+    sign_up_reef()
+    _ = send(collector_at("nassau"), "reef", [("03-01T00:00:00", 0), ("03-01T00:10:00", 50)])
+    _ = engineer().post("/emergencies", cable_break("03-01T00:12:30", none))
+
+    day = signed_in_as("reef").get("/customers/reef/days/2027-03-01")
+    expect day.int_at("intervals.size") == 288
+    expect day.json_at("intervals.0.bits_per_second") == "0"
+    expect day.json_at("intervals.1")
+      == `{"start":"2027-03-01T00:05:00.000Z","bits_per_second":null,"is_emergency":false,"samples":[]}`
+    expect day.json_at("intervals.2.is_emergency") == "true"
+    expect admin().get("/customers/reef/days/2027-01-31").status() == 404
   })
 }
