@@ -3,8 +3,10 @@ import error
 import json { Json }
 import time { YearMonth }
 import server/http { Request, Response }
+import server/store
 import server/verbs { Verbs }
 import ./access { Admin, User, Viewer }
+import ./closing
 import ./paging { Page, Wanted }
 import ./pricing { Terms }
 import ./state { database, Contract }
@@ -37,6 +39,7 @@ fn save_terms(
 ) -> Response {
   database.write(request, admin.by, (state, _) => {
     if not state.customers.has(customer) { fail error.not_found() }
+    if state.is_closed(month) { fail closing.refusal() }
     state.contracts.put((customer, month), Contract { terms })
     http.json_of(200, Listed { from: month, terms })
   })
@@ -47,11 +50,27 @@ fn save_terms(
 fn end_service(admin: Admin, request: Request, customer: Str, month: YearMonth) -> Response {
   database.write(request, admin.by, (state, _) => {
     if not state.customers.has(customer) { fail error.not_found() }
-    for key in state.contracts.all().under(customer).from((customer, month)).keys() {
-      state.contracts.remove(key)
-    }
-
+    if state.is_closed(month) { fail closing.refusal() }
+    remove_after(edit state.contracts, customer, month)
     state.contracts.put((customer, month), Contract { terms: none })
     http.empty(204)
   })
+}
+
+fn remove_after(
+  edit contracts: store.Table<(Text, YearMonth), Contract>,
+  customer: Str,
+  month: YearMonth,
+) {
+  claim every key: (Text, YearMonth) {
+    if key.1 <= month { contracts.row(key) == (old contracts).row(key) }
+  }
+
+  for key in contracts.all().under(customer).keys() {
+    invariant every other: (Text, YearMonth) {
+      if other.1 <= month { contracts.row(other) == (old contracts).row(other) }
+    }
+
+    if key.1 > month { contracts.remove(key) }
+  }
 }

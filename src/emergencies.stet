@@ -4,10 +4,11 @@ import json { Json }
 import server/http { Request, Response }
 import server/verbs { Verbs }
 import ./access { Engineer, User }
+import ./closing
 import ./intervals
 import ./names { Label }
 import ./paging { Page, Wanted }
-import ./state { database, Emergency }
+import ./state { database, Emergency, State }
 import ./traffic { Period }
 
 pub fn add_routes(edit router: http.Router<User>) {
@@ -36,6 +37,11 @@ fn Declaration.checked(self, now: Moment) -> Emergency {
   Emergency { period: Period { start: @start, end: @end }, reason: @reason }
 }
 
+// An emergency that reaches into a closed month can still be ended, or be changed after that month.
+fn check_change(state: State, from: Emergency?, to: Emergency?) {
+  if state.closed_part(from) != state.closed_part(to) { fail closing.refusal() }
+}
+
 fn list(_: Engineer, request: Request, wanted: Wanted) -> Page<Listed> {
   database.read(request, state => {
     all = state.emergencies.all().reversed()
@@ -48,6 +54,7 @@ fn list(_: Engineer, request: Request, wanted: Wanted) -> Page<Listed> {
 fn declare(caller: Engineer, request: Request, declaration: Declaration) -> Response {
   database.write(request, caller.by, (state, tx) => {
     (id, emergency) = (tx.new_id(), declaration.checked(tx.now))
+    check_change(state, none, emergency)
     state.emergencies.insert(id, emergency)
     http.json_of(201, listed(id, emergency))
   })
@@ -55,8 +62,9 @@ fn declare(caller: Engineer, request: Request, declaration: Declaration) -> Resp
 
 fn amend(caller: Engineer, request: Request, id: Str, declaration: Declaration) -> Response {
   database.write(request, caller.by, (state, tx) => {
-    if not state.emergencies.has(id) { fail error.not_found() }
+    was = error.found(state.emergencies.get(id))
     emergency = declaration.checked(tx.now)
+    check_change(state, was, emergency)
     state.emergencies.put(id, emergency)
     http.json_of(200, listed(id, emergency))
   })
@@ -64,7 +72,7 @@ fn amend(caller: Engineer, request: Request, id: Str, declaration: Declaration) 
 
 fn withdraw(caller: Engineer, request: Request, id: Str) -> Response {
   database.write(request, caller.by, (state, _) => {
-    if not state.emergencies.has(id) { fail error.not_found() }
+    check_change(state, error.found(state.emergencies.get(id)), none)
     state.emergencies.remove(id)
     http.empty(204)
   })

@@ -17,14 +17,17 @@ pub fn nearest(sample_start: Moment) -> Interval {
   // A sample moves by 150 seconds at most, and a tie goes to the later interval.
   claim -150_000_000 <= sample_start.micros() - Int(result) * 300_000_000 < 150_000_000
 
-  Interval((sample_start.micros() + max_shift_micros).floor_div(length_micros))
+  at_or_before(sample_start.micros() + max_shift_micros)
 }
 
 pub fn containing(moment: Moment) -> Interval {
   claim 0 <= moment.micros() - Int(result) * 300_000_000 < 300_000_000
 
-  Interval(moment.micros().floor_div(length_micros))
+  at_or_before(moment.micros())
 }
+
+// Returns the last interval that starts no later than this many microseconds after 1970 began.
+pub fn at_or_before(micros: Int) -> Interval { Interval(micros.floor_div(length_micros)) }
 
 pub fn Interval.start(self) -> Moment { Moment.from_seconds(Int(self) * 300) }
 

@@ -8,6 +8,7 @@ import server/http
 import server/saved_state
 import server/saved_state_disk
 import ./access
+import ./closing
 import ./contracts
 import ./customers
 import ./emergencies
@@ -22,6 +23,7 @@ fn add_routes(edit router: http.Router<access.User>) {
   samples.add_routes(edit router)
   emergencies.add_routes(edit router)
   reports.add_routes(edit router)
+  closing.add_routes(edit router)
   issued_keys.add_routes(edit router)
   router.health("/healthz", () => true)
 }

@@ -20,7 +20,7 @@ pub fn add_routes(edit router: http.Router<User>) {
   router.read("GET /customers/:customer/days/:day", show_day)
 }
 
-type Status = upcoming | running | ended
+type Status = upcoming | running | ended | closed
 
 data SampleView { station: Text, start: Moment, bits_per_second: Int }
 
@@ -72,7 +72,7 @@ fn report(state: State, customer: Str, month: YearMonth, now: Moment) -> Report 
   Report {
     customer,
     month,
-    status: status_of(month, now),
+    status: status_of(state, month, now),
     terms,
     free_bursts: bill.free_bursts,
     bursts_used: bill.bursts,
@@ -135,7 +135,8 @@ fn terms_for(state: State, customer: Str, month: YearMonth) -> Terms {
     else fail error.new(404, "There is no contract for that month.", code: "no_contract")
 }
 
-fn status_of(month: YearMonth, now: Moment) -> Status {
+fn status_of(state: State, month: YearMonth, now: Moment) -> Status {
+  if state.is_closed(month) { return :closed }
   current = time.date(now).year_month()
   if month > current { :upcoming } else if month == current { :running } else { :ended }
 }

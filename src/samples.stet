@@ -18,7 +18,7 @@ data Reading is Json { customer: CustomerId, start: Moment, bits_per_second: Bit
 type Readings = List<Reading> where it.size <= 5000, "must have at most 5,000 samples"
 data Batch is Json { samples: Readings }
 
-type Refusal = not_finished | not_contracted | conflict
+type Refusal = not_finished | not_contracted | conflict | month_closed
 type Outcome = stored | duplicate | refused(Refusal)
 
 data Rejected { index: Int, reason: Refusal }
@@ -50,6 +50,7 @@ fn record(edit state: State, customer: Str, take sample: Sample, now: Moment) ->
     return if earlier == sample { :duplicate } else { :refused(:conflict) }
   }
 
+  if not state.is_open(interval) { return :refused(:month_closed) }
   terms = state.terms_in(customer, time.date(interval.start()).year_month())
     else return :refused(:not_contracted)
   if not terms.stations.has(sample.station) { return :refused(:not_contracted) }

@@ -36,11 +36,26 @@ pub type State {
   pub traffic: store.Table<(Text, Interval), Measured, store.OnDisk> = store.Table(),
   pub emergencies: store.Table<Text, Emergency> = store.Table(),
   pub keys: store.Table<Text, IssuedKey, store.InMemory, KeyIndexes> = store.Table(),
+  pub closed_through: YearMonth? = none,  // the last month whose bills are final
 }
 
 pub State is store.Tables
 
 pub const database = saved_state.Database<State>.new()
+
+pub fn State.is_closed(self, month: YearMonth) -> Bool {
+  @closed_through is some(last) and month <= last
+}
+
+pub fn State.is_open(self, interval: Interval) -> Bool {
+  last = @closed_through else return true
+  interval >= intervals.of_month(last).end
+}
+
+// Returns the intervals in closed months that an emergency excuses, or none if there are none.
+pub fn State.closed_part(self, emergency: Emergency?) -> Span? {
+  (try emergency).period.excused_before(intervals.of_month(try @closed_through).end)
+}
 
 // Returns none if the customer has no service in that month.
 pub fn State.terms_in(self, customer: Str, month: YearMonth) -> Terms? {
@@ -71,8 +86,31 @@ pub State is saved_state.Stored {
     if @keys.find(it => it.hash, hash) is none { fail error.new(401, code: "key_revoked") }
   }
 
-  fn rules(_before: State, after: State, edit _tx: Tx) {
+  // A bill isn't stored, but is worked out from terms, samples and emergencies. So these rules are
+  // what makes a closed month's bill final.
+  fn rules(before: State, after: State, edit tx: Tx) {
     // A new table won't compile until it's listed here.
-    State { customers: _, contracts: _, traffic: _, emergencies: _, keys: _ } = after
+    State { contracts, traffic, emergencies, closed_through: _, customers: _, keys: _ } = after
+
+    stays_closed = if before.closed_through is some(month) { after.is_closed(month) } else { true }
+    kept_closed = tx.keeps_rule("a closed month is never reopened", stays_closed)
+    proved require kept_closed
+
+    terms_are_open =
+      contracts.all_changes(before.contracts, ((_, from), _, _) => not before.is_closed(from))
+    kept_terms = tx.keeps_rule("a closed month's terms never change", terms_are_open)
+    proved require kept_terms
+
+    samples_are_open =
+      traffic.all_changes(before.traffic, ((_, interval), _, _) => before.is_open(interval))
+    kept_samples = tx.keeps_rule("a closed month's samples never change", samples_are_open)
+    proved require kept_samples
+
+    excuses_are_open = emergencies.all_changes(before.emergencies, (_, was, now) => {
+      before.closed_part(was) == before.closed_part(now)
+    })
+
+    kept_excuses = tx.keeps_rule("what's excused in a closed month never changes", excuses_are_open)
+    proved require kept_excuses
   }
 }

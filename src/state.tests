@@ -15,3 +15,55 @@ test "terms hold until the customer's next contract" {
   expect state.terms_in("reef", month("2027-05")) is none
   expect state.terms_in("reef-2", month("2027-02")) is none
 }
+
+// Returns whether the rules allow this edit once February is closed. The routes never break a rule,
+// so nothing else would notice if one were weakened.
+fn is_allowed(change: fn(edit State)) -> Bool {
+  var before = State { closed_through: month("2027-02") }
+  before.emergencies.put("ongoing", emergency("02-20T00:00:00", none))
+  var after = copy before, tx = saved_state.fake_tx("admin:root", Moment.epoch())
+  change(edit after)
+  saved_state.run_rules(before, after, edit tx)
+  tx.broken_rule is none
+}
+
+fn at(text: Str) -> Moment { time.parse("2027-{text}Z") else panic("that's a time") }
+
+fn emergency(start: Str, end: Str?) -> Emergency {
+  Emergency {
+    period: Period { start: at(start), end: end.map(text => at(text)) },
+    reason: "anchor",
+  }
+}
+
+test "a closed month is never reopened" {
+  expect is_allowed(state => { state.closed_through = month("2027-03") })
+  expect not is_allowed(state => { state.closed_through = month("2027-01") })
+  expect not is_allowed(state => { state.closed_through = none })
+}
+
+test "a closed month's terms never change" {
+  for (from, allowed) in [("2026-12", false), ("2027-02", false), ("2027-03", true)] {
+    expect is_allowed(state => state.contracts.put(("reef", month(from)), Contract { terms: none }))
+      == allowed
+  }
+}
+
+test "a closed month's samples never change" {
+  for (start, allowed) in [("02-28T23:55:00", false), ("03-01T00:00:00", true)] {
+    key: (Text, Interval) = ("reef", intervals.containing(at(start)))
+    expect is_allowed(state => state.traffic.put(key, Measured { samples: [] })) == allowed
+  }
+}
+
+test "what's excused in a closed month never changes" {
+  expect not is_allowed(state => state.emergencies.remove("ongoing"))
+  for (end, allowed) in [("02-28T23:52:30", false), ("02-28T23:52:31", true)] {
+    expect is_allowed(state => state.emergencies.put("ongoing", emergency("02-20T00:00:00", end)))
+      == allowed
+  }
+
+  for (start, allowed) in [("03-01T00:02:29", false), ("03-01T00:02:30", true)] {
+    expect is_allowed(state => state.emergencies.put("new", emergency(start, none))) == allowed
+  }
+}

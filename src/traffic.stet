@@ -36,6 +36,22 @@ pub fn Period.touches(self, span: Span) -> Bool {
   @start.micros() < latest
 }
 
+// Returns the intervals before `limit` that the emergency excuses, or none if there are none.
+pub fn Period.excused_before(self, limit: Interval) -> Span? {
+  claim every interval: Interval {
+    (interval < limit and reaches(self, interval))
+      == (result is some(span) and span.first <= interval < span.end)
+  }
+
+  first = intervals.at_or_before(@start.micros() - intervals.max_shift_micros)
+  var end = limit
+  if @end is some(over) {
+    end = min(end, intervals.at_or_before(over.micros() + intervals.max_shift_micros - 1) + 1)
+  }
+
+  if first < end { Span { first, end } } else { none }
+}
+
 // The emergency overlaps the time from 150 seconds before the interval to 150 seconds after it.
 pub spec fn reaches(period: Period, interval: Interval) -> Bool {
   period.start.micros() < (Int(interval) * 300 + 450) * 1_000_000

@@ -1,0 +1,77 @@
+import tasks
+import server/scenarios { Reply, move_clock, power_loss, start }
+import ./scene {
+  admin, cable_break, collector_at, engineer, send, set_terms, sign_up, usual_terms, with_server,
+}
+
+with scenarios
+
+fn close_month(month: Str) -> Reply { admin().post("/months/{month}/close", "") }
+
+fn february() -> Reply { admin().get("/customers/reef/months/2027-02") }
+
+test "a month can be closed once its last samples are due, and stays closed" {
+  with_server(() => {
+    expect engineer().post("/months/2027-02/close", "").status() == 403
+    expect close_month("2027-03").text_at("error") == "month_not_over"
+    move_clock(30 * 24h + 15h + 2m)
+    expect close_month("2027-03").text_at("error") == "month_not_over"
+    move_clock(3m)
+    expect close_month("2027-03").text_at("closed_through") == "2027-03"
+    expect close_month("2027-02").text_at("closed_through") == "2027-03"
+  })
+}
+
+test "nothing changes a closed month's bill" {
+  with_server(() => {
+    sign_up("reef", usual_terms(0))
+    (nassau, staff) = (collector_at("nassau"), engineer())
+    _ = send(nassau, "reef", [("02-10T00:00:00", 150), ("02-25T00:00:00", 900)])
+    id = staff.post("/emergencies", cable_break("02-20T00:00:00", none)).text_at("id")
+    _ = close_month("2027-02")
+    final = february()
+    expect final.text_at("status") == "closed"
+      and final.json_at("lowest_possible_bill.total") == "600.00"
+
+    power_loss()
+    start([])
+    expect send(nassau, "reef", [
+      ("02-10T00:00:00", 150),
+      ("02-11T00:00:00", 900),
+      ("03-01T00:00:00", 1),
+    ]).body == `{"stored":1,"duplicates":1,"rejected":[{"index":1,"reason":"month_closed"}]}`
+    for reply in [
+      set_terms("reef", "2027-02", usual_terms()),
+      admin().delete("/customers/reef/contracts/2027-01"),
+      staff.post("/emergencies", cable_break("02-09T00:00:00", "02-11T00:00:00")),
+      staff.put("/emergencies/{id}", cable_break("02-20T00:00:00", "02-21T00:00:00")),
+      staff.delete("/emergencies/{id}"),
+    ] {
+      expect reply.status() == 409 and reply.text_at("error") == "month_closed"
+    }
+
+    expect february().body == final.body
+
+    // What comes after February is still open.
+    expect set_terms("reef", "2027-03", usual_terms()).status() == 200
+    expect staff.put("/emergencies/{id}", cable_break("02-20T00:00:00", "03-01T00:00:00")).status()
+      == 200
+    expect february().json_at("lowest_possible_bill") == final.json_at("lowest_possible_bill")
+  })
+}
+
+test "a sample that races with the close is either billed or refused" {
+  with_server(() => {
+    sign_up("reef", usual_terms(0))
+    nassau = collector_at("nassau")
+    replies = simulate(only: [], () => tasks.map_index(2, at => {
+      if at == 0 { return send(nassau, "reef", [("02-10T00:00:00", 150)]) }
+      _ = close_month("2027-02")
+      february()
+    }))
+
+    total = if replies[0].int_at("stored") == 1 { "600.00" } else { "500.00" }
+    expect replies[1].json_at("lowest_possible_bill.total") == total
+    expect february().body == replies[1].body
+  })
+}
