@@ -33,7 +33,10 @@ pub fn main() {
   host = settings.host("HOST") else "127.0.0.1"
   port = settings.port("PORT") else 8080
   admins = config.tokens_from_env("ADMIN_TOKENS")
-  http_config = http.Config { max_body: 65_536, logged_params: ["customer", "month", "id"] }
+  http_config = http.Config {
+    max_body: 65_536,
+    logged_params: ["customer", "month", "id", "station", "start"],
+  }
 
   // Check the settings first, since opening the data may upgrade it, and that can't be undone.
   http_config.validate(host)

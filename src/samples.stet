@@ -1,9 +1,11 @@
-// The route that collectors send their samples to.
+// The routes by which collectors send samples, and engineers discard wrong ones.
+import error
 import json { Json }
 import time
 import server/http { Request, Response }
 import server/verbs { Verbs }
-import ./access { Collector, User }
+import ./access { Collector, Engineer, User }
+import ./closing
 import ./intervals
 import ./names { CustomerId }
 import ./state { database, Measured, State }
@@ -11,6 +13,7 @@ import ./traffic { BitsPerSecond, Sample }
 
 pub fn add_routes(edit router: http.Router<User>) {
   router.with(http.Options { max_body: 1 << 20 }, group => group.write("POST /samples", receive))
+  router.write("DELETE /customers/:customer/samples/:station/:start", discard)
 }
 
 data Reading is Json { customer: CustomerId, start: Moment, bits_per_second: BitsPerSecond }
@@ -57,4 +60,24 @@ fn record(edit state: State, customer: Str, take sample: Sample, now: Moment) ->
 
   state.traffic.put((customer, interval), Measured { samples: samples + [sample] })
   :stored
+}
+
+// Removes the station's sample from the interval that `start` is aligned to. It then counts as
+// missing, until the collector sends another.
+fn discard(
+  caller: Engineer,
+  request: Request,
+  customer: Str,
+  station: Str,
+  start: Moment,
+) -> Response {
+  interval = intervals.nearest(start)
+  database.write(request, caller.by, (state, _) => {
+    samples = error.found(state.traffic.get((customer, interval))).samples
+    others = samples.filter(sample => sample.station != station)
+    if others.size == samples.size { fail error.not_found() }
+    if not state.is_open(interval) { fail closing.refusal() }
+    state.traffic.put((customer, interval), Measured { samples: others })
+    http.empty(204)
+  })
 }

@@ -1,6 +1,6 @@
 import tasks
 import server/scenarios
-import ./scene { admin, batch, collector_at, send, sign_up, with_server }
+import ./scene { admin, batch, collector_at, engineer, send, sign_up, with_server }
 
 with scenarios
 
@@ -56,6 +56,28 @@ test "a malformed batch stores nothing, and only a collector may send one" {
 
     expect send(admin(), "reef", [good]).status() == 403
     expect send(nassau, "reef", [good]).body == one_stored
+  })
+}
+
+test "a wrong sample is discarded, and is missing until it's sent again" {
+  with_server(() => {
+    sign_up("reef")
+    (nassau, staff) = (collector_at("nassau"), engineer())
+    _ = send(nassau, "reef", [("02-01T00:00:03", 9000)])
+    _ = send(collector_at("kingston"), "reef", [("02-01T00:00:00", 20)])
+
+    sample = "/customers/reef/samples/nassau/2027-02-01T00:00:00Z"
+    day = "/customers/reef/days/2027-02-01"
+    expect nassau.delete(sample).status() == 403
+    expect staff.delete(sample).status() == 204
+    expect staff.delete(sample).status() == 404
+    expect staff.get(day).int_at("intervals.0.bits_per_second") == 20_000_000
+    expect staff.get("/customers/reef/months/2027-02").int_at("missing_samples.0.count") == 8064
+
+    expect send(nassau, "reef", [("02-01T00:00:03", 90)]).body == one_stored
+    _ = admin().post("/months/2027-02/close", "")
+    expect staff.delete(sample).text_at("error") == "month_closed"
+    expect staff.get(day).int_at("intervals.0.bits_per_second") == 110_000_000
   })
 }
 
