@@ -18,10 +18,10 @@ pub fn add_routes(edit router: http.Router<User>) {
   router.write("DELETE /emergencies/:id", withdraw)
 }
 
-pub data Listed { id: Text, start: Moment, end: Moment?, reason: Text }
-pub Listed is Json { writes_null = true }
+data Listed { id: Text, start: Moment, end: Moment?, reason: Text }
+Listed is Json { writes_null = true }
 
-pub fn listed(id: Str, emergency: Emergency) -> Listed {
+fn listed(id: Str, emergency: Emergency) -> Listed {
   Listed { id, start: emergency.period.start, end: emergency.period.end, reason: emergency.reason }
 }
 

@@ -6,7 +6,6 @@ import server/http { Request }
 import server/verbs { Verbs }
 import ./access { User, Viewer }
 import ./billing
-import ./emergencies
 import ./intervals
 import ./missing
 import ./pricing { Terms, Usd }
@@ -37,6 +36,10 @@ data Charges { monthly_fee: Usd, burst_charge: Usd, total: Usd }
 
 data MissingCount { station: Text, count: Int }
 
+// An emergency's reason is left out, since an engineer's words may name another customer.
+data PeriodView { start: Moment, end: Moment? }
+PeriodView is Json { writes_null = true }
+
 data Report {
   customer: Text,
   month: YearMonth,
@@ -48,7 +51,7 @@ data Report {
   lowest_possible_bill: Charges,
   price_setting_interval: IntervalView?,
   missing_samples: List<MissingCount>,
-  emergencies: List<emergencies.Listed>,
+  emergencies: List<PeriodView>,
 }
 
 Report is Json { writes_null = true }
@@ -66,8 +69,7 @@ fn report(state: State, customer: Str, month: YearMonth, now: Moment) -> Report 
   terms = terms_for(state, customer, month)
   span = intervals.of_month(month)
   traffic = state.traffic_in(customer, span)
-  declared = state.emergencies_in(span)
-  periods = declared.map(((_, emergency)) => emergency.period)
+  periods = state.emergencies_in(span)
   bill = billing.bill_for(traffic, periods, terms)
   Report {
     customer,
@@ -87,7 +89,7 @@ fn report(state: State, customer: Str, month: YearMonth, now: Moment) -> Report 
       station,
       count: missing.intervals_without(station, traffic, intervals.first_not_due(now)).size,
     }),
-    emergencies: declared.map(((id, emergency)) => emergencies.listed(id, emergency)),
+    emergencies: periods.map(period => PeriodView { start: period.start, end: period.end }),
   }
 }
 
@@ -122,7 +124,7 @@ fn show_day(viewer: Viewer, request: Request, day: Date) -> Day {
   database.read(request, state => {
     _ = terms_for(state, viewer.customer, day.year_month())
     span = intervals.of_day(day)
-    periods = state.emergencies_in(span).map(((_, emergency)) => emergency.period)
+    periods = state.emergencies_in(span)
     Day {
       intervals: state.traffic_in(viewer.customer, span).map(traffic => view_of(traffic, periods)),
     }

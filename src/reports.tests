@@ -70,7 +70,8 @@ test "an emergency gives back the bursts in it, in each month that it touches" {
     staff = engineer()
     id = staff.post("/emergencies", cable_break("03-01T00:01:00", none)).text_at("id")
     expect reef("2027-02").int_at("bursts_used") == 1 and reef("current").int_at("bursts_used") == 0
-    expect reef("2027-02").text_at("emergencies.0.reason") == "anchor"
+    expect reef("2027-02").json_at("emergencies")
+      == `[{"start":"2027-03-01T00:01:00.000Z","end":null}]`
 
     _ = staff.put("/emergencies/{id}", cable_break("03-01T01:00:00", "03-01T03:00:00"))
     expect reef("2027-02").int_at("bursts_used") == 2 and reef("current").int_at("bursts_used") == 1

@@ -74,9 +74,12 @@ pub fn State.traffic_in(self, customer: Str, span: Span) -> List<Traffic> {
   found
 }
 
-// Returns the emergencies that excuse any of the span's intervals, with their ids.
-pub fn State.emergencies_in(self, span: Span) -> List<(Text, Emergency)> {
-  @emergencies.all().to_list().filter(((_, emergency)) => emergency.period.touches(span))
+// Returns the times of the emergencies that excuse any of the span's intervals.
+pub fn State.emergencies_in(self, span: Span) -> List<Period> {
+  @emergencies.all()
+    .values()
+    .map(emergency => emergency.period)
+    .filter(period => period.touches(span))
 }
 
 pub State is saved_state.Stored {

@@ -1,0 +1,78 @@
+// These tests find every route by themselves, including any that's added later.
+import server/access_test { Customer }
+import server/request_search
+import server/scenarios
+import ./pricing { Terms }
+import ./roles { OfCustomer }
+import ./scene {
+  admin, cable_break, collector_at, engineer, issue_key, send, sign_up, signed_in_as, usual_terms,
+  with_server,
+}
+
+// Makes a customer with some traffic, and sends the requests that can't be guessed.
+fn set_up_customer(name: Str) -> Customer {
+  // A leak is recognized by the customer's name, so they have a station that's named after them.
+  sign_up(name, Terms { ..usual_terms(0), stations: ["nassau", name] })
+  _ = send(collector_at(name), name, [("02-10T00:00:00", 20)])
+  (nassau, staff) = (collector_at("nassau"), engineer())
+  _ = send(nassau, name, [
+    ("02-10T00:00:00", 150),
+    ("03-01T01:00:00", 170),
+    ("03-01T02:00:00", 190),
+  ])
+  _ = staff.delete("/customers/{name}/samples/nassau/2027-03-01T02:00:00Z")
+  id = staff.post("/emergencies", cable_break("03-01T05:00:00", none)).text_at("id")
+  _ = staff.put("/emergencies/{id}", cable_break("03-01T05:00:00", "03-01T06:00:00"))
+  _ = admin().post("/months/2027-01/close", "")
+
+  owner = signed_in_as(name)
+  for path in ["months/2027-02", "months/2027-02/missing", "days/2027-02-10"] {
+    _ = owner.get("/customers/{name}/{path}")
+  }
+
+  (spare_id, spare) = issue_key("{name} spare", :customer(OfCustomer { customer: name }))
+  Customer {
+    people: [owner],
+    staff: [admin(), staff, nassau],
+    staff_only: ["POST PUT DELETE /*", "GET /customers", "GET /keys", "GET /emergencies"],
+    refused: [
+      (staff, "/keys/*"),
+      (staff, "PUT POST /customers/*"),
+      (staff, "DELETE /customers/:customer/contracts/:month"),
+      (staff, "POST /months/*"),
+      (staff, "POST /samples"),
+      (nassau, "/* except /samples /healthz"),
+    ],
+    leavers: [(spare, admin().new_request("DELETE", "/keys/{spare_id}", ""))],
+  }
+}
+
+test "each route keeps customers apart, and each role to its own routes" with scenarios {
+  set_time_limit(5m)
+  access_test.run(with_server, set_up_customer)
+}
+
+// This fails if a generated request breaks a rule in state.stet, causes a panic or gets a 500.
+test "no sequence of requests breaks a rule" (seed: request_search.Seed) with scenarios {
+  request_search.run(with_server, seed, set_up_customer)
+}
+
+// The test above can't tell whose these replies are, since staff wrote all that's in them.
+test "an account's terms and traffic are shown only to its customer and to staff" with scenarios {
+  with_server(() => {
+    for customer in ["reef", "palm"] { sign_up(customer) }
+    (owner, staff) = (signed_in_as("reef"), engineer())
+    outsiders = [signed_in_as("palm"), collector_at("nassau")]
+    for page in [
+      "contracts", "months/current", "months/2027-02", "months/2027-02/missing", "days/2027-02-10",
+    ] {
+      path = "/customers/reef/{page}"
+      expect owner.get(path).status() == 200 and staff.get(path).status() == 200
+      expect scenarios.anonymous().get(path).status() == 401
+      for outsider in outsiders {
+        expect outsider.get(path).status() == 404
+        expect outsider.get(path).body == outsider.get("/customers/nobody/{page}").body
+      }
+    }
+  })
+}
