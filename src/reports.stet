@@ -13,10 +13,13 @@ import ./state { database, State }
 import ./traffic { Period, Traffic }
 
 pub fn add_routes(edit router: http.Router<User>) {
-  router.read("GET /customers/:customer/months/current", show_current_month)
-  router.read("GET /customers/:customer/months/:month", show_month)
-  router.read("GET /customers/:customer/months/:month/missing", show_missing)
-  router.read("GET /customers/:customer/days/:day", show_day)
+  // A month at many stations can take more than the usual CPU time, and then gives way to others.
+  router.with(http.Options { slow: :finish }, group => {
+    group.read("GET /customers/:customer/months/current", show_current_month)
+    group.read("GET /customers/:customer/months/:month", show_month)
+    group.read("GET /customers/:customer/months/:month/missing", show_missing)
+    group.read("GET /customers/:customer/days/:day", show_day)
+  })
 }
 
 type Status = upcoming | running | ended | closed
@@ -148,7 +151,7 @@ fn view_of(traffic: Traffic, periods: [Period]) -> IntervalView {
     start: traffic.interval.start(),
     bits_per_second: if traffic.samples.is_empty() { none } else { traffic.total() },
     is_emergency: billing.is_excused(traffic, periods),
-    samples: traffic.samples.sorted_by(sample => sample.station[..]).map(sample => SampleView {
+    samples: traffic.samples.map(sample => SampleView {
       station: sample.station,
       start: sample.start,
       bits_per_second: sample.bits_per_second,

@@ -12,7 +12,11 @@ import ./state { database, Measured, State }
 import ./traffic { BitsPerSecond, Sample }
 
 pub fn add_routes(edit router: http.Router<User>) {
-  router.with(http.Options { max_body: 1 << 20 }, group => group.write("POST /samples", receive))
+  // The largest batch, for customers with the most stations, can take more than the usual CPU time.
+  router.with(
+    http.Options { max_body: 1 << 20, cpu: 3s },
+    group => group.write("POST /samples", receive),
+  )
   router.write("DELETE /customers/:customer/samples/:station/:start", discard)
 }
 
@@ -48,7 +52,7 @@ fn record(edit state: State, customer: Str, take sample: Sample, now: Moment) ->
   if intervals.is_future(sample.start + intervals.length, now) { return :refused(:not_finished) }
 
   interval = intervals.nearest(sample.start)
-  samples = state.traffic.get((customer, interval))?.samples else []
+  var samples = state.traffic.get((customer, interval))?.samples else []
   if samples.first_where(other => other.station == sample.station) is some(earlier) {
     return if earlier == sample { :duplicate } else { :refused(:conflict) }
   }
@@ -58,7 +62,8 @@ fn record(edit state: State, customer: Str, take sample: Sample, now: Moment) ->
     else return :refused(:not_contracted)
   if not terms.stations.has(sample.station) { return :refused(:not_contracted) }
 
-  state.traffic.put((customer, interval), Measured { samples: samples + [sample] })
+  samples.insert(samples.partition_point(other => other.station < sample.station), sample)
+  state.traffic.put((customer, interval), Measured { samples })
   :stored
 }
 

@@ -14,9 +14,10 @@ pub data Customer { name: Label }
 // What holds from one month until the customer's next Contract. With no terms, there's no service.
 pub data Contract { terms: Terms? }
 
-// The samples of one customer's interval, with at most one from each station.
+// The samples of one customer's interval, in the order of their stations, and at most one from
+// each.
 pub data Measured { samples: List<Sample> }
-  where Set.of(@samples.map(sample => sample.station)).size == @samples.size
+  where every at in 1..@samples.size { @samples[at - 1].station < @samples[at].station }
 
 // An emergency applies to every customer.
 pub data Emergency { period: Period, reason: Label }

@@ -1,0 +1,153 @@
+#!/usr/bin/env python3
+"""Sends whole months of traffic to the built server, kills it, and compares what it then reports
+with a plain model. The model is written from README.md, and shares nothing with the server."""
+import json
+import os
+import random
+import subprocess
+import time
+import urllib.request
+from datetime import datetime, timezone
+from decimal import ROUND_HALF_UP, Decimal
+
+ADMIN = "a-token-for-this-script-only"
+MONTH = "2025-01"
+FIRST = int(datetime(2025, 1, 1, tzinfo=timezone.utc).timestamp())
+STARTS = range(FIRST, FIRST + 31 * 86400, 300)
+BATCH = 5000
+STATIONS = [f"{number:02}".ljust(64, "s") for number in range(32)]
+rng = random.Random(1)
+
+
+def start_server():
+    server = subprocess.Popen(
+        [os.environ["PROGRAM"]],
+        env={**os.environ, "ADMIN_TOKENS": f"root:{ADMIN}"},
+        stdout=subprocess.PIPE,
+    )
+    assert server.stdout.readline(), "the server didn't start"
+    return server
+
+
+def call(method, path, body=None, token=ADMIN):
+    request = urllib.request.Request(
+        os.environ["URL"] + path,
+        method=method,
+        data=None if body is None else json.dumps(body).encode(),
+        headers={"authorization": f"Bearer {token}", "content-type": "application/json"},
+    )
+    with urllib.request.urlopen(request, timeout=60) as reply:
+        return json.load(reply, parse_float=Decimal)
+
+
+def stamp(seconds):
+    return time.strftime("%Y-%m-%dT%H:%M:%S.000Z", time.gmtime(seconds))
+
+
+class Account:
+    """`rate(column, row)` gives a station's rate in an interval, or None if its sample is lost."""
+
+    def __init__(self, name, stations, committed_mbps, price, rate):
+        self.name, self.stations = name, stations
+        self.committed_mbps, self.price = committed_mbps, price
+        self.rates = {
+            (station, start): bits
+            for column, station in enumerate(stations)
+            for row, start in enumerate(STARTS)
+            if (bits := rate(column, row)) is not None
+        }
+
+    def send(self, tokens):
+        call("PUT", f"/customers/{self.name}", {"name": "n" * 500})
+        call("PUT", f"/customers/{self.name}/contracts/{MONTH}", {
+            "stations": self.stations,
+            "committed_mbps": self.committed_mbps,
+            "monthly_fee": 4000,
+            "burst_price_per_mbps": float(self.price),
+        })
+        for station in self.stations:
+            samples = [
+                {"customer": self.name, "start": stamp(start + rng.randint(-150, 149)),
+                 "bits_per_second": self.rates[station, start]}
+                for start in STARTS if (station, start) in self.rates
+            ]
+            rng.shuffle(samples)
+            for at in range(0, len(samples), BATCH):
+                batch = samples[at:at + BATCH]
+                receipt = call("POST", "/samples", {"samples": batch}, tokens[station])
+                assert receipt == {"stored": len(batch), "duplicates": 0, "rejected": []}, receipt
+
+    def check(self, emergencies):
+        totals = {}
+        for (_, start), bits in self.rates.items():
+            totals[start] = totals.get(start, 0) + bits
+        ranked = {
+            start: total for start, total in totals.items()
+            if not any(began < start + 450 and ended > start - 150 for began, ended in emergencies)
+        }
+        free = len(STARTS) * 5 // 100
+        billed = sorted(ranked.values(), reverse=True)[free]
+        setter = min(start for start, total in ranked.items() if total == billed)
+        committed = self.committed_mbps * 10**6
+        bursts = sum(total > committed for total in ranked.values())
+        charge = Decimal(max(billed - committed, 0)) / 10**6 * Decimal(self.price)
+        charge = charge.quantize(Decimal("0.01"), ROUND_HALF_UP)
+
+        report = call("GET", f"/customers/{self.name}/months/{MONTH}")
+        assert (report["bursts_used"], report["bursts_remaining"]) == (bursts, max(free - bursts, 0))
+        assert report["lowest_possible_bill"]["total"] == 4000 + charge
+        shown = report["price_setting_interval"]
+        assert (shown["start"], shown["bits_per_second"]) == (stamp(setter), billed)
+        assert sum(sample["bits_per_second"] for sample in shown["samples"]) == billed
+        assert shown in call("GET", f"/customers/{self.name}/days/{shown['start'][:10]}")["intervals"]
+
+        missing = [
+            (station, start) for station in self.stations for start in STARTS
+            if (station, start) not in self.rates
+        ]
+        assert sum(each["count"] for each in report["missing_samples"]) == len(missing)
+        gaps = call("GET", f"/customers/{self.name}/months/{MONTH}/missing")["gaps"]
+        seconds = {stamp(start): start for start in range(FIRST, STARTS.stop + 1, 300)}
+        assert missing == [
+            (gap["station"], start) for gap in gaps
+            for start in range(seconds[gap["start"]], seconds[gap["end"]], 300)
+        ]
+
+
+def usual_rate(_column, _row):
+    return None if rng.random() < 0.2 else rng.randrange(10**9)
+
+
+accounts = [
+    Account("over", STATIONS[:3], 1000, "5.4321", usual_rate),
+    Account("within", STATIONS[:3], 2400, "5.4321", usual_rate),
+    # The most samples that a month can have, at the highest rates and price.
+    Account("c" * 64, STATIONS, 0, "10000", lambda _column, _row: 10**14 - rng.randrange(3)),
+    # The most gaps that a month can have.
+    Account("patchy", STATIONS, 10, "1", lambda _column, row: rng.randrange(10**6) if row % 2 else None),
+]
+breaks = [(FIRST - 86400, FIRST + 4000), (FIRST + 10**6, FIRST + 10**6 + 3 * 86400)]
+breaks += [(began, began + 1) for began in rng.sample(range(FIRST, STARTS.stop), 200)]
+
+server = start_server()
+try:
+    tokens = {
+        station: call("POST", "/keys", {"label": "x", "role": {"kind": "collector", "station": station}})["token"]
+        for station in STATIONS
+    }
+    for account in accounts:
+        account.send(tokens)
+    for began, ended in breaks:
+        call("POST", "/emergencies", {"start": stamp(began), "end": stamp(ended), "reason": "anchor"})
+    call("POST", f"/months/{MONTH}/close", {})
+
+    server.kill()
+    server.wait()
+    server = start_server()
+    for account in accounts:
+        account.check(breaks)
+
+    server.terminate()
+    assert server.wait(30) == 0, "the server didn't stop cleanly"
+finally:
+    server.kill()
