@@ -27,3 +27,34 @@ Each has the answer that the program gives today.
 6. Once a month is closed, my bill for it never changes.
 7. No other customer sees my traffic or my prices, and only staff and my stations' collectors can
    affect my bill.
+
+## Other rules
+- A sample that starts exactly halfway through an interval goes to the next one. So a collector
+  shouldn't poll near that point, where jitter would put two samples in one interval and none in another.
+- A station's first sample in an interval stands. The same one again is a duplicate, and any other is
+  a conflict, until an engineer discards the first.
+- A sample is refused until its five minutes are over, and an emergency until it has started. A
+  caller's clock may be a minute fast.
+- One malformed sample gets its whole batch a 400. One that's rejected doesn't hold up the others.
+- A sample is missing from five minutes after its interval ends, even during an emergency. A month can
+  be closed from then on for its last interval, however many samples are missing.
+- A contract's stations say whose samples are accepted and expected, for the whole month. Samples that
+  were accepted still count if their station is later taken off the list.
+- An emergency excuses every interval within 150 seconds of it, since alignment moves a sample that
+  far. One from 10:00 to 11:00 excuses the intervals that start from 09:55 to 11:00.
+- An emergency can't be declared, changed or withdrawn if that would alter what's excused in a closed
+  month. So after a close, a new one starts at 00:02:30 on the 1st at the earliest.
+- Customers see an emergency's times, and not its reason.
+- A burst is a ranked interval strictly above the committed rate. `bursts_used` goes on counting past
+  `free_bursts`, and `bursts_remaining` stops at 0.
+- Of ranked intervals with the billed total, the earliest is shown. It's shown while the month runs
+  too, and even if it's below the committed rate.
+- The lowest possible bill can go down only by what staff do: an emergency, a discarded sample or
+  new terms. Terms can be corrected until their month is closed, and apply to all of it.
+- Terms hold until the customer's next dated terms. Ending the service also cancels later terms.
+- Half a cent rounds up. A price with too many decimal places is refused.
+- Another customer's account gets 404, as if it didn't exist.
+- Limits: 32 stations a contract, 100 Tbps a sample or a commitment, a fee of $1 billion, and $10,000
+  for each Mbps.
+- Samples are kept for good, since a closed month's bill is worked out from them each time it's shown.
+  So a change to how bills are worked out has to leave closed months as they were.
