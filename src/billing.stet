@@ -185,6 +185,8 @@ pub proof fn lowest_bill_is_a_floor(
 
   claim bill_for(later, emergencies, terms).total >= bill_for(now, emergencies, terms).total
   claim bill_for(later, emergencies, terms).bursts >= bill_for(now, emergencies, terms).bursts
+  claim bill_for(later, emergencies, terms).bursts_remaining()
+    <= bill_for(now, emergencies, terms).bursts_remaining()
 
   bill_grows(
     now,
