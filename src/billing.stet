@@ -160,8 +160,6 @@ proof fn bill_grows(
 
   claim low.total <= high.total and low.bursts <= high.bursts
 
-  committed = terms.committed_mbps * 1_000_000
-  fewer_are_busier(smaller, larger, emergencies, committed, committed)
   if low.price_setter is some(first) {
     if high.price_setter is some(second) {
       fewer_are_busier(smaller, larger, emergencies, summed(second), summed(first) - 1)

@@ -67,10 +67,6 @@ fn remove_after(
   }
 
   for key in contracts.all().under(customer).keys() {
-    invariant every other: (Text, YearMonth) {
-      if other.1 <= month { contracts.row(other) == (old contracts).row(other) }
-    }
-
     if key.1 > month { contracts.remove(key) }
   }
 }

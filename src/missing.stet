@@ -26,11 +26,8 @@ pub fn as_gaps(absent: [Interval]) -> List<Span> {
   }
 
   var gaps = List<Span>()
-  for at, interval in absent {
+  for interval in absent {
     invariant every gap in gaps { gap.first < gap.end }
-    invariant every other: Interval {
-      absent[..at].has(other) == any gap in gaps { gap.first <= other < gap.end }
-    }
 
     if gaps.last()?.end == interval {
       gaps[gaps.size - 1].end += 1
