@@ -11,7 +11,11 @@ pub data Bill {
   total: Usd,
 }
 
-pub fn Bill.bursts_remaining(self) -> Int { max(@free_bursts - @bursts, 0) }
+pub fn Bill.bursts_remaining(self) -> Int {
+  claim if @bursts <= @free_bursts { @bursts + result == @free_bursts } else { result == 0 }
+
+  max(@free_bursts - @bursts, 0)
+}
 
 pub fn is_excused(traffic: Traffic, emergencies: [Period]) -> Bool {
   emergencies.any(period => period.excuses(traffic.interval))
@@ -62,6 +66,11 @@ pub fn bill_for(month: [Traffic], emergencies: [Period], terms: Terms) -> Bill {
   claim if result.bursts <= result.free_bursts { result.total == terms.monthly_fee }
   claim result.total >= terms.monthly_fee
 
+  // One burst more than that, and the month is billed above the committed rate.
+  claim if result.bursts > result.free_bursts {
+    result.price_setter is some(setter) and summed(setter) > terms.committed_mbps * 1_000_000
+  }
+
   free_bursts = terms.free_bursts(month.size)
   ranked = month.filter(traffic => is_ranked(traffic, emergencies))
   committed = terms.committed_bits_per_second()
@@ -74,6 +83,7 @@ pub fn bill_for(month: [Traffic], emergencies: [Period], terms: Terms) -> Bill {
   prove ranked.count(traffic => summed(traffic) > rate - 1)
     == busier_than(month, emergencies, rate - 1)
   proof fewer_are_busier(month, month, emergencies, committed, rate - 1)
+  proof fewer_are_busier(month, month, emergencies, rate, committed)
   burst_charge: Usd = if price_setter is some(setter) {
     terms.burst_charge(setter.total())
   } else {
@@ -218,4 +228,41 @@ pub proof fn emergency_traffic_is_free(
   stormy_bill = bill_for(stormy, emergencies, terms)
   bill_grows(calm, stormy, emergencies, terms, calm_bill, stormy_bill)
   bill_grows(stormy, calm, emergencies, terms, stormy_bill, calm_bill)
+}
+
+// A customer who is shown that some bursts remain can have any traffic at all in that many
+// intervals, and still pay only the fee.
+pub proof fn remaining_bursts_are_free(
+  now: [Traffic],
+  later: [Traffic],
+  emergencies: [Period],
+  terms: Terms,
+) {
+  require later.size == now.size
+
+  claim if 0 < differences(now, later) <= bill_for(now, emergencies, terms).bursts_remaining() {
+    bill_for(later, emergencies, terms).total == terms.monthly_fee
+  }
+
+  each_difference_is_one_burst(now, later, emergencies, terms.committed_mbps * 1_000_000)
+}
+
+spec fn differences(now: [Traffic], later: [Traffic]) -> Int {
+  range_list(0, now.size).count(at => now.get(at) != later.get(at))
+}
+
+proof fn each_difference_is_one_burst(
+  now: [Traffic],
+  later: [Traffic],
+  emergencies: [Period],
+  rate: Int,
+) {
+  require later.size == now.size
+
+  claim busier_than(later, emergencies, rate)
+    <= busier_than(now, emergencies, rate) + differences(now, later)
+
+  if now.size > 0 {
+    each_difference_is_one_burst(now[..now.size - 1], later[..now.size - 1], emergencies, rate)
+  }
 }
