@@ -26,7 +26,7 @@ fn is_ranked(traffic: Traffic, emergencies: [Period]) -> Bool {
   not traffic.samples.is_empty() and not is_excused(traffic, emergencies)
 }
 
-// The next four are the claims' own words, and share no code with what they check.
+// The next five are the claims' own words, and share no code with what they check.
 spec fn summed(traffic: Traffic) -> Int { traffic.samples.sum(sample => sample.bits_per_second) }
 
 spec fn counts(traffic: Traffic, emergencies: [Period]) -> Bool {
@@ -37,16 +37,24 @@ spec fn busier_than(month: [Traffic], emergencies: [Period], rate: Int) -> Int {
   month.count(traffic => counts(traffic, emergencies) and summed(traffic) > rate)
 }
 
+spec fn earliest_at(month: [Traffic], emergencies: [Period], rate: Int) -> Traffic? {
+  month
+    .filter(traffic => counts(traffic, emergencies))
+    .first_where(traffic => summed(traffic) == rate)
+}
+
 spec fn is_right(bill: Bill, month: [Traffic], emergencies: [Period], terms: Terms) -> Bool {
   bill.free_bursts == month.size * terms.free_burst_percent.units / 10_000
     and bill.bursts == busier_than(month, emergencies, terms.committed_mbps * 1_000_000)
     and bill.total.units == terms.monthly_fee.units + bill.burst_charge.units
     and bill.burst_charge >= 0
     and if bill.price_setter is some(setter) {
-      // It's one of the month's measured intervals, outside every emergency. All that are busier
-      // are free, and there aren't enough free bursts to forgive its own total too.
+      // It's one of the month's measured intervals, outside every emergency, and the earliest of
+      // those with its total. All that are busier are free, and there aren't enough free bursts to
+      // forgive its own total too.
       month.has(setter)
         and counts(setter, emergencies)
+        and earliest_at(month, emergencies, summed(setter)) == setter
         and busier_than(month, emergencies, summed(setter)) <= bill.free_bursts
         and busier_than(month, emergencies, summed(setter) - 1) > bill.free_bursts
         and -50_000_000
@@ -73,6 +81,7 @@ pub fn bill_for(month: [Traffic], emergencies: [Period], terms: Terms) -> Bill {
 
   free_bursts = terms.free_bursts(month.size)
   ranked = month.filter(traffic => is_ranked(traffic, emergencies))
+  prove ranked == month.filter(traffic => counts(traffic, emergencies))
   committed = terms.committed_bits_per_second()
   bursts = ranked.count(traffic => traffic.total() > committed)
   prove bursts == ranked.count(traffic => summed(traffic) > committed)
@@ -82,6 +91,7 @@ pub fn bill_for(month: [Traffic], emergencies: [Period], terms: Terms) -> Bill {
   prove ranked.count(traffic => summed(traffic) > rate) == busier_than(month, emergencies, rate)
   prove ranked.count(traffic => summed(traffic) > rate - 1)
     == busier_than(month, emergencies, rate - 1)
+  prove if price_setter is not none { earliest_at(month, emergencies, rate) == price_setter }
   proof fewer_are_busier(month, month, emergencies, committed, rate - 1)
   proof fewer_are_busier(month, month, emergencies, rate, committed)
   burst_charge: Usd = if price_setter is some(setter) {
@@ -99,6 +109,7 @@ fn busiest_after(ranked: [Traffic], forgiven: Size) -> Traffic? {
   claim (result is none) == (ranked.size <= forgiven)
   claim if result is some(found) {
     ranked.has(found)
+      and ranked.first_where(traffic => summed(traffic) == summed(found)) == found
       and ranked.count(traffic => summed(traffic) > summed(found)) <= forgiven
       and ranked.count(traffic => summed(traffic) > summed(found) - 1) > forgiven
   }
@@ -206,7 +217,8 @@ pub proof fn lowest_bill_is_a_floor(
   )
 }
 
-// Two months that differ only during emergencies have the same bursts and the same bill.
+// Two months that differ only during emergencies have the same bill, with the same bursts, and the
+// same interval that sets its price.
 pub proof fn emergency_traffic_is_free(
   calm: [Traffic],
   stormy: [Traffic],
@@ -220,14 +232,83 @@ pub proof fn emergency_traffic_is_free(
         or any period in emergencies { reaches(period, calm[at].interval) })
   }
 
-  claim bill_for(stormy, emergencies, terms).total == bill_for(calm, emergencies, terms).total
-  claim bill_for(stormy, emergencies, terms).bursts_remaining()
-    == bill_for(calm, emergencies, terms).bursts_remaining()
+  claim bill_for(stormy, emergencies, terms) == bill_for(calm, emergencies, terms)
 
-  calm_bill = bill_for(calm, emergencies, terms)
-  stormy_bill = bill_for(stormy, emergencies, terms)
-  bill_grows(calm, stormy, emergencies, terms, calm_bill, stormy_bill)
-  bill_grows(stormy, calm, emergencies, terms, stormy_bill, calm_bill)
+  only_one_bill_is_right(
+    calm,
+    emergencies,
+    bill_for(calm, emergencies, terms),
+    stormy,
+    emergencies,
+    bill_for(stormy, emergencies, terms),
+    terms,
+  )
+}
+
+// Holds if the same intervals count in both months, and have the same samples.
+spec fn count_alike(
+  month: [Traffic],
+  emergencies: [Period],
+  other: [Traffic],
+  other_emergencies: [Period],
+) -> Bool {
+  month.size == other.size and every at in 0..month.size {
+    counts(month[at], emergencies) == counts(other[at], other_emergencies)
+      and if counts(month[at], emergencies) { month[at] == other[at] }
+  }
+}
+
+// `is_right` leaves no choice, so code that meets it can't change a bill.
+proof fn only_one_bill_is_right(
+  month: [Traffic],
+  emergencies: [Period],
+  bill: Bill,
+  other: [Traffic],
+  other_emergencies: [Period],
+  other_bill: Bill,
+  terms: Terms,
+) {
+  require count_alike(month, emergencies, other, other_emergencies)
+  require is_right(bill, month, emergencies, terms)
+  require is_right(other_bill, other, other_emergencies, terms)
+
+  claim bill == other_bill
+
+  ranked_alike(month, emergencies, other, other_emergencies, terms.committed_mbps * 1_000_000)
+  spec rate = if bill.price_setter is some(setter) { summed(setter) } else { 0 }
+  spec other_rate = if other_bill.price_setter is some(setter) { summed(setter) } else { 0 }
+  ranked_alike(month, emergencies, other, other_emergencies, rate)
+  ranked_alike(month, emergencies, other, other_emergencies, rate - 1)
+  ranked_alike(month, emergencies, other, other_emergencies, other_rate - 1)
+  prove (bill.price_setter is none) == (other_bill.price_setter is none)
+  fewer_are_busier(other, other, other_emergencies, other_rate, rate - 1)
+  fewer_are_busier(other, other, other_emergencies, rate, other_rate - 1)
+  prove rate == other_rate
+  prove earliest_at(month, emergencies, rate) == earliest_at(other, other_emergencies, rate)
+  prove bill.price_setter == other_bill.price_setter
+}
+
+proof fn ranked_alike(
+  month: [Traffic],
+  emergencies: [Period],
+  other: [Traffic],
+  other_emergencies: [Period],
+  rate: Int,
+) {
+  require count_alike(month, emergencies, other, other_emergencies)
+
+  claim month.filter(traffic => counts(traffic, emergencies))
+    == other.filter(traffic => counts(traffic, other_emergencies))
+  claim busier_than(month, emergencies, rate) == busier_than(other, other_emergencies, rate)
+  claim busier_than(month, emergencies, rate)
+    <= month.count(traffic => counts(traffic, emergencies))
+  claim month.count(traffic => counts(traffic, emergencies))
+    == other.count(traffic => counts(traffic, other_emergencies))
+
+  if month.size > 0 {
+    last = month.size - 1
+    ranked_alike(month[..last], emergencies, other[..last], other_emergencies, rate)
+  }
 }
 
 // A customer who is shown that some bursts remain can have any traffic at all in that many
