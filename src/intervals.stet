@@ -40,17 +40,45 @@ pub data Span { first: Interval, end: Interval }
 pub fn Span.size(self) -> Int { max(Int(@end - @first), 0) }
 
 pub fn of_day(day: Date) -> Span {
+  claim Int(result.first) == 288 * time.epoch_day(day) and result.end == result.first + 288
+
   first = containing(day.start_of_day())
   Span { first, end: first + 288 }
 }
 
 pub fn of_month(month: YearMonth) -> Span {
+  // It runs from midnight on the 1st, for all of the month's days.
+  claim Int(result.first) == 288 * time.epoch_day(month.first_day())
+  claim Int(result.end) == Int(result.first) + 288 * time.days_in_month(month.year, month.month)
+
   Span { first: of_day(month.first_day()).first, end: of_day(month.last_day()).end }
+}
+
+// An interval is in just one month's span, which is that of the date on which it starts.
+pub proof fn months_follow_the_calendar(month: YearMonth, date: Date, interval: Interval) {
+  require of_day(date).first <= interval < of_day(date).end
+
+  claim (of_month(month).first <= interval < of_month(month).end) == (date.year_month() == month)
+
+  time.epoch_day_is_monotonic(date, month.first_day())
+  time.epoch_day_is_monotonic(month.last_day(), date)
+}
+
+pub proof fn months_end_in_order(month: YearMonth, later: YearMonth) {
+  claim if month <= later { of_month(month).end <= of_month(later).end }
+
+  time.epoch_day_is_monotonic(later.last_day(), month.last_day())
 }
 
 // Returns the first interval whose samples aren't due yet. They're due once the next interval is
 // over too, since a sample may end 150 seconds after its own does, and then has to be sent.
-pub fn first_not_due(now: Moment) -> Interval { containing(now) - 1 }
+pub fn first_not_due(now: Moment) -> Interval {
+  claim every interval: Interval {
+    (interval < result) == ((Int(interval) * 300 + 600) * 1_000_000 <= now.micros())
+  }
+
+  containing(now) - 1
+}
 
 // A caller's clock may be up to a minute ahead of ours.
 pub fn is_future(moment: Moment, now: Moment) -> Bool { moment > now + 1m }

@@ -7,7 +7,7 @@ import ./intervals { Interval, Span }
 import ./names { Label }
 import ./pricing { Terms }
 import ./roles { Role }
-import ./traffic { Period, Sample, Traffic }
+import ./traffic { reaches, Period, Sample, Traffic }
 
 pub data Customer { name: Label }
 
@@ -58,17 +58,92 @@ pub fn State.closed_part(self, emergency: Emergency?) -> Span? {
   (try emergency).period.excused_before(intervals.of_month(try @closed_through).end)
 }
 
+// The customer has a contract that's dated `from`, and it's their latest by `month`.
+pub spec fn State.is_in_force(self, customer: Str, from: YearMonth, month: YearMonth) -> Bool {
+  from <= month and @contracts.row((customer, from)) is not none and every later: YearMonth {
+    if from < later <= month { @contracts.row((customer, later)) is none }
+  }
+}
+
+// These are the terms of the contract in force. They're none if no contract is dated that early.
+pub spec fn State.has_terms(self, customer: Str, month: YearMonth, terms: Terms?) -> Bool {
+  (any from: YearMonth {
+    @is_in_force(customer, from, month) and @contracts.row((customer, from)) == Contract { terms }
+  })
+    or terms is none and every from: YearMonth {
+      if from <= month { @contracts.row((customer, from)) is none }
+    }
+}
+
+pub spec fn State.samples_at(self, customer: Str, interval: Interval) -> [Sample] {
+  if @traffic.row((customer, interval)) is some(measured) { measured.samples } else { [] }
+}
+
+// The list has each of the span's intervals in order, with just the customer's saved samples.
+pub spec fn State.has_traffic(self, customer: Str, span: Span, list: [Traffic]) -> Bool {
+  list.size == max(Int(span.end) - Int(span.first), 0) and every at, traffic in list {
+    Int(traffic.interval) == Int(span.first) + at
+      and traffic.samples == @samples_at(customer, traffic.interval)
+  }
+}
+
+pub spec fn State.excuses(self, interval: Interval) -> Bool {
+  any id: Text {
+    @emergencies.row(id) is some(emergency) and reaches(emergency.period, interval)
+  }
+}
+
+// Within the span, these periods excuse just what the saved emergencies do.
+pub spec fn State.has_excuses(self, span: Span, periods: [Period]) -> Bool {
+  every interval: Interval {
+    if span.first <= interval < span.end {
+      @excuses(interval) == any period in periods { reaches(period, interval) }
+    }
+  }
+}
+
 // Returns none if the customer has no service in that month.
 pub fn State.terms_in(self, customer: Str, month: YearMonth) -> Terms? {
-  latest = @contracts.all().under(customer).through((customer, month)).reversed().limit(1).values()
-  (try latest.first()).terms
+  claim @has_terms(customer, month, result)
+
+  // A proof can't follow `through` on a month, so this steps over any later contracts.
+  for row in @contracts.all().under(customer).reversed() {
+    invariant every dated: YearMonth {
+      if dated <= month and @contracts.row((customer, dated)) is not none {
+        _rest.rows_left().get((customer, dated)) is not none
+      }
+    }
+
+    (_, from) = row.key()
+    if from <= month {
+      prove @is_in_force(customer, from, month)
+      return row.value().terms
+    }
+  }
+
+  none
 }
 
 // Returns each of the span's intervals in order, with whatever samples the customer has in it.
 pub fn State.traffic_in(self, customer: Str, span: Span) -> List<Traffic> {
+  claim @has_traffic(customer, span, result)
+
   var found =
     List.filled_by(span.size(), at => Traffic { interval: span.first + Interval(at), samples: [] })
   for row in @traffic.all().from((customer, span.first)).before((customer, span.end)) {
+    invariant found.size == span.size()
+    invariant every key: (Text, Interval) {
+      if _rest.rows_left().get(key) is some(measured) {
+        key.0 == customer and span.first <= key.1 < span.end and @traffic.row(key) == measured
+      }
+    }
+
+    invariant every at, traffic in found {
+      Int(traffic.interval) == Int(span.first) + at
+        and (_rest.rows_left().get((customer, traffic.interval)) is not none
+          or traffic.samples == @samples_at(customer, traffic.interval))
+    }
+
     found[Int(row.key().1 - span.first)].samples = row.value().samples
   }
 
@@ -77,10 +152,25 @@ pub fn State.traffic_in(self, customer: Str, span: Span) -> List<Traffic> {
 
 // Returns the times of the emergencies that excuse any of the span's intervals.
 pub fn State.emergencies_in(self, span: Span) -> List<Period> {
-  @emergencies.all()
-    .values()
-    .map(emergency => emergency.period)
+  claim @has_excuses(span, result)
+  claim result == @emergencies.entries()
+    .map(((_, emergency)) => emergency.period)
     .filter(period => period.touches(span))
+
+  saved = @emergencies.all().values()
+  prove every emergency in saved {
+    any id: Text { @emergencies.row(id) == emergency }
+  }
+
+  prove every id: Text {
+    if @emergencies.row(id) is some(emergency) { saved.has(emergency) }
+  }
+
+  prove every interval: Interval {
+    @excuses(interval) == any emergency in saved { reaches(emergency.period, interval) }
+  }
+
+  saved.map(emergency => emergency.period).filter(period => period.touches(span))
 }
 
 pub State is saved_state.Stored {

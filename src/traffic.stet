@@ -30,6 +30,13 @@ pub fn Period.touches(self, span: Span) -> Bool {
     if span.first <= interval < span.end and reaches(self, interval) { result }
   }
 
+  // It's true only if the emergency starts early enough for the span's last interval, and ends late
+  // enough for its first.
+  claim if result {
+    @start.micros() < (Int(span.end) * 300 + 150) * 1_000_000
+      and if @end is some(end) { end.micros() > (Int(span.first) * 300 - 150) * 1_000_000 }
+  }
+
   earliest = span.first.micros() - intervals.max_shift_micros
   latest = span.end.micros() + intervals.max_shift_micros
   if @end is some(end) and end.micros() <= earliest { return false }
