@@ -18,6 +18,8 @@ pub fn Bill.bursts_remaining(self) -> Int {
 }
 
 pub fn is_excused(traffic: Traffic, emergencies: [Period]) -> Bool {
+  claim result == any period in emergencies { reaches(period, traffic.interval) }
+
   emergencies.any(period => period.excuses(traffic.interval))
 }
 
@@ -27,7 +29,9 @@ fn is_ranked(traffic: Traffic, emergencies: [Period]) -> Bool {
 }
 
 // The next five are the claims' own words, and share no code with what they check.
-spec fn summed(traffic: Traffic) -> Int { traffic.samples.sum(sample => sample.bits_per_second) }
+pub spec fn summed(traffic: Traffic) -> Int {
+  traffic.samples.sum(sample => sample.bits_per_second)
+}
 
 spec fn counts(traffic: Traffic, emergencies: [Period]) -> Bool {
   traffic.samples.size > 0 and every period in emergencies { not reaches(period, traffic.interval) }
@@ -43,7 +47,7 @@ spec fn earliest_at(month: [Traffic], emergencies: [Period], rate: Int) -> Traff
     .first_where(traffic => summed(traffic) == rate)
 }
 
-spec fn is_right(bill: Bill, month: [Traffic], emergencies: [Period], terms: Terms) -> Bool {
+pub spec fn is_right(bill: Bill, month: [Traffic], emergencies: [Period], terms: Terms) -> Bool {
   bill.free_bursts == month.size * terms.free_burst_percent.units / 10_000
     and bill.bursts == busier_than(month, emergencies, terms.committed_mbps * 1_000_000)
     and bill.total.units == terms.monthly_fee.units + bill.burst_charge.units

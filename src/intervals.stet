@@ -29,7 +29,11 @@ pub fn containing(moment: Moment) -> Interval {
 // Returns the last interval that starts no later than this many microseconds after 1970 began.
 pub fn at_or_before(micros: Int) -> Interval { Interval(micros.floor_div(length_micros)) }
 
-pub fn Interval.start(self) -> Moment { Moment.from_seconds(Int(self) * 300) }
+pub fn Interval.start(self) -> Moment {
+  claim result.micros() == Int(self) * 300_000_000
+
+  Moment.from_seconds(Int(self) * 300)
+}
 
 // When it starts, in microseconds since 1970.
 pub fn Interval.micros(self) -> Int { Int(self) * length_micros }

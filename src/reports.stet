@@ -5,12 +5,12 @@ import time { Date, YearMonth }
 import server/http { Request }
 import server/verbs { Verbs }
 import ./access { User, Viewer }
-import ./billing
+import ./billing { is_right, summed, Bill }
 import ./intervals
 import ./missing
 import ./pricing { Terms, Usd }
 import ./state { database, State }
-import ./traffic { Period, Traffic }
+import ./traffic { reaches, Period, Traffic }
 
 pub fn add_routes(edit router: http.Router<User>) {
   // A month at many stations can take more than the usual CPU time, and then gives way to others.
@@ -64,11 +64,68 @@ fn show_current_month(viewer: Viewer, request: Request) -> Report {
 }
 
 fn show_month(viewer: Viewer, request: Request, month: YearMonth) -> Report {
+  claim before report(_, whose, which, _) { whose == viewer.customer and which == month }
+
   now = Clock.now()
   database.read(request, state => report(state, viewer.customer, month, now))
 }
 
+// The customer exists, and has service in that month.
+spec fn is_served(state: State, customer: Str, month: YearMonth) -> Bool {
+  state.customers.row(customer) is not none and not state.has_terms(customer, month, none)
+}
+
+// The view has the interval's time, its samples and their total, and no rate if there are none.
+spec fn shows_interval(view: IntervalView, traffic: Traffic) -> Bool {
+  view.start.micros() == Int(traffic.interval) * 300_000_000
+    and (view.bits_per_second is none) == (traffic.samples.size == 0)
+    and (if view.bits_per_second is some(total) { total == summed(traffic) })
+    and view.samples.size == traffic.samples.size
+    and every at, sample in traffic.samples {
+      view.samples[at].station == sample.station
+        and view.samples[at].start == sample.start
+        and view.samples[at].bits_per_second == sample.bits_per_second
+    }
+}
+
+spec fn shows_bill(shown: Report, bill: Bill) -> Bool {
+  shown.free_bursts == bill.free_bursts
+    and shown.bursts_used == bill.bursts
+    and shown.bursts_remaining == max(bill.free_bursts - bill.bursts, 0)
+    and shown.lowest_possible_bill.monthly_fee == shown.terms.monthly_fee
+    and shown.lowest_possible_bill.burst_charge == bill.burst_charge
+    and shown.lowest_possible_bill.total == bill.total
+    and match (shown.price_setting_interval, bill.price_setter) {
+      (some(view), some(setter)) => shows_interval(view, setter) and not view.is_emergency
+      (none, none) => true
+      else => false
+    }
+}
+
+// The report shows the right bill for what's saved of this customer's month.
+spec fn is_billed(shown: Report, state: State, customer: Str, month: YearMonth) -> Bool {
+  span = intervals.of_month(month)
+  state.has_terms(customer, month, shown.terms) and any traffic: List<Traffic> {
+    any periods: List<Period> {
+      any bill: Bill {
+        state.has_traffic(customer, span, traffic)
+          and state.has_excuses(span, periods)
+          and is_right(bill, traffic, periods, shown.terms)
+          and shows_bill(shown, bill)
+      }
+    }
+  }
+}
+
 fn report(state: State, customer: Str, month: YearMonth, now: Moment) -> Report {
+  claim succeeds == is_served(state, customer, month)
+  claim if succeeds { is_billed(result, state, customer, month) }
+  claim if succeeds {
+    result.customer == customer
+      and result.month == month
+      and (result.status is :closed) == (state.closed_through is some(last) and month <= last)
+  }
+
   terms = terms_for(state, customer, month)
   span = intervals.of_month(month)
   traffic = state.traffic_in(customer, span)
@@ -135,6 +192,9 @@ fn show_day(viewer: Viewer, request: Request, day: Date) -> Day {
 }
 
 fn terms_for(state: State, customer: Str, month: YearMonth) -> Terms {
+  claim succeeds == is_served(state, customer, month)
+  claim if succeeds { state.has_terms(customer, month, result) }
+
   if not state.customers.has(customer) { fail error.not_found() }
   state.terms_in(customer, month)
     else fail error.new(404, "There is no contract for that month.", code: "no_contract")
@@ -147,6 +207,9 @@ fn status_of(state: State, month: YearMonth, now: Moment) -> Status {
 }
 
 fn view_of(traffic: Traffic, periods: [Period]) -> IntervalView {
+  claim shows_interval(result, traffic)
+  claim result.is_emergency == any period in periods { reaches(period, traffic.interval) }
+
   IntervalView {
     start: traffic.interval.start(),
     bits_per_second: if traffic.samples.is_empty() { none } else { traffic.total() },
