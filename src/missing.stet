@@ -2,16 +2,20 @@
 import ./intervals { Interval, Span }
 import ./traffic { Traffic }
 
+pub spec fn is_missing(station: Str, traffic: Traffic, not_due: Interval) -> Bool {
+  traffic.interval < not_due and every sample in traffic.samples { sample.station != station }
+}
+
 // Returns the intervals before `not_due` that have no sample from this station.
 pub fn intervals_without(station: Str, month: [Traffic], not_due: Interval) -> List<Interval> {
   // Every missing sample is reported, and nothing else is.
   claim every interval: Interval {
     result.has(interval) == any traffic in month {
-      traffic.interval == interval
-        and interval < not_due
-        and every sample in traffic.samples { sample.station != station }
+      traffic.interval == interval and is_missing(station, traffic, not_due)
     }
   }
+
+  claim result.size == month.count(traffic => is_missing(station, traffic, not_due))
 
   month
     .filter(traffic => traffic.interval < not_due)
@@ -24,6 +28,8 @@ pub fn as_gaps(absent: [Interval]) -> List<Span> {
   claim every interval: Interval {
     absent.has(interval) == any gap in result { gap.first <= interval < gap.end }
   }
+
+  claim every gap in result { gap.first < gap.end }
 
   var gaps = List<Span>()
   for interval in absent {

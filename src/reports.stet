@@ -6,8 +6,9 @@ import server/http { Request }
 import server/verbs { Verbs }
 import ./access { User, Viewer }
 import ./billing { is_right, summed, Bill }
-import ./intervals
-import ./missing
+import ./intervals { Interval, Span }
+import ./missing { is_missing }
+import ./names { StationId }
 import ./pricing { Terms, Usd }
 import ./state { database, State }
 import ./traffic { reaches, Period, Traffic }
@@ -117,9 +118,24 @@ spec fn is_billed(shown: Report, state: State, customer: Str, month: YearMonth) 
   }
 }
 
+// For each of the contract's stations, the report counts the intervals that are due and have no
+// saved sample.
+spec fn counts_missing(shown: Report, state: State, not_due: Interval) -> Bool {
+  any traffic: List<Traffic> {
+    state.has_traffic(shown.customer, intervals.of_month(shown.month), traffic)
+      and shown.missing_samples.size == shown.terms.stations.size
+      and every at, station in shown.terms.stations {
+        shown.missing_samples[at].station == station
+          and shown.missing_samples[at].count
+            == traffic.count(each => is_missing(station, each, not_due))
+      }
+  }
+}
+
 fn report(state: State, customer: Str, month: YearMonth, now: Moment) -> Report {
   claim succeeds == is_served(state, customer, month)
   claim if succeeds { is_billed(result, state, customer, month) }
+  claim if succeeds { counts_missing(result, state, intervals.first_not_due(now)) }
   claim if succeeds {
     result.customer == customer
       and result.month == month
@@ -157,38 +173,122 @@ data Gap { station: Text, start: Moment, end: Moment, count: Int }
 data Gaps is Json { gaps: List<Gap> }
 
 fn show_missing(viewer: Viewer, request: Request, month: YearMonth) -> Gaps {
-  not_due = intervals.first_not_due(Clock.now())
-  database.read(request, state => {
-    terms = terms_for(state, viewer.customer, month)
-    traffic = state.traffic_in(viewer.customer, intervals.of_month(month))
-    var gaps = List<Gap>()
-    for station in terms.stations {
-      for gap in missing.as_gaps(missing.intervals_without(station, traffic, not_due)) {
-        gaps.push(Gap {
-          station,
-          start: gap.first.start(),
-          end: gap.end.start(),
-          count: gap.size(),
-        })
-      }
-    }
+  claim before gaps_in(_, whose, which, _) { whose == viewer.customer and which == month }
 
-    Gaps { gaps }
-  })
+  not_due = intervals.first_not_due(Clock.now())
+  database.read(request, state => gaps_in(state, viewer.customer, month, not_due))
+}
+
+spec fn covers(gaps: [Gap], station: Str, interval: Interval) -> Bool {
+  any gap in gaps {
+    gap.station == station and gap.start.micros() <= Int(interval) * 300_000_000 < gap.end.micros()
+  }
+}
+
+// The gaps cover just the samples that these stations owe by now, and that aren't saved.
+spec fn are_gaps(
+  gaps: [Gap],
+  state: State,
+  customer: Str,
+  stations: [StationId],
+  span: Span,
+  not_due: Interval,
+) -> Bool {
+  every station: StationId {
+    every interval: Interval {
+      covers(gaps, station, interval)
+        == (stations.has(station)
+          and span.first <= interval < span.end
+          and interval < not_due
+          and every sample in state.samples_at(customer, interval) { sample.station != station })
+    }
+  }
+}
+
+fn gaps_in(state: State, customer: Str, month: YearMonth, not_due: Interval) -> Gaps {
+  claim succeeds == is_served(state, customer, month)
+  claim if succeeds {
+    any terms: Terms {
+      state.has_terms(customer, month, terms)
+        and are_gaps(
+          result.gaps,
+          state,
+          customer,
+          terms.stations,
+          intervals.of_month(month),
+          not_due,
+        )
+    }
+  }
+
+  terms = terms_for(state, customer, month)
+  span = intervals.of_month(month)
+  traffic = state.traffic_in(customer, span)
+  gaps = all_gaps(terms.stations, traffic, not_due)
+  prove every interval: Interval {
+    if span.first <= interval < span.end {
+      traffic[Int(interval) - Int(span.first)].interval == interval
+    }
+  }
+
+  prove are_gaps(gaps, state, customer, terms.stations, span, not_due)
+  Gaps { gaps }
+}
+
+fn all_gaps(stations: [StationId], month: [Traffic], not_due: Interval) -> List<Gap> {
+  claim every station: StationId {
+    every interval: Interval {
+      covers(result, station, interval)
+        == (stations.has(station) and any traffic in month {
+          traffic.interval == interval and is_missing(station, traffic, not_due)
+        })
+    }
+  }
+
+  stations.flat_map(station => gaps_at(station, month, not_due))
+}
+
+fn gaps_at(station: Str, month: [Traffic], not_due: Interval) -> List<Gap> {
+  claim every gap in result {
+    gap.station == station and gap.start.micros() + gap.count * 300_000_000 == gap.end.micros()
+  }
+
+  claim every interval: Interval {
+    covers(result, station, interval) == any traffic in month {
+      traffic.interval == interval and is_missing(station, traffic, not_due)
+    }
+  }
+
+  missing.as_gaps(missing.intervals_without(station, month, not_due))
+    .map(gap => Gap { station, start: gap.first.start(), end: gap.end.start(), count: gap.size() })
 }
 
 data Day is Json { intervals: List<IntervalView> }
 
 // Shows all that a bill is made from, so that a customer can check it.
 fn show_day(viewer: Viewer, request: Request, day: Date) -> Day {
-  database.read(request, state => {
-    _ = terms_for(state, viewer.customer, day.year_month())
-    span = intervals.of_day(day)
-    periods = state.emergencies_in(span)
-    Day {
-      intervals: state.traffic_in(viewer.customer, span).map(traffic => view_of(traffic, periods)),
+  claim before day_of(_, whose, which) { whose == viewer.customer and which == day }
+
+  database.read(request, state => day_of(state, viewer.customer, day))
+}
+
+fn day_of(state: State, customer: Str, day: Date) -> Day {
+  claim succeeds == is_served(state, customer, day.year_month())
+  claim if succeeds {
+    any traffic: List<Traffic> {
+      state.has_traffic(customer, intervals.of_day(day), traffic)
+        and result.intervals.size == traffic.size
+        and every at, view in result.intervals {
+          shows_interval(view, traffic[at])
+            and view.is_emergency == state.excuses(traffic[at].interval)
+        }
     }
-  })
+  }
+
+  _ = terms_for(state, customer, day.year_month())
+  span = intervals.of_day(day)
+  periods = state.emergencies_in(span)
+  Day { intervals: state.traffic_in(customer, span).map(traffic => view_of(traffic, periods)) }
 }
 
 fn terms_for(state: State, customer: Str, month: YearMonth) -> Terms {
