@@ -78,11 +78,11 @@ fn discard(
 ) -> Response {
   interval = intervals.nearest(start)
   database.write(request, caller.by, (state, _) => {
-    samples = error.found(state.traffic.get((customer, interval))).samples
-    others = samples.filter(sample => sample.station != station)
-    if others.size == samples.size { fail error.not_found() }
+    var samples = error.found(state.traffic.get((customer, interval))).samples
+    at = error.found(samples.find_where(sample => sample.station == station))
     if not state.is_open(interval) { fail closing.refusal() }
-    state.traffic.put((customer, interval), Measured { samples: others })
+    _ = samples.remove(at)
+    state.traffic.put((customer, interval), Measured { samples })
     http.empty(204)
   })
 }

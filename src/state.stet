@@ -19,6 +19,16 @@ pub data Contract { terms: Terms? }
 pub data Measured { samples: List<Sample> }
   where every at in 1..@samples.size { @samples[at - 1].station < @samples[at].station }
 
+// Returns whether every sample in `part` is in `whole` too.
+fn has_all(whole: Measured?, part: Measured?) -> Bool {
+  measured = part else return true
+  measured.samples.all(sample => has_sample(whole, sample))
+}
+
+fn has_sample(row: Measured?, sample: Sample) -> Bool {
+  row is some(measured) and measured.samples.has(sample)
+}
+
 // An emergency applies to every customer.
 pub data Emergency { period: Period, reason: Label }
 
@@ -180,12 +190,31 @@ pub State is saved_state.Stored {
     if @keys.find(it => it.hash, hash) is none { fail error.new(401, code: "key_revoked") }
   }
 
-  // A bill isn't stored, but is worked out from terms, samples and emergencies. So these rules are
-  // what makes a closed month's bill final.
   fn rules(before: State, after: State, edit tx: Tx) {
     // A new table won't compile until it's listed here.
     State { contracts, traffic, emergencies, closed_through: _, customers: _, keys: _ } = after
 
+    // A change only adds samples, unless it's a discard, which removes one and adds none. So to
+    // replace a sample takes two changes, and nothing can drop samples as a side effect.
+    only_adds = traffic.all_changes(before.traffic, (_, was, now) => has_all(now, was))
+    none_lost = only_adds
+      or traffic.all_changes(before.traffic, (_, was, now) => has_all(was, now))
+        and traffic.total_change(before.traffic, measured => measured.samples.size) == -1
+    kept_stored = tx.keeps_rule("a sample stays as it is until it's discarded", none_lost)
+    proved require kept_stored
+
+    are_aligned = traffic.all_changes(before.traffic, ((_, interval), was, now) => {
+      measured = now else return true
+      measured.samples.all(sample => {
+        intervals.nearest(sample.start) == interval or has_sample(was, sample)
+      })
+    })
+
+    kept_aligned = tx.keeps_rule("a sample is filed under its nearest interval", are_aligned)
+    proved require kept_aligned
+
+    // A bill isn't stored, but is worked out from terms, samples and emergencies. So these rules
+    // are what makes a closed month's bill final.
     stays_closed = if before.closed_through is some(month) { after.is_closed(month) } else { true }
     kept_closed = tx.keeps_rule("a closed month is never reopened", stays_closed)
     proved require kept_closed

@@ -21,6 +21,7 @@ test "terms hold until the customer's next contract" {
 fn is_allowed(change: fn(edit State)) -> Bool {
   var before = State { closed_through: month("2027-02") }
   before.emergencies.put("ongoing", emergency("02-20T00:00:00", none))
+  file_under(edit before, "03-01T08:00:00", [kingston(), nassau()])
   var after = copy before, tx = saved_state.fake_tx("admin:root", Moment.epoch())
   change(edit after)
   saved_state.run_rules(before, after, edit tx)
@@ -34,6 +35,56 @@ fn emergency(start: Str, end: Str?) -> Emergency {
     period: Period { start: at(start), end: end.map(text => at(text)) },
     reason: "anchor",
   }
+}
+
+fn sample(station: names.StationId, start: Str) -> Sample {
+  Sample { station, start: at(start), bits_per_second: 70 }
+}
+
+fn kingston() -> Sample { sample("kingston", "03-01T08:00:00") }
+fn nassau() -> Sample { sample("nassau", "03-01T08:00:03") }
+
+fn key_at(start: Str) -> (Text, Interval) { ("reef", intervals.containing(at(start))) }
+
+fn file_under(edit state: State, start: Str, take samples: List<Sample>) {
+  state.traffic.put(key_at(start), Measured { samples })
+}
+
+test "a sample stays as it is until it's discarded" {
+  (eight, castries) = ("03-01T08:00:00", sample("castries", "03-01T08:00:00"))
+  expect is_allowed(state => file_under(edit state, eight, [castries, kingston(), nassau()]))
+  expect is_allowed(state => file_under(edit state, eight, [kingston()]))
+
+  for samples in [
+    List<Sample>(),
+    [kingston(), Sample { ..nassau(), bits_per_second: 71 }],
+    [kingston(), sample("nassau", "03-01T08:00:04")],
+    [castries],
+    [castries, kingston()],
+  ] {
+    expect not is_allowed(state => file_under(edit state, eight, samples))
+  }
+
+  expect not is_allowed(state => state.traffic.remove(key_at(eight)))
+  expect not is_allowed(state => {
+    file_under(edit state, eight, [])
+    state.traffic.put(("palm", key_at(eight).1), Measured { samples: [nassau()] })
+  })
+}
+
+test "a sample is filed under its nearest interval" {
+  for (start, allowed) in [
+    ("06:57:29", false),
+    ("06:57:30", true),
+    ("07:02:29", true),
+    ("07:02:30", false),
+  ] {
+    samples: List<Sample> = [sample("nassau", "03-01T{start}")]
+    expect is_allowed(state => file_under(edit state, "03-01T07:00:00", samples)) == allowed
+  }
+
+  // That also stops it from being counted twice.
+  expect not is_allowed(state => file_under(edit state, "03-01T08:05:00", [nassau()]))
 }
 
 test "a closed month is never reopened" {
