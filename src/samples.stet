@@ -6,8 +6,9 @@ import server/http { Request, Response }
 import server/verbs { Verbs }
 import ./access { Collector, Engineer, User }
 import ./closing
-import ./intervals
-import ./names { CustomerId }
+import ./intervals { Interval }
+import ./names { CustomerId, StationId }
+import ./pricing { Terms }
 import ./state { database, Measured, State }
 import ./traffic { BitsPerSecond, Sample }
 
@@ -31,24 +32,106 @@ type Outcome = stored | duplicate | refused(Refusal)
 data Rejected { index: Int, reason: Refusal }
 data Receipt is Json { stored: Int = 0, duplicates: Int = 0, rejected: List<Rejected> = [] }
 
-// One refused sample doesn't hold up the rest, which may be other customers'.
 fn receive(collector: Collector, request: Request, sent: Batch) -> Response {
   database.write(request, collector.by, (state, tx) => {
-    var receipt = Receipt {}
-    for index, Reading { customer, start, bits_per_second } in sent.samples {
-      sample = Sample { station: collector.station, start, bits_per_second }
-      match record(edit state, customer, sample, tx.now) {
-        :stored => receipt.stored += 1
-        :duplicate => receipt.duplicates += 1
-        :refused(reason) => receipt.rejected.push(Rejected { index, reason })
-      }
-    }
-
-    http.json_of(200, receipt)
+    http.json_of(200, record_all(edit state, collector.station, sent.samples, tx.now))
   })
 }
 
+spec fn is_saved(state: State, customer: Str, sample: Sample) -> Bool {
+  state.samples_at(customer, intervals.nearest(sample.start)).has(sample)
+}
+
+spec fn Reading.sent_by(self, station: StationId) -> Sample {
+  Sample { station, start: @start, bits_per_second: @bits_per_second }
+}
+
+spec fn only_gains(state: State, before: State, station: StationId, readings: [Reading]) -> Bool {
+  every customer: Text {
+    every interval: Interval {
+      every sample in state.samples_at(customer, interval) {
+        before.samples_at(customer, interval).has(sample) or any reading in readings {
+          reading.customer == customer and reading.sent_by(station) == sample
+        }
+      }
+    }
+  }
+}
+
+// One refused sample doesn't hold up the rest, which may be other customers'.
+fn record_all(edit state: State, station: StationId, readings: [Reading], now: Moment) -> Receipt {
+  // Every sample that the receipt doesn't list as rejected is saved, just as it was sent.
+  claim every index, reading in readings {
+    is_saved(state, reading.customer, reading.sent_by(station))
+      or any each in result.rejected { each.index == index }
+  }
+
+  // None is rejected that could still be stored.
+  claim every reading in readings {
+    not is_welcome(state, reading.customer, reading.sent_by(station), now)
+  }
+
+  // No sample is invented: each that's new to the store is one that was sent.
+  claim only_gains(state, old state, station, readings)
+
+  claim result.stored + result.duplicates + result.rejected.size == readings.size
+
+  var receipt = Receipt {}
+  for index, Reading { customer, start, bits_per_second } in readings {
+    invariant every done in 0..index {
+      is_saved(state, readings[done].customer, readings[done].sent_by(station))
+        or any each in receipt.rejected { each.index == done }
+    }
+
+    invariant every done in 0..index {
+      not is_welcome(state, readings[done].customer, readings[done].sent_by(station), now)
+    }
+
+    invariant only_gains(state, old state, station, readings)
+    invariant receipt.stored + receipt.duplicates + receipt.rejected.size == index
+
+    match record(edit state, customer, Sample { station, start, bits_per_second }, now) {
+      :stored => receipt.stored += 1
+      :duplicate => receipt.duplicates += 1
+      :refused(reason) => receipt.rejected.push(Rejected { index, reason })
+    }
+  }
+
+  receipt
+}
+
+// Its five minutes are over, give or take a minute, and it's the first from its station for an
+// interval that's open, and in which the customer's contract has that station.
+spec fn is_welcome(state: State, customer: Str, sample: Sample, now: Moment) -> Bool {
+  interval = intervals.nearest(sample.start)
+  sample.start + 5m <= now + 1m
+    and (every other in state.samples_at(customer, interval) { other.station != sample.station })
+    and state.is_open(interval)
+    and any terms: Terms {
+      state.has_terms(customer, time.date(interval.start()).year_month(), terms)
+        and terms.stations.has(sample.station)
+    }
+}
+
 fn record(edit state: State, customer: Str, take sample: Sample, now: Moment) -> Outcome {
+  claim (result is :stored) == is_welcome(old state, customer, old sample, now)
+  claim result is :refused(_) or is_saved(state, customer, old sample)
+  claim result is :stored or identical(state, old state)
+
+  // It saves no other sample, and loses none.
+  claim every whose: Text {
+    every interval: Interval {
+      every other: Sample {
+        state.samples_at(whose, interval).has(other)
+          == ((old state).samples_at(whose, interval).has(other)
+            or result is :stored
+              and whose == customer
+              and interval == intervals.nearest(other.start)
+              and other == old sample)
+      }
+    }
+  }
+
   if intervals.is_future(sample.start + intervals.length, now) { return :refused(:not_finished) }
 
   interval = intervals.nearest(sample.start)
