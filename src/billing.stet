@@ -263,7 +263,7 @@ spec fn count_alike(
 }
 
 // `is_right` leaves no choice, so code that meets it can't change a bill.
-proof fn only_one_bill_is_right(
+pub proof fn only_one_bill_is_right(
   month: [Traffic],
   emergencies: [Period],
   bill: Bill,

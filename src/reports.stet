@@ -1,4 +1,6 @@
 // The routes that show a customer their month.
+part finality
+
 import error
 import json { Json }
 import time { Date, YearMonth }
@@ -103,15 +105,27 @@ spec fn shows_bill(shown: Report, bill: Bill) -> Bool {
     }
 }
 
-// The report shows the right bill for what's saved of this customer's month.
+// `traffic` and `periods` are what's saved of this customer's month, and this is their bill.
+spec fn is_bill_of(
+  bill: Bill,
+  state: State,
+  customer: Str,
+  month: YearMonth,
+  traffic: [Traffic],
+  periods: [Period],
+  terms: Terms,
+) -> Bool {
+  state.has_traffic(customer, intervals.of_month(month), traffic)
+    and state.has_excuses(intervals.of_month(month), periods)
+    and is_right(bill, traffic, periods, terms)
+}
+
+// The report shows the right bill for what's saved.
 spec fn is_billed(shown: Report, state: State, customer: Str, month: YearMonth) -> Bool {
-  span = intervals.of_month(month)
   state.has_terms(customer, month, shown.terms) and any traffic: List<Traffic> {
     any periods: List<Period> {
       any bill: Bill {
-        state.has_traffic(customer, span, traffic)
-          and state.has_excuses(span, periods)
-          and is_right(bill, traffic, periods, shown.terms)
+        is_bill_of(bill, state, customer, month, traffic, periods, shown.terms)
           and shows_bill(shown, bill)
       }
     }

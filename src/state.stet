@@ -97,10 +97,12 @@ pub spec fn State.has_traffic(self, customer: Str, span: Span, list: [Traffic]) 
   }
 }
 
+spec fn State.is_excused_by(self, id: Str, interval: Interval) -> Bool {
+  @emergencies.row(id) is some(emergency) and reaches(emergency.period, interval)
+}
+
 pub spec fn State.excuses(self, interval: Interval) -> Bool {
-  any id: Text {
-    @emergencies.row(id) is some(emergency) and reaches(emergency.period, interval)
-  }
+  any id: Text { @is_excused_by(id, interval) }
 }
 
 // Within the span, these periods excuse just what the saved emergencies do.
@@ -183,6 +185,38 @@ pub fn State.emergencies_in(self, span: Span) -> List<Period> {
   saved.map(emergency => emergency.period).filter(period => period.touches(span))
 }
 
+// All that a bill is made from is as it was `before`, in each month that was closed then.
+pub spec fn State.keeps_closed_months(self, before: State) -> Bool {
+  (if before.closed_through is some(month) { @is_closed(month) })
+    and (every id: Text {
+      if before.customers.row(id) is not none { @customers.row(id) is not none }
+    })
+    and (every key: (Text, YearMonth) {
+      if before.is_closed(key.1) { @contracts.row(key) == before.contracts.row(key) }
+    })
+    and (every key: (Text, Interval) {
+      if not before.is_open(key.1) { @traffic.row(key) == before.traffic.row(key) }
+    })
+    and every id: Text {
+      every interval: Interval {
+        if not before.is_open(interval) {
+          @is_excused_by(id, interval) == before.is_excused_by(id, interval)
+        }
+      }
+    }
+}
+
+// Each change keeps the closed months, so any number of changes do.
+pub proof fn closed_months_stay_kept(first: State, second: State, third: State) {
+  require second.keeps_closed_months(first), third.keeps_closed_months(second)
+
+  claim third.keeps_closed_months(first)
+
+  if first.closed_through is some(month) {
+    if second.closed_through is some(later) { intervals.months_end_in_order(month, later) }
+  }
+}
+
 pub State is saved_state.Stored {
   // A key may be revoked while a request that used it is waiting for its turn.
   fn check_caller(self, user: saved_state.AppUser, _now: Moment) {
@@ -192,7 +226,7 @@ pub State is saved_state.Stored {
 
   fn rules(before: State, after: State, edit tx: Tx) {
     // A new table won't compile until it's listed here.
-    State { contracts, traffic, emergencies, closed_through: _, customers: _, keys: _ } = after
+    State { customers, contracts, traffic, emergencies, closed_through: _, keys: _ } = after
 
     // A change only adds samples, unless it's a discard, which removes one and adds none. So to
     // replace a sample takes two changes, and nothing can drop samples as a side effect.
@@ -235,5 +269,15 @@ pub State is saved_state.Stored {
 
     kept_excuses = tx.keeps_rule("what's excused in a closed month never changes", excuses_are_open)
     proved require kept_excuses
+
+    // Their closed bills would go with them.
+    customers_stay = customers.all_changes(before.customers, (_, _, now) => now is not none)
+    kept_customers = tx.keeps_rule("a customer is never removed", customers_stay)
+    proved require kept_customers
+
+    // This is what src/finality.stet starts from.
+    if not tx.skips_proof {
+      proved require after.keeps_closed_months(before)
+    }
   }
 }

@@ -21,6 +21,7 @@ test "terms hold until the customer's next contract" {
 fn is_allowed(change: fn(edit State)) -> Bool {
   var before = State { closed_through: month("2027-02") }
   before.emergencies.put("ongoing", emergency("02-20T00:00:00", none))
+  before.customers.put("reef", Customer { name: "Reef" })
   file_under(edit before, "03-01T08:00:00", [kingston(), nassau()])
   var after = copy before, tx = saved_state.fake_tx("admin:root", Moment.epoch())
   change(edit after)
@@ -117,4 +118,10 @@ test "what's excused in a closed month never changes" {
   for (start, allowed) in [("03-01T00:02:29", false), ("03-01T00:02:30", true)] {
     expect is_allowed(state => state.emergencies.put("new", emergency(start, none))) == allowed
   }
+}
+
+test "a customer is never removed" {
+  expect is_allowed(state => state.customers.put("reef", Customer { name: "Reef Networks" }))
+  expect is_allowed(state => state.customers.put("palm", Customer { name: "Palm" }))
+  expect not is_allowed(state => state.customers.remove("reef"))
 }

@@ -1,0 +1,103 @@
+// Proves what can change the bill in a report, by making the report from two states. Nothing calls
+// this code.
+part of reports
+
+spec fn have_same_bill(first: Report, second: Report) -> Bool {
+  first.terms == second.terms
+    and first.free_bursts == second.free_bursts
+    and first.bursts_used == second.bursts_used
+    and first.bursts_remaining == second.bursts_remaining
+    and first.lowest_possible_bill == second.lowest_possible_bill
+    and first.price_setting_interval == second.price_setting_interval
+}
+
+// Once a month is closed, its bill is still shown after any changes, and is the same in every part.
+// `State.rules` proves `keeps_closed_months` of every change.
+pub fn closed_bill_never_changes(
+  before: State,
+  after: State,
+  customer: Str,
+  month: YearMonth,
+  earlier: Moment,
+  later: Moment,
+) -> ProofOnly<Bool> fails nothing {
+  claim result
+
+  spec is_final = before.is_closed(month) and after.keeps_closed_months(before)
+  first = report(before, customer, month, earlier) catch _ { return proof_only(true) }
+  span = intervals.of_month(month)
+  (traffic, periods) = (before.traffic_in(customer, span), before.emergencies_in(span))
+  bill = billing.bill_for(traffic, periods, first.terms)
+  proof shows_the_right_bill(first, before, customer, month, traffic, periods, bill)
+  proof closed_month_is_kept(before, after, customer, month, first.terms, traffic, periods)
+  proof terms_are_unique(after, customer, month, first.terms, none)
+
+  second = report(after, customer, month, later) catch _ { return proof_only(not is_final) }
+  proof terms_are_unique(after, customer, month, first.terms, second.terms)
+  proof shows_the_right_bill(second, after, customer, month, traffic, periods, bill)
+  proof one_way_to_show(first, second, bill)
+  proof_only(if is_final { second.status is :closed and have_same_bill(first, second) })
+}
+
+proof fn closed_month_is_kept(
+  before: State,
+  after: State,
+  customer: Str,
+  month: YearMonth,
+  terms: Terms,
+  traffic: [Traffic],
+  periods: [Period],
+) {
+  require before.has_terms(customer, month, terms)
+  require before.has_traffic(customer, intervals.of_month(month), traffic)
+  require before.has_excuses(intervals.of_month(month), periods)
+
+  claim if before.is_closed(month) and after.keeps_closed_months(before) {
+    after.has_terms(customer, month, terms)
+      and after.has_traffic(customer, intervals.of_month(month), traffic)
+      and after.has_excuses(intervals.of_month(month), periods)
+  }
+
+  if before.closed_through is some(last) { intervals.months_end_in_order(month, last) }
+}
+
+proof fn terms_are_unique(state: State, customer: Str, month: YearMonth, a: Terms?, b: Terms?) {
+  claim if state.has_terms(customer, month, a) and state.has_terms(customer, month, b) { a == b }
+}
+
+// `is_billed` says that a report shows some right bill. There's only one, so it shows this one.
+proof fn shows_the_right_bill(
+  shown: Report,
+  state: State,
+  customer: Str,
+  month: YearMonth,
+  traffic: [Traffic],
+  periods: [Period],
+  bill: Bill,
+) {
+  require is_billed(shown, state, customer, month)
+
+  claim if is_bill_of(bill, state, customer, month, traffic, periods, shown.terms) {
+    shows_bill(shown, bill)
+  }
+
+  if is_bill_of(bill, state, customer, month, traffic, periods, shown.terms) {
+    prove every other: List<Traffic> {
+      every others: List<Period> {
+        every other_bill: Bill {
+          if is_bill_of(other_bill, state, customer, month, other, others, shown.terms) {
+            other_bill == bill
+          }
+        }
+      }
+    } by {
+      billing.only_one_bill_is_right(traffic, periods, bill, other, others, other_bill, shown.terms)
+    }
+  }
+}
+
+proof fn one_way_to_show(first: Report, second: Report, bill: Bill) {
+  claim if shows_bill(first, bill) and shows_bill(second, bill) and first.terms == second.terms {
+    have_same_bill(first, second)
+  }
+}
