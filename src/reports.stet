@@ -1,5 +1,5 @@
 // The routes that show a customer their month.
-part finality
+part bill_proofs
 
 import error
 import json { Json }
@@ -13,7 +13,7 @@ import ./missing { is_missing }
 import ./names { StationId }
 import ./pricing { Terms, Usd }
 import ./state { database, State }
-import ./traffic { reaches, Period, Traffic }
+import ./traffic { reaches, Period, Sample, Traffic }
 
 pub fn add_routes(edit router: http.Router<User>) {
   // A month at many stations can take more than the usual CPU time, and then gives way to others.

@@ -185,6 +185,22 @@ pub fn State.emergencies_in(self, span: Span) -> List<Period> {
   saved.map(emergency => emergency.period).filter(period => period.touches(span))
 }
 
+pub spec fn State.differs_only_in_traffic(self, other: State) -> Bool {
+  identical(self, State { ..other, traffic: @traffic })
+}
+
+pub spec fn State.is_aligned(self) -> Bool {
+  every customer: Text {
+    every interval: Interval {
+      every sample in @samples_at(customer, interval) {
+        intervals.nearest(sample.start) == interval
+      }
+    }
+  }
+}
+
+pub proof fn new_state_is_aligned() { claim State {}.is_aligned() }
+
 // All that a bill is made from is as it was `before`, in each month that was closed then.
 pub spec fn State.keeps_closed_months(self, before: State) -> Bool {
   (if before.closed_through is some(month) { @is_closed(month) })
@@ -275,9 +291,10 @@ pub State is saved_state.Stored {
     kept_customers = tx.keeps_rule("a customer is never removed", customers_stay)
     proved require kept_customers
 
-    // This is what src/finality.stet starts from.
+    // src/bill_proofs.stet starts from these.
     if not tx.skips_proof {
       proved require after.keeps_closed_months(before)
+      proved require if before.is_aligned() { after.is_aligned() }
     }
   }
 }

@@ -61,6 +61,78 @@ proof fn closed_month_is_kept(
   if before.closed_through is some(last) { intervals.months_end_in_order(month, last) }
 }
 
+// Some moment of the sample's five minutes is in a saved emergency.
+spec fn is_in_emergency(state: State, sample: Sample) -> Bool {
+  any id: Text {
+    any moment: Moment {
+      state.emergencies.row(id) is some(emergency)
+        and sample.start.micros() <= moment.micros() < sample.start.micros() + 300_000_000
+        and emergency.period.start <= moment
+        and if emergency.period.end is some(end) { moment < end }
+    }
+  }
+}
+
+// The customer's samples differ only in intervals that have one from an emergency, in either state.
+spec fn differ_in_emergencies(calm: State, stormy: State, customer: Str) -> Bool {
+  every interval: Interval {
+    calm.samples_at(customer, interval) == stormy.samples_at(customer, interval)
+      or (any sample in calm.samples_at(customer, interval) { is_in_emergency(calm, sample) })
+      or any sample in stormy.samples_at(customer, interval) { is_in_emergency(stormy, sample) }
+  }
+}
+
+// Adding, changing or removing samples that overlap an emergency changes no part of a bill.
+// `State.rules` proves that every change keeps `is_aligned` true.
+pub fn emergency_samples_change_no_bill(
+  calm: State,
+  stormy: State,
+  customer: Str,
+  month: YearMonth,
+  now: Moment,
+) -> ProofOnly<Bool> fails nothing {
+  claim result
+
+  spec applies = calm.is_aligned()
+    and stormy.is_aligned()
+    and stormy.differs_only_in_traffic(calm)
+    and differ_in_emergencies(calm, stormy, customer)
+  first = report(calm, customer, month, now) catch _ { return proof_only(true) }
+  second = report(stormy, customer, month, now) catch _ { return proof_only(not applies) }
+  proof terms_are_unique(calm, customer, month, first.terms, second.terms)
+
+  span = intervals.of_month(month)
+  periods = calm.emergencies_in(span)
+  (quiet, busy) = (calm.traffic_in(customer, span), stormy.traffic_in(customer, span))
+  bill = billing.bill_for(quiet, periods, first.terms)
+  busy_bill = billing.bill_for(busy, periods, first.terms)
+  proof differences_are_excused(calm, stormy, customer)
+  prove if applies {
+    stormy.has_excuses(span, periods) and first.terms == second.terms
+  }
+
+  prove if applies { busy_bill == bill } by {
+    billing.emergency_traffic_is_free(quiet, busy, periods, first.terms)
+  }
+
+  proof shows_the_right_bill(first, calm, customer, month, quiet, periods, bill)
+  proof shows_the_right_bill(second, stormy, customer, month, busy, periods, busy_bill)
+  proof one_way_to_show(first, second, bill)
+  proof_only(if applies { have_same_bill(first, second) })
+}
+
+proof fn differences_are_excused(calm: State, stormy: State, customer: Str) {
+  claim if calm.is_aligned()
+      and stormy.is_aligned()
+      and stormy.differs_only_in_traffic(calm)
+      and differ_in_emergencies(calm, stormy, customer) {
+    every interval: Interval {
+      calm.samples_at(customer, interval) == stormy.samples_at(customer, interval)
+        or calm.excuses(interval)
+    }
+  }
+}
+
 proof fn terms_are_unique(state: State, customer: Str, month: YearMonth, a: Terms?, b: Terms?) {
   claim if state.has_terms(customer, month, a) and state.has_terms(customer, month, b) { a == b }
 }
