@@ -133,6 +133,94 @@ proof fn differences_are_excused(calm: State, stormy: State, customer: Str) {
   }
 }
 
+// Whatever samples are added, the lowest possible bill doesn't go down, and no burst is given back.
+// `samples.record_all` proves `only_adds_samples_to` of every batch.
+pub fn more_samples_never_lower_a_bill(
+  before: State,
+  after: State,
+  customer: Str,
+  month: YearMonth,
+  earlier: Moment,
+  later: Moment,
+) -> ProofOnly<Bool> fails nothing {
+  claim result
+
+  spec applies = after.only_adds_samples_to(before)
+  first = report(before, customer, month, earlier) catch _ { return proof_only(true) }
+  second = report(after, customer, month, later) catch _ { return proof_only(not applies) }
+  proof terms_are_unique(before, customer, month, first.terms, second.terms)
+
+  span = intervals.of_month(month)
+  periods = before.emergencies_in(span)
+  (fewer, more) = (before.traffic_in(customer, span), after.traffic_in(customer, span))
+  low = billing.bill_for(fewer, periods, first.terms)
+  high = billing.bill_for(more, periods, first.terms)
+  prove if applies {
+    after.has_excuses(span, periods) and first.terms == second.terms
+  }
+
+  prove every at in 0..fewer.size {
+    if applies {
+      more[at].samples.size >= fewer[at].samples.size and summed(more[at]) >= summed(fewer[at])
+    }
+  } by {
+    interval_grows(before, after, customer, fewer[at], more[at])
+  }
+
+  prove if applies { high.total >= low.total and high.bursts >= low.bursts } by {
+    billing.lowest_bill_is_a_floor(fewer, more, periods, first.terms)
+  }
+
+  proof shows_the_right_bill(first, before, customer, month, fewer, periods, low)
+  proof shows_the_right_bill(second, after, customer, month, more, periods, high)
+  proof_only(
+    if applies {
+      second.lowest_possible_bill.total >= first.lowest_possible_bill.total
+        and second.bursts_remaining <= first.bursts_remaining
+    }
+  )
+}
+
+proof fn interval_grows(before: State, after: State, customer: Str, fewer: Traffic, more: Traffic) {
+  require after.only_adds_samples_to(before), more.interval == fewer.interval
+  require fewer.samples == before.samples_at(customer, fewer.interval)
+  require more.samples == after.samples_at(customer, more.interval)
+
+  claim more.samples.size >= fewer.samples.size and summed(more) >= summed(fewer)
+
+  prove every at in 1..fewer.samples.size {
+    fewer.samples[at - 1].station < fewer.samples[at].station
+  }
+
+  stations_rise(fewer.samples)
+  part_is_smaller(fewer.samples, more.samples)
+}
+
+proof fn stations_rise(samples: [Sample]) {
+  require every at in 1..samples.size { samples[at - 1].station < samples[at].station }
+
+  claim every j in 0..samples.size {
+    every i in 0..j { samples[i].station < samples[j].station }
+  }
+
+  if samples.size > 0 { stations_rise(samples[..samples.size - 1]) }
+}
+
+proof fn part_is_smaller(few: [Sample], all: [Sample]) {
+  require every j in 0..few.size {
+    every i in 0..j { few[i] != few[j] }
+  }
+
+  require every sample in few { all.has(sample) }
+
+  claim few.size <= all.size
+  claim few.sum(sample => sample.bits_per_second) <= all.sum(sample => sample.bits_per_second)
+
+  if few.last() is some(last) {
+    if all.find(last) is some(at) { part_is_smaller(few[..few.size - 1], all.without(at)) }
+  }
+}
+
 proof fn terms_are_unique(state: State, customer: Str, month: YearMonth, a: Terms?, b: Terms?) {
   claim if state.has_terms(customer, month, a) and state.has_terms(customer, month, b) { a == b }
 }

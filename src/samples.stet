@@ -46,7 +46,8 @@ spec fn Reading.sent_by(self, station: StationId) -> Sample {
   Sample { station, start: @start, bits_per_second: @bits_per_second }
 }
 
-spec fn only_gains(state: State, before: State, station: StationId, readings: [Reading]) -> Bool {
+// Each sample that wasn't there `before` is one of the readings.
+spec fn were_sent(state: State, before: State, station: StationId, readings: [Reading]) -> Bool {
   every customer: Text {
     every interval: Interval {
       every sample in state.samples_at(customer, interval) {
@@ -71,8 +72,9 @@ fn record_all(edit state: State, station: StationId, readings: [Reading], now: M
     not is_welcome(state, reading.customer, reading.sent_by(station), now)
   }
 
-  // No sample is invented: each that's new to the store is one that was sent.
-  claim only_gains(state, old state, station, readings)
+  // No sample is lost or invented: each that's new to the store is one that was sent.
+  claim state.only_adds_samples_to(old state)
+  claim were_sent(state, old state, station, readings)
 
   claim result.stored + result.duplicates + result.rejected.size == readings.size
 
@@ -87,7 +89,8 @@ fn record_all(edit state: State, station: StationId, readings: [Reading], now: M
       not is_welcome(state, readings[done].customer, readings[done].sent_by(station), now)
     }
 
-    invariant only_gains(state, old state, station, readings)
+    invariant state.only_adds_samples_to(old state)
+    invariant were_sent(state, old state, station, readings)
     invariant receipt.stored + receipt.duplicates + receipt.rejected.size == index
 
     match record(edit state, customer, Sample { station, start, bits_per_second }, now) {

@@ -189,6 +189,17 @@ pub spec fn State.differs_only_in_traffic(self, other: State) -> Bool {
   identical(self, State { ..other, traffic: @traffic })
 }
 
+// It has every sample that was there `before`, and nothing but its samples has changed.
+pub spec fn State.only_adds_samples_to(self, before: State) -> Bool {
+  @differs_only_in_traffic(before) and every customer: Text {
+    every interval: Interval {
+      every sample in before.samples_at(customer, interval) {
+        @samples_at(customer, interval).has(sample)
+      }
+    }
+  }
+}
+
 pub spec fn State.is_aligned(self) -> Bool {
   every customer: Text {
     every interval: Interval {
