@@ -1,5 +1,5 @@
 // The routes that show a customer their month.
-part bill_proofs
+part bill_proofs, privacy_proofs
 
 import error
 import json { Json }

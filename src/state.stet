@@ -105,6 +105,10 @@ pub spec fn State.excuses(self, interval: Interval) -> Bool {
   any id: Text { @is_excused_by(id, interval) }
 }
 
+pub spec fn State.emergency_times(self) -> [Period] {
+  @emergencies.entries().map(((_, emergency)) => emergency.period)
+}
+
 // Within the span, these periods excuse just what the saved emergencies do.
 pub spec fn State.has_excuses(self, span: Span, periods: [Period]) -> Bool {
   every interval: Interval {
@@ -165,9 +169,7 @@ pub fn State.traffic_in(self, customer: Str, span: Span) -> List<Traffic> {
 // Returns the times of the emergencies that excuse any of the span's intervals.
 pub fn State.emergencies_in(self, span: Span) -> List<Period> {
   claim @has_excuses(span, result)
-  claim result == @emergencies.entries()
-    .map(((_, emergency)) => emergency.period)
-    .filter(period => period.touches(span))
+  claim result == @emergency_times().filter(period => period.touches(span))
 
   saved = @emergencies.all().values()
   prove every emergency in saved {

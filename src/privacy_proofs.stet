@@ -1,0 +1,112 @@
+// Proves that a customer's reports give away nothing that's hidden from them. Nothing calls this
+// code.
+part of reports
+
+// The states may differ in any way in other customers' names, terms and traffic, in which other
+// customers there are, in the keys, and in the emergencies' reasons.
+spec fn look_alike(one: State, other: State, customer: Str) -> Bool {
+  one.closed_through == other.closed_through
+    and one.customers.row(customer) == other.customers.row(customer)
+    and (every from: YearMonth {
+      one.contracts.row((customer, from)) == other.contracts.row((customer, from))
+    })
+    and (every interval: Interval {
+      one.traffic.row((customer, interval)) == other.traffic.row((customer, interval))
+    })
+    and one.emergency_times() == other.emergency_times()
+}
+
+type Outcome<T> = replied(T) | refused(error.Error)
+
+inline fn outcome<T>(reply: fn() -> T fails error.Error) -> Outcome<T> {
+  :replied(reply() catch refusal { return :refused(refusal) })
+}
+
+// In two such states, a customer gets the same reply, or the same refusal. Each route in
+// src/reports.stet needs one of these.
+pub fn hidden_data_changes_no_report(
+  one: State,
+  other: State,
+  customer: Str,
+  month: YearMonth,
+  now: Moment,
+) -> ProofOnly<Bool> fails nothing {
+  claim result
+
+  proof lookups_agree(one, other, customer, month, intervals.of_month(month))
+  first = outcome(() => report(one, customer, month, now))
+  second = outcome(() => report(other, customer, month, now))
+  spec alike = look_alike(one, other, customer)
+  prove if alike { (first is :replied(_)) == (second is :replied(_)) }
+  prove if alike and first is :replied(a) and second is :replied(b) { a.terms == b.terms }
+  prove if alike and first is :replied(a) and second is :replied(b) { a.status == b.status }
+  prove if alike and first is :replied(a) and second is :replied(b) {
+    a.emergencies == b.emergencies
+  }
+
+  prove if alike and first is :replied(a) and second is :replied(b) {
+    a.missing_samples == b.missing_samples
+  }
+
+  prove if alike and first is :replied(a) and second is :replied(b) {
+    a.bursts_used == b.bursts_used
+  }
+
+  prove if alike and first is :replied(a) and second is :replied(b) {
+    a.lowest_possible_bill == b.lowest_possible_bill
+  }
+
+  prove if alike and first is :replied(a) and second is :replied(b) {
+    a.price_setting_interval == b.price_setting_interval
+  }
+
+  prove if alike and first is :refused(_) { identical(first, second) }
+  proof_only(if look_alike(one, other, customer) { identical(first, second) })
+}
+
+pub fn hidden_data_changes_no_gap(
+  one: State,
+  other: State,
+  customer: Str,
+  month: YearMonth,
+  not_due: Interval,
+) -> ProofOnly<Bool> fails nothing {
+  claim result
+
+  proof lookups_agree(one, other, customer, month, intervals.of_month(month))
+  first = outcome(() => gaps_in(one, customer, month, not_due))
+  second = outcome(() => gaps_in(other, customer, month, not_due))
+  proof_only(if look_alike(one, other, customer) { identical(first, second) })
+}
+
+pub fn hidden_data_changes_no_day(
+  one: State,
+  other: State,
+  customer: Str,
+  day: Date,
+) -> ProofOnly<Bool> fails nothing {
+  claim result
+
+  proof lookups_agree(one, other, customer, day.year_month(), intervals.of_day(day))
+  first = outcome(() => day_of(one, customer, day))
+  second = outcome(() => day_of(other, customer, day))
+  proof_only(if look_alike(one, other, customer) { identical(first, second) })
+}
+
+proof fn lookups_agree(one: State, other: State, customer: Str, month: YearMonth, span: Span) {
+  claim if look_alike(one, other, customer) {
+    every a: Terms? {
+      every b: Terms? {
+        if one.has_terms(customer, month, a) and other.has_terms(customer, month, b) { a == b }
+      }
+    }
+  }
+
+  claim if look_alike(one, other, customer) {
+    every a: List<Traffic> {
+      every b: List<Traffic> {
+        if one.has_traffic(customer, span, a) and other.has_traffic(customer, span, b) { a == b }
+      }
+    }
+  }
+}
