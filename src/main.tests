@@ -1,12 +1,13 @@
 // These tests find every route by themselves, including any that's added later.
 import server/access_test { Customer }
 import server/request_search
-import server/scenarios
+import server/scenarios { TestClient, anonymous }
+import server/two_worlds
 import ./pricing { Terms }
 import ./roles { OfCustomer }
 import ./scene {
-  admin, cable_break, collector_at, engineer, issue_key, send, sign_up, signed_in_as, usual_terms,
-  with_server,
+  add_customer, admin, cable_break, collector_at, engineer, issue_key, send, set_terms, sign_up,
+  signed_in_as, usual_terms, with_server,
 }
 
 // Makes a customer with some traffic, and sends the requests that can't be guessed.
@@ -68,11 +69,65 @@ test "an account's terms and traffic are shown only to its customer and to staff
     ] {
       path = "/customers/reef/{page}"
       expect owner.get(path).status() == 200 and staff.get(path).status() == 200
-      expect scenarios.anonymous().get(path).status() == 401
+      expect anonymous().get(path).status() == 401
       for outsider in outsiders {
         expect outsider.get(path).status() == 404
         expect outsider.get(path).body == outsider.get("/customers/nobody/{page}").body
       }
     }
+  })
+}
+
+// Reef and Palm have traffic in the same interval of January. Returns Palm's client.
+//
+// Reef's service ends there, and its pages aren't listed below. two_worlds stops at its limit on a
+// message's size if the secret's owner is sent many long replies, as for a day's intervals.
+fn set_up_neighbors() -> TestClient {
+  nassau = collector_at("nassau")
+  for customer in ["palm", "reef"] {
+    add_customer(customer)
+    _ = set_terms(customer, "2027-01", usual_terms(0))
+    expect send(nassau, customer, [("01-10T01:00:00", 170)]).int_at("stored") == 1
+  }
+
+  _ = admin().delete("/customers/reef/contracts/2027-02")
+  signed_in_as("palm")
+}
+
+// two_worlds guesses its own requests too, but may miss the month and the day that have traffic.
+const palms_pages: List<Text> = [
+  "/customers/palm/months/2027-01", "/customers/palm/months/2027-01/missing",
+  "/customers/palm/days/2027-01-10",
+]
+
+test "a customer can't tell anything about another's traffic or prices" with scenarios {
+  set_time_limit(5m)
+  two_worlds.run(with_server, worlds => {
+    (palm, kingston) = (set_up_neighbors(), collector_at("kingston"))
+    _ = worlds.secretly(owner: signed_in_as("reef"), outsiders: [palm], () => {
+      _ = send(kingston, "reef", [("01-10T01:00:00", 900), ("01-10T02:00:00", 900)])
+      set_terms("reef", "2027-01", Terms {
+        ..usual_terms(),
+        monthly_fee: 9,
+        burst_price_per_mbps: 7,
+      })
+    })
+
+    worlds.also_get(palms_pages)
+  })
+}
+
+test "a customer can't tell an emergency's reason" with scenarios {
+  set_time_limit(5m)
+  two_worlds.run(with_server, worlds => {
+    (palm, staff) = (set_up_neighbors(), engineer())
+    anchor = cable_break("01-10T01:00:00", none)
+    _ = worlds.secretly_either(
+      owner: staff,
+      outsiders: [palm],
+      () => staff.post("/emergencies", anchor),
+      () => staff.post("/emergencies", anchor.replace("anchor", "Reef flooded the link")),
+    )
+    worlds.also_get(palms_pages)
   })
 }
