@@ -3,6 +3,7 @@ import server/access_test { Customer }
 import server/request_search
 import server/scenarios { TestClient, anonymous }
 import server/two_worlds
+import ./names { StationId }
 import ./pricing { Terms }
 import ./roles { OfCustomer }
 import ./scene {
@@ -13,8 +14,10 @@ import ./scene {
 // Makes a customer with some traffic, and sends the requests that can't be guessed.
 fn set_up_customer(name: Str) -> Customer {
   // A leak is recognized by the customer's name, so they have a station that's named after them.
-  sign_up(name, Terms { ..usual_terms(0), stations: ["nassau", name] })
-  _ = send(collector_at(name), name, [("02-10T00:00:00", 20)])
+  // It isn't just their name, which any reply may repeat from the path.
+  landing: StationId = "{name}-landing"
+  sign_up(name, Terms { ..usual_terms(0), stations: ["nassau", landing] })
+  _ = send(collector_at(landing), name, [("02-10T00:00:00", 20)])
   (nassau, staff) = (collector_at("nassau"), engineer())
   _ = send(nassau, name, [
     ("02-10T00:00:00", 150),
@@ -58,7 +61,7 @@ test "no sequence of requests breaks a rule" (seed: request_search.Seed) with sc
   request_search.run(with_server, seed, set_up_customer)
 }
 
-// The test above can't tell whose these replies are, since staff wrote all that's in them.
+// An outsider also can't tell whether the account exists.
 test "an account's terms and traffic are shown only to its customer and to staff" with scenarios {
   with_server(() => {
     for customer in ["reef", "palm"] { sign_up(customer) }
