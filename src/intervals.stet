@@ -58,6 +58,8 @@ pub fn of_month(month: YearMonth) -> Span {
   Span { first: of_day(month.first_day()).first, end: of_day(month.last_day()).end }
 }
 
+pub fn Interval.month(self) -> YearMonth { time.date(@start()).year_month() }
+
 // An interval is in just one month's span, which is that of the date on which it starts.
 pub proof fn months_follow_the_calendar(month: YearMonth, date: Date, interval: Interval) {
   require of_day(date).first <= interval < of_day(date).end

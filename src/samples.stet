@@ -1,7 +1,6 @@
 // The routes by which collectors send samples, and engineers discard wrong ones.
 import error
 import json { Json }
-import time
 import server/http { Request, Response }
 import server/verbs { Verbs }
 import ./access { Collector, Engineer, User }
@@ -111,8 +110,7 @@ spec fn is_welcome(state: State, customer: Str, sample: Sample, now: Moment) -> 
     and (every other in state.samples_at(customer, interval) { other.station != sample.station })
     and state.is_open(interval)
     and any terms: Terms {
-      state.has_terms(customer, time.date(interval.start()).year_month(), terms)
-        and terms.stations.has(sample.station)
+      state.has_terms(customer, interval.month(), terms) and terms.stations.has(sample.station)
     }
 }
 
@@ -144,8 +142,7 @@ fn record(edit state: State, customer: Str, take sample: Sample, now: Moment) ->
   }
 
   if not state.is_open(interval) { return :refused(:month_closed) }
-  terms = state.terms_in(customer, time.date(interval.start()).year_month())
-    else return :refused(:not_contracted)
+  terms = state.terms_in(customer, interval.month()) else return :refused(:not_contracted)
   if not terms.stations.has(sample.station) { return :refused(:not_contracted) }
 
   samples.insert(samples.partition_point(other => other.station < sample.station), sample)

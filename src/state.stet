@@ -246,6 +246,21 @@ pub proof fn closed_months_stay_kept(first: State, second: State, third: State) 
   }
 }
 
+// Returns the role of the user that a change is made for, by the name that `access.sign_in` gave
+// them.
+fn State.role_of(self, user: Str) -> Role? {
+  if user.starts_with("admin:") { return Role.admin }
+  @keys.get(try user.strip_prefix("issued:"))?.role
+}
+
+// Returns whether this is the collector at a station that the customer has in the interval's month.
+fn State.collects_for(self, role: Role?, customer: Str, interval: Interval, station: Str) -> Bool {
+  role is some(:collector(at))
+    and at.station == station
+    and @terms_in(customer, interval.month()) is some(terms)
+    and terms.stations.has(at.station)
+}
+
 pub State is saved_state.Stored {
   // A key may be revoked while a request that used it is waiting for its turn.
   fn check_caller(self, user: saved_state.AppUser, _now: Moment) {
@@ -255,7 +270,7 @@ pub State is saved_state.Stored {
 
   fn rules(before: State, after: State, edit tx: Tx) {
     // A new table won't compile until it's listed here.
-    State { customers, contracts, traffic, emergencies, closed_through: _, keys: _ } = after
+    State { customers, contracts, traffic, emergencies, keys, closed_through } = after
 
     // A change only adds samples, unless it's a discard, which removes one and adds none. So to
     // replace a sample takes two changes, and nothing can drop samples as a side effect.
@@ -303,6 +318,32 @@ pub State is saved_state.Stored {
     customers_stay = customers.all_changes(before.customers, (_, _, now) => now is not none)
     kept_customers = tx.keeps_rule("a customer is never removed", customers_stay)
     proved require kept_customers
+
+    // The last three are only checked as the server runs, since a proof can't tell who signed in.
+    role = before.role_of(tx.user_id)
+    leaves_accounts = closed_through == before.closed_through
+      and customers.all_changes(before.customers, (_, _, _) => false)
+      and contracts.all_changes(before.contracts, (_, _, _) => false)
+      and keys.all_changes(before.keys, (_, _, _) => false)
+    tx.guard_rule(
+      "only an admin changes customers, terms or keys, or closes a month",
+      role == Role.admin or leaves_accounts,
+    )
+
+    forgives_nothing = only_adds and emergencies.all_changes(before.emergencies, (_, _, _) => false)
+    tx.guard_rule(
+      "only staff change an emergency or discard a sample",
+      role is some(:admin | :engineer) or forgives_nothing,
+    )
+
+    from_collector = traffic.all_changes(before.traffic, ((customer, interval), was, now) => {
+      measured = now else return true
+      measured.samples.all(sample => {
+        has_sample(was, sample) or before.collects_for(role, customer, interval, sample.station)
+      })
+    })
+
+    tx.guard_rule("only its station's collector adds a sample, under a contract", from_collector)
 
     // src/bill_proofs.stet starts from these.
     if not tx.skips_proof {

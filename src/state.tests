@@ -1,3 +1,4 @@
+import ./roles { AtStation, OfCustomer }
 import ./scene { usual_terms }
 
 fn month(text: Str) -> YearMonth { YearMonth.parse(text) else panic("that's a month") }
@@ -16,17 +17,33 @@ test "terms hold until the customer's next contract" {
   expect state.terms_in("reef-2", month("2027-02")) is none
 }
 
-// Returns whether the rules allow this edit once February is closed. The routes never break a rule,
-// so nothing else would notice if one were weakened.
-fn is_allowed(change: fn(edit State)) -> Bool {
+const root = "admin:root"
+
+// Returns the first rule that this edit breaks once February is closed. The routes never break a
+// rule, so nothing else would notice if one were weakened.
+fn broken_rule(user: Str, change: fn(edit State)) -> Text? {
   var before = State { closed_through: month("2027-02") }
   before.emergencies.put("ongoing", emergency("02-20T00:00:00", none))
   before.customers.put("reef", Customer { name: "Reef" })
+  terms = Terms { ..usual_terms(), stations: ["castries", "kingston", "nassau"] }
+  before.contracts.put(("reef", month("2027-01")), Contract { terms })
   file_under(edit before, "03-01T08:00:00", [kingston(), nassau()])
-  var after = copy before, tx = saved_state.fake_tx("admin:root", Moment.epoch())
+  issue(edit before, "engineer", :engineer)
+  issue(edit before, "reef", :customer(OfCustomer { customer: "reef" }))
+  for station in terms.stations + ["roseau"] {
+    issue(edit before, station, :collector(AtStation { station }))
+  }
+
+  var after = copy before, tx = saved_state.fake_tx(user, Moment.epoch())
   change(edit after)
   saved_state.run_rules(before, after, edit tx)
-  tx.broken_rule is none
+  tx.broken_rule.map(rule => "{rule.text()}")
+}
+
+fn is_allowed(change: fn(edit State)) -> Bool { broken_rule(root, change) is none }
+
+fn issue(edit state: State, id: Str, take role: Role) {
+  state.keys.put(id, IssuedKey { hash: id, label: "a key", role })
 }
 
 fn at(text: Str) -> Moment { time.parse("2027-{text}Z") else panic("that's a time") }
@@ -52,8 +69,10 @@ fn file_under(edit state: State, start: Str, take samples: List<Sample>) {
 }
 
 test "a sample stays as it is until it's discarded" {
+  rule = "a sample stays as it is until it's discarded"
   (eight, castries) = ("03-01T08:00:00", sample("castries", "03-01T08:00:00"))
-  expect is_allowed(state => file_under(edit state, eight, [castries, kingston(), nassau()]))
+  all_three: List<Sample> = [castries, kingston(), nassau()]
+  expect broken_rule("issued:castries", state => file_under(edit state, eight, all_three)) is none
   expect is_allowed(state => file_under(edit state, eight, [kingston()]))
 
   for samples in [
@@ -63,29 +82,31 @@ test "a sample stays as it is until it's discarded" {
     [castries],
     [castries, kingston()],
   ] {
-    expect not is_allowed(state => file_under(edit state, eight, samples))
+    expect broken_rule(root, state => file_under(edit state, eight, samples)) == rule
   }
 
-  expect not is_allowed(state => state.traffic.remove(key_at(eight)))
-  expect not is_allowed(state => {
+  expect broken_rule(root, state => state.traffic.remove(key_at(eight))) == rule
+  expect broken_rule(root, state => {
     file_under(edit state, eight, [])
     state.traffic.put(("palm", key_at(eight).1), Measured { samples: [nassau()] })
-  })
+  }) == rule
+}
+
+// Returns the rule that's broken if this user files one sample under 07:00.
+fn filing_breaks(user: Str, station: names.StationId, start: Str) -> Text? {
+  broken_rule(user, state => file_under(edit state, "03-01T07:00:00", [sample(station, start)]))
 }
 
 test "a sample is filed under its nearest interval" {
-  for (start, allowed) in [
-    ("06:57:29", false),
-    ("06:57:30", true),
-    ("07:02:29", true),
-    ("07:02:30", false),
-  ] {
-    samples: List<Sample> = [sample("nassau", "03-01T{start}")]
-    expect is_allowed(state => file_under(edit state, "03-01T07:00:00", samples)) == allowed
+  for start in ["03-01T06:57:30", "03-01T07:02:29"] {
+    expect filing_breaks("issued:nassau", "nassau", start) is none
   }
 
-  // That also stops it from being counted twice.
-  expect not is_allowed(state => file_under(edit state, "03-01T08:05:00", [nassau()]))
+  // The last is saved already, under 08:00, so it would be counted twice.
+  for start in ["03-01T06:57:29", "03-01T07:02:30", "03-01T08:00:03"] {
+    expect filing_breaks("issued:nassau", "nassau", start)
+      == "a sample is filed under its nearest interval"
+  }
 }
 
 test "a closed month is never reopened" {
@@ -124,4 +145,42 @@ test "a customer is never removed" {
   expect is_allowed(state => state.customers.put("reef", Customer { name: "Reef Networks" }))
   expect is_allowed(state => state.customers.put("palm", Customer { name: "Palm" }))
   expect not is_allowed(state => state.customers.remove("reef"))
+}
+
+// Those who aren't staff. A job or a public route makes its changes for "".
+const outsiders: [Str; 4] = ["issued:nassau", "issued:reef", "issued:revoked", ""]
+
+test "only an admin changes customers, terms or keys, or closes a month" {
+  kind = each(0..4)
+  for user in [root, "issued:engineer"][..] + outsiders[..] {
+    broken = broken_rule(user, state => match kind {
+      0 => state.customers.put("reef", Customer { name: "Reef Networks" })
+      1 => state.contracts.put(("reef", month("2027-03")), Contract { terms: none })
+      2 => state.keys.remove("kingston")
+      else => state.closed_through = month("2027-03")
+    })
+
+    expect (broken is none) == (user == root)
+  }
+}
+
+test "only staff change an emergency or discard a sample" {
+  discards = each(false, true)
+  for user in [root, "issued:engineer"][..] + outsiders[..] {
+    broken = broken_rule(user, state => if discards {
+      file_under(edit state, "03-01T08:00:00", [kingston()])
+    } else {
+      state.emergencies.put("new", emergency("03-01T05:00:00", none))
+    })
+
+    expect (broken is none) == not outsiders.has(user)
+  }
+}
+
+test "only its station's collector adds a sample, under a contract" {
+  expect filing_breaks("issued:nassau", "nassau", "03-01T07:00:00") is none
+  expect filing_breaks("issued:roseau", "roseau", "03-01T07:00:00") is not none
+  for user in [root, "issued:engineer", "issued:kingston", "issued:reef", ""] {
+    expect filing_breaks(user, "nassau", "03-01T07:00:00") is not none
+  }
 }
