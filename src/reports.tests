@@ -96,6 +96,36 @@ test "each month has its own terms, and each customer their own traffic" {
   })
 }
 
+test "accepted samples still count once their station is taken off the contract" {
+  with_server(() => {
+    sign_up("reef", usual_terms(0))
+    (nassau, kingston) = (collector_at("nassau"), collector_at("kingston"))
+    _ = send(nassau, "reef", [("02-10T20:00:00", 80)])
+    _ = send(kingston, "reef", [("02-10T20:00:00", 70), ("02-11T20:00:00", 120)])
+    before = reef("2027-02")
+
+    nassau_only = Terms { ..usual_terms(0), stations: ["nassau"] }
+    expect set_terms("reef", "2027-02", nassau_only).status() == 200
+    after = reef("2027-02")
+    expect standing(after) == (0, "600.00") and after.int_at("bursts_used") == 2
+    expect after.json_at("price_setting_interval") == before.json_at("price_setting_interval")
+    expect admin().get("/customers/reef/days/2027-02-11").int_at("intervals.240.bits_per_second")
+      == 120_000_000
+
+    // No more are expected from it, or accepted, but one that's sent again is still acknowledged.
+    expect after.json_at("missing_samples") == `[{"station":"nassau","count":8063}]`
+    expect not reef("2027-02/missing").contains("kingston")
+    expect send(kingston, "reef", [("02-11T20:00:00", 120), ("02-12T20:00:00", 900)]).body
+      == `{"stored":0,"duplicates":1,"rejected":[{"index":1,"reason":"not_contracted"}]}`
+
+    // They outlast the end of the service too, in case that was a mistake.
+    expect admin().delete("/customers/reef/contracts/2027-02").status() == 204
+    expect reef("2027-02").text_at("error") == "no_contract"
+    _ = set_terms("reef", "2027-02", nassau_only)
+    expect reef("2027-02").body == after.body
+  })
+}
+
 test "samples that are due and haven't come are reported, until they come" {
   with_server(() => {
     sign_up_reef()
