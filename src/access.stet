@@ -37,6 +37,8 @@ pub check Admin { pub by: SignedIn<User> }
 pub Admin is verbs.Caller<User> {
   checks = ["admin"]
   fn admit(take by: SignedIn<User>, _given: (), edit _tx: NoDatabase) -> Admin {
+    claim succeeds == (old by.id.role is :admin)
+
     if by.id.role is not :admin { fail error.forbidden() }
     Admin { by }
   }
@@ -48,6 +50,8 @@ pub check Engineer { pub by: SignedIn<User> }
 pub Engineer is verbs.Caller<User> {
   checks = ["engineer"]
   fn admit(take by: SignedIn<User>, _given: (), edit _tx: NoDatabase) -> Engineer {
+    claim succeeds == (old by.id.role is :admin | :engineer)
+
     if not by.id.role.may_engineer() { fail error.forbidden() }
     Engineer { by }
   }
@@ -59,6 +63,12 @@ pub check Collector { pub by: SignedIn<User>, pub station: StationId }
 pub Collector is verbs.Caller<User> {
   checks = ["collector"]
   fn admit(take by: SignedIn<User>, _given: (), edit _tx: NoDatabase) -> Collector {
+    claim if old by.id.role is :collector(own) {
+      succeeds and result.station == own.station
+    } else {
+      fails
+    }
+
     :collector(at) = by.id.role else fail error.forbidden()
     Collector { station: at.station, by }
   }
@@ -73,6 +83,9 @@ pub Viewer is verbs.Caller<User> {
   checks = ["may see the customer"]
   may_write = false
   fn admit(take by: SignedIn<User>, given: InAccount, edit _tx: NoDatabase) -> Viewer {
+    claim succeeds == (old by.id.role).may_see(given.customer)
+    claim if succeeds { result.customer == given.customer }
+
     // Someone else's account gets 404, as if it didn't exist.
     if not by.id.role.may_see(given.customer) { fail error.not_found() }
     Viewer { customer: given.customer }

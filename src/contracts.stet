@@ -63,10 +63,23 @@ fn remove_after(
   month: YearMonth,
 ) {
   claim every key: (Text, YearMonth) {
-    if key.1 <= month { contracts.row(key) == (old contracts).row(key) }
+    if key.0 == customer and key.1 > month {
+      contracts.row(key) is none
+    } else {
+      contracts.row(key) == (old contracts).row(key)
+    }
   }
 
-  for key in contracts.all().under(customer).keys() {
+  keys = contracts.all().under(customer).keys()
+  for done, key in keys {
+    invariant every other: (Text, YearMonth) {
+      if other.1 > month and keys[..done].has(other) {
+        contracts.row(other) is none
+      } else {
+        contracts.row(other) == (old contracts).row(other)
+      }
+    }
+
     if key.1 > month { contracts.remove(key) }
   }
 }

@@ -58,7 +58,23 @@ pub fn of_month(month: YearMonth) -> Span {
   Span { first: of_day(month.first_day()).first, end: of_day(month.last_day()).end }
 }
 
-pub fn Interval.month(self) -> YearMonth { time.date(@start()).year_month() }
+pub fn Interval.month(self) -> YearMonth {
+  claim every month: YearMonth {
+    if of_month(month).first <= self < of_month(month).end { result == month }
+  }
+
+  date = time.date(@start())
+  proof time.date_round_trip_from_day(Int(self).floor_div(288))
+  prove every month: YearMonth {
+    if of_month(month).first <= self < of_month(month).end { date.year_month() == month }
+  } by {
+    time.epoch_day_round_trip(month.first_day())
+    time.epoch_day_round_trip(month.last_day())
+    months_follow_the_calendar(month, date, self)
+  }
+
+  date.year_month()
+}
 
 // An interval is in just one month's span, which is that of the date on which it starts.
 pub proof fn months_follow_the_calendar(month: YearMonth, date: Date, interval: Interval) {

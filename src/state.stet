@@ -59,7 +59,22 @@ pub fn State.is_closed(self, month: YearMonth) -> Bool {
 }
 
 pub fn State.is_open(self, interval: Interval) -> Bool {
+  // The rules and the routes both call this, so only this claim would notice a mistake in it.
+  claim every month: YearMonth {
+    if intervals.of_month(month).first <= interval < intervals.of_month(month).end {
+      result == not (@closed_through is some(last) and month <= last)
+    }
+  }
+
   last = @closed_through else return true
+  prove every month: YearMonth {
+    (month <= last) == (intervals.of_month(month).end <= intervals.of_month(last).end)
+      and (month > last) == (intervals.of_month(month).first >= intervals.of_month(last).end)
+  } by {
+    time.epoch_day_is_monotonic(last.last_day(), month.last_day())
+    time.epoch_day_is_monotonic(last.last_day(), month.first_day())
+  }
+
   interval >= intervals.of_month(last).end
 }
 
