@@ -97,10 +97,12 @@ fn set_up_neighbors() -> TestClient {
   signed_in_as("palm")
 }
 
-// two_worlds guesses its own requests too, but may miss the month and the day that have traffic.
+// two_worlds guesses its own requests too, but may miss the month and the day that have traffic,
+// and those before the contract, which are refused.
 const palms_pages: List<Text> = [
   "/customers/palm/months/2027-01", "/customers/palm/months/2027-01/missing",
-  "/customers/palm/days/2027-01-10",
+  "/customers/palm/days/2027-01-10", "/customers/palm/months/2026-12",
+  "/customers/palm/months/2026-12/missing", "/customers/palm/days/2026-12-10",
 ]
 
 test "a customer can't tell anything about another's traffic or prices" with scenarios {
