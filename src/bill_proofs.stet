@@ -30,10 +30,8 @@ pub fn closed_bill_never_changes(
   bill = billing.bill_for(traffic, periods, first.terms)
   proof shows_the_right_bill(first, before, customer, month, traffic, periods, bill)
   proof closed_month_is_kept(before, after, customer, month, first.terms, traffic, periods)
-  proof terms_are_unique(after, customer, month, first.terms, none)
 
   second = report(after, customer, month, later) catch _ { return proof_only(not is_final) }
-  proof terms_are_unique(after, customer, month, first.terms, second.terms)
   proof shows_the_right_bill(second, after, customer, month, traffic, periods, bill)
   proof one_way_to_show(first, second, bill)
   proof_only(if is_final { second.status is :closed and have_same_bill(first, second) })
@@ -57,8 +55,6 @@ proof fn closed_month_is_kept(
       and after.has_traffic(customer, intervals.of_month(month), traffic)
       and after.has_excuses(intervals.of_month(month), periods)
   }
-
-  if before.closed_through is some(last) { intervals.months_end_in_order(month, last) }
 }
 
 // Some moment of the sample's five minutes is in a saved emergency.
@@ -99,7 +95,6 @@ pub fn emergency_samples_change_no_bill(
     and differ_in_emergencies(calm, stormy, customer)
   first = report(calm, customer, month, now) catch _ { return proof_only(true) }
   second = report(stormy, customer, month, now) catch _ { return proof_only(not applies) }
-  proof terms_are_unique(calm, customer, month, first.terms, second.terms)
 
   span = intervals.of_month(month)
   periods = calm.emergencies_in(span)
@@ -148,7 +143,6 @@ pub fn more_samples_never_lower_a_bill(
   spec applies = after.only_adds_samples_to(before)
   first = report(before, customer, month, earlier) catch _ { return proof_only(true) }
   second = report(after, customer, month, later) catch _ { return proof_only(not applies) }
-  proof terms_are_unique(before, customer, month, first.terms, second.terms)
 
   span = intervals.of_month(month)
   periods = before.emergencies_in(span)
@@ -188,22 +182,7 @@ proof fn interval_grows(before: State, after: State, customer: Str, fewer: Traff
 
   claim more.samples.size >= fewer.samples.size and summed(more) >= summed(fewer)
 
-  prove every at in 1..fewer.samples.size {
-    fewer.samples[at - 1].station < fewer.samples[at].station
-  }
-
-  stations_rise(fewer.samples)
   part_is_smaller(fewer.samples, more.samples)
-}
-
-proof fn stations_rise(samples: [Sample]) {
-  require every at in 1..samples.size { samples[at - 1].station < samples[at].station }
-
-  claim every j in 0..samples.size {
-    every i in 0..j { samples[i].station < samples[j].station }
-  }
-
-  if samples.size > 0 { stations_rise(samples[..samples.size - 1]) }
 }
 
 proof fn part_is_smaller(few: [Sample], all: [Sample]) {
@@ -219,10 +198,6 @@ proof fn part_is_smaller(few: [Sample], all: [Sample]) {
   if few.last() is some(last) {
     if all.find(last) is some(at) { part_is_smaller(few[..few.size - 1], all.without(at)) }
   }
-}
-
-proof fn terms_are_unique(state: State, customer: Str, month: YearMonth, a: Terms?, b: Terms?) {
-  claim if state.has_terms(customer, month, a) and state.has_terms(customer, month, b) { a == b }
 }
 
 // `is_billed` says that a report shows some right bill. There's only one, so it shows this one.

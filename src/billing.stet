@@ -283,13 +283,12 @@ pub proof fn only_one_bill_is_right(
   spec other_rate = if other_bill.price_setter is some(setter) { summed(setter) } else { 0 }
   ranked_alike(month, emergencies, other, other_emergencies, rate)
   ranked_alike(month, emergencies, other, other_emergencies, rate - 1)
-  ranked_alike(month, emergencies, other, other_emergencies, other_rate - 1)
-  prove (bill.price_setter is none) == (other_bill.price_setter is none)
   fewer_are_busier(other, other, other_emergencies, other_rate, rate - 1)
   fewer_are_busier(other, other, other_emergencies, rate, other_rate - 1)
+
+  // If either rate were lower, too many intervals would be busier than it. And both bills show the
+  // earliest interval at that rate.
   prove rate == other_rate
-  prove earliest_at(month, emergencies, rate) == earliest_at(other, other_emergencies, rate)
-  prove bill.price_setter == other_bill.price_setter
 }
 
 proof fn ranked_alike(

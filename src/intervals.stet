@@ -63,17 +63,7 @@ pub fn Interval.month(self) -> YearMonth {
     if of_month(month).first <= self < of_month(month).end { result == month }
   }
 
-  date = time.date(@start())
-  proof time.date_round_trip_from_day(Int(self).floor_div(288))
-  prove every month: YearMonth {
-    if of_month(month).first <= self < of_month(month).end { date.year_month() == month }
-  } by {
-    time.epoch_day_round_trip(month.first_day())
-    time.epoch_day_round_trip(month.last_day())
-    months_follow_the_calendar(month, date, self)
-  }
-
-  date.year_month()
+  time.date(@start()).year_month()
 }
 
 // An interval is in just one month's span, which is that of the date on which it starts.
@@ -81,15 +71,6 @@ pub proof fn months_follow_the_calendar(month: YearMonth, date: Date, interval: 
   require of_day(date).first <= interval < of_day(date).end
 
   claim (of_month(month).first <= interval < of_month(month).end) == (date.year_month() == month)
-
-  time.epoch_day_is_monotonic(date, month.first_day())
-  time.epoch_day_is_monotonic(month.last_day(), date)
-}
-
-pub proof fn months_end_in_order(month: YearMonth, later: YearMonth) {
-  claim if month <= later { of_month(month).end <= of_month(later).end }
-
-  time.epoch_day_is_monotonic(later.last_day(), month.last_day())
 }
 
 // Returns the first interval whose samples aren't due yet. They're due once the next interval is

@@ -36,6 +36,8 @@ pub fn hidden_data_changes_no_report(
   proof lookups_agree(one, other, customer, month, intervals.of_month(month))
   first = outcome(() => report(one, customer, month, now))
   second = outcome(() => report(other, customer, month, now))
+
+  // The prover needs these parts of the report one at a time, and finds the rest itself.
   spec alike = look_alike(one, other, customer)
   prove if alike { (first is :replied(_)) == (second is :replied(_)) }
   prove if alike and first is :replied(a) and second is :replied(b) { a.terms == b.terms }
@@ -45,22 +47,9 @@ pub fn hidden_data_changes_no_report(
   }
 
   prove if alike and first is :replied(a) and second is :replied(b) {
-    a.missing_samples == b.missing_samples
-  }
-
-  prove if alike and first is :replied(a) and second is :replied(b) {
-    a.bursts_used == b.bursts_used
-  }
-
-  prove if alike and first is :replied(a) and second is :replied(b) {
-    a.lowest_possible_bill == b.lowest_possible_bill
-  }
-
-  prove if alike and first is :replied(a) and second is :replied(b) {
     a.price_setting_interval == b.price_setting_interval
   }
 
-  prove if alike and first is :refused(_) { identical(first, second) }
   proof_only(if look_alike(one, other, customer) { identical(first, second) })
 }
 

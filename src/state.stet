@@ -67,14 +67,6 @@ pub fn State.is_open(self, interval: Interval) -> Bool {
   }
 
   last = @closed_through else return true
-  prove every month: YearMonth {
-    (month <= last) == (intervals.of_month(month).end <= intervals.of_month(last).end)
-      and (month > last) == (intervals.of_month(month).first >= intervals.of_month(last).end)
-  } by {
-    time.epoch_day_is_monotonic(last.last_day(), month.last_day())
-    time.epoch_day_is_monotonic(last.last_day(), month.first_day())
-  }
-
   interval >= intervals.of_month(last).end
 }
 
@@ -191,14 +183,6 @@ pub fn State.emergencies_in(self, span: Span) -> List<Period> {
     any id: Text { @emergencies.row(id) == emergency }
   }
 
-  prove every id: Text {
-    if @emergencies.row(id) is some(emergency) { saved.has(emergency) }
-  }
-
-  prove every interval: Interval {
-    @excuses(interval) == any emergency in saved { reaches(emergency.period, interval) }
-  }
-
   saved.map(emergency => emergency.period).filter(period => period.touches(span))
 }
 
@@ -255,10 +239,6 @@ pub proof fn closed_months_stay_kept(first: State, second: State, third: State) 
   require second.keeps_closed_months(first), third.keeps_closed_months(second)
 
   claim third.keeps_closed_months(first)
-
-  if first.closed_through is some(month) {
-    if second.closed_through is some(later) { intervals.months_end_in_order(month, later) }
-  }
 }
 
 // Returns the role of the user that a change is made for, by the name that `access.sign_in` gave
