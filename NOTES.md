@@ -39,7 +39,8 @@ Each has the answer that the program gives today.
 - A sample is missing from five minutes after its interval ends, even during an emergency. A month can
   be closed from then on for its last interval, however many samples are missing.
 - A contract's stations say whose samples are accepted and expected, for the whole month. Samples that
-  were accepted still count if their station is later taken off the list.
+  were accepted still count if their station is later taken off the list, and one that's sent again is
+  still a duplicate.
 - An emergency excuses every interval within 150 seconds of it, since alignment moves a sample that
   far. One from 10:00 to 11:00 excuses the intervals that start from 09:55 to 11:00.
 - An emergency can't be declared, changed or withdrawn if that would alter what's excused in a closed
@@ -52,6 +53,8 @@ Each has the answer that the program gives today.
 - The lowest possible bill can go down only by what staff do: an emergency, a discarded sample or
   new terms. Terms can be corrected until their month is closed, and apply to all of it.
 - Terms hold until the customer's next dated terms. Ending the service also cancels later terms.
+- A customer is never removed. Their samples outlast the end of their service, and count again if
+  those months are given terms.
 - Half a cent rounds up. A price with too many decimal places is refused.
 - Another customer's account gets 404, as if it didn't exist.
 - Limits: 32 stations a contract, 100 Tbps a sample or a commitment, a fee of $1 billion, and $10,000

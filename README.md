@@ -79,23 +79,72 @@ A list is `{"items": […], "next": …}`, and takes `?limit=` and `?cursor=`. A
 
 ## What's proved, and what's tested
 
-**Proved,** of any month's samples, emergencies and terms that the billing code is given:
+The numbers are those of the rules in NOTES.md.
+
+### Proved
+**A report shows the right bill for what's saved (1, 2).** It's made from just that customer's samples
+in that calendar month, the terms then in force, and the emergencies that touch the month.
 - Intervals are ranked by their totals across stations. The billed rate is the total of one measured
   interval outside every emergency, and is the highest that's left once the free bursts are forgiven.
+  In a tie, the earliest is shown. Only one bill fits this description.
 - The burst charge is exact to the nearest cent. Whoever stays within their free bursts pays just the fee.
-- A sample that overlaps an emergency is aligned to an excused interval, and traffic in excused
-  intervals changes neither the bursts remaining nor the bill.
-- More traffic never lowers the bill or gives back a burst.
-- The gaps that are found for a station are exactly its intervals, up to a given one, with no sample.
+- `bursts_remaining` is the free bursts less those used, down to 0. While some remain, any traffic at
+  all in that many intervals costs nothing. Past the free bursts, the billed rate is above the commitment.
+- A report is refused only if the customer doesn't exist, or has no service in that month.
 
-Also proved: no route reopens a closed month, or changes its contracts, its samples or which of its
-intervals are excused. And the test of who may see an account lets a customer see only their own.
+**No sample is lost or invented (3).**
+- Every change, by any route, either only adds samples, or removes a single one and adds none. Each new
+  sample is filed under its nearest interval.
+- A batch saves every sample that its receipt doesn't reject, as it was sent, and no other. A sample
+  is stored if it's finished, its month is open, and its station is on the contract and has none yet
+  in that interval.
+- The missing counts and the gaps are just the samples that the contract's stations owe by now, and
+  that aren't saved. A day shows just its saved samples, and no rate where there are none.
 
-**Checked at run time:** the ranges of all inputs, that an interval has at most one sample from each
-station, and that a total or a charge doesn't overflow.
+**Emergencies are free (4).** Adding, changing or removing samples that overlap a saved emergency
+changes no part of a bill.
 
-**Only tested:** the calendar, including where a closed month ends and when a sample is due; finding
-a month's samples, emergencies and terms in the store; writing the replies; which interval is shown
-in a tie; sign-in, and that each route asks for the right caller; and that acknowledged samples
-survive races, crashes and power cuts. test/months.py compares whole months from the built server
-with a separate model. A month's report takes about 25 ms at 3 stations, and 0.6 s at the limit of 32.
+**The lowest bill is a floor (5).** No batch of samples lowers it, or gives back a burst.
+
+**A closed bill is final (6).** No route reopens a closed month, removes a customer, or changes that
+month's terms, its samples or which of its intervals are excused. So after any number of changes, its
+report is still given, with the same terms, bursts, charges and price-setting interval.
+
+**Reports keep secrets (7).** A customer's month, gaps and days, and their refusals, are the same
+whatever other customers there are, whatever their traffic and prices, and whatever an emergency's
+reason. Of those who have signed in, a customer is let into only their own account, and a collector into
+none. The checks for an admin, an engineer and a collector admit just the roles that they should.
+
+### Where the proofs stop
+- They assume that the library's store and calendar work as documented. Most are about calls that
+  return, so they don't rule out a panic, or a request that runs out of time.
+- They start once a request has been parsed and its caller signed in, and end before the reply is
+  written as JSON.
+- Rule 4 needs every saved sample to be under its nearest interval. That's proved of an empty store, and
+  every change keeps it so, but a data folder that's already there isn't checked.
+- Rule 6 is about one version of the program. A release that changed how bills are worked out, and the
+  claims with it, could change a closed bill. A closed report's list of emergencies isn't part of its
+  bill, and changes if one that runs on past the month is ended or amended.
+- Rule 7's proofs say nothing of how long a reply takes, or of a route that's added later.
+
+### Checked at run time
+- At every change: that only an admin changes customers, terms or keys, or closes a month; that only
+  staff change an emergency or discard a sample; and that a sample is added only by its station's
+  collector, under a contract that lists the station (7).
+- The ranges of all inputs, that an interval has at most one sample from each station (3), and that a
+  total or a charge doesn't overflow.
+
+### Only tested
+- Sign-in, that each route asks for the right caller, and reading and writing JSON.
+- That the routes hand the proved code the right time, and `POST /samples` the batch that was sent.
+- That staff's routes save the terms, emergencies and closes that were asked for, and that a discard
+  removes the sample that was named.
+- Which month is `current`, a report's list of emergencies, its `status` before it's closed, the reason
+  given for a rejected sample, and how a receipt splits the rest into stored and duplicates.
+- That the other routes, such as a customer's name and contracts, keep secrets. Two tests run the
+  server with and without a secret, and compare all that another customer is sent.
+- That acknowledged samples survive races, crashes and power cuts.
+
+test/months.py compares whole months from the built server with a separate model. A month's report
+takes about 25 ms at 3 stations, and 0.6 s at the limit of 32. A batch of 5,000 samples takes about
+0.1 s and 0.3 s.
