@@ -29,7 +29,7 @@ def start_server():
     return server
 
 
-def call(method, path, body=None, token=ADMIN):
+def fetch(method, path, body=None, token=ADMIN):
     request = urllib.request.Request(
         os.environ["URL"] + path,
         method=method,
@@ -37,7 +37,11 @@ def call(method, path, body=None, token=ADMIN):
         headers={"authorization": f"Bearer {token}", "content-type": "application/json"},
     )
     with urllib.request.urlopen(request, timeout=60) as reply:
-        return json.load(reply, parse_float=Decimal)
+        return reply.read()
+
+
+def call(method, path, body=None, token=ADMIN):
+    return json.loads(fetch(method, path, body, token), parse_float=Decimal)
 
 
 def stamp(seconds):
@@ -146,6 +150,12 @@ try:
     server = start_server()
     for account in accounts:
         account.check(breaks)
+
+    # This reply takes about as much CPU time as a request is given, so one try could be lucky.
+    longest = f"/customers/patchy/months/{MONTH}/missing"
+    expected = fetch("GET", longest)
+    for _ in range(40):
+        assert fetch("GET", longest) == expected
 
     server.terminate()
     assert server.wait(30) == 0, "the server didn't stop cleanly"
