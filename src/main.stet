@@ -17,6 +17,12 @@ import ./reports
 import ./samples
 import ./state { database }
 
+// A reply is written as JSON inside the store's call that makes it. A read may go on past a
+// request's CPU limit only while it's in there, and a long reply that's written later gets a 500.
+claim before http.json_of(_, _) inside saved_state.Database.read, saved_state.Database.write {
+  true
+}
+
 fn add_routes(edit router: http.Router<access.User>) {
   customers.add_routes(edit router)
   contracts.add_routes(edit router)
