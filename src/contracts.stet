@@ -7,7 +7,7 @@ import server/store
 import server/verbs { Verbs }
 import ./access { Admin, User, Viewer }
 import ./closing
-import ./paging { Page, Wanted }
+import ./paging { Wanted }
 import ./pricing { Terms }
 import ./state { database, Contract }
 
@@ -20,7 +20,7 @@ pub fn add_routes(edit router: http.Router<User>) {
 data Listed { from: YearMonth, terms: Terms? }
 Listed is Json { writes_null = true }
 
-fn list(viewer: Viewer, request: Request, wanted: Wanted) -> Page<Listed> {
+fn list(viewer: Viewer, request: Request, wanted: Wanted) -> Response {
   database.read(request, state => {
     if not state.customers.has(viewer.customer) { fail error.not_found() }
     contracts = state.contracts.all().under(viewer.customer)

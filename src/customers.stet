@@ -5,7 +5,7 @@ import server/http { Request, Response }
 import server/verbs { Verbs }
 import ./access { Admin, Engineer, User, Viewer }
 import ./names { CustomerId, Label }
-import ./paging { Page, Wanted }
+import ./paging { Wanted }
 import ./state { database, Customer }
 
 pub fn add_routes(edit router: http.Router<User>) {
@@ -17,7 +17,7 @@ pub fn add_routes(edit router: http.Router<User>) {
 data Details is Json { name: Label }
 data Listed is Json { id: Text, name: Text }
 
-fn list(_: Engineer, request: Request, wanted: Wanted) -> Page<Listed> {
+fn list(_: Engineer, request: Request, wanted: Wanted) -> Response {
   database.read(request, state => {
     paging.reply(state.customers.all().page(wanted.cursor, wanted.limit, (id, customer) => {
       some(Listed { id, name: customer.name })
@@ -25,9 +25,10 @@ fn list(_: Engineer, request: Request, wanted: Wanted) -> Page<Listed> {
   })
 }
 
-fn show(viewer: Viewer, request: Request) -> Listed {
+fn show(viewer: Viewer, request: Request) -> Response {
   database.read(request, state => {
-    Listed { id: viewer.customer, name: error.found(state.customers.get(viewer.customer)).name }
+    customer = error.found(state.customers.get(viewer.customer))
+    http.json_of(200, Listed { id: viewer.customer, name: customer.name })
   })
 }
 

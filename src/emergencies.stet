@@ -7,7 +7,7 @@ import ./access { Engineer, User }
 import ./closing
 import ./intervals
 import ./names { Label }
-import ./paging { Page, Wanted }
+import ./paging { Wanted }
 import ./state { database, Emergency, State }
 import ./traffic { Period }
 
@@ -42,7 +42,7 @@ fn check_change(state: State, from: Emergency?, to: Emergency?) {
   if state.closed_part(from) != state.closed_part(to) { fail closing.refusal() }
 }
 
-fn list(_: Engineer, request: Request, wanted: Wanted) -> Page<Listed> {
+fn list(_: Engineer, request: Request, wanted: Wanted) -> Response {
   database.read(request, state => {
     all = state.emergencies.all().reversed()
     paging.reply(

@@ -7,7 +7,7 @@ import server/http { Request, Response }
 import server/verbs { Verbs }
 import ./access { Admin, User }
 import ./names { Label }
-import ./paging { Page, Wanted }
+import ./paging { Wanted }
 import ./roles { Role }
 import ./state { database, IssuedKey }
 
@@ -20,7 +20,7 @@ pub fn add_routes(edit router: http.Router<User>) {
 data NewKey is Json { label: Label, role: Role }
 data Listed is Json { id: Text, label: Text, role: Role }
 
-fn list(_: Admin, request: Request, wanted: Wanted) -> Page<Listed> {
+fn list(_: Admin, request: Request, wanted: Wanted) -> Response {
   database.read(request, state => {
     paging.reply(state.keys.all().page(wanted.cursor, wanted.limit, (id, key) => {
       some(Listed { id, label: key.label, role: key.role })

@@ -4,7 +4,7 @@ part bill_proofs, privacy_proofs
 import error
 import json { Json }
 import time { Date, YearMonth }
-import server/http { Request }
+import server/http { Request, Response }
 import server/verbs { Verbs }
 import ./access { User, Viewer }
 import ./billing { is_right, summed, Bill }
@@ -62,15 +62,15 @@ data Report {
 
 Report is Json { writes_null = true }
 
-fn show_current_month(viewer: Viewer, request: Request) -> Report {
+fn show_current_month(viewer: Viewer, request: Request) -> Response {
   show_month(viewer, request, time.date(Clock.now()).year_month())
 }
 
-fn show_month(viewer: Viewer, request: Request, month: YearMonth) -> Report {
+fn show_month(viewer: Viewer, request: Request, month: YearMonth) -> Response {
   claim before report(_, whose, which, _) { whose == viewer.customer and which == month }
 
   now = Clock.now()
-  database.read(request, state => report(state, viewer.customer, month, now))
+  database.read(request, state => http.json_of(200, report(state, viewer.customer, month, now)))
 }
 
 // The customer exists, and has service in that month.
@@ -186,11 +186,14 @@ fn report(state: State, customer: Str, month: YearMonth, now: Moment) -> Report 
 data Gap { station: Text, start: Moment, end: Moment, count: Int }
 data Gaps is Json { gaps: List<Gap> }
 
-fn show_missing(viewer: Viewer, request: Request, month: YearMonth) -> Gaps {
+fn show_missing(viewer: Viewer, request: Request, month: YearMonth) -> Response {
   claim before gaps_in(_, whose, which, _) { whose == viewer.customer and which == month }
 
   not_due = intervals.first_not_due(Clock.now())
-  database.read(request, state => gaps_in(state, viewer.customer, month, not_due))
+  database.read(
+    request,
+    state => http.json_of(200, gaps_in(state, viewer.customer, month, not_due)),
+  )
 }
 
 spec fn covers(gaps: [Gap], station: Str, interval: Interval) -> Bool {
@@ -280,10 +283,10 @@ fn gaps_at(station: Str, month: [Traffic], not_due: Interval) -> List<Gap> {
 data Day is Json { intervals: List<IntervalView> }
 
 // Shows all that a bill is made from, so that a customer can check it.
-fn show_day(viewer: Viewer, request: Request, day: Date) -> Day {
+fn show_day(viewer: Viewer, request: Request, day: Date) -> Response {
   claim before day_of(_, whose, which) { whose == viewer.customer and which == day }
 
-  database.read(request, state => day_of(state, viewer.customer, day))
+  database.read(request, state => http.json_of(200, day_of(state, viewer.customer, day)))
 }
 
 fn day_of(state: State, customer: Str, day: Date) -> Day {
