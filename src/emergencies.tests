@@ -39,3 +39,11 @@ test "a customer or a collector can't declare an emergency" {
     }
   })
 }
+
+test "an emergency can't end after the year 9999 in UTC" {
+  with_server(() => {
+    body = `{"start":"2027-03-01T06:00:00Z","end":"9999-12-31T23:59:59-05:00","reason":"anchor"}`
+    expect engineer().post("/emergencies", body).status() == 400
+    expect engineer().post("/emergencies", body.replace("-05:00", "Z")).status() == 201
+  })
+}
