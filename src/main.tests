@@ -1,4 +1,6 @@
 // These tests find every route by themselves, including any that's added later.
+import json
+import time
 import server/access_test { Customer }
 import server/request_search
 import server/scenarios { TestClient, anonymous }
@@ -134,5 +136,28 @@ test "a customer can't tell an emergency's reason" with scenarios {
       () => staff.post("/emergencies", anchor.replace("anchor", "Reef flooded the link")),
     )
     worlds.also_get(palms_pages)
+  })
+}
+
+// Replies repeat these times in UTC, and customers read them as RFC 3339, which has only the years
+// 0 to 9999.
+test "a time is accepted just if RFC 3339 can show it" (far: Moment, near: i16) with scenarios {
+  with_server(() => {
+    (nassau, staff) = (collector_at("nassau"), engineer())
+    today = Clock.now()
+    ends = ["0000-01-01T00:00:00Z", "9999-12-31T23:59:59.999999Z"].map(text => {
+      (time.parse(text) else panic("that's a time")) + 1us * Int(near)
+    })
+
+    for moment in ends + [far] {
+      fits = time.parse("{moment}") is not none
+      sample = json.object().put("customer", "reef").put("start", moment).put("bits_per_second", 1)
+      sent = nassau.post("/samples", `{"samples":[` + sample.finish() + "]}")
+      expect sent.status() == if fits { 200 } else { 400 }
+
+      period = json.object().put("start", min(moment, today)).put("end", max(moment, today + 1s))
+      declared = staff.post("/emergencies", period.put("reason", "anchor").finish())
+      expect declared.status() == if fits { 201 } else { 400 }
+    }
   })
 }
