@@ -58,6 +58,6 @@ Each has the answer that the program gives today.
 - Half a cent rounds up. A price with too many decimal places is refused.
 - Another customer's account gets 404, as if it didn't exist.
 - Limits: 32 stations a contract, 100 Tbps a sample or a commitment, a fee of $1 billion, and $10,000
-  for each Mbps.
+  for each Mbps. A sample's or an emergency's time has to be in the years 0 to 9999, in UTC.
 - Samples are kept for good, since a closed month's bill is worked out from them each time it's shown.
   So a change to how bills are worked out has to leave closed months as they were.

@@ -5,7 +5,7 @@ import server/http { Request, Response }
 import server/verbs { Verbs }
 import ./access { Engineer, User }
 import ./closing
-import ./intervals
+import ./intervals { SentTime }
 import ./names { Label }
 import ./paging { Wanted }
 import ./state { database, Emergency, State }
@@ -25,7 +25,7 @@ fn listed(id: Str, emergency: Emergency) -> Listed {
   Listed { id, start: emergency.period.start, end: emergency.period.end, reason: emergency.reason }
 }
 
-data Declaration is Json { start: Moment, end: Moment? = none, reason: Label }
+data Declaration is Json { start: SentTime, end: SentTime? = none, reason: Label }
 
 // An end may be an estimate, but a start in the future can only be a mistake.
 fn Declaration.checked(self, now: Moment) -> Emergency {

@@ -83,5 +83,11 @@ pub fn first_not_due(now: Moment) -> Interval {
   containing(now) - 1
 }
 
+// A time that a caller sends, and that replies repeat in UTC. RFC 3339 can't show one in any other
+// year, and an offset can put it there, as in 9999-12-31T23:59:59-05:00.
+pub type SentTime = Moment
+  where -62_167_219_200_000_000 <= it.micros() < 253_402_300_800_000_000,
+    "must be in the years 0 to 9999, in UTC"
+
 // A caller's clock may be up to a minute ahead of ours.
 pub fn is_future(moment: Moment, now: Moment) -> Bool { moment > now + 1m }

@@ -5,7 +5,7 @@ import server/http { Request, Response }
 import server/verbs { Verbs }
 import ./access { Collector, Engineer, User }
 import ./closing
-import ./intervals { Interval }
+import ./intervals { Interval, SentTime }
 import ./names { CustomerId, StationId }
 import ./pricing { Terms }
 import ./state { database, Measured, State }
@@ -20,7 +20,7 @@ pub fn add_routes(edit router: http.Router<User>) {
   router.write("DELETE /customers/:customer/samples/:station/:start", discard)
 }
 
-data Reading is Json { customer: CustomerId, start: Moment, bits_per_second: BitsPerSecond }
+data Reading is Json { customer: CustomerId, start: SentTime, bits_per_second: BitsPerSecond }
 
 type Readings = List<Reading> where it.size <= 5000, "must have at most 5,000 samples"
 data Batch is Json { samples: Readings }
