@@ -14,7 +14,21 @@ Each has the answer that the program gives today.
 - **Whose traffic does an emergency excuse?** Every customer's, at every station.
 - **Whose month?** Months and days are in UTC, and a contract covers whole months.
 - **When is a bill final?** When an admin closes the month. Until then, late samples and late
-  emergencies still count.
+  emergencies still count. Closing gives no warning of missing samples, and can't be undone.
+- **Should a month close while an emergency in it has no end?** It does. If an engineer forgot to end
+  one, the rest of that month is free for every customer, for good. The close could be refused instead.
+- **Should a discarded sample stay discarded?** It doesn't. A collector that sends its old batch again
+  puts the wrong sample back, and the bill goes up again. Remembering discards would stop that, but a
+  mistaken one could then not be undone by sending the sample again.
+- **Should a discard need the sample's exact start?** It doesn't, and removes whichever sample the
+  station has in the nearest interval. So a discard that's repeated without an `Idempotency-Key` removes
+  the corrected sample too.
+- **Must collectors poll in step with the clock?** Nothing makes them, and it can cost a customer money.
+  One station's samples from 10:02:29 and 10:02:30 are two bursts, though they measure almost the same
+  traffic. Two stations' from 09:57:30 and 10:02:29 are added up, though they share one second. Samples
+  that are far from an interval's start could be refused instead.
+- **Should a closed bill be stored?** It's worked out again each time, so only care keeps a later
+  release from changing it.
 
 ## Rules that must always hold
 1. My traffic is added up across stations before my intervals are ranked.
@@ -53,6 +67,7 @@ Each has the answer that the program gives today.
 - The lowest possible bill can go down only by what staff do: an emergency, a discarded sample or
   new terms. Terms can be corrected until their month is closed, and apply to all of it.
 - Terms hold until the customer's next dated terms. Ending the service also cancels later terms.
+  Ending it again at a later month doesn't put off the end: set terms for the months between.
 - A customer is never removed. Their samples outlast the end of their service, and count again if
   those months are given terms.
 - Half a cent rounds up. A price with too many decimal places is refused.

@@ -63,7 +63,7 @@ An admin may also do what an engineer may, and an engineer may see every custome
 | `GET /customers/:customer`, `GET /customers/:customer/contracts` | the customer | Their name and terms |
 | `POST /samples` | a collector | Up to 5,000 samples in 1 MiB, for its own station |
 | `GET`, `POST /emergencies`; `PUT`, `DELETE /emergencies/:id` | an engineer | Leave `end` out while one is going on |
-| `DELETE /customers/:customer/samples/:station/:start` | an engineer | Discards a wrong sample |
+| `DELETE /customers/:customer/samples/:station/:start` | an engineer | Discards the station's sample in the interval nearest to `start` |
 | `GET /customers` | an engineer | Lists the customers |
 | `PUT /customers/:customer` | an admin | Adds or renames a customer |
 | `PUT`, `DELETE /customers/:customer/contracts/:month` | an admin | Sets the terms, or ends the service, from that month on |
@@ -72,10 +72,11 @@ An admin may also do what an engineer may, and an engineer may see every custome
 | `GET /healthz` | anyone | Readiness |
 
 A batch is answered with `{"stored": 1, "duplicates": 0, "rejected": [{"index": 1, "reason": "conflict"}]}`,
-and is safe to send again. The other reasons are `not_finished`, `not_contracted` and `month_closed`.
+and is safe to send again, except that this restores any of its samples that an engineer has discarded.
+The other reasons are `not_finished`, `not_contracted` and `month_closed`.
 A list is `{"items": […], "next": …}`, and takes `?limit=` and `?cursor=`. An error is
 `{"error": "month_closed", "message": "…"}`. Any other write can be retried safely under an
-`Idempotency-Key` header.
+`Idempotency-Key` header, though a repeat of `POST /keys` gets 409 and not the token.
 
 ## What's proved, and what's tested
 
@@ -117,7 +118,8 @@ none. The checks for an admin, an engineer and a collector admit just the roles 
 
 ### Where the proofs stop
 - They assume that the library's store and calendar work as documented. Most are about calls that
-  return, so they don't rule out a panic, or a request that runs out of time.
+  return, so they don't rule out a panic, a request that runs out of time, or a 429 or 503 from a
+  busy server.
 - They start once a request has been parsed and its caller signed in, and end before the reply is
   written as JSON.
 - Rule 4 needs every saved sample to be under its nearest interval. That's proved of an empty store, and
@@ -137,8 +139,8 @@ none. The checks for an admin, an engineer and a collector admit just the roles 
 ### Only tested
 - Sign-in, that each route asks for the right caller, and reading and writing JSON.
 - That the routes hand the proved code the right time, and `POST /samples` the batch that was sent.
-- That staff's routes save the terms, emergencies and closes that were asked for, and that a discard
-  removes the sample that was named.
+- That staff's routes save the terms, emergencies and closes that were asked for, that a month can't be
+  closed before it's over, and that a discard removes the sample in the interval that was named.
 - Which month is `current`, a report's list of emergencies, its `status` before it's closed, the reason
   given for a rejected sample, and how a receipt splits the rest into stored and duplicates.
 - That the other routes, such as a customer's name and contracts, keep secrets. Two tests run the
