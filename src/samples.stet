@@ -58,6 +58,23 @@ spec fn were_sent(state: State, before: State, station: StationId, readings: [Re
   }
 }
 
+spec fn is_finished(sample: Sample, now: Moment) -> Bool { sample.start + 5m <= now + 1m }
+
+// Each rejection names one of the readings, which is saved only if it was `before`.
+spec fn saves_no_rejected(
+  state: State,
+  before: State,
+  station: StationId,
+  readings: [Reading],
+  rejected: [Rejected],
+) -> Bool {
+  every each in rejected {
+    readings.get(each.index) is some(reading)
+      and is_saved(state, reading.customer, reading.sent_by(station))
+        == is_saved(before, reading.customer, reading.sent_by(station))
+  }
+}
+
 // One refused sample doesn't hold up the rest, which may be other customers'.
 fn record_all(edit state: State, station: StationId, readings: [Reading], now: Moment) -> Receipt {
   // Every sample that the receipt doesn't list as rejected is saved, just as it was sent.
@@ -65,6 +82,9 @@ fn record_all(edit state: State, station: StationId, readings: [Reading], now: M
     is_saved(state, reading.customer, reading.sent_by(station))
       or any each in result.rejected { each.index == index }
   }
+
+  // It saves none that it rejects.
+  claim saves_no_rejected(state, old state, station, readings, result.rejected)
 
   // None is rejected that could still be stored.
   claim every reading in readings {
@@ -88,6 +108,14 @@ fn record_all(edit state: State, station: StationId, readings: [Reading], now: M
       not is_welcome(state, readings[done].customer, readings[done].sent_by(station), now)
     }
 
+    invariant every reading in readings {
+      is_finished(reading.sent_by(station), now)
+        or is_saved(state, reading.customer, reading.sent_by(station))
+          == is_saved(old state, reading.customer, reading.sent_by(station))
+    }
+
+    invariant every each in receipt.rejected { each.index < index }
+    invariant saves_no_rejected(state, old state, station, readings, receipt.rejected)
     invariant state.only_adds_samples_to(old state)
     invariant were_sent(state, old state, station, readings)
     invariant receipt.stored + receipt.duplicates + receipt.rejected.size == index
@@ -106,7 +134,7 @@ fn record_all(edit state: State, station: StationId, readings: [Reading], now: M
 // interval that's open, and in which the customer's contract has that station.
 spec fn is_welcome(state: State, customer: Str, sample: Sample, now: Moment) -> Bool {
   interval = intervals.nearest(sample.start)
-  sample.start + 5m <= now + 1m
+  is_finished(sample, now)
     and (every other in state.samples_at(customer, interval) { other.station != sample.station })
     and state.is_open(interval)
     and any terms: Terms {
@@ -117,6 +145,10 @@ spec fn is_welcome(state: State, customer: Str, sample: Sample, now: Moment) -> 
 fn record(edit state: State, customer: Str, take sample: Sample, now: Moment) -> Outcome {
   claim (result is :stored) == is_welcome(old state, customer, old sample, now)
   claim result is :refused(_) or is_saved(state, customer, old sample)
+  claim if is_saved(old state, customer, old sample) and is_finished(old sample, now) {
+    result is :duplicate
+  }
+
   claim result is :stored or identical(state, old state)
 
   // It saves no other sample, and loses none.
