@@ -27,8 +27,6 @@ Each has the answer that the program gives today.
   One station's samples from 10:02:29 and 10:02:30 are two bursts, though they measure almost the same
   traffic. Two stations' from 09:57:30 and 10:02:29 are added up, though they share one second. Samples
   that are far from an interval's start could be refused instead.
-- **Should a closed bill be stored?** It's worked out again each time, so only care keeps a later
-  release from changing it.
 
 ## Rules that must always hold
 1. My traffic is added up across stations before my intervals are ranked.
@@ -38,7 +36,7 @@ Each has the answer that the program gives today.
    once it's been acknowledged.
 4. My traffic during a declared emergency never uses up a free burst, and never sets my price.
 5. The lowest bill that I'm shown is a true floor: more traffic never takes my bill below it.
-6. Once a month is closed, my bill for it never changes.
+6. Once a month is closed, my bill for it never changes, even in a later release.
 7. No other customer sees my traffic or my prices, and only staff and my stations' collectors can
    affect my bill.
 
@@ -74,5 +72,5 @@ Each has the answer that the program gives today.
 - Another customer's account gets 404, as if it didn't exist.
 - Limits: 32 stations a contract, 100 Tbps a sample or a commitment, a fee of $1 billion, and $10,000
   for each Mbps. A sample's or an emergency's time has to be in the years 0 to 9999, in UTC.
-- Samples are kept for good, since a closed month's bill is worked out from them each time it's shown.
-  So a change to how bills are worked out has to leave closed months as they were.
+- A closed bill isn't stored. It's worked out each time it's shown, so samples are kept for good, and a
+  release that changes how bills are worked out has to leave closed months as they were.

@@ -124,9 +124,9 @@ none. The checks for an admin, an engineer and a collector admit just the roles 
   written as JSON.
 - Rule 4 needs every saved sample to be under its nearest interval. That's proved of an empty store, and
   every change keeps it so, but a data folder that's already there isn't checked.
-- Rule 6 is about one version of the program. A release that changed how bills are worked out, and the
-  claims with it, could change a closed bill. A closed report's list of emergencies isn't part of its
-  bill, and changes if one that runs on past the month is ended or amended.
+- Rule 6 is proved of one version of the program, and only tested from one release to the next. A closed
+  report's list of emergencies isn't part of its bill, and changes if one that runs on past the month is
+  ended or amended.
 - Rule 7's proofs say nothing of how long a reply takes, or of a route that's added later.
 
 ### Checked at run time
@@ -146,6 +146,8 @@ none. The checks for an admin, an engineer and a collector admit just the roles 
 - That the other routes, such as a customer's name and contracts, keep secrets. Two tests run the
   server with and without a secret, and compare all that another customer is sent.
 - That acknowledged samples survive races, crashes and power cuts.
+- That a new release leaves closed bills alone (6). A test opens test/closed-2026-12/, a data folder from
+  an earlier release. Its one bill depends on rounding half a cent up, and on the margin after an emergency.
 
 test/months.py compares whole months from the built server with a separate model. A month's report
 takes about 25 ms at 3 stations, and 0.6 s at the limit of 32. A batch of 5,000 samples takes about

@@ -2,6 +2,7 @@ import tasks
 import server/scenarios { Reply, move_clock, power_loss, start }
 import ./scene {
   admin, cable_break, collector_at, engineer, send, set_terms, sign_up, usual_terms, with_server,
+  with_server_on,
 }
 
 with scenarios
@@ -73,5 +74,23 @@ test "a sample that races with the close is either billed or refused" {
     total = if replies[0].int_at("stored") == 1 { "600.00" } else { "500.00" }
     expect replies[1].json_at("lowest_possible_bill.total") == total
     expect february().body == replies[1].body
+  })
+}
+
+// The data folder in which an earlier release closed December 2026. Reef's price is $0.005 for each
+// Mbps over 100. It has 101 Mbps from 20:00:07 on the 10th, which costs half a cent, and 900 Mbps
+// from 11:00:00 on the 20th, which is in the margin of an emergency that ended just then.
+const closed_december = embed "../test/closed-2026-12/"
+
+// This is the bill that the customer was given. If the test fails, a closed bill has changed, so
+// don't edit these figures or write the folder again. Keep the old rules for closed months instead.
+test "a month that an earlier release closed keeps its bill" {
+  with_server_on(closed_december, () => {
+    report = admin().get("/customers/reef/months/2026-12")
+    expect report.text_at("status") == "closed"
+    expect report.json_at("lowest_possible_bill")
+      == `{"monthly_fee":500.00,"burst_charge":0.01,"total":500.01}`
+    expect report.int_at("bursts_used") == 1
+    expect report.text_at("price_setting_interval.start") == "2026-12-10T20:00:00.000Z"
   })
 }

@@ -9,8 +9,14 @@ import ./roles { AtStation, OfCustomer, Role }
 
 const admin_token = "a-token-for-the-tests-only"
 
-pub fn with_server(scene: fn()) {
-  scenarios.run(main.main, settings: ["ADMIN_TOKENS=root:{admin_token}"], scene)
+pub fn with_server(scene: fn()) { with_server_on([], scene) }
+
+// Starts on a data folder that already has these files.
+pub fn with_server_on(folder: [(Str, [u8])], scene: fn()) {
+  paths = folder.map(((name, _)) => "data/{name}")
+  var files = List<(Str, [u8])>()
+  for at, path in paths { files.push((path, folder[at].1)) }
+  scenarios.run(main.main, settings: ["ADMIN_TOKENS=root:{admin_token}"], files: files, scene)
 }
 
 pub fn admin() -> TestClient {
