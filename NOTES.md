@@ -23,10 +23,6 @@ Each has the answer that the program gives today.
 - **Should a discard need the sample's exact start?** It doesn't, and removes whichever sample the
   station has in the nearest interval. So a discard that's repeated without an `Idempotency-Key` removes
   the corrected sample too.
-- **Must collectors poll in step with the clock?** Nothing makes them, and it can cost a customer money.
-  One station's samples from 10:02:29 and 10:02:30 are two bursts, though they measure almost the same
-  traffic. Two stations' from 09:57:30 and 10:02:29 are added up, though they share one second. Samples
-  that are far from an interval's start could be refused instead.
 
 ## Rules that must always hold
 1. My traffic is added up across stations before my intervals are ranked.
@@ -41,8 +37,8 @@ Each has the answer that the program gives today.
    affect my bill.
 
 ## Other rules
-- A sample that starts exactly halfway through an interval goes to the next one. So a collector
-  shouldn't poll near that point, where jitter would put two samples in one interval and none in another.
+- A sample is accepted however far it starts from an interval's start, and goes to the nearest interval.
+  One that starts exactly halfway through an interval goes to the next.
 - A station's first sample in an interval stands. The same one again is a duplicate, and any other is
   a conflict, until an engineer discards the first.
 - A sample is refused until its five minutes are over, and an emergency until it has started. A

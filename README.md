@@ -51,6 +51,19 @@ curl -s -H "Authorization: Bearer $token" $URL/customers/reef/months/2026-12
 The report's `price_setting_interval` is 150 Mbps on the 10th, and its `lowest_possible_bill` is
 600.00. That is the bill if no more traffic arrives, and once `status` is `closed`, it's the final bill.
 
+### Setting up a collector
+
+**Poll on the five-minute marks** (10:00:00, 10:05:00 and so on, in UTC), at every station. A few seconds
+late does no harm. A sample from any other time is still accepted, and goes to the nearest interval, which
+can cost a customer money:
+
+- One burst can use up two. A station's samples from 10:02:29 and 10:02:30 go to different intervals,
+  though they measure almost the same traffic.
+- Peaks at different times can be added up. Two stations' samples from 09:57:30 and 10:02:29 go to the
+  same interval, though they share one second. At 90 Mbps each, the terms above then bill $660, not $500.
+- Near the middle of an interval, jitter puts two samples in one interval and none in the next. The
+  second is rejected as a `conflict`, and the customer's report shows a gap.
+
 ## Routes
 
 An admin may also do what an engineer may, and an engineer may see every customer's account.
