@@ -1,6 +1,9 @@
 import tasks
-import server/scenarios
-import ./scene { admin, batch, collector_at, engineer, send, sign_up, with_server }
+import server/scenarios { Reply, TestClient, kill, start }
+import ./scene {
+  admin, batch, collector_at, december, december_bill, engineer, send, send_all, sign_up,
+  sign_up_reef_in_november, with_server, Sent,
+}
 
 with scenarios
 
@@ -78,6 +81,32 @@ test "a wrong sample is discarded, and is missing until it's sent again" {
     _ = admin().post("/months/2027-02/close", "")
     expect staff.delete(sample).text_at("error") == "month_closed"
     expect staff.get(day).int_at("intervals.0.bits_per_second") == 110_000_000
+  })
+}
+
+const wrong = Sent { start: "2026-12-10T20:00:07Z", bits_per_second: 9_000_000_000 }
+
+fn Sent.path(self, kind: Str, station: Str = "nassau") -> Text {
+  "/customers/{@customer}/{kind}/{station}/{@start}?bits_per_second={@bits_per_second}"
+}
+
+test "a discarded sample doesn't come back with its old batch" {
+  with_server(() => {
+    sign_up_reef_in_november()
+    (nassau, staff) = (collector_at("nassau"), engineer())
+    _ = send_all(nassau, [wrong])
+    expect december_bill() == "18300.00"
+    expect staff.delete(wrong.path("samples")).status() == 204
+    expect december_bill() == "500.00"
+
+    kill()
+    start([])
+    quiet = Sent { start: "2026-12-10T20:05:07Z", bits_per_second: 50_000_000 }
+    receipt = send_all(nassau, [wrong, quiet])
+    expect december_bill() == "500.00"
+    expect receipt.body
+      == `{"stored":1,"duplicates":0,"rejected":[{"index":0,"reason":"discarded"}]}`
+    expect december().int_at("missing_samples.0.count") == 8927
   })
 }
 

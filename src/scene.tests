@@ -1,6 +1,6 @@
 // Helpers for the tests that run the real server on a simulated network, disk and clock. A scene
 // starts on 2027-03-01, just after 09:00 UTC.
-import json
+import json { Json }
 import server/scenarios { Reply, TestClient, as_user }
 import ./main
 import ./names { CustomerId, StationId }
@@ -64,18 +64,34 @@ pub fn sign_up(customer: Str, terms: Terms = usual_terms()) {
   expect set_terms(customer, "2027-02", terms).status() == 200
 }
 
+// Reef has had just one station, and no free bursts, since November 2026.
+pub fn sign_up_reef_in_november() {
+  add_customer("reef")
+  expect set_terms("reef", "2026-11", Terms { ..usual_terms(0), stations: ["nassau"] }).status()
+    == 200
+}
+
+pub fn december() -> Reply { admin().get("/customers/reef/months/2026-12") }
+
+pub fn december_bill() -> Text { december().json_at("lowest_possible_bill.total") }
+
+// A sample, just as a collector writes it.
+pub data Sent is Json { customer: Text = "reef", start: Text, bits_per_second: Int }
+
+fn batch_of(samples: [Sent]) -> Text {
+  `{"samples":[` + samples.map(sample => json.encode(sample)).join(",") + "]}"
+}
+
+pub fn send_all(collector: TestClient, samples: [Sent]) -> Reply {
+  collector.post("/samples", batch_of(samples))
+}
+
 // A batch of one customer's samples. Each is a time in 2027, such as "03-01T08:00:00", and its
 // Mbps.
 pub fn batch(customer: Str, samples: [(Str, Int)]) -> Text {
-  items = samples.map(((start, mbps)) => {
-    json.object()
-      .put("customer", customer)
-      .put("start", "2027-{start}Z")
-      .put("bits_per_second", mbps * 1_000_000)
-      .finish()
-  })
-
-  `{"samples":[` + items.join(",") + "]}"
+  batch_of(samples.map(((start, mbps)) => {
+    Sent { customer, start: "2027-{start}Z", bits_per_second: mbps * 1_000_000 }
+  }))
 }
 
 pub fn send(collector: TestClient, customer: Str, samples: [(Str, Int)]) -> Reply {
