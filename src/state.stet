@@ -29,6 +29,9 @@ fn has_sample(row: Measured?, sample: Sample) -> Bool {
   row is some(measured) and measured.samples.has(sample)
 }
 
+// Marks a sample that an engineer has discarded. Its key says which.
+pub data Discard {}
+
 // An emergency applies to every customer.
 pub data Emergency { period: Period, reason: Label }
 
@@ -45,6 +48,7 @@ pub type State {
   pub contracts: store.Table<(Text, YearMonth), Contract> = store.Table(),  // by customer
   // By customer. This grows by 105,000 rows a year for each, so it's kept on disk.
   pub traffic: store.Table<(Text, Interval), Measured, store.OnDisk> = store.Table(),
+  pub discards: store.Table<(Text, Sample), Discard> = store.Table(),  // by customer
   pub emergencies: store.Table<Text, Emergency> = store.Table(),
   pub keys: store.Table<Text, IssuedKey, store.InMemory, KeyIndexes> = store.Table(),
   pub closed_through: YearMonth? = none,  // the last month whose bills are final
@@ -94,6 +98,10 @@ pub spec fn State.has_terms(self, customer: Str, month: YearMonth, terms: Terms?
 
 pub spec fn State.samples_at(self, customer: Str, interval: Interval) -> [Sample] {
   if @traffic.row((customer, interval)) is some(measured) { measured.samples } else { [] }
+}
+
+pub spec fn State.is_discarded(self, customer: Str, sample: Sample) -> Bool {
+  @discards.row((customer, sample)) is not none
 }
 
 // The list has each of the span's intervals in order, with just the customer's saved samples.
@@ -213,6 +221,20 @@ pub spec fn State.is_aligned(self) -> Bool {
 
 pub proof fn new_state_is_aligned() { claim State {}.is_aligned() }
 
+// No discarded sample is among those that reports are made from.
+pub spec fn State.omits_discarded(self) -> Bool {
+  every customer: Text {
+    every interval: Interval {
+      every sample in @samples_at(customer, interval) { not @is_discarded(customer, sample) }
+    }
+  }
+}
+
+// This covers a new store, and one from a release that remembered no discards.
+pub proof fn starts_with_none_discarded(state: State) {
+  claim State { ..state, discards: store.Table() }.omits_discarded()
+}
+
 // All that a bill is made from is as it was `before`, in each month that was closed then.
 pub spec fn State.keeps_closed_months(self, before: State) -> Bool {
   (if before.closed_through is some(month) { @is_closed(month) })
@@ -265,7 +287,7 @@ pub State is saved_state.Stored {
 
   fn rules(before: State, after: State, edit tx: Tx) {
     // A new table won't compile until it's listed here.
-    State { customers, contracts, traffic, emergencies, keys, closed_through } = after
+    State { customers, contracts, traffic, discards, emergencies, keys, closed_through } = after
 
     // A change only adds samples, unless it's a discard, which removes one and adds none. So to
     // replace a sample takes two changes, and nothing can drop samples as a side effect.
@@ -285,6 +307,39 @@ pub State is saved_state.Stored {
 
     kept_aligned = tx.keeps_rule("a sample is filed under its nearest interval", are_aligned)
     proved require kept_aligned
+
+    are_remembered = only_adds or traffic.all_changes(before.traffic, ((customer, _), was, now) => {
+      measured = was else return true
+      measured.samples.all(sample => has_sample(now, sample) or discards.has((customer, sample)))
+    })
+
+    kept_remembered = tx.keeps_rule("every discard is remembered", are_remembered)
+    proved require kept_remembered
+
+    none_return = traffic.all_changes(before.traffic, ((customer, _), was, now) => {
+      measured = now else return true
+      measured.samples.all(
+        sample => has_sample(was, sample) or not before.discards.has((customer, sample))
+      )
+    })
+
+    kept_out = tx.keeps_rule("a discarded sample isn't saved again", none_return)
+    proved require kept_out
+
+    // To take a discard back is a change of its own, so nothing can forget one as a side effect.
+    leaves_accounts = closed_through == before.closed_through
+      and customers.all_changes(before.customers, (_, _, _) => false)
+      and contracts.all_changes(before.contracts, (_, _, _) => false)
+      and keys.all_changes(before.keys, (_, _, _) => false)
+    leaves_emergencies = emergencies.all_changes(before.emergencies, (_, _, _) => false)
+    discards_stay = discards.all_changes(before.discards, (_, _, now) => now is not none)
+      or discards.all_changes(before.discards, (_, _, now) => now is none)
+        and discards.total_change(before.discards, _ => 1) == -1
+        and traffic.all_changes(before.traffic, (_, _, _) => false)
+        and leaves_accounts
+        and leaves_emergencies
+    kept_discards = tx.keeps_rule("a discard stays until it's taken back", discards_stay)
+    proved require kept_discards
 
     // A bill isn't stored, but is worked out from terms, samples and emergencies. So these rules
     // are what makes a closed month's bill final.
@@ -316,18 +371,15 @@ pub State is saved_state.Stored {
 
     // The last three are only checked as the server runs, since a proof can't tell who signed in.
     role = before.role_of(tx.user_id)
-    leaves_accounts = closed_through == before.closed_through
-      and customers.all_changes(before.customers, (_, _, _) => false)
-      and contracts.all_changes(before.contracts, (_, _, _) => false)
-      and keys.all_changes(before.keys, (_, _, _) => false)
     tx.guard_rule(
       "only an admin changes customers, terms or keys, or closes a month",
       role == Role.admin or leaves_accounts,
     )
 
-    forgives_nothing = only_adds and emergencies.all_changes(before.emergencies, (_, _, _) => false)
+    forgives_nothing =
+      only_adds and leaves_emergencies and discards.all_changes(before.discards, (_, _, _) => false)
     tx.guard_rule(
-      "only staff change an emergency or discard a sample",
+      "only staff change an emergency, discard a sample or take that back",
       role is some(:admin | :engineer) or forgives_nothing,
     )
 
@@ -344,6 +396,9 @@ pub State is saved_state.Stored {
     if not tx.skips_proof {
       proved require after.keeps_closed_months(before)
       proved require if before.is_aligned() { after.is_aligned() }
+
+      // Reports are made from the saved samples alone, so a discarded one counts in none.
+      proved require if before.is_aligned() and before.omits_discarded() { after.omits_discarded() }
     }
   }
 }

@@ -28,6 +28,7 @@ fn broken_rule(user: Str, change: fn(edit State)) -> Text? {
   terms = Terms { ..usual_terms(), stations: ["castries", "kingston", "nassau"] }
   before.contracts.put(("reef", month("2027-01")), Contract { terms })
   file_under(edit before, "03-01T08:00:00", [kingston(), nassau()])
+  for each in [wrong(), also_wrong()] { before.discards.put(("reef", each), Discard {}) }
   issue(edit before, "engineer", :engineer)
   issue(edit before, "reef", :customer(OfCustomer { customer: "reef" }))
   for station in terms.stations + ["roseau"] {
@@ -61,6 +62,8 @@ fn sample(station: names.StationId, start: Str) -> Sample {
 
 fn kingston() -> Sample { sample("kingston", "03-01T08:00:00") }
 fn nassau() -> Sample { sample("nassau", "03-01T08:00:03") }
+fn wrong() -> Sample { sample("nassau", "03-01T07:00:07") }
+fn also_wrong() -> Sample { sample("nassau", "03-01T07:00:08") }
 
 fn key_at(start: Str) -> (Text, Interval) { ("reef", intervals.containing(at(start))) }
 
@@ -68,12 +71,17 @@ fn file_under(edit state: State, start: Str, take samples: List<Sample>) {
   state.traffic.put(key_at(start), Measured { samples })
 }
 
+fn discard_nassau(edit state: State) {
+  file_under(edit state, "03-01T08:00:00", [kingston()])
+  state.discards.put(("reef", nassau()), Discard {})
+}
+
 test "a sample stays as it is until it's discarded" {
   rule = "a sample stays as it is until it's discarded"
   (eight, castries) = ("03-01T08:00:00", sample("castries", "03-01T08:00:00"))
   all_three: List<Sample> = [castries, kingston(), nassau()]
   expect broken_rule("issued:castries", state => file_under(edit state, eight, all_three)) is none
-  expect is_allowed(state => file_under(edit state, eight, [kingston()]))
+  expect is_allowed(discard_nassau)
 
   for samples in [
     List<Sample>(),
@@ -107,6 +115,38 @@ test "a sample is filed under its nearest interval" {
     expect filing_breaks("issued:nassau", "nassau", start)
       == "a sample is filed under its nearest interval"
   }
+}
+
+test "every discard is remembered" {
+  for (customer, remembered) in [("palm", nassau()), ("reef", kingston()), ("reef", wrong())] {
+    expect broken_rule(root, state => {
+      file_under(edit state, "03-01T08:00:00", [kingston()])
+      state.discards.put((customer, remembered), Discard {})
+    }) == "every discard is remembered"
+  }
+}
+
+test "a discarded sample isn't saved again" {
+  expect filing_breaks("issued:nassau", "nassau", "03-01T07:00:07")
+    == "a discarded sample isn't saved again"
+  expect filing_breaks("issued:nassau", "nassau", "03-01T07:00:06") is none
+  expect filing_breaks("issued:kingston", "kingston", "03-01T07:00:07") is none
+}
+
+test "a discard stays until it's taken back" {
+  expect is_allowed(state => state.discards.remove(("reef", wrong())))
+
+  kind = each(0..5)
+  expect broken_rule(root, state => {
+    state.discards.remove(("reef", wrong()))
+    match kind {
+      0 => state.discards.remove(("reef", also_wrong()))
+      1 => discard_nassau(edit state)
+      2 => file_under(edit state, "03-01T07:00:00", [sample("nassau", "03-01T07:00:00")])
+      3 => state.emergencies.put("new", emergency("03-01T05:00:00", none))
+      else => state.contracts.put(("reef", month("2027-03")), Contract { terms: none })
+    }
+  }) == "a discard stays until it's taken back"
 }
 
 test "a closed month is never reopened" {
@@ -164,13 +204,13 @@ test "only an admin changes customers, terms or keys, or closes a month" {
   }
 }
 
-test "only staff change an emergency or discard a sample" {
-  discards = each(false, true)
+test "only staff change an emergency, discard a sample or take that back" {
+  kind = each(0..3)
   for user in [root, "issued:engineer"][..] + outsiders[..] {
-    broken = broken_rule(user, state => if discards {
-      file_under(edit state, "03-01T08:00:00", [kingston()])
-    } else {
-      state.emergencies.put("new", emergency("03-01T05:00:00", none))
+    broken = broken_rule(user, state => match kind {
+      0 => discard_nassau(edit state)
+      1 => state.discards.remove(("reef", wrong()))
+      else => state.emergencies.put("new", emergency("03-01T05:00:00", none))
     })
 
     expect (broken is none) == not outsiders.has(user)

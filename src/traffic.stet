@@ -6,6 +6,7 @@ pub type BitsPerSecond = Int where 0 <= it <= 100_000_000_000_000
 
 // A customer's average rate at one station, over the five minutes from `start`.
 pub data Sample { station: StationId, start: Moment, bits_per_second: BitsPerSecond }
+pub Sample is Ordered
 
 // The samples that have arrived for one of a customer's intervals. There may be none.
 pub data Traffic { interval: Interval, samples: List<Sample> }
