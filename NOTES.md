@@ -17,9 +17,6 @@ Each has the answer that the program gives today.
   emergencies still count. Closing gives no warning of missing samples, and can't be undone.
 - **Should a month close while an emergency in it has no end?** It does. If an engineer forgot to end
   one, the rest of that month is free for every customer, for good. The close could be refused instead.
-- **Should a discarded sample stay discarded?** It doesn't. A collector that sends its old batch again
-  puts the wrong sample back, and the bill goes up again. Remembering discards would stop that, but a
-  mistaken one could then not be undone by sending the sample again.
 - **Should a discard need the sample's exact start?** It doesn't, and removes whichever sample the
   station has in the nearest interval. So a discard that's repeated without an `Idempotency-Key` removes
   the corrected sample too.
@@ -35,12 +32,16 @@ Each has the answer that the program gives today.
 6. Once a month is closed, my bill for it never changes, even in a later release.
 7. No other customer sees my traffic or my prices, and only staff and my stations' collectors can
    affect my bill.
+8. A sample that an engineer discarded never counts again, unless an engineer takes the discard back.
 
 ## Other rules
 - A sample is accepted however far it starts from an interval's start, and goes to the nearest interval.
   One that starts exactly halfway through an interval goes to the next.
 - A station's first sample in an interval stands. The same one again is a duplicate, and any other is
   a conflict, until an engineer discards the first.
+- A sample with the customer, station, start and rate of a discarded one is rejected as `discarded`, ahead
+  of `conflict`, `month_closed` and `not_contracted`. Every discard is remembered, even several in one
+  interval, except those that were made under a release that kept no record of them.
 - A sample is refused until its five minutes are over, and an emergency until it has started. A
   caller's clock may be a minute fast.
 - One malformed sample gets its whole batch a 400. One that's rejected doesn't hold up the others.

@@ -85,8 +85,7 @@ An admin may also do what an engineer may, and an engineer may see every custome
 | `GET /healthz` | anyone | Readiness |
 
 A batch is answered with `{"stored": 1, "duplicates": 0, "rejected": [{"index": 1, "reason": "conflict"}]}`,
-and is safe to send again, except that this restores any of its samples that an engineer has discarded.
-The other reasons are `not_finished`, `not_contracted` and `month_closed`.
+and is safe to send again. The other reasons are `not_finished`, `discarded`, `not_contracted` and `month_closed`.
 A list is `{"items": […], "next": …}`, and takes `?limit=` and `?cursor=`. An error is
 `{"error": "month_closed", "message": "…"}`. Any other write can be retried safely under an
 `Idempotency-Key` header, though a repeat of `POST /keys` gets 409 and not the token.

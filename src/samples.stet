@@ -8,7 +8,7 @@ import ./closing
 import ./intervals { Interval, SentTime }
 import ./names { CustomerId, StationId }
 import ./pricing { Terms }
-import ./state { database, Measured, State }
+import ./state { database, Discard, Measured, State }
 import ./traffic { BitsPerSecond, Sample }
 
 pub fn add_routes(edit router: http.Router<User>) {
@@ -25,7 +25,7 @@ data Reading is Json { customer: CustomerId, start: SentTime, bits_per_second: B
 type Readings = List<Reading> where it.size <= 5000, "must have at most 5,000 samples"
 data Batch is Json { samples: Readings }
 
-type Refusal = not_finished | not_contracted | conflict | month_closed
+type Refusal = not_finished | discarded | not_contracted | conflict | month_closed
 type Outcome = stored | duplicate | refused(Refusal)
 
 data Rejected { index: Int, reason: Refusal }
@@ -45,14 +45,15 @@ spec fn Reading.sent_by(self, station: StationId) -> Sample {
   Sample { station, start: @start, bits_per_second: @bits_per_second }
 }
 
-// Each sample that wasn't there `before` is one of the readings.
+// Each sample that wasn't there `before` is one of the readings, and hadn't been discarded.
 spec fn were_sent(state: State, before: State, station: StationId, readings: [Reading]) -> Bool {
   every customer: Text {
     every interval: Interval {
       every sample in state.samples_at(customer, interval) {
-        before.samples_at(customer, interval).has(sample) or any reading in readings {
-          reading.customer == customer and reading.sent_by(station) == sample
-        }
+        before.samples_at(customer, interval).has(sample)
+          or not before.is_discarded(customer, sample) and any reading in readings {
+            reading.customer == customer and reading.sent_by(station) == sample
+          }
       }
     }
   }
@@ -130,11 +131,13 @@ fn record_all(edit state: State, station: StationId, readings: [Reading], now: M
   receipt
 }
 
-// Its five minutes are over, give or take a minute, and it's the first from its station for an
-// interval that's open, and in which the customer's contract has that station.
+// Its five minutes are over, give or take a minute, and it hasn't been discarded. It's the first
+// from its station for an interval that's open, and in which the customer's contract has that
+// station.
 spec fn is_welcome(state: State, customer: Str, sample: Sample, now: Moment) -> Bool {
   interval = intervals.nearest(sample.start)
   is_finished(sample, now)
+    and not state.is_discarded(customer, sample)
     and (every other in state.samples_at(customer, interval) { other.station != sample.station })
     and state.is_open(interval)
     and any terms: Terms {
@@ -147,6 +150,12 @@ fn record(edit state: State, customer: Str, take sample: Sample, now: Moment) ->
   claim result is :refused(_) or is_saved(state, customer, old sample)
   claim if is_saved(old state, customer, old sample) and is_finished(old sample, now) {
     result is :duplicate
+  }
+
+  // A discarded sample is told so, whatever else is in its interval, and whatever its month or
+  // terms.
+  claim if (old state).omits_discarded() and is_finished(old sample, now) {
+    (result is :refused(:discarded)) == (old state).is_discarded(customer, old sample)
   }
 
   claim result is :stored or identical(state, old state)
@@ -169,9 +178,9 @@ fn record(edit state: State, customer: Str, take sample: Sample, now: Moment) ->
 
   interval = intervals.nearest(sample.start)
   var samples = state.traffic.get((customer, interval))?.samples else []
-  if samples.first_where(other => other.station == sample.station) is some(earlier) {
-    return if earlier == sample { :duplicate } else { :refused(:conflict) }
-  }
+  if samples.has(sample) { return :duplicate }
+  if state.discards.has((customer, sample)) { return :refused(:discarded) }
+  if samples.any(other => other.station == sample.station) { return :refused(:conflict) }
 
   if not state.is_open(interval) { return :refused(:month_closed) }
   terms = state.terms_in(customer, interval.month()) else return :refused(:not_contracted)
@@ -196,7 +205,7 @@ fn discard(
     var samples = error.found(state.traffic.get((customer, interval))).samples
     at = error.found(samples.find_where(sample => sample.station == station))
     if not state.is_open(interval) { fail closing.refusal() }
-    _ = samples.remove(at)
+    state.discards.put((customer, samples.remove(at)), Discard {})
     state.traffic.put((customer, interval), Measured { samples })
     http.empty(204)
   })
