@@ -85,6 +85,7 @@ test "a wrong sample is discarded, and is missing until it's sent again" {
 }
 
 const wrong = Sent { start: "2026-12-10T20:00:07Z", bits_per_second: 9_000_000_000 }
+const right = Sent { ..wrong, bits_per_second: 150_000_000 }
 
 fn Sent.path(self, kind: Str, station: Str = "nassau") -> Text {
   "/customers/{@customer}/{kind}/{station}/{@start}?bits_per_second={@bits_per_second}"
@@ -107,6 +108,34 @@ test "a discarded sample doesn't come back with its old batch" {
     expect receipt.body
       == `{"stored":1,"duplicates":0,"rejected":[{"index":0,"reason":"discarded"}]}`
     expect december().int_at("missing_samples.0.count") == 8927
+  })
+}
+
+// Starts the server, and sends and discards these samples. The scene is given Nassau's collector
+// and an engineer.
+fn with_discarded(samples: [Sent], scene: fn(TestClient, TestClient)) {
+  with_server(() => {
+    sign_up_reef_in_november()
+    (nassau, staff) = (collector_at("nassau"), engineer())
+    for sample in samples {
+      expect send_all(nassau, [sample]).body == one_stored
+      expect staff.delete(sample.path("samples")).status() == 204
+    }
+
+    scene(nassau, staff)
+  })
+}
+
+test "a repeated discard leaves the corrected sample" {
+  with_discarded([wrong], (nassau, staff) => {
+    expect send_all(nassau, [right]).body == one_stored
+    expect december_bill() == "600.00"
+
+    repeated = staff.delete(wrong.path("samples"))
+    expect december_bill() == "600.00"
+    expect repeated.status() == 404
+    expect send_all(nassau, [wrong]).text_at("rejected.0.reason") == "discarded"
+    expect december_bill() == "600.00"
   })
 }
 
