@@ -26,7 +26,7 @@ fn set_up_customer(name: Str) -> Customer {
     ("03-01T01:00:00", 170),
     ("03-01T02:00:00", 190),
   ])
-  _ = staff.delete("/customers/{name}/samples/nassau/2027-03-01T02:00:00Z")
+  _ = staff.delete("/customers/{name}/samples/nassau/2027-03-01T02:00:00Z?bits_per_second=190000000")
   id = staff.post("/emergencies", cable_break("03-01T05:00:00", none)).text_at("id")
   _ = staff.put("/emergencies/{id}", cable_break("03-01T05:00:00", "03-01T06:00:00"))
   _ = admin().post("/months/2027-01/close", "")

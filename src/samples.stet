@@ -191,22 +191,51 @@ fn record(edit state: State, customer: Str, take sample: Sample, now: Moment) ->
   :stored
 }
 
-// Removes the station's sample from the interval that `start` is aligned to. It then counts as
-// missing, until the collector sends another.
+// With the path's customer, station and start, this names a sample.
+data Rate is http.Query { bits_per_second: BitsPerSecond }
+
 fn discard(
   caller: Engineer,
   request: Request,
   customer: Str,
-  station: Str,
+  station: StationId,
   start: Moment,
+  rate: Rate,
 ) -> Response {
-  interval = intervals.nearest(start)
+  named = Sample { station, start, bits_per_second: rate.bits_per_second }
   database.write(request, caller.by, (state, _) => {
-    var samples = error.found(state.traffic.get((customer, interval))).samples
-    at = error.found(samples.find_where(sample => sample.station == station))
-    if not state.is_open(interval) { fail closing.refusal() }
-    state.discards.put((customer, samples.remove(at)), Discard {})
-    state.traffic.put((customer, interval), Measured { samples })
+    discard_sample(edit state, customer, named)
     http.empty(204)
   })
+}
+
+// The sample then counts as missing, until the collector sends another.
+fn discard_sample(edit state: State, customer: Str, named: Sample) {
+  claim succeeds
+    == (is_saved(old state, customer, named)
+      and (old state).is_open(intervals.nearest(named.start)))
+  claim if fails { identical(state, old state) }
+  claim if succeeds {
+    not is_saved(state, customer, named) and state.is_discarded(customer, named)
+  }
+
+  // No other sample is removed, or is kept from being sent.
+  claim every whose: Text {
+    every other: Sample {
+      if whose != customer or other != named {
+        state.is_discarded(whose, other) == (old state).is_discarded(whose, other)
+          and every interval: Interval {
+            state.samples_at(whose, interval).has(other)
+              == (old state).samples_at(whose, interval).has(other)
+          }
+      }
+    }
+  }
+
+  interval = intervals.nearest(named.start)
+  var samples = error.found(state.traffic.get((customer, interval))).samples
+  at = error.found(samples.find_where(sample => sample.station == named.station))
+  if not state.is_open(interval) { fail closing.refusal() }
+  state.discards.put((customer, samples.remove(at)), Discard {})
+  state.traffic.put((customer, interval), Measured { samples })
 }

@@ -62,14 +62,15 @@ test "a malformed batch stores nothing, and only a collector may send one" {
   })
 }
 
-test "a wrong sample is discarded, and is missing until it's sent again" {
+test "a wrong sample is discarded, and is missing until another is sent" {
   with_server(() => {
     sign_up("reef")
     (nassau, staff) = (collector_at("nassau"), engineer())
     _ = send(nassau, "reef", [("02-01T00:00:03", 9000)])
     _ = send(collector_at("kingston"), "reef", [("02-01T00:00:00", 20)])
 
-    sample = "/customers/reef/samples/nassau/2027-02-01T00:00:00Z"
+    sample = "/customers/reef/samples/nassau/2027-02-01T00:00:03Z?bits_per_second=9000000000"
+    corrected = "/customers/reef/samples/nassau/2027-02-01T00:00:03Z?bits_per_second=90000000"
     day = "/customers/reef/days/2027-02-01"
     expect nassau.delete(sample).status() == 403
     expect staff.delete(sample).status() == 204
@@ -79,7 +80,7 @@ test "a wrong sample is discarded, and is missing until it's sent again" {
 
     expect send(nassau, "reef", [("02-01T00:00:03", 90)]).body == one_stored
     _ = admin().post("/months/2027-02/close", "")
-    expect staff.delete(sample).text_at("error") == "month_closed"
+    expect staff.delete(corrected).text_at("error") == "month_closed"
     expect staff.get(day).int_at("intervals.0.bits_per_second") == 110_000_000
   })
 }
