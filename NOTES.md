@@ -17,9 +17,6 @@ Each has the answer that the program gives today.
   emergencies still count. Closing gives no warning of missing samples, and can't be undone.
 - **Should a month close while an emergency in it has no end?** It does. If an engineer forgot to end
   one, the rest of that month is free for every customer, for good. The close could be refused instead.
-- **Should a discard need the sample's exact start?** It doesn't, and removes whichever sample the
-  station has in the nearest interval. So a discard that's repeated without an `Idempotency-Key` removes
-  the corrected sample too.
 
 ## Rules that must always hold
 1. My traffic is added up across stations before my intervals are ranked.
@@ -33,6 +30,7 @@ Each has the answer that the program gives today.
 7. No other customer sees my traffic or my prices, and only staff and my stations' collectors can
    affect my bill.
 8. A sample that an engineer discarded never counts again, unless an engineer takes the discard back.
+9. A discard never removes any sample but the one that it names, however often it's repeated.
 
 ## Other rules
 - A sample is accepted however far it starts from an interval's start, and goes to the nearest interval.

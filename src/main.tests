@@ -26,7 +26,6 @@ fn set_up_customer(name: Str) -> Customer {
     ("03-01T01:00:00", 170),
     ("03-01T02:00:00", 190),
   ])
-  _ = staff.delete("/customers/{name}/samples/nassau/2027-03-01T02:00:00Z?bits_per_second=190000000")
   id = staff.post("/emergencies", cable_break("03-01T05:00:00", none)).text_at("id")
   _ = staff.put("/emergencies/{id}", cable_break("03-01T05:00:00", "03-01T06:00:00"))
   _ = admin().post("/months/2027-01/close", "")
@@ -37,6 +36,12 @@ fn set_up_customer(name: Str) -> Customer {
   }
 
   (spare_id, spare) = issue_key("{name} spare", :customer(OfCustomer { customer: name }))
+
+  // This works just once, so it comes last, when everyone else is there to try it first.
+  _ = staff.delete(
+    "/customers/{name}/samples/nassau/2027-03-01T02:00:00Z?bits_per_second=190000000"
+  )
+
   Customer {
     people: [owner],
     staff: [admin(), staff, nassau],

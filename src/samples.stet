@@ -234,7 +234,7 @@ fn discard_sample(edit state: State, customer: Str, named: Sample) {
 
   interval = intervals.nearest(named.start)
   var samples = error.found(state.traffic.get((customer, interval))).samples
-  at = error.found(samples.find_where(sample => sample.station == named.station))
+  at = error.found(samples.find(named))
   if not state.is_open(interval) { fail closing.refusal() }
   state.discards.put((customer, samples.remove(at)), Discard {})
   state.traffic.put((customer, interval), Measured { samples })

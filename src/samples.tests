@@ -140,6 +140,51 @@ test "a repeated discard leaves the corrected sample" {
   })
 }
 
+test "a discard needs its sample's rate, and its start at any offset" {
+  with_discarded([wrong], (nassau, staff) => {
+    _ = send_all(nassau, [right])
+    (no_rate, _) = right.path("samples").cut('?')
+    expect staff.delete(no_rate).status() == 400
+    for rate in ["", "fast", "150000000.5", "-1", "100000000000001"] {
+      expect staff.delete("{no_rate}?bits_per_second={rate}").status() == 400
+    }
+
+    on_the_mark = Sent { ..right, start: "2026-12-10T20:00:00Z" }
+    expect staff.delete(on_the_mark.path("samples")).status() == 404
+    expect december_bill() == "600.00"
+    expect staff.delete(Sent { ..right, start: "2026-12-10T15:00:07-05:00" }.path("samples"))
+        .status()
+      == 204
+    expect december_bill() == "500.00"
+
+    // Both discards are remembered, and the one that got 404 isn't.
+    expect send_all(nassau, [wrong, right, on_the_mark]).body
+      == `{"stored":1,"duplicates":0,"rejected":[{"index":0,"reason":"discarded"},{"index":1,"reason":"discarded"}]}`
+  })
+}
+
+test "a sample with a fraction of a second is discarded by its start, as sent or as shown" {
+  with_discarded([], (nassau, staff) => {
+    sent = Sent { ..wrong, start: "2026-12-10T21:00:07.123456789+01:00" }
+    _ = send_all(nassau, [sent])
+    shown = Sent { ..sent, start: december().text_at("price_setting_interval.samples.0.start") }
+    expect staff.delete(each(sent.path("samples"), shown.path("samples"))).status() == 204
+    expect send_all(nassau, [sent]).text_at("rejected.0.reason") == "discarded"
+  })
+}
+
+test "discards that race with the old batch and its correction remove just the wrong sample" {
+  with_discarded([], (nassau, staff) => {
+    _ = send_all(nassau, [wrong])
+    replies = simulate(only: [], () => tasks.map_index(3, at => {
+      if at == 0 { send_all(nassau, [wrong, right]) } else { staff.delete(wrong.path("samples")) }
+    }))
+
+    expect replies[1..].map(reply => reply.status()).sorted() == [204, 404]
+    expect december_bill() == if replies[0].int_at("stored") == 1 { "600.00" } else { "500.00" }
+  })
+}
+
 test "when collectors send at once, each station's sample is stored once" {
   with_server(() => {
     sign_up("reef")
