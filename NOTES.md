@@ -40,6 +40,8 @@ Each has the answer that the program gives today.
 - A sample with the customer, station, start and rate of a discarded one is rejected as `discarded`, ahead
   of `conflict`, `month_closed` and `not_contracted`. Every discard is remembered, even several in one
   interval, except those that were made under a release that kept no record of them.
+- A discard, or taking one back, gets 400 if its rate is missing, malformed or past the limit. Then it gets
+  404 if nothing matches, and only then 409 `month_closed`. Starts are compared to the microsecond.
 - A sample is refused until its five minutes are over, and an emergency until it has started. A
   caller's clock may be a minute fast.
 - One malformed sample gets its whole batch a 400. One that's rejected doesn't hold up the others.

@@ -77,6 +77,7 @@ An admin may also do what an engineer may, and an engineer may see every custome
 | `POST /samples` | a collector | Up to 5,000 samples in 1 MiB, for its own station |
 | `GET`, `POST /emergencies`; `PUT`, `DELETE /emergencies/:id` | an engineer | Leave `end` out while one is going on |
 | `DELETE /customers/:customer/samples/:station/:start?bits_per_second=N` | an engineer | Discards the sample with just that start, at any offset, and that rate. It's rejected if it's sent again. 404 if there's no such sample |
+| `DELETE /customers/:customer/discards/:station/:start?bits_per_second=N` | an engineer | Takes that discard back, so that the collector can send the sample again. It stores no sample. 404 if there's no such discard |
 | `GET /customers` | an engineer | Lists the customers |
 | `PUT /customers/:customer` | an admin | Adds or renames a customer |
 | `PUT`, `DELETE /customers/:customer/contracts/:month` | an admin | Sets the terms, or ends the service, from that month on |

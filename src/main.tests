@@ -37,10 +37,10 @@ fn set_up_customer(name: Str) -> Customer {
 
   (spare_id, spare) = issue_key("{name} spare", :customer(OfCustomer { customer: name }))
 
-  // This works just once, so it comes last, when everyone else is there to try it first.
-  _ = staff.delete(
-    "/customers/{name}/samples/nassau/2027-03-01T02:00:00Z?bits_per_second=190000000"
-  )
+  // These come last, when everyone else is there to try them first.
+  mistaken = "nassau/2027-03-01T02:00:00Z?bits_per_second=190000000"
+  _ = staff.delete("/customers/{name}/samples/{mistaken}")
+  _ = staff.delete("/customers/{name}/discards/{mistaken}")
 
   Customer {
     people: [owner],

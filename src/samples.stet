@@ -1,4 +1,4 @@
-// The routes by which collectors send samples, and engineers discard wrong ones.
+// The routes by which collectors send samples, and engineers discard wrong ones or take that back.
 import error
 import json { Json }
 import server/http { Request, Response }
@@ -18,6 +18,7 @@ pub fn add_routes(edit router: http.Router<User>) {
     group => group.write("POST /samples", receive),
   )
   router.write("DELETE /customers/:customer/samples/:station/:start", discard)
+  router.write("DELETE /customers/:customer/discards/:station/:start", take_back)
 }
 
 data Reading is Json { customer: CustomerId, start: SentTime, bits_per_second: BitsPerSecond }
@@ -238,4 +239,36 @@ fn discard_sample(edit state: State, customer: Str, named: Sample) {
   if not state.is_open(interval) { fail closing.refusal() }
   state.discards.put((customer, samples.remove(at)), Discard {})
   state.traffic.put((customer, interval), Measured { samples })
+}
+
+fn take_back(
+  caller: Engineer,
+  request: Request,
+  customer: Str,
+  station: StationId,
+  start: Moment,
+  rate: Rate,
+) -> Response {
+  named = Sample { station, start, bits_per_second: rate.bits_per_second }
+  database.write(request, caller.by, (state, _) => {
+    forget_discard(edit state, customer, named)
+    http.empty(204)
+  })
+}
+
+// The collector can then send the sample again.
+fn forget_discard(edit state: State, customer: Str, named: Sample) {
+  claim succeeds
+    == ((old state).is_discarded(customer, named)
+      and (old state).is_open(intervals.nearest(named.start)))
+  claim if fails { identical(state, old state) }
+  claim if succeeds { not state.is_discarded(customer, named) }
+
+  // It forgets no other discard, and stores no sample.
+  claim state.discards.differs_only_at((old state).discards, (customer, named))
+  claim identical(state, State { ..old state, discards: state.discards })
+
+  if not state.discards.has((customer, named)) { fail error.not_found() }
+  if not state.is_open(intervals.nearest(named.start)) { fail closing.refusal() }
+  state.discards.remove((customer, named))
 }

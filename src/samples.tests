@@ -1,8 +1,8 @@
 import tasks
-import server/scenarios { Reply, TestClient, kill, start }
+import server/scenarios { TestClient, kill, start }
 import ./scene {
-  admin, batch, collector_at, december, december_bill, engineer, send, send_all, sign_up,
-  sign_up_reef_in_november, with_server, Sent,
+  add_customer, admin, batch, collector_at, december, december_bill, engineer, send, send_all,
+  set_terms, sign_up, sign_up_reef_in_november, signed_in_as, usual_terms, with_server, Sent,
 }
 
 with scenarios
@@ -170,6 +170,60 @@ test "a sample with a fraction of a second is discarded by its start, as sent or
     shown = Sent { ..sent, start: december().text_at("price_setting_interval.samples.0.start") }
     expect staff.delete(each(sent.path("samples"), shown.path("samples"))).status() == 204
     expect send_all(nassau, [sent]).text_at("rejected.0.reason") == "discarded"
+  })
+}
+
+test "an engineer takes a discard back, and the collector can then send its sample again" {
+  with_discarded([wrong, right], (nassau, staff) => {
+    for outsider in [copy nassau, signed_in_as("reef")] {
+      expect outsider.delete(right.path("samples")).status() == 403
+      expect outsider.delete(right.path("discards")).status() == 403
+    }
+
+    expect staff.delete(right.path("discards")).status() == 204
+    expect december_bill() == "500.00"
+    expect staff.delete(right.path("discards")).status() == 404
+    expect send_all(nassau, [wrong, right]).body
+      == `{"stored":1,"duplicates":0,"rejected":[{"index":0,"reason":"discarded"}]}`
+    expect december_bill() == "600.00"
+
+    // Once the month is closed, neither kind of correction can be made.
+    expect admin().post("/months/2026-12/close", "").status() == 200
+    for reply in [staff.delete(wrong.path("discards")), staff.delete(right.path("samples"))] {
+      expect reply.status() == 409 and reply.text_at("error") == "month_closed"
+    }
+
+    expect staff.delete(right.path("discards")).status() == 404
+    expect staff.delete(wrong.path("samples")).status() == 404
+    expect send_all(nassau, [wrong]).text_at("rejected.0.reason") == "discarded"
+    expect december_bill() == "600.00"
+  })
+}
+
+test "taking a discard back needs its rate, and its start at any offset" {
+  with_discarded([wrong], (_, staff) => {
+    (no_rate, _) = wrong.path("discards").cut('?')
+    expect staff.delete(no_rate).status() == 400
+    expect staff.delete("{no_rate}?bits_per_second=fast").status() == 400
+    expect staff.delete(right.path("discards")).status() == 404
+    for (moment, status) in [("2026-12-10T20:00:00Z", 404), ("2026-12-10T15:00:07-05:00", 204)] {
+      expect staff.delete(Sent { ..wrong, start: moment }.path("discards")).status() == status
+    }
+  })
+}
+
+test "a discard is of one customer's sample at one station, and outlasts their contract" {
+  with_discarded([wrong], (nassau, staff) => {
+    add_customer("palm")
+    for customer in ["palm", "reef"] { _ = set_terms(customer, "2026-11", usual_terms()) }
+    palms = Sent { ..wrong, customer: "palm" }
+    expect staff.delete(palms.path("discards")).status() == 404
+    expect staff.delete(wrong.path("discards", "kingston")).status() == 404
+    expect send_all(nassau, [palms]).body == one_stored
+    expect send_all(collector_at("kingston"), [wrong]).body == one_stored
+
+    expect admin().delete("/customers/reef/contracts/2026-11").status() == 204
+    expect send_all(nassau, [wrong]).text_at("rejected.0.reason") == "discarded"
   })
 }
 
