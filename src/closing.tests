@@ -1,8 +1,8 @@
 import tasks
 import server/scenarios { Reply, move_clock, power_loss, start }
 import ./scene {
-  admin, cable_break, collector_at, engineer, send, set_terms, sign_up, usual_terms, with_server,
-  with_server_on,
+  admin, cable_break, collector_at, december, december_bill, engineer, send, send_all, set_terms,
+  sign_up, sign_up_reef_in_november, usual_terms, with_server, with_server_on, Sent,
 }
 
 with scenarios
@@ -74,6 +74,28 @@ test "a sample that races with the close is either billed or refused" {
     total = if replies[0].int_at("stored") == 1 { "600.00" } else { "500.00" }
     expect replies[1].json_at("lowest_possible_bill.total") == total
     expect february().body == replies[1].body
+  })
+}
+
+test "a month doesn't close over an emergency that nobody ended" {
+  with_server(() => {
+    sign_up_reef_in_november()
+    (nassau, staff) = (collector_at("nassau"), engineer())
+    _ = send_all(nassau, [Sent { start: "2026-12-25T20:00:07Z", bits_per_second: 900_000_000 }])
+    forgotten = `{"start":"2026-12-20T18:00:00Z","reason":"anchor"}`
+    id = staff.post("/emergencies", forgotten).text_at("id")
+
+    refused = close_month("2026-12")
+    expect refused.status() == 409 and refused.text_at("error") == "emergency_not_ended"
+    expect refused.text_at("message").contains(id)
+    expect december().text_at("status") == "ended"
+    expect admin().get("/customers/reef/months/2026-11").text_at("status") == "ended"
+    expect close_month("2026-11").status() == 200
+
+    repaired = `{"start":"2026-12-20T18:00:00Z","end":"2026-12-22T00:00:00Z","reason":"anchor"}`
+    expect staff.put("/emergencies/{id}", repaired).status() == 200
+    expect close_month("2026-12").status() == 200
+    expect december_bill() == "2100.00"
   })
 }
 
