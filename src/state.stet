@@ -364,6 +364,15 @@ pub State is saved_state.Stored {
     kept_excuses = tx.keeps_rule("what's excused in a closed month never changes", excuses_are_open)
     proved require kept_excuses
 
+    // One with no end would excuse the rest of the month, for good.
+    have_ends = closed_through == before.closed_through
+      or emergencies.all().values().all(emergency => {
+        emergency.period.end is not none or after.closed_part(emergency) is none
+      })
+
+    kept_ends = tx.keeps_rule("a month never closes while an emergency in it has no end", have_ends)
+    proved require kept_ends
+
     // Their closed bills would go with them.
     customers_stay = customers.all_changes(before.customers, (_, _, now) => now is not none)
     kept_customers = tx.keeps_rule("a customer is never removed", customers_stay)

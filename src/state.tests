@@ -149,8 +149,24 @@ test "a discard stays until it's taken back" {
   }) == "a discard stays until it's taken back"
 }
 
+fn close_march(edit state: State) {
+  state.emergencies.put("ongoing", emergency("02-20T00:00:00", "12-01T00:00:00"))
+  state.closed_through = month("2027-03")
+}
+
+test "a month never closes while an emergency in it has no end" {
+  rule = "a month never closes while an emergency in it has no end"
+  expect broken_rule(root, state => { state.closed_through = month("2027-03") }) == rule
+  for (start, allowed) in [("04-01T00:02:29", false), ("04-01T00:02:30", true)] {
+    expect is_allowed(state => {
+      state.emergencies.put("new", emergency(start, none))
+      close_march(edit state)
+    }) == allowed
+  }
+}
+
 test "a closed month is never reopened" {
-  expect is_allowed(state => { state.closed_through = month("2027-03") })
+  expect is_allowed(close_march)
   expect not is_allowed(state => { state.closed_through = month("2027-01") })
   expect not is_allowed(state => { state.closed_through = none })
 }
@@ -197,7 +213,7 @@ test "only an admin changes customers, terms or keys, or closes a month" {
       0 => state.customers.put("reef", Customer { name: "Reef Networks" })
       1 => state.contracts.put(("reef", month("2027-03")), Contract { terms: none })
       2 => state.keys.remove("kingston")
-      else => state.closed_through = month("2027-03")
+      else => close_march(edit state)
     })
 
     expect (broken is none) == (user == root)
