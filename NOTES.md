@@ -15,8 +15,6 @@ Each has the answer that the program gives today.
 - **Whose month?** Months and days are in UTC, and a contract covers whole months.
 - **When is a bill final?** When an admin closes the month. Until then, late samples and late
   emergencies still count. Closing gives no warning of missing samples, and can't be undone.
-- **Should a month close while an emergency in it has no end?** It does. If an engineer forgot to end
-  one, the rest of that month is free for every customer, for good. The close could be refused instead.
 
 ## Rules that must always hold
 1. My traffic is added up across stations before my intervals are ranked.
@@ -31,6 +29,7 @@ Each has the answer that the program gives today.
    affect my bill.
 8. A sample that an engineer discarded never counts again, unless an engineer takes the discard back.
 9. A discard never removes any sample but the one that it names, however often it's repeated.
+10. A month never closes while an emergency in it has no end.
 
 ## Other rules
 - A sample is accepted however far it starts from an interval's start, and goes to the nearest interval.
@@ -54,6 +53,9 @@ Each has the answer that the program gives today.
   far. One from 10:00 to 11:00 excuses the intervals that start from 09:55 to 11:00.
 - An emergency can't be declared, changed or withdrawn if that would alter what's excused in a closed
   month. So after a close, a new one starts at 00:02:30 on the 1st at the earliest.
+- An emergency with no end holds up a close just if it excuses an interval that the call would newly close,
+  so one from 00:02:29 on the 1st holds up the month before. `month_not_over` comes first, and a month
+  that's already closed still gets 200. An end after the closed months can be taken off again.
 - Customers see an emergency's times, and not its reason.
 - A burst is a ranked interval strictly above the committed rate. `bursts_used` goes on counting past
   `free_bursts`, and `bursts_remaining` stops at 0.

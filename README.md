@@ -81,7 +81,7 @@ An admin may also do what an engineer may, and an engineer may see every custome
 | `GET /customers` | an engineer | Lists the customers |
 | `PUT /customers/:customer` | an admin | Adds or renames a customer |
 | `PUT`, `DELETE /customers/:customer/contracts/:month` | an admin | Sets the terms, or ends the service, from that month on |
-| `POST /months/:month/close` | an admin | Makes every bill up to that month final. This can't be undone |
+| `POST /months/:month/close` | an admin | Makes every bill up to that month final. This can't be undone. If an emergency in what it would close has no end, it gets 409 `emergency_not_ended`, with that emergency's id, and closes nothing. An estimated end is enough |
 | `GET`, `POST /keys`; `DELETE /keys/:id` | an admin | Keys of `kind` `engineer`, `collector` or `customer`. A token is shown once |
 | `GET /healthz` | anyone | Readiness |
 

@@ -28,8 +28,9 @@ test "nothing changes a closed month's bill" {
     sign_up("reef", usual_terms(0))
     (nassau, staff) = (collector_at("nassau"), engineer())
     _ = send(nassau, "reef", [("02-10T00:00:00", 150), ("02-25T00:00:00", 900)])
-    id = staff.post("/emergencies", cable_break("02-20T00:00:00", none)).text_at("id")
+    id = staff.post("/emergencies", cable_break("02-20T00:00:00", "03-08T00:00:00")).text_at("id")
     _ = close_month("2027-02")
+    expect staff.put("/emergencies/{id}", cable_break("02-20T00:00:00", none)).status() == 200
     final = february()
     expect final.text_at("status") == "closed"
       and final.json_at("lowest_possible_bill.total") == "600.00"
@@ -96,6 +97,38 @@ test "a month doesn't close over an emergency that nobody ended" {
     expect staff.put("/emergencies/{id}", repaired).status() == 200
     expect close_month("2026-12").status() == 200
     expect december_bill() == "2100.00"
+  })
+}
+
+test "an estimated end is enough, and only an emergency in what's newly closed needs one" {
+  with_server(() => {
+    staff = engineer()
+    (in_margin, past_margin) = ("01-01T00:02:29", "01-01T00:02:30")
+    id = staff.post("/emergencies", cable_break(in_margin, none)).text_at("id")
+    later = staff.post("/emergencies", cable_break(past_margin, none)).text_at("id")
+    refused = close_month("2026-12")
+    expect refused.text_at("error") == "emergency_not_ended" and refused.contains(id)
+    expect close_month("2027-03").text_at("error") == "month_not_over"
+
+    expect staff.put("/emergencies/{id}", cable_break(in_margin, "03-08T09:00:00")).status() == 200
+    expect close_month("2026-12").status() == 200
+    expect close_month("2027-02").text_at("message")
+      == "Emergency {later} has no end. Give it one first, even an estimate."
+
+    expect staff.put("/emergencies/{id}", cable_break(in_margin, none)).status() == 200
+    expect close_month("2026-12").status() == 200
+  })
+}
+
+test "of a close and an unended emergency that race, just one is accepted" {
+  with_server(() => {
+    staff = engineer()
+    replies = simulate(only: [], () => tasks.map_index(2, at => {
+      if at == 0 { return close_month("2027-02") }
+      staff.post("/emergencies", cable_break("02-20T00:00:00", none))
+    }))
+
+    expect (replies[0].status(), replies[1].status()) is (200, 409) | (409, 201)
   })
 }
 
