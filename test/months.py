@@ -54,6 +54,7 @@ class Account:
     def __init__(self, name, stations, committed_mbps, price, rate):
         self.name, self.stations = name, stations
         self.committed_mbps, self.price = committed_mbps, price
+        self.sent = {}
         self.rates = {
             (station, start): bits
             for column, station in enumerate(stations)
@@ -70,16 +71,35 @@ class Account:
             "burst_price_per_mbps": float(self.price),
         })
         for station in self.stations:
-            samples = [
-                {"customer": self.name, "start": stamp(start + rng.randint(-150, 149)),
-                 "bits_per_second": self.rates[station, start]}
+            self.sent[station] = {
+                start: {"customer": self.name, "start": stamp(start + rng.randint(-150, 149)),
+                        "bits_per_second": self.rates[station, start]}
                 for start in STARTS if (station, start) in self.rates
-            ]
+            }
+            samples = list(self.sent[station].values())
             rng.shuffle(samples)
             for at in range(0, len(samples), BATCH):
                 batch = samples[at:at + BATCH]
                 receipt = call("POST", "/samples", {"samples": batch}, tokens[station])
                 assert receipt == {"stored": len(batch), "duplicates": 0, "rejected": []}, receipt
+
+    def correct(self, tokens):
+        """Discards a station's 40 busiest samples, takes every other discard back, and sends them
+        all again in a full batch."""
+        station = self.stations[-1]
+        sent = self.sent[station]
+        busiest = sorted(sent, key=lambda start: -self.rates[station, start])[:BATCH]
+        rejected = []
+        for index, start in enumerate(busiest[:40]):
+            named = f"{station}/{sent[start]['start']}?bits_per_second={self.rates[station, start]}"
+            fetch("DELETE", f"/customers/{self.name}/samples/{named}")
+            if index % 2:
+                fetch("DELETE", f"/customers/{self.name}/discards/{named}")
+            else:
+                del self.rates[station, start]
+                rejected.append({"index": index, "reason": "discarded"})
+        receipt = call("POST", "/samples", {"samples": [sent[start] for start in busiest]}, tokens[station])
+        assert receipt == {"stored": 20, "duplicates": len(busiest) - 40, "rejected": rejected}, receipt
 
     def check(self, emergencies):
         totals = {}
@@ -141,6 +161,7 @@ try:
     }
     for account in accounts:
         account.send(tokens)
+        account.correct(tokens)
     for began, ended in breaks:
         call("POST", "/emergencies", {"start": stamp(began), "end": stamp(ended), "reason": "anchor"})
     call("POST", f"/months/{MONTH}/close", {})
