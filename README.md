@@ -19,7 +19,8 @@ NOTES.md has the open questions and the finer rules.
 
 `ADMIN_TOKENS` is a list of `name:token` pairs, with commas between them. `HOST` and `PORT` default
 to 127.0.0.1 and 8080, `DATA` is the data folder (`data`), and `HOSTS` lists the names that it answers
-to. It speaks plain HTTP, so put TLS in front of it.
+to. It speaks plain HTTP, so put TLS in front of it. Once a discard has been remembered, a release from
+before discards were remembered won't open the data folder.
 
 On an empty data folder, this bills December for a customer with no free bursts, so that one interval
 is enough to set a price:
@@ -110,8 +111,8 @@ in that calendar month, the terms then in force, and the emergencies that touch 
 - Every change, by any route, either only adds samples, or removes a single one and adds none. Each new
   sample is filed under its nearest interval.
 - A batch saves every sample that its receipt doesn't reject, as it was sent, and no other. A sample
-  is stored if it's finished, its month is open, and its station is on the contract and has none yet
-  in that interval.
+  is stored if it's finished and isn't discarded, its month is open, and its station is on the contract
+  and has none yet in that interval.
 - The missing counts and the gaps are just the samples that the contract's stations owe by now, and
   that aren't saved. A day shows just its saved samples, and no rate where there are none.
 
@@ -129,14 +130,25 @@ whatever other customers there are, whatever their traffic and prices, and whate
 reason. Of those who have signed in, a customer is let into only their own account, and a collector into
 none. The checks for an admin, an engineer and a collector admit just the roles that they should.
 
+**A discard sticks (8).** Every change that removes a sample remembers it, and no route saves a sample
+while its discard is remembered. A discard is forgotten only by a change that does nothing else. Taking
+one back forgets just the one that's named, and works just if there is one and its month is open.
+
+**A discard removes only its own sample (9).** It works just if the customer has a sample with that
+station, start and rate, in an open month. It removes and remembers no other, and a refusal changes nothing.
+
+**No month closes over an unended emergency (10).** No route closes a month while an emergency with no end
+excuses any of it. An emergency is found to hold up a close only if it has no end, and excuses an interval
+that the call would newly close.
+
 ### Where the proofs stop
 - They assume that the library's store and calendar work as documented. Most are about calls that
   return, so they don't rule out a panic, a request that runs out of time, or a 429 or 503 from a
   busy server.
 - They start once a request has been parsed and its caller signed in, and end before the reply is
   written as JSON.
-- Rule 4 needs every saved sample to be under its nearest interval. That's proved of an empty store, and
-  every change keeps it so, but a data folder that's already there isn't checked.
+- Rules 4 and 8 need every saved sample to be under its nearest interval. That's proved of an empty store,
+  and every change keeps it so, but a data folder that's already there isn't checked.
 - Rule 6 is proved of one version of the program, and only tested from one release to the next. A closed
   report's list of emergencies isn't part of its bill, and changes if one that runs on past the month is
   ended or amended.
@@ -144,8 +156,8 @@ none. The checks for an admin, an engineer and a collector admit just the roles 
 
 ### Checked at run time
 - At every change: that only an admin changes customers, terms or keys, or closes a month; that only
-  staff change an emergency or discard a sample; and that a sample is added only by its station's
-  collector, under a contract that lists the station (7).
+  staff change an emergency, discard a sample or take that back; and that a sample is added only by its
+  station's collector, under a contract that lists the station (7).
 - The ranges of all inputs, that an interval has at most one sample from each station (3), and that a
   total or a charge doesn't overflow.
 
@@ -153,7 +165,8 @@ none. The checks for an admin, an engineer and a collector admit just the roles 
 - Sign-in, that each route asks for the right caller, and reading and writing JSON.
 - That the routes hand the proved code the right time, and `POST /samples` the batch that was sent.
 - That staff's routes save the terms, emergencies and closes that were asked for, that a month can't be
-  closed before it's over, and that a discard removes the sample in the interval that was named.
+  closed before it's over, and that a discard or a take-back hands the proved code the sample in its URL.
+- Which status and error a refused discard, take-back or close gets.
 - Which month is `current`, a report's list of emergencies, its `status` before it's closed, the reason
   given for a rejected sample, and how a receipt splits the rest into stored and duplicates.
 - That the other routes, such as a customer's name and contracts, keep secrets. Two tests run the
