@@ -1,20 +1,7 @@
 # Notes
 
 ## Open questions about the spec
-Each has the answer that the program gives today.
-
-- **How many intervals are "a few percent"?** Each contract says, and the default is 5%. It's a share
-  of the calendar month, rounded down. Emergencies and missing samples don't shrink it.
-- **What is billed if there are no more measured intervals than free bursts?** All are forgiven, so
-  no interval sets the price, there is no billed rate, and the customer pays the monthly fee.
-- **Does an interval count if only some of its stations reported?** Yes, at the sum of the samples
-  that arrived. That can only favor the customer, and the report names the missing stations.
-- **Is traffic inbound, outbound or both?** A sample has one rate, and the collector chooses what it
-  measures. To bill the larger direction, samples would need both.
-- **Whose traffic does an emergency excuse?** Every customer's, at every station.
-- **Whose month?** Months and days are in UTC, and a contract covers whole months.
-- **When is a bill final?** When an admin closes the month. Until then, late samples and late
-  emergencies still count. Closing gives no warning of missing samples, and can't be undone.
+None.
 
 ## Rules that must always hold
 1. My traffic is added up across stations before my intervals are ranked.
@@ -22,7 +9,7 @@ Each has the answer that the program gives today.
    forgiven. If I stay within my free bursts, I pay only my monthly fee.
 3. A missing sample is reported, and never invented. No sample is counted twice, and none is lost
    once it's been acknowledged.
-4. My traffic during a declared emergency never uses up a free burst, and never sets my price.
+4. My traffic during an emergency that covers me never uses up a free burst, and never sets my price.
 5. The lowest bill that I'm shown is a true floor: more traffic never takes my bill below it.
 6. Once a month is closed, my bill for it never changes, even in a later release.
 7. No other customer sees my traffic or my prices, and only staff and my stations' collectors can
@@ -30,8 +17,20 @@ Each has the answer that the program gives today.
 8. A sample that an engineer discarded never counts again, unless an engineer takes the discard back.
 9. A discard never removes any sample but the one that it names, however often it's repeated.
 10. A month never closes while an emergency in it has no end.
+11. An emergency that doesn't cover me in a month changes nothing that I'm billed or shown for that month.
+12. An emergency's cost is never negative, and in an open month `bill_without` is just what withdrawing it
+    would bill.
 
 ## Other rules
+- Each contract says what share of intervals is forgiven, and the default is 5%. It's a share of the
+  calendar month, rounded down. Emergencies and missing samples don't shrink it.
+- If there are no more measured intervals than free bursts, all are forgiven. No interval sets the price,
+  there is no billed rate, and the customer pays the monthly fee.
+- An interval counts even if only some of its stations reported, at the sum of the samples that arrived.
+- A sample has one rate, and the collector chooses whether it measures inbound traffic, outbound or both.
+- Months and days are in UTC, and a contract covers whole months.
+- A bill is final when an admin closes the month. Until then, late samples and late emergencies still
+  count. Closing gives no warning of missing samples, and can't be undone.
 - A sample is accepted however far it starts from an interval's start, and goes to the nearest interval.
   One that starts exactly halfway through an interval goes to the next.
 - A station's first sample in an interval stands. The same one again is a duplicate, and any other is
@@ -51,12 +50,26 @@ Each has the answer that the program gives today.
   still a duplicate.
 - An emergency excuses every interval within 150 seconds of it, since alignment moves a sample that
   far. One from 10:00 to 11:00 excuses the intervals that start from 09:55 to 11:00.
-- An emergency can't be declared, changed or withdrawn if that would alter what's excused in a closed
-  month. So after a close, a new one starts at 00:02:30 on the 1st at the earliest.
+- An emergency whose `stations` and `customers` are both empty covers everyone, as all do that were saved
+  before there were lists. Any other covers a customer in a month if it names them, or if their terms for
+  that month list one of its stations. Where their samples came from plays no part.
+- A covered customer's whole interval is excused, at all their stations. It's the interval's month in which
+  they have to be covered, so a sample from 23:58 on a month's last day goes by the next month's terms.
+- A list that's left out or null is empty on a POST, and stays as it was on a PUT. Its order means nothing,
+  and it's shown sorted. One with a malformed or repeated id, or more than 200, gets a plain 400.
+- A station that's in nobody's saved terms, for any month, gets 400 `unknown_station`. After that, a customer
+  who doesn't exist gets 400 `unknown_customer`. Ids that are already in that list of the emergency aren't
+  checked again. Any 400 comes before a 409.
+- An emergency can't be declared, changed or withdrawn if that would alter which intervals it excuses in a
+  closed month, whoever it covers. So after a close, a new one starts at 00:02:30 on the 1st at the earliest.
+  Once it excuses any interval of a closed month, neither list can change, whether or not a bill would move.
 - An emergency with no end holds up a close just if it excuses an interval that the call would newly close,
   so one from 00:02:29 on the 1st holds up the month before. `month_not_over` comes first, and a month
   that's already closed still gets 200. An end after the closed months can be taken off again.
-- Customers see an emergency's times, and not its reason.
+- Customers see only the emergencies that cover them in that month, and only their times.
+- An emergency's cost in a month, open or closed, has an item for each covered customer who has service in
+  it, even at 0.00, and none if it excuses no interval of that month. `bill_without` leaves all other
+  emergencies standing, so two that excuse the same traffic each cost nothing for it.
 - A burst is a ranked interval strictly above the committed rate. `bursts_used` goes on counting past
   `free_bursts`, and `bursts_remaining` stops at 0.
 - Of ranked intervals with the billed total, the earliest is shown. It's shown while the month runs
