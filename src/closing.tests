@@ -1,8 +1,9 @@
 import tasks
 import server/scenarios { Reply, move_clock, power_loss, start }
 import ./scene {
-  admin, cable_break, collector_at, december, december_bill, engineer, send, send_all, set_terms,
-  sign_up, sign_up_reef_in_november, usual_terms, with_server, with_server_on, Sent,
+  admin, cable_break, collector_at, december, december_bill, december_bills, engineer, month_of,
+  send, send_all, set_terms, sign_up, sign_up_reef_in_november, usual_terms, with_server,
+  with_server_on, Sent,
 }
 
 with scenarios
@@ -147,5 +148,18 @@ test "a month that an earlier release closed keeps its bill" {
       == `{"monthly_fee":500.00,"burst_charge":0.01,"total":500.01}`
     expect report.int_at("bursts_used") == 1
     expect report.text_at("price_setting_interval.start") == "2026-12-10T20:00:00.000Z"
+  })
+}
+
+// A release whose emergencies had no lists closed this December. Cay, palm and reef each have
+// 150 Mbps on the 10th, and a higher peak on the 20th, during an emergency.
+const closed_over_a_break = embed "../test/closed-over-a-break/"
+
+test "an emergency that an earlier release saved still covers everyone" {
+  with_server_on(closed_over_a_break, () => {
+    expect december_bills() == ["600.00", "600.00", "600.00"]
+    for customer in ["cay", "palm", "reef"] {
+      expect month_of(customer, "2026-12").text_at("status") == "closed"
+    }
   })
 }

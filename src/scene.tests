@@ -103,3 +103,12 @@ pub fn cable_break(start: Str, end: Str?) -> Text {
   started = json.object().put("reason", "anchor").put("start", "2027-{start}Z")
   if end is some(time) { started.put("end", "2027-{time}Z").finish() } else { started.finish() }
 }
+
+// The December bills of cay, palm and reef.
+pub fn december_bills() -> List<Text> {
+  ["cay", "palm", "reef"].map(id => month_of(id, "2026-12").json_at("lowest_possible_bill.total"))
+}
+
+pub fn month_of(customer: Str, month: Str) -> Reply {
+  admin().get("/customers/{customer}/months/{month}")
+}

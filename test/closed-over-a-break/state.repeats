@@ -1,0 +1,1 @@
+ЃЅУ~лы8gФВ¦ЛЧд‘<t•жД™*%"ѓлгСWе дјr
