@@ -157,6 +157,8 @@ const closed_over_a_break = embed "../test/closed-over-a-break/"
 
 test "an emergency that an earlier release saved still covers everyone" {
   with_server_on(closed_over_a_break, () => {
+    saved = admin().get("/emergencies")
+    expect saved.json_at("items.0.stations") == "[]" and saved.json_at("items.0.customers") == "[]"
     expect december_bills() == ["600.00", "600.00", "600.00"]
     for customer in ["cay", "palm", "reef"] {
       expect month_of(customer, "2026-12").text_at("status") == "closed"

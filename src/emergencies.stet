@@ -5,8 +5,9 @@ import server/http { Request, Response }
 import server/verbs { Verbs }
 import ./access { Engineer, User }
 import ./closing
+import ./coverage { Scope }
 import ./intervals { SentTime }
-import ./names { Label }
+import ./names { CustomerId, Label, StationId }
 import ./paging { Wanted }
 import ./state { database, Emergency, State }
 import ./traffic { Period }
@@ -18,23 +19,85 @@ pub fn add_routes(edit router: http.Router<User>) {
   router.write("DELETE /emergencies/:id", withdraw)
 }
 
-data Listed { id: Text, start: Moment, end: Moment?, reason: Text }
+data Listed {
+  id: Text,
+  start: Moment,
+  end: Moment?,
+  reason: Text,
+  stations: List<StationId>,
+  customers: List<CustomerId>,
+}
+
 Listed is Json { writes_null = true }
 
 fn listed(id: Str, emergency: Emergency) -> Listed {
-  Listed { id, start: emergency.period.start, end: emergency.period.end, reason: emergency.reason }
+  Emergency { period, reason, scope } = emergency
+  Listed {
+    id,
+    start: period.start,
+    end: period.end,
+    reason,
+    stations: scope.stations,
+    customers: scope.customers,
+  }
 }
 
-data Declaration is Json { start: SentTime, end: SentTime? = none, reason: Label }
+type HitStations = List<StationId>
+  where it.size <= 200 and Set.of(it).size == it.size, "must be at most 200 different stations"
 
-// An end may be an estimate, but a start in the future can only be a mistake.
-fn Declaration.checked(self, now: Moment) -> Emergency {
+type HitCustomers = List<CustomerId>
+  where it.size <= 200 and Set.of(it).size == it.size, "must be at most 200 different customers"
+
+data Declaration is Json {
+  start: SentTime,
+  end: SentTime? = none,
+  reason: Label,
+  stations: HitStations? = none,
+  customers: HitCustomers? = none,
+}
+
+// An end may be an estimate, but a start in the future can only be a mistake. A list that's left
+// out stays as it `was`, so that ending an emergency doesn't widen it.
+fn Declaration.checked(self, state: State, was: Scope, now: Moment) -> Emergency {
   error.check(not intervals.is_future(@start, now), "An emergency can't start in the future.")
   if @end is some(end) {
     error.check(@start < end, "An emergency has to end after it starts.")
   }
 
-  Emergency { period: Period { start: @start, end: @end }, reason: @reason }
+  scope = Scope {
+    stations: if @stations is some(sent) { sent.sorted() } else { was.stations },
+    customers: if @customers is some(sent) { sent.sorted() } else { was.customers },
+  }
+
+  check_new_ids(state, was, scope)
+  Emergency { period: Period { start: @start, end: @end }, reason: @reason, scope }
+}
+
+// A typing slip would leave someone unexcused. An id is a slug, so it's safe to show and to log.
+fn check_new_ids(state: State, was: Scope, scope: Scope) {
+  added = scope.stations.filter(station => not was.stations.has(station))
+  if in_nobodys_terms(state, added).first() is some(station) {
+    message = error.any_text("Nobody's terms have the station {station}.")
+    fail error.bad_request(message, code: "unknown_station")
+  }
+
+  for customer in scope.customers {
+    if not was.customers.has(customer) and not state.customers.has(customer) {
+      message = error.any_text("There is no customer {customer}.")
+      fail error.bad_request(message, code: "unknown_customer")
+    }
+  }
+}
+
+// Returns those of the stations that no saved terms list, for any month.
+fn in_nobodys_terms(state: State, stations: [StationId]) -> List<StationId> {
+  if stations.is_empty() { return [] }
+  var known = Set<StationId>()
+  for row in state.contracts.all() {
+    if row.value().terms is some(terms) { known.extend(terms.stations) }
+  }
+
+  stations.filter(station => not known.has(station))
 }
 
 // An emergency that reaches into a closed month can still be ended, or be changed after that month.
@@ -53,7 +116,7 @@ fn list(_: Engineer, request: Request, wanted: Wanted) -> Response {
 
 fn declare(caller: Engineer, request: Request, declaration: Declaration) -> Response {
   database.write(request, caller.by, (state, tx) => {
-    (id, emergency) = (tx.new_id(), declaration.checked(tx.now))
+    (id, emergency) = (tx.new_id(), declaration.checked(state, Scope {}, tx.now))
     check_change(state, none, emergency)
     state.emergencies.insert(id, emergency)
     http.json_of(201, listed(id, emergency))
@@ -63,7 +126,7 @@ fn declare(caller: Engineer, request: Request, declaration: Declaration) -> Resp
 fn amend(caller: Engineer, request: Request, id: Str, declaration: Declaration) -> Response {
   database.write(request, caller.by, (state, tx) => {
     was = error.found(state.emergencies.get(id))
-    emergency = declaration.checked(tx.now)
+    emergency = declaration.checked(state, was.scope, tx.now)
     check_change(state, was, emergency)
     state.emergencies.put(id, emergency)
     http.json_of(200, listed(id, emergency))

@@ -1,5 +1,8 @@
-import server/scenarios
-import ./scene { cable_break, collector_at, engineer, sign_up, signed_in_as, with_server }
+import server/scenarios { Reply, kill, start }
+import ./scene {
+  add_customer, admin, cable_break, collector_at, engineer, refusal_of, set_terms, sign_up,
+  sign_up_islands, signed_in_as, terms_at, with_server, Break,
+}
 
 with scenarios
 
@@ -45,5 +48,80 @@ test "an emergency can't end after the year 9999 in UTC" {
     body = `{"start":"2027-03-01T06:00:00Z","end":"9999-12-31T23:59:59-05:00","reason":"anchor"}`
     expect engineer().post("/emergencies", body).status() == 400
     expect engineer().post("/emergencies", body.replace("-05:00", "Z")).status() == 201
+  })
+}
+
+fn lists_of(reply: Reply, at: Str = "") -> (Text, Text) {
+  (reply.json_at("{at}stations"), reply.json_at("{at}customers"))
+}
+
+test "an emergency's lists are shown sorted, and one that's left out of a PUT stays as it was" {
+  with_server(() => {
+    sign_up_islands()
+    expect lists_of(scene.declare(Break {})) == ("[]", "[]")
+    declared = scene.declare(Break { stations: ["tortola", "ponce"] })
+    expect declared.status() == 201 and lists_of(declared) == (`["ponce","tortola"]`, "[]")
+
+    id = declared.text_at("id")
+    both: (Text, Text) = (`["ponce","tortola"]`, `["palm","reef"]`)
+    expect lists_of(scene.amend(id, Break { customers: ["reef", "palm"] })) == both
+    expect lists_of(scene.amend(id, Break {})) == both
+    nulls = `{"start":"2026-12-20T18:00:00Z","reason":"anchor","stations":null,"customers":null}`
+    expect lists_of(admin().put("/emergencies/{id}", nulls)) == both
+
+    kill()
+    start([])
+    expect lists_of(admin().get("/emergencies"), "items.0.") == both
+    expect lists_of(scene.amend(id, Break { stations: [] })) == ("[]", both.1)
+    expect lists_of(admin().post("/emergencies", nulls)) == ("[]", "[]")
+  })
+}
+
+test "a typing slip in a list is refused, but an id that's already in it isn't checked again" {
+  with_server(() => {
+    sign_up_islands()
+    slip = scene.declare(Break { stations: ["ponse"], customers: ["nobody"] })
+    expect refusal_of(slip) == (400, "unknown_station") and slip.contains("ponse")
+    expect refusal_of(scene.declare(Break { customers: ["nobody"] })) == (400, "unknown_customer")
+    expect scene.declare(Break { stations: ["ponce", "ponce"] }).status() == 400
+    expect scene.declare(Break { customers: ["reef", "palm", "reef"] }).status() == 400
+    expect scene.declare(Break { stations: ["Ponce"] }).status() == 400
+    expect admin().get("/emergencies").int_at("items.size") == 0
+
+    tortola = Break { stations: ["tortola"] }
+    id = scene.declare(tortola).text_at("id")
+    _ = set_terms("cay", "2026-11", terms_at(["nassau"]))
+    expect scene.amend(id, Break { ..tortola, end: "2026-12-23T00:00:00Z" }).status() == 200
+    expect scene.amend(id, Break { stations: ["tortola", "ponce"] }).status() == 200
+    expect refusal_of(scene.amend(id, Break { stations: ["tortola", "ponse"] }))
+      == (400, "unknown_station")
+    expect refusal_of(scene.amend(id, Break { customers: ["tortola"] }))
+      == (400, "unknown_customer")
+    expect refusal_of(scene.declare(tortola)) == (400, "unknown_station")
+  })
+}
+
+test "a station is known from terms for any month, and a customer even without terms" {
+  with_server(() => {
+    for customer in ["reef", "palm"] { add_customer(customer) }
+    _ = set_terms("reef", "2020-01", terms_at(["nassau"]))
+    _ = admin().delete("/customers/reef/contracts/2020-02")
+    _ = set_terms("reef", "2030-01", terms_at(["ponce"]))
+    expect scene.declare(Break { stations: ["nassau", "ponce"], customers: ["palm"] }).status()
+      == 201
+  })
+}
+
+test "each list holds up to 200 ids" {
+  with_server(() => {
+    ids = List.filled_by(201, at => "{at}".pad_start(64, 'x'))
+    for id in ids {
+      add_customer(id)
+      _ = set_terms(id, "2026-11", terms_at([id]))
+    }
+
+    expect scene.declare(Break { stations: ids }).status() == 400
+    expect scene.declare(Break { customers: ids }).status() == 400
+    expect scene.declare(Break { stations: ids[1..], customers: ids[1..] }).status() == 201
   })
 }

@@ -10,7 +10,7 @@ import ./pricing { Terms }
 import ./roles { OfCustomer }
 import ./scene {
   add_customer, admin, cable_break, collector_at, engineer, issue_key, send, set_terms, sign_up,
-  signed_in_as, usual_terms, with_server,
+  signed_in_as, usual_terms, with_server, Break,
 }
 
 // Makes a customer with some traffic, and sends the requests that can't be guessed.
@@ -26,8 +26,16 @@ fn set_up_customer(name: Str) -> Customer {
     ("03-01T01:00:00", 170),
     ("03-01T02:00:00", 190),
   ])
-  id = staff.post("/emergencies", cable_break("03-01T05:00:00", none)).text_at("id")
-  _ = staff.put("/emergencies/{id}", cable_break("03-01T05:00:00", "03-01T06:00:00"))
+  add_customer("{name}-reseller")
+  hit = Break {
+    start: "2027-03-01T05:00:00Z",
+    end: none,
+    stations: ["nassau", landing],
+    customers: [name, "{name}-reseller"],
+  }
+
+  id = staff.post("/emergencies", json.encode(hit)).text_at("id")
+  _ = staff.put("/emergencies/{id}", json.encode(Break { ..hit, end: "2027-03-01T06:00:00Z" }))
   _ = admin().post("/months/2027-01/close", "")
 
   owner = signed_in_as(name)

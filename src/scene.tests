@@ -4,7 +4,7 @@ import json { Json }
 import server/scenarios { Reply, TestClient, as_user }
 import ./main
 import ./names { CustomerId, StationId }
-import ./pricing { FreeShare, Terms }
+import ./pricing { FreeShare, Stations, Terms }
 import ./roles { AtStation, OfCustomer, Role }
 
 const admin_token = "a-token-for-the-tests-only"
@@ -112,3 +112,39 @@ pub fn december_bills() -> List<Text> {
 pub fn month_of(customer: Str, month: Str) -> Reply {
   admin().get("/customers/{customer}/months/{month}")
 }
+
+// 100 Mbps for $500 at these stations, $2 for each Mbps more, and no free bursts.
+pub fn terms_at(stations: Stations) -> Terms { Terms { ..usual_terms(0), stations } }
+
+// Three customers have had terms since November 2026. Each has 150 Mbps on December 10th, and a
+// higher peak on the 20th, at their first station.
+pub fn sign_up_islands() {
+  islands: List<(Text, Stations, Int)> = [
+    ("reef", ["nassau", "ponce"], 900),
+    ("palm", ["kingston"], 400),
+    ("cay", ["tortola"], 300),
+  ]
+  for (customer, stations, peak) in islands {
+    add_customer(customer)
+    expect set_terms(customer, "2026-11", terms_at(stations)).status() == 200
+    expect send_all(collector_at(stations[0]), [
+      Sent { customer, start: "2026-12-10T20:00:07Z", bits_per_second: 150_000_000 },
+      Sent { customer, start: "2026-12-20T20:00:07Z", bits_per_second: peak * 1_000_000 },
+    ]).int_at("stored") == 2
+  }
+}
+
+// An emergency, just as an engineer writes it. By default it takes in the islands' peaks.
+pub data Break is Json {
+  start: Text = "2026-12-20T18:00:00Z",
+  end: Text? = "2026-12-22T00:00:00Z",
+  reason: Text = "anchor",
+  stations: List<Text>? = none,
+  customers: List<Text>? = none,
+}
+
+pub fn declare(sent: Break) -> Reply { admin().post("/emergencies", json.encode(sent)) }
+
+pub fn amend(id: Str, sent: Break) -> Reply { admin().put("/emergencies/{id}", json.encode(sent)) }
+
+pub fn refusal_of(reply: Reply) -> (Int, Text) { (reply.status(), reply.text_at("error")) }

@@ -3,6 +3,7 @@ import error
 import time { YearMonth }
 import server/saved_state { Tx }
 import server/store
+import ./coverage { Scope }
 import ./intervals { Interval, Span }
 import ./names { Label }
 import ./pricing { Terms }
@@ -32,8 +33,7 @@ fn has_sample(row: Measured?, sample: Sample) -> Bool {
 // Marks a sample that an engineer has discarded. Its key says which.
 pub data Discard {}
 
-// An emergency applies to every customer.
-pub data Emergency { period: Period, reason: Label }
+pub data Emergency { period: Period, reason: Label, scope: Scope = Scope {} }
 
 // Only the hash of a key's token is stored.
 pub data IssuedKey { hash: Text, label: Label, role: Role }
