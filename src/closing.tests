@@ -1,9 +1,9 @@
 import tasks
 import server/scenarios { Reply, move_clock, power_loss, start }
 import ./scene {
-  admin, cable_break, collector_at, december, december_bill, december_bills, engineer, month_of,
-  send, send_all, set_terms, sign_up, sign_up_reef_in_november, usual_terms, with_server,
-  with_server_on, Sent,
+  admin, amend, cable_break, collector_at, december, december_bill, december_bills, declare,
+  engineer, month_of, refusal_of, send, send_all, set_terms, sign_up, sign_up_islands,
+  sign_up_reef_in_november, usual_terms, with_server, with_server_on, Break, Sent,
 }
 
 with scenarios
@@ -130,6 +130,41 @@ test "of a close and an unended emergency that race, just one is accepted" {
     }))
 
     expect (replies[0].status(), replies[1].status()) is (200, 409) | (409, 201)
+  })
+}
+
+// Declares a break at Tortola and Ponce that runs on into January, and closes December over it.
+fn close_over_a_break() -> Text {
+  sign_up_islands()
+  id = declare(Break { end: none, stations: ["tortola", "ponce"] }).text_at("id")
+  expect refusal_of(close_month("2026-12")) == (409, "emergency_not_ended")
+  expect amend(id, into_january).status() == 200
+  expect close_month("2026-12").status() == 200
+  id
+}
+
+const into_january = Break { end: "2027-01-03T00:00:00Z" }
+
+test "an emergency's lists are fixed once it excuses some of a closed month" {
+  with_server(() => {
+    id = close_over_a_break()
+    for change in [
+      Break { ..into_january, customers: ["palm"] },
+      Break { ..into_january, customers: ["reef"] },
+      Break { ..into_january, stations: [] },
+    ] {
+      expect refusal_of(amend(id, change)) == (409, "month_closed")
+    }
+
+    expect refusal_of(amend(id, Break { ..into_january, customers: ["nobody"] }))
+      == (400, "unknown_customer")
+    expect refusal_of(declare(Break { stations: ["ponse"] })) == (400, "unknown_station")
+    expect amend(id, Break { end: "2027-01-04T00:00:00Z", stations: ["ponce", "tortola"] }).status()
+      == 200
+
+    second = Break { start: "2027-01-01T00:02:30Z", end: none, customers: ["palm"] }
+    expect amend(declare(second).text_at("id"), Break { ..second, customers: ["cay"] }).status()
+      == 200
   })
 }
 

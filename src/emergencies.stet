@@ -100,7 +100,8 @@ fn in_nobodys_terms(state: State, stations: [StationId]) -> List<StationId> {
   stations.filter(station => not known.has(station))
 }
 
-// An emergency that reaches into a closed month can still be ended, or be changed after that month.
+// An emergency that reaches into a closed month can still be ended, or have its times changed after
+// that month. Its lists have to stay as they are.
 fn check_change(state: State, from: Emergency?, to: Emergency?) {
   if state.closed_part(from) != state.closed_part(to) { fail closing.refusal() }
 }

@@ -74,9 +74,11 @@ pub fn State.is_open(self, interval: Interval) -> Bool {
   interval >= intervals.of_month(last).end
 }
 
-// Returns the intervals in closed months that an emergency excuses, or none if there are none.
-pub fn State.closed_part(self, emergency: Emergency?) -> Span? {
-  (try emergency).period.excused_before(intervals.of_month(try @closed_through).end)
+// Returns the intervals in closed months that an emergency excuses, and whom it's for. It's none if
+// there are no such intervals.
+pub fn State.closed_part(self, emergency: Emergency?) -> (Span, Scope)? {
+  Emergency { period, scope, .. } = try emergency
+  (try period.excused_before(intervals.of_month(try @closed_through).end), scope)
 }
 
 // The customer has a contract that's dated `from`, and it's their latest by `month`.
@@ -114,6 +116,12 @@ pub spec fn State.has_traffic(self, customer: Str, span: Span, list: [Traffic]) 
 
 spec fn State.is_excused_by(self, id: Str, interval: Interval) -> Bool {
   @emergencies.row(id) is some(emergency) and reaches(emergency.period, interval)
+}
+
+// Whom this emergency is for, if it reaches the interval.
+spec fn State.scope_at(self, id: Str, interval: Interval) -> Scope? {
+  emergency = try @emergencies.row(id)
+  if reaches(emergency.period, interval) { emergency.scope } else { none }
 }
 
 pub spec fn State.excuses(self, interval: Interval) -> Bool {
@@ -249,9 +257,7 @@ pub spec fn State.keeps_closed_months(self, before: State) -> Bool {
     })
     and every id: Text {
       every interval: Interval {
-        if not before.is_open(interval) {
-          @is_excused_by(id, interval) == before.is_excused_by(id, interval)
-        }
+        if not before.is_open(interval) { @scope_at(id, interval) == before.scope_at(id, interval) }
       }
     }
 }

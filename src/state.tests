@@ -197,6 +197,17 @@ test "what's excused in a closed month never changes" {
   }
 }
 
+test "whom an emergency is for never changes in a closed month" {
+  scope = each(Scope { stations: ["nassau"] }, Scope { customers: ["reef"] })
+  expect broken_rule(root, state => {
+    state.emergencies.put("ongoing", Emergency { ..emergency("02-20T00:00:00", none), scope })
+  }) == "what's excused in a closed month never changes"
+
+  expect is_allowed(state => {
+    state.emergencies.put("new", Emergency { ..emergency("03-01T00:02:30", none), scope })
+  })
+}
+
 test "a customer is never removed" {
   expect is_allowed(state => state.customers.put("reef", Customer { name: "Reef Networks" }))
   expect is_allowed(state => state.customers.put("palm", Customer { name: "Palm" }))
