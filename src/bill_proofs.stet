@@ -26,7 +26,8 @@ pub fn closed_bill_never_changes(
   spec is_final = before.is_closed(month) and after.keeps_closed_months(before)
   first = report(before, customer, month, earlier) catch _ { return proof_only(true) }
   span = intervals.of_month(month)
-  (traffic, periods) = (before.traffic_in(customer, span), before.emergencies_in(span))
+  traffic = before.traffic_in(customer, span)
+  periods = before.emergencies_in(customer, first.terms, span)
   bill = billing.bill_for(traffic, periods, first.terms)
   proof shows_the_right_bill(first, before, customer, month, traffic, periods, bill)
   proof closed_month_is_kept(before, after, customer, month, first.terms, traffic, periods)
@@ -48,20 +49,21 @@ proof fn closed_month_is_kept(
 ) {
   require before.has_terms(customer, month, terms)
   require before.has_traffic(customer, intervals.of_month(month), traffic)
-  require before.has_excuses(intervals.of_month(month), periods)
+  require before.has_excuses(customer, terms, intervals.of_month(month), periods)
 
   claim if before.is_closed(month) and after.keeps_closed_months(before) {
     after.has_terms(customer, month, terms)
       and after.has_traffic(customer, intervals.of_month(month), traffic)
-      and after.has_excuses(intervals.of_month(month), periods)
+      and after.has_excuses(customer, terms, intervals.of_month(month), periods)
   }
 }
 
-// Some moment of the sample's five minutes is in a saved emergency.
-spec fn is_in_emergency(state: State, sample: Sample) -> Bool {
+// Some moment of the sample's five minutes is in a saved emergency that covers the customer.
+spec fn is_in_emergency(state: State, customer: Str, terms: Terms, sample: Sample) -> Bool {
   any id: Text {
     any moment: Moment {
       state.emergencies.row(id) is some(emergency)
+        and is_hit(emergency.scope, customer, terms)
         and sample.start.micros() <= moment.micros() < sample.start.micros() + 300_000_000
         and emergency.period.start <= moment
         and if emergency.period.end is some(end) { moment < end }
@@ -70,16 +72,21 @@ spec fn is_in_emergency(state: State, sample: Sample) -> Bool {
 }
 
 // The customer's samples differ only in intervals that have one from an emergency, in either state.
-spec fn differ_in_emergencies(calm: State, stormy: State, customer: Str) -> Bool {
+spec fn differ_in_emergencies(calm: State, stormy: State, customer: Str, terms: Terms) -> Bool {
   every interval: Interval {
     calm.samples_at(customer, interval) == stormy.samples_at(customer, interval)
-      or (any sample in calm.samples_at(customer, interval) { is_in_emergency(calm, sample) })
-      or any sample in stormy.samples_at(customer, interval) { is_in_emergency(stormy, sample) }
+      or (any sample in calm.samples_at(customer, interval) {
+        is_in_emergency(calm, customer, terms, sample)
+      })
+      or any sample in stormy.samples_at(customer, interval) {
+        is_in_emergency(stormy, customer, terms, sample)
+      }
   }
 }
 
-// Adding, changing or removing samples that overlap an emergency changes no part of a bill.
-// `State.rules` proves that every change keeps `is_aligned` true.
+// Adding, changing or removing samples that overlap an emergency changes no part of the bill of a
+// customer whom it covers in that month. `State.rules` proves that every change keeps `is_aligned`
+// true.
 pub fn emergency_samples_change_no_bill(
   calm: State,
   stormy: State,
@@ -89,21 +96,21 @@ pub fn emergency_samples_change_no_bill(
 ) -> ProofOnly<Bool> fails nothing {
   claim result
 
+  first = report(calm, customer, month, now) catch _ { return proof_only(true) }
   spec applies = calm.is_aligned()
     and stormy.is_aligned()
     and stormy.differs_only_in_traffic(calm)
-    and differ_in_emergencies(calm, stormy, customer)
-  first = report(calm, customer, month, now) catch _ { return proof_only(true) }
+    and differ_in_emergencies(calm, stormy, customer, first.terms)
   second = report(stormy, customer, month, now) catch _ { return proof_only(not applies) }
 
   span = intervals.of_month(month)
-  periods = calm.emergencies_in(span)
+  periods = calm.emergencies_in(customer, first.terms, span)
   (quiet, busy) = (calm.traffic_in(customer, span), stormy.traffic_in(customer, span))
   bill = billing.bill_for(quiet, periods, first.terms)
   busy_bill = billing.bill_for(busy, periods, first.terms)
-  proof differences_are_excused(calm, stormy, customer)
+  proof differences_are_excused(calm, stormy, customer, first.terms)
   prove if applies {
-    stormy.has_excuses(span, periods) and first.terms == second.terms
+    stormy.has_excuses(customer, first.terms, span, periods) and first.terms == second.terms
   }
 
   prove if applies { busy_bill == bill } by {
@@ -116,14 +123,14 @@ pub fn emergency_samples_change_no_bill(
   proof_only(if applies { have_same_bill(first, second) })
 }
 
-proof fn differences_are_excused(calm: State, stormy: State, customer: Str) {
+proof fn differences_are_excused(calm: State, stormy: State, customer: Str, terms: Terms) {
   claim if calm.is_aligned()
       and stormy.is_aligned()
       and stormy.differs_only_in_traffic(calm)
-      and differ_in_emergencies(calm, stormy, customer) {
+      and differ_in_emergencies(calm, stormy, customer, terms) {
     every interval: Interval {
       calm.samples_at(customer, interval) == stormy.samples_at(customer, interval)
-        or calm.excuses(interval)
+        or calm.excuses(customer, terms, interval)
     }
   }
 }
@@ -145,12 +152,12 @@ pub fn more_samples_never_lower_a_bill(
   second = report(after, customer, month, later) catch _ { return proof_only(not applies) }
 
   span = intervals.of_month(month)
-  periods = before.emergencies_in(span)
+  periods = before.emergencies_in(customer, first.terms, span)
   (fewer, more) = (before.traffic_in(customer, span), after.traffic_in(customer, span))
   low = billing.bill_for(fewer, periods, first.terms)
   high = billing.bill_for(more, periods, first.terms)
   prove if applies {
-    after.has_excuses(span, periods) and first.terms == second.terms
+    after.has_excuses(customer, first.terms, span, periods) and first.terms == second.terms
   }
 
   prove every at in 0..fewer.size {

@@ -3,7 +3,7 @@ import server/scenarios { Reply, move_clock, power_loss, start }
 import ./scene {
   admin, amend, cable_break, collector_at, december, december_bill, december_bills, declare,
   engineer, month_of, refusal_of, send, send_all, set_terms, sign_up, sign_up_islands,
-  sign_up_reef_in_november, usual_terms, with_server, with_server_on, Break, Sent,
+  sign_up_reef_in_november, terms_at, usual_terms, with_server, with_server_on, Break, Sent,
 }
 
 with scenarios
@@ -148,6 +148,7 @@ const into_january = Break { end: "2027-01-03T00:00:00Z" }
 test "an emergency's lists are fixed once it excuses some of a closed month" {
   with_server(() => {
     id = close_over_a_break()
+    expect december_bills() == ["600.00", "1100.00", "600.00"]
     for change in [
       Break { ..into_january, customers: ["palm"] },
       Break { ..into_january, customers: ["reef"] },
@@ -165,6 +166,47 @@ test "an emergency's lists are fixed once it excuses some of a closed month" {
     second = Break { start: "2027-01-01T00:02:30Z", end: none, customers: ["palm"] }
     expect amend(declare(second).text_at("id"), Break { ..second, customers: ["cay"] }).status()
       == 200
+  })
+}
+
+test "after a close, a second emergency and new terms change only the open months" {
+  with_server(() => {
+    _ = close_over_a_break()
+    second = Break {
+      start: "2027-01-01T00:02:30Z",
+      end: "2027-01-04T00:00:00Z",
+      customers: ["palm"],
+    }
+
+    expect refusal_of(declare(Break { ..second, start: "2027-01-01T00:02:29Z" }))
+      == (409, "month_closed")
+    expect declare(second).status() == 201
+    _ = set_terms("reef", "2027-01", terms_at(["nassau"]))
+
+    expect month_of("reef", "2027-01").json_at("emergencies") == "[]"
+    expect month_of("palm", "2027-01").json_at("emergencies")
+      == `[{"start":"2027-01-01T00:02:30.000Z","end":"2027-01-04T00:00:00.000Z"}]`
+    expect month_of("cay", "2027-01").json_at("emergencies")
+      == `[{"start":"2026-12-20T18:00:00.000Z","end":"2027-01-03T00:00:00.000Z"}]`
+    expect december_bills() == ["600.00", "1100.00", "600.00"]
+  })
+}
+
+test "a change of lists that races with the close is either billed or refused" {
+  with_server(() => {
+    sign_up_islands()
+    id = declare(Break { stations: ["ponce"] }).text_at("id")
+    replies = simulate(only: [], () => tasks.map_index(2, at => {
+      if at == 0 { return amend(id, Break { customers: ["palm"] }) }
+      _ = close_month("2026-12")
+      month_of("palm", "2026-12")
+    }))
+
+    expect (replies[0].status(), replies[1].json_at("lowest_possible_bill.total")) is (
+      200,
+      "600.00",
+    ) | (409, "1100.00")
+    expect month_of("palm", "2026-12").body == replies[1].body
   })
 }
 

@@ -1,6 +1,23 @@
-// Whom an emergency is declared for.
+// Whom an emergency covers.
 import ./names { CustomerId, StationId }
+import ./pricing { Terms }
 
 // The stations that were hit, and the customers who were hit though they land elsewhere. Both are
 // saved in order, so that lists with the same ids are equal.
 pub data Scope { stations: List<StationId> = [], customers: List<CustomerId> = [] }
+
+// Returns whether the customer is covered in a month for which they have these terms.
+pub fn Scope.covers(self, customer: Str, terms: Terms) -> Bool {
+  claim result == is_hit(self, customer, terms)
+
+  if @stations.is_empty() and @customers.is_empty() { return true }
+  @customers.any(named => named == customer)
+    or terms.stations.any(station => @stations.has(station))
+}
+
+// Both lists are empty, or the customer is named, or their terms list a station that is.
+pub spec fn is_hit(scope: Scope, customer: Str, terms: Terms) -> Bool {
+  scope.stations.size + scope.customers.size == 0
+    or (any named in scope.customers { named == customer })
+    or any station in scope.stations { terms.stations.has(station) }
+}

@@ -137,16 +137,37 @@ test "a customer can't tell anything about another's traffic or prices" with sce
   })
 }
 
-test "a customer can't tell an emergency's reason" with scenarios {
+test "a customer can't tell an emergency's reason or its lists" with scenarios {
   set_time_limit(5m)
   two_worlds.run(with_server, worlds => {
     (palm, staff) = (set_up_neighbors(), engineer())
-    anchor = cable_break("01-10T01:00:00", none)
+    anchor = Break { start: "2027-01-10T01:00:00Z", end: none }
+    flood = Break {
+      ..anchor,
+      reason: "Reef flooded the link",
+      stations: ["kingston"],
+      customers: ["reef"],
+    }
+
     _ = worlds.secretly_either(
       owner: staff,
       outsiders: [palm],
-      () => staff.post("/emergencies", anchor),
-      () => staff.post("/emergencies", anchor.replace("anchor", "Reef flooded the link")),
+      () => staff.post("/emergencies", json.encode(anchor)),
+      () => staff.post("/emergencies", json.encode(flood)),
+    )
+    worlds.also_get(palms_pages)
+  })
+}
+
+test "a customer can't tell that there's an emergency that doesn't cover them" with scenarios {
+  set_time_limit(5m)
+  two_worlds.run(with_server, worlds => {
+    (palm, staff) = (set_up_neighbors(), engineer())
+    for_reef = Break { start: "2027-01-10T01:00:00Z", end: none, customers: ["reef"] }
+    _ = worlds.secretly(
+      owner: signed_in_as("reef"),
+      outsiders: [palm],
+      () => staff.post("/emergencies", json.encode(for_reef)),
     )
     worlds.also_get(palms_pages)
   })

@@ -3,8 +3,9 @@
 part of reports
 
 // The states may differ in any way in other customers' names, terms and traffic, in which other
-// customers there are, in the keys, and in the emergencies' reasons.
-spec fn look_alike(one: State, other: State, customer: Str) -> Bool {
+// customers there are, and in the keys. Of the emergencies, only the times of those that cover the
+// customer in this month have to be the same.
+spec fn look_alike(one: State, other: State, customer: Str, month: YearMonth) -> Bool {
   one.closed_through == other.closed_through
     and one.customers.row(customer) == other.customers.row(customer)
     and (every from: YearMonth {
@@ -13,7 +14,11 @@ spec fn look_alike(one: State, other: State, customer: Str) -> Bool {
     and (every interval: Interval {
       one.traffic.row((customer, interval)) == other.traffic.row((customer, interval))
     })
-    and one.emergency_times() == other.emergency_times()
+    and every terms: Terms {
+      if one.has_terms(customer, month, terms) {
+        one.emergency_times(customer, terms) == other.emergency_times(customer, terms)
+      }
+    }
 }
 
 type Outcome<T> = replied(T) | refused(error.Error)
@@ -38,7 +43,7 @@ pub fn hidden_data_changes_no_report(
   second = outcome(() => report(other, customer, month, now))
 
   // The prover needs these parts of the report one at a time, and finds the rest itself.
-  spec alike = look_alike(one, other, customer)
+  spec alike = look_alike(one, other, customer, month)
   prove if alike { (first is :replied(_)) == (second is :replied(_)) }
   prove if alike and first is :replied(a) and second is :replied(b) { a.terms == b.terms }
   prove if alike and first is :replied(a) and second is :replied(b) { a.status == b.status }
@@ -50,7 +55,7 @@ pub fn hidden_data_changes_no_report(
     a.price_setting_interval == b.price_setting_interval
   }
 
-  proof_only(if look_alike(one, other, customer) { identical(first, second) })
+  proof_only(if look_alike(one, other, customer, month) { identical(first, second) })
 }
 
 pub fn hidden_data_changes_no_gap(
@@ -65,7 +70,7 @@ pub fn hidden_data_changes_no_gap(
   proof lookups_agree(one, other, customer, month, intervals.of_month(month))
   first = outcome(() => gaps_in(one, customer, month, not_due))
   second = outcome(() => gaps_in(other, customer, month, not_due))
-  proof_only(if look_alike(one, other, customer) { identical(first, second) })
+  proof_only(if look_alike(one, other, customer, month) { identical(first, second) })
 }
 
 pub fn hidden_data_changes_no_day(
@@ -79,11 +84,11 @@ pub fn hidden_data_changes_no_day(
   proof lookups_agree(one, other, customer, day.year_month(), intervals.of_day(day))
   first = outcome(() => day_of(one, customer, day))
   second = outcome(() => day_of(other, customer, day))
-  proof_only(if look_alike(one, other, customer) { identical(first, second) })
+  proof_only(if look_alike(one, other, customer, day.year_month()) { identical(first, second) })
 }
 
 proof fn lookups_agree(one: State, other: State, customer: Str, month: YearMonth, span: Span) {
-  claim if look_alike(one, other, customer) {
+  claim if look_alike(one, other, customer, month) {
     every a: Terms? {
       every b: Terms? {
         if one.has_terms(customer, month, a) and other.has_terms(customer, month, b) { a == b }
@@ -91,7 +96,7 @@ proof fn lookups_agree(one: State, other: State, customer: Str, month: YearMonth
     }
   }
 
-  claim if look_alike(one, other, customer) {
+  claim if look_alike(one, other, customer, month) {
     every a: List<Traffic> {
       every b: List<Traffic> {
         if one.has_traffic(customer, span, a) and other.has_traffic(customer, span, b) { a == b }

@@ -8,6 +8,7 @@ import server/http { Request, Response }
 import server/verbs { Verbs }
 import ./access { User, Viewer }
 import ./billing { is_right, summed, Bill }
+import ./coverage { is_hit }
 import ./intervals { Interval, Span }
 import ./missing { is_missing }
 import ./names { StationId }
@@ -42,7 +43,7 @@ data Charges { monthly_fee: Usd, burst_charge: Usd, total: Usd }
 
 data MissingCount { station: Text, count: Int }
 
-// An emergency's reason is left out, since an engineer's words may name another customer.
+// An emergency's reason and its lists are left out, since they may name another customer.
 data PeriodView { start: Moment, end: Moment? }
 PeriodView is Json { writes_null = true }
 
@@ -116,7 +117,7 @@ spec fn is_bill_of(
   terms: Terms,
 ) -> Bool {
   state.has_traffic(customer, intervals.of_month(month), traffic)
-    and state.has_excuses(intervals.of_month(month), periods)
+    and state.has_excuses(customer, terms, intervals.of_month(month), periods)
     and is_right(bill, traffic, periods, terms)
 }
 
@@ -159,7 +160,7 @@ fn report(state: State, customer: Str, month: YearMonth, now: Moment) -> Report 
   terms = terms_for(state, customer, month)
   span = intervals.of_month(month)
   traffic = state.traffic_in(customer, span)
-  periods = state.emergencies_in(span)
+  periods = state.emergencies_in(customer, terms, span)
   bill = billing.bill_for(traffic, periods, terms)
   Report {
     customer,
@@ -292,19 +293,21 @@ fn show_day(viewer: Viewer, request: Request, day: Date) -> Response {
 fn day_of(state: State, customer: Str, day: Date) -> Day {
   claim succeeds == is_served(state, customer, day.year_month())
   claim if succeeds {
-    any traffic: List<Traffic> {
-      state.has_traffic(customer, intervals.of_day(day), traffic)
-        and result.intervals.size == traffic.size
-        and every at, view in result.intervals {
-          shows_interval(view, traffic[at])
-            and view.is_emergency == state.excuses(traffic[at].interval)
-        }
+    any terms: Terms {
+      state.has_terms(customer, day.year_month(), terms) and any traffic: List<Traffic> {
+        state.has_traffic(customer, intervals.of_day(day), traffic)
+          and result.intervals.size == traffic.size
+          and every at, view in result.intervals {
+            shows_interval(view, traffic[at])
+              and view.is_emergency == state.excuses(customer, terms, traffic[at].interval)
+          }
+      }
     }
   }
 
-  _ = terms_for(state, customer, day.year_month())
+  terms = terms_for(state, customer, day.year_month())
   span = intervals.of_day(day)
-  periods = state.emergencies_in(span)
+  periods = state.emergencies_in(customer, terms, span)
   Day { intervals: state.traffic_in(customer, span).map(traffic => view_of(traffic, periods)) }
 }
 

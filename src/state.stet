@@ -3,7 +3,7 @@ import error
 import time { YearMonth }
 import server/saved_state { Tx }
 import server/store
-import ./coverage { Scope }
+import ./coverage { is_hit, Scope }
 import ./intervals { Interval, Span }
 import ./names { Label }
 import ./pricing { Terms }
@@ -114,29 +114,38 @@ pub spec fn State.has_traffic(self, customer: Str, span: Span, list: [Traffic]) 
   }
 }
 
-spec fn State.is_excused_by(self, id: Str, interval: Interval) -> Bool {
-  @emergencies.row(id) is some(emergency) and reaches(emergency.period, interval)
-}
-
 // Whom this emergency is for, if it reaches the interval.
 spec fn State.scope_at(self, id: Str, interval: Interval) -> Scope? {
   emergency = try @emergencies.row(id)
   if reaches(emergency.period, interval) { emergency.scope } else { none }
 }
 
-pub spec fn State.excuses(self, interval: Interval) -> Bool {
-  any id: Text { @is_excused_by(id, interval) }
+// In the next three, `terms` are the customer's for the month in question.
+pub spec fn State.excuses(self, customer: Str, terms: Terms, interval: Interval) -> Bool {
+  any id: Text {
+    @scope_at(id, interval) is some(scope) and is_hit(scope, customer, terms)
+  }
 }
 
-pub spec fn State.emergency_times(self) -> [Period] {
-  @emergencies.entries().map(((_, emergency)) => emergency.period)
+// The times of the emergencies that cover the customer.
+pub spec fn State.emergency_times(self, customer: Str, terms: Terms) -> [Period] {
+  @emergencies.entries()
+    .map(((_, emergency)) => emergency)
+    .filter(emergency => is_hit(emergency.scope, customer, terms))
+    .map(emergency => emergency.period)
 }
 
-// Within the span, these periods excuse just what the saved emergencies do.
-pub spec fn State.has_excuses(self, span: Span, periods: [Period]) -> Bool {
+// Within the span, these periods excuse just what the saved emergencies do for the customer.
+pub spec fn State.has_excuses(
+  self,
+  customer: Str,
+  terms: Terms,
+  span: Span,
+  periods: [Period],
+) -> Bool {
   every interval: Interval {
     if span.first <= interval < span.end {
-      @excuses(interval) == any period in periods { reaches(period, interval) }
+      @excuses(customer, terms, interval) == any period in periods { reaches(period, interval) }
     }
   }
 }
@@ -189,17 +198,21 @@ pub fn State.traffic_in(self, customer: Str, span: Span) -> List<Traffic> {
   found
 }
 
-// Returns the times of the emergencies that excuse any of the span's intervals.
-pub fn State.emergencies_in(self, span: Span) -> List<Period> {
-  claim @has_excuses(span, result)
-  claim result == @emergency_times().filter(period => period.touches(span))
+// Returns the times of the emergencies that excuse any of the span's intervals, for a customer who
+// has these terms then.
+pub fn State.emergencies_in(self, customer: Str, terms: Terms, span: Span) -> List<Period> {
+  claim @has_excuses(customer, terms, span, result)
+  claim result == @emergency_times(customer, terms).filter(period => period.touches(span))
 
   saved = @emergencies.all().values()
   prove every emergency in saved {
     any id: Text { @emergencies.row(id) == emergency }
   }
 
-  saved.map(emergency => emergency.period).filter(period => period.touches(span))
+  saved
+    .filter(emergency => emergency.scope.covers(customer, terms))
+    .map(emergency => emergency.period)
+    .filter(period => period.touches(span))
 }
 
 pub spec fn State.differs_only_in_traffic(self, other: State) -> Bool {

@@ -1,0 +1,74 @@
+import server/scenarios
+import ./scene {
+  admin, amend, collector_at, december_bills, declare, month_of, send_all, set_terms,
+  sign_up_islands, terms_at, with_server, Break, Sent,
+}
+
+fn pages_of(customer: Str) -> List<Text> {
+  ["months/2026-12", "days/2026-12-20"].map(
+    page => admin().get("/customers/{customer}/{page}").body
+  )
+}
+
+test "an emergency at a station covers just those who land there, at all their stations"
+    with scenarios {
+  with_server(() => {
+    sign_up_islands()
+    expect december_bills() == ["900.00", "1100.00", "2100.00"]
+    before = pages_of("palm") + pages_of("cay")
+
+    _ = declare(Break { stations: ["ponce"] })
+    expect december_bills() == ["900.00", "1100.00", "600.00"]
+    reef = month_of("reef", "2026-12")
+    expect reef.int_at("bursts_used") == 1
+    expect reef.json_at("emergencies")
+      == `[{"start":"2026-12-20T18:00:00.000Z","end":"2026-12-22T00:00:00.000Z"}]`
+    expect admin().get("/customers/reef/days/2026-12-20").json_at("intervals.240.is_emergency")
+      == "true"
+    expect pages_of("palm") + pages_of("cay") == before
+  })
+}
+
+test "an emergency covers the customers that it names, and everyone if it names nothing"
+    with scenarios {
+  with_server(() => {
+    sign_up_islands()
+    id = declare(Break { stations: ["ponce"] }).text_at("id")
+    for (change, bills) in [
+      (Break { customers: ["reef", "palm"] }, "900.00 600.00 600.00"),
+      (Break { stations: [], customers: ["cay"] }, "600.00 1100.00 2100.00"),
+      (Break { stations: [], customers: [] }, "600.00 600.00 600.00"),
+      (Break { stations: ["ponce"] }, "900.00 1100.00 600.00"),
+    ] {
+      expect amend(id, change).status() == 200
+      expect december_bills().join(" ") == bills
+    }
+  })
+}
+
+test "who is covered goes by each month's terms, and not by where samples came from"
+    with scenarios {
+  with_server(() => {
+    sign_up_islands()
+    _ = send_all(collector_at("kingston"), [
+      Sent { customer: "palm", start: "2026-11-25T20:00:07Z", bits_per_second: 400_000_000 },
+    ])
+    _ = send_all(collector_at("ponce"), [
+      Sent { start: "2026-12-20T20:00:07Z", bits_per_second: 50_000_000 },
+    ])
+    _ = declare(Break { start: "2026-11-20T00:00:00Z", stations: ["ponce"] })
+    expect december_bills() == ["900.00", "1100.00", "500.00"]
+
+    _ = set_terms("palm", "2026-12", terms_at(["kingston", "ponce"]))
+    _ = set_terms("reef", "2026-12", terms_at(["nassau"]))
+    expect december_bills() == ["900.00", "500.00", "2200.00"]
+    expect month_of("reef", "2026-12").json_at("emergencies") == "[]"
+    november = month_of("palm", "2026-11")
+    expect november.json_at("lowest_possible_bill.total") == "1100.00"
+    expect november.json_at("emergencies") == "[]"
+    for (day, is_emergency) in [("2026-11-30", "false"), ("2026-12-01", "true")] {
+      expect admin().get("/customers/palm/days/{day}").json_at("intervals.0.is_emergency")
+        == is_emergency
+    }
+  })
+}
