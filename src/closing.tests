@@ -1,8 +1,8 @@
 import tasks
 import server/scenarios { Reply, move_clock, power_loss, start }
 import ./scene {
-  admin, amend, cable_break, collector_at, december, december_bill, december_bills, declare,
-  engineer, month_of, refusal_of, send, send_all, set_terms, sign_up, sign_up_islands,
+  admin, amend, cable_break, collector_at, costs_of, december, december_bill, december_bills,
+  declare, engineer, month_of, refusal_of, send, send_all, set_terms, sign_up, sign_up_islands,
   sign_up_reef_in_november, terms_at, usual_terms, with_server, with_server_on, Break, Sent,
 }
 
@@ -171,7 +171,7 @@ test "an emergency's lists are fixed once it excuses some of a closed month" {
 
 test "after a close, a second emergency and new terms change only the open months" {
   with_server(() => {
-    _ = close_over_a_break()
+    first = close_over_a_break()
     second = Break {
       start: "2027-01-01T00:02:30Z",
       end: "2027-01-04T00:00:00Z",
@@ -189,6 +189,7 @@ test "after a close, a second emergency and new terms change only the open month
     expect month_of("cay", "2027-01").json_at("emergencies")
       == `[{"start":"2026-12-20T18:00:00.000Z","end":"2027-01-03T00:00:00.000Z"}]`
     expect december_bills() == ["600.00", "1100.00", "600.00"]
+    expect costs_of(first) == ["cay 1 600.00 900.00 300.00", "reef 1 600.00 2100.00 1500.00"]
   })
 }
 
@@ -240,5 +241,11 @@ test "an emergency that an earlier release saved still covers everyone" {
     for customer in ["cay", "palm", "reef"] {
       expect month_of(customer, "2026-12").text_at("status") == "closed"
     }
+
+    expect costs_of(saved.text_at("items.0.id")) == [
+      "cay 1 600.00 900.00 300.00",
+      "palm 1 600.00 1100.00 500.00",
+      "reef 1 600.00 2100.00 1500.00",
+    ]
   })
 }

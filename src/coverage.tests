@@ -1,6 +1,6 @@
 import server/scenarios
 import ./scene {
-  admin, amend, collector_at, december_bills, declare, month_of, send_all, set_terms,
+  admin, amend, collector_at, costs_of, december_bills, declare, month_of, send_all, set_terms,
   sign_up_islands, terms_at, with_server, Break, Sent,
 }
 
@@ -56,7 +56,7 @@ test "who is covered goes by each month's terms, and not by where samples came f
     _ = send_all(collector_at("ponce"), [
       Sent { start: "2026-12-20T20:00:07Z", bits_per_second: 50_000_000 },
     ])
-    _ = declare(Break { start: "2026-11-20T00:00:00Z", stations: ["ponce"] })
+    id = declare(Break { start: "2026-11-20T00:00:00Z", stations: ["ponce"] }).text_at("id")
     expect december_bills() == ["900.00", "1100.00", "500.00"]
 
     _ = set_terms("palm", "2026-12", terms_at(["kingston", "ponce"]))
@@ -66,6 +66,8 @@ test "who is covered goes by each month's terms, and not by where samples came f
     november = month_of("palm", "2026-11")
     expect november.json_at("lowest_possible_bill.total") == "1100.00"
     expect november.json_at("emergencies") == "[]"
+    expect costs_of(id) == ["palm 2 500.00 1100.00 600.00"]
+    expect costs_of(id, "2026-11") == ["reef 0 500.00 500.00 0.00"]
     for (day, is_emergency) in [("2026-11-30", "false"), ("2026-12-01", "true")] {
       expect admin().get("/customers/palm/days/{day}").json_at("intervals.0.is_emergency")
         == is_emergency

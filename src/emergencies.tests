@@ -1,7 +1,7 @@
 import server/scenarios { Reply, kill, start }
 import ./scene {
-  add_customer, admin, cable_break, collector_at, december_bills, engineer, refusal_of, set_terms,
-  sign_up, sign_up_islands, signed_in_as, terms_at, with_server, Break,
+  add_customer, admin, cable_break, collector_at, costs_of, december_bills, engineer, refusal_of,
+  set_terms, sign_up, sign_up_islands, signed_in_as, terms_at, with_server, Break,
 }
 
 with scenarios
@@ -92,7 +92,7 @@ test "a typing slip in a list is refused, but an id that's already in it isn't c
     id = scene.declare(tortola).text_at("id")
     _ = set_terms("cay", "2026-11", terms_at(["nassau"]))
     expect scene.amend(id, Break { ..tortola, end: "2026-12-23T00:00:00Z" }).status() == 200
-    expect december_bills() == ["900.00", "1100.00", "2100.00"]
+    expect december_bills() == ["900.00", "1100.00", "2100.00"] and costs_of(id) == []
     expect scene.amend(id, Break { stations: ["tortola", "ponce"] }).status() == 200
     expect refusal_of(scene.amend(id, Break { stations: ["tortola", "ponse"] }))
       == (400, "unknown_station")

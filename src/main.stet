@@ -10,6 +10,7 @@ import server/saved_state_disk
 import ./access
 import ./closing
 import ./contracts
+import ./costs
 import ./customers
 import ./emergencies
 import ./issued_keys
@@ -28,6 +29,7 @@ fn add_routes(edit router: http.Router<access.User>) {
   contracts.add_routes(edit router)
   samples.add_routes(edit router)
   emergencies.add_routes(edit router)
+  costs.add_routes(edit router)
   reports.add_routes(edit router)
   closing.add_routes(edit router)
   issued_keys.add_routes(edit router)

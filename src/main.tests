@@ -36,6 +36,7 @@ fn set_up_customer(name: Str) -> Customer {
 
   id = staff.post("/emergencies", json.encode(hit)).text_at("id")
   _ = staff.put("/emergencies/{id}", json.encode(Break { ..hit, end: "2027-03-01T06:00:00Z" }))
+  _ = staff.get("/emergencies/{id}/months/2027-03")
   _ = admin().post("/months/2027-01/close", "")
 
   owner = signed_in_as(name)
@@ -53,7 +54,9 @@ fn set_up_customer(name: Str) -> Customer {
   Customer {
     people: [owner],
     staff: [admin(), staff, nassau],
-    staff_only: ["POST PUT DELETE /*", "GET /customers", "GET /keys", "GET /emergencies"],
+    staff_only: [
+      "POST PUT DELETE /*", "GET /customers", "GET /keys", "GET /emergencies", "GET /emergencies/*",
+    ],
     refused: [
       (staff, "/keys/*"),
       (staff, "PUT POST /customers/*"),

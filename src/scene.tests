@@ -148,3 +148,17 @@ pub fn declare(sent: Break) -> Reply { admin().post("/emergencies", json.encode(
 pub fn amend(id: Str, sent: Break) -> Reply { admin().put("/emergencies/{id}", json.encode(sent)) }
 
 pub fn refusal_of(reply: Reply) -> (Int, Text) { (reply.status(), reply.text_at("error")) }
+
+// An emergency's items for a month. Each is its customer, bursts, bill, bill without it, and cost.
+pub fn costs_of(id: Str, month: Str = "2026-12") -> List<Text> {
+  page = admin().get("/emergencies/{id}/months/{month}")
+  var items = List<Text>()
+  for at in 0..page.int_at("items.size") {
+    figures = ["bursts_excused", "bill", "bill_without", "cost"].map(
+      name => page.json_at("items.{at}.{name}")
+    )
+    items.push(page.text_at("items.{at}.customer") + " " + figures.join(" "))
+  }
+
+  items
+}

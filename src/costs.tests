@@ -1,0 +1,85 @@
+import server/scenarios { kill, start }
+import ./scene {
+  add_customer, admin, amend, collector_at, costs_of, december_bills, declare, engineer, set_terms,
+  sign_up_islands, signed_in_as, terms_at, with_server, Break,
+}
+
+with scenarios
+
+const cay = "cay 1 600.00 900.00 300.00"
+const palm = "palm 1 600.00 1100.00 500.00"
+const reef = "reef 1 600.00 2100.00 1500.00"
+
+test "an emergency's cost has an item for each customer that it covers" {
+  with_server(() => {
+    sign_up_islands()
+    id = declare(Break { stations: ["ponce"] }).text_at("id")
+    expect engineer().get("/emergencies/{id}/months/2026-12").body
+      == `{"items":[{"customer":"reef","bursts_excused":1,"bill":600.00,"bill_without":2100.00,`
+        + `"cost":1500.00}],"next":null}`
+    expect costs_of(id, "2026-11") == [] and costs_of(id, "2027-01") == []
+
+    _ = amend(id, Break { customers: ["reef", "palm"] })
+    kill()
+    start([])
+    expect costs_of(id) == [palm, reef]
+    expect december_bills() == ["900.00", "600.00", "600.00"]
+
+    _ = amend(id, Break { stations: [], customers: [] })
+    expect costs_of(id) == [cay, palm, reef]
+    _ = amend(id, Break { stations: ["ponce"] })
+    expect costs_of(id) == [reef]
+  })
+}
+
+test "costs are listed a page at a time, to staff alone" {
+  with_server(() => {
+    sign_up_islands()
+    id = declare(Break { stations: ["ponce"], customers: ["reef", "palm"] }).text_at("id")
+    path = "/emergencies/{id}/months/2026-12"
+    first = admin().get("{path}?limit=1")
+    expect first.int_at("items.size") == 1 and first.text_at("items.0.customer") == "palm"
+    second = admin().get("{path}?limit=1&cursor={first.text_at("next")}")
+    expect second.text_at("items.0.customer") == "reef" and second.json_at("next") == "null"
+
+    for outsider in [signed_in_as("reef"), collector_at("ponce")] {
+      expect outsider.get(path).status() == 403
+    }
+
+    expect admin().get("/emergencies/unknown/months/2026-12").status() == 404
+  })
+}
+
+test "an emergency costs nothing for traffic that another excuses too" {
+  with_server(() => {
+    sign_up_islands()
+    first = declare(Break { stations: ["ponce"] }).text_at("id")
+    second = declare(Break { customers: ["reef"] }).text_at("id")
+    for id in [first, second] { expect costs_of(id) == ["reef 0 600.00 600.00 0.00"] }
+
+    expect admin().delete("/emergencies/{second}").status() == 204
+    expect costs_of(first) == [reef]
+  })
+}
+
+test "a customer with no service in the month has no item, even if they're named" {
+  with_server(() => {
+    sign_up_islands()
+    for customer in ["late", "never"] { add_customer(customer) }
+    _ = set_terms("late", "2027-01", terms_at(["ponce"]))
+    _ = admin().delete("/customers/cay/contracts/2026-12")
+    named = declare(Break { end: none, customers: ["cay", "late", "never", "palm"] }).text_at("id")
+    expect costs_of(named) == [palm]
+    expect costs_of(named, "9999-12") == ["late 0 500.00 500.00 0.00", "palm 0 500.00 500.00 0.00"]
+  })
+}
+
+test "a month has costs just if the emergency excuses some of it, if only by its margin" {
+  with_server(() => {
+    sign_up_islands()
+    for (began, ended, count) in [("00:02:29", "23:57:31", 3), ("00:02:30", "23:57:30", 0)] {
+      id = declare(Break { start: "2026-12-01T{began}Z", end: "2026-12-31T{ended}Z" }).text_at("id")
+      expect costs_of(id, "2026-11").size == count and costs_of(id, "2027-01").size == count
+    }
+  })
+}
