@@ -70,7 +70,11 @@ fn Declaration.checked(self, state: State, was: Scope, now: Moment) -> Emergency
   }
 
   check_new_ids(state, was, scope)
-  Emergency { period: Period { start: @start, end: @end }, reason: @reason, scope }
+  Emergency {
+    period: Period { start: @start, end: @end },
+    reason: @reason,
+    scope: Frozen.of(scope),
+  }
 }
 
 // A typing slip would leave someone unexcused. An id is a slug, so it's safe to show and to log.

@@ -33,7 +33,8 @@ fn has_sample(row: Measured?, sample: Sample) -> Bool {
 // Marks a sample that an engineer has discarded. Its key says which.
 pub data Discard {}
 
-pub data Emergency { period: Period, reason: Label, scope: Scope = Scope {} }
+// Each report reads every emergency, so its lists are shared and not copied.
+pub data Emergency { period: Period, reason: Label, scope: Frozen<Scope> = Frozen.of(Scope {}) }
 
 // Only the hash of a key's token is stored.
 pub data IssuedKey { hash: Text, label: Label, role: Role }

@@ -198,7 +198,7 @@ test "what's excused in a closed month never changes" {
 }
 
 test "whom an emergency is for never changes in a closed month" {
-  scope = each(Scope { stations: ["nassau"] }, Scope { customers: ["reef"] })
+  scope = Frozen.of(each(Scope { stations: ["nassau"] }, Scope { customers: ["reef"] }))
   expect broken_rule(root, state => {
     state.emergencies.put("ongoing", Emergency { ..emergency("02-20T00:00:00", none), scope })
   }) == "what's excused in a closed month never changes"

@@ -1,51 +1,18 @@
 #!/usr/bin/env python3
 """Sends whole months of traffic to the built server, kills it, and compares what it then reports
 with a plain model. The model is written from README.md, and shares nothing with the server."""
-import json
-import os
 import random
-import subprocess
-import time
-import urllib.request
 from datetime import datetime, timezone
 from decimal import ROUND_HALF_UP, Decimal
 
-ADMIN = "a-token-for-this-script-only"
+from built_server import call, fetch, stamp, start_server
+
 MONTH = "2025-01"
 FIRST = int(datetime(2025, 1, 1, tzinfo=timezone.utc).timestamp())
 STARTS = range(FIRST, FIRST + 31 * 86400, 300)
 BATCH = 5000
 STATIONS = [f"{number:02}".ljust(64, "s") for number in range(32)]
 rng = random.Random(1)
-
-
-def start_server():
-    server = subprocess.Popen(
-        [os.environ["PROGRAM"]],
-        env={**os.environ, "ADMIN_TOKENS": f"root:{ADMIN}"},
-        stdout=subprocess.PIPE,
-    )
-    assert server.stdout.readline(), "the server didn't start"
-    return server
-
-
-def fetch(method, path, body=None, token=ADMIN):
-    request = urllib.request.Request(
-        os.environ["URL"] + path,
-        method=method,
-        data=None if body is None else json.dumps(body).encode(),
-        headers={"authorization": f"Bearer {token}", "content-type": "application/json"},
-    )
-    with urllib.request.urlopen(request, timeout=60) as reply:
-        return reply.read()
-
-
-def call(method, path, body=None, token=ADMIN):
-    return json.loads(fetch(method, path, body, token), parse_float=Decimal)
-
-
-def stamp(seconds):
-    return time.strftime("%Y-%m-%dT%H:%M:%S.000Z", time.gmtime(seconds))
 
 
 class Account:
