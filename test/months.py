@@ -10,6 +10,7 @@ from built_server import call, fetch, stamp, start_server
 MONTH = "2025-01"
 FIRST = int(datetime(2025, 1, 1, tzinfo=timezone.utc).timestamp())
 STARTS = range(FIRST, FIRST + 31 * 86400, 300)
+FREE = len(STARTS) * 5 // 100
 BATCH = 5000
 STATIONS = [f"{number:02}".ljust(64, "s") for number in range(32)]
 rng = random.Random(1)
@@ -68,25 +69,39 @@ class Account:
         receipt = call("POST", "/samples", {"samples": [sent[start] for start in busiest]}, tokens[station])
         assert receipt == {"stored": 20, "duplicates": len(busiest) - 40, "rejected": rejected}, receipt
 
-    def check(self, emergencies):
+    def is_covered(self, emergency):
+        stations, customers = emergency["stations"], emergency["customers"]
+        return not stations + customers or self.name in customers or bool({*stations} & {*self.stations})
+
+    def bill(self, emergencies):
+        """Returns the bursts used, the total, and the start and rate of the interval that sets it."""
+        times = [emergency["times"] for emergency in emergencies if self.is_covered(emergency)]
         totals = {}
         for (_, start), bits in self.rates.items():
             totals[start] = totals.get(start, 0) + bits
         ranked = {
             start: total for start, total in totals.items()
-            if not any(began < start + 450 and ended > start - 150 for began, ended in emergencies)
+            if not any(began < start + 450 and ended > start - 150 for began, ended in times)
         }
-        free = len(STARTS) * 5 // 100
-        billed = sorted(ranked.values(), reverse=True)[free]
+        billed = sorted(ranked.values(), reverse=True)[FREE]
         setter = min(start for start, total in ranked.items() if total == billed)
         committed = self.committed_mbps * 10**6
         bursts = sum(total > committed for total in ranked.values())
         charge = Decimal(max(billed - committed, 0)) / 10**6 * Decimal(self.price)
-        charge = charge.quantize(Decimal("0.01"), ROUND_HALF_UP)
+        return bursts, 4000 + charge.quantize(Decimal("0.01"), ROUND_HALF_UP), setter, billed
 
+    def cost(self, emergency, emergencies):
+        bursts, bill, _, _ = self.bill(emergencies)
+        all_bursts, without, _, _ = self.bill([other for other in emergencies if other is not emergency])
+        return {"customer": self.name, "bursts_excused": all_bursts - bursts, "bill": bill,
+                "bill_without": without, "cost": without - bill}
+
+    def check(self, emergencies):
+        bursts, total, setter, billed = self.bill(emergencies)
         report = call("GET", f"/customers/{self.name}/months/{MONTH}")
-        assert (report["bursts_used"], report["bursts_remaining"]) == (bursts, max(free - bursts, 0))
-        assert report["lowest_possible_bill"]["total"] == 4000 + charge
+        assert (report["bursts_used"], report["bursts_remaining"]) == (bursts, max(FREE - bursts, 0))
+        assert report["lowest_possible_bill"]["total"] == total
+        assert len(report["emergencies"]) == sum(map(self.is_covered, emergencies))
         shown = report["price_setting_interval"]
         assert (shown["start"], shown["bits_per_second"]) == (stamp(setter), billed)
         assert sum(sample["bits_per_second"] for sample in shown["samples"]) == billed
@@ -117,8 +132,18 @@ accounts = [
     # The most gaps that a month can have.
     Account("patchy", STATIONS, 10, "1", lambda _column, row: rng.randrange(10**6) if row % 2 else None),
 ]
-breaks = [(FIRST - 86400, FIRST + 4000), (FIRST + 10**6, FIRST + 10**6 + 3 * 86400)]
-breaks += [(began, began + 1) for began in rng.sample(range(FIRST, STARTS.stop), 200)]
+names = [account.name for account in accounts]
+long_breaks = [
+    {"times": (FIRST - 86400, FIRST + 4000), "stations": [], "customers": []},
+    {"times": (FIRST + 10**6, FIRST + 10**6 + 3 * 86400), "stations": [], "customers": []},
+    # This overlaps the one before it, and covers all but "within".
+    {"times": (FIRST + 12 * 10**5, FIRST + 2 * 10**6), "stations": STATIONS[-1:], "customers": ["over"]},
+]
+breaks = long_breaks + [
+    {"times": (began, began + 1), "stations": rng.sample(STATIONS, rng.randrange(3)),
+     "customers": rng.sample(names, rng.randrange(3))}
+    for began in rng.sample(range(FIRST, STARTS.stop), 200)
+]
 
 server = start_server()
 try:
@@ -129,8 +154,12 @@ try:
     for account in accounts:
         account.send(tokens)
         account.correct(tokens)
-    for began, ended in breaks:
-        call("POST", "/emergencies", {"start": stamp(began), "end": stamp(ended), "reason": "anchor"})
+    for each in breaks:
+        began, ended = each["times"]
+        each["id"] = call("POST", "/emergencies", {
+            "start": stamp(began), "end": stamp(ended), "reason": "anchor",
+            "stations": each["stations"], "customers": each["customers"],
+        })["id"]
     call("POST", f"/months/{MONTH}/close", {})
 
     server.kill()
@@ -138,6 +167,11 @@ try:
     server = start_server()
     for account in accounts:
         account.check(breaks)
+    for each in long_breaks:
+        assert call("GET", f"/emergencies/{each['id']}/months/{MONTH}")["items"] == [
+            account.cost(each, breaks)
+            for account in sorted(accounts, key=lambda account: account.name) if account.is_covered(each)
+        ]
 
     # This reply takes about as much CPU time as a request is given, so one try could be lucky.
     longest = f"/customers/patchy/months/{MONTH}/missing"
