@@ -207,6 +207,54 @@ proof fn part_is_smaller(few: [Sample], all: [Sample]) {
   }
 }
 
+// A cost's two bills are those of the customer's report, as things are and once the emergency has
+// been withdrawn. So are the bursts that it compares.
+pub fn cost_is_what_withdrawing_adds(
+  state: State,
+  id: Str,
+  customer: Str,
+  month: YearMonth,
+  earlier: Moment,
+  later: Moment,
+) -> ProofOnly<Bool> fails nothing {
+  claim result
+
+  item = costs.cost_for(state, id, customer, month) else return proof_only(true)
+  withdrawn = state.without_emergency(id)
+  first = report(state, customer, month, earlier) catch _ {
+    return proof_only(state.customers.row(customer) is none)
+  }
+
+  second = report(withdrawn, customer, month, later) catch _ { return proof_only(false) }
+  proof shows_their_bill(first, state, customer, month)
+  proof shows_their_bill(second, withdrawn, customer, month)
+  proof_only(
+    item.bill == first.lowest_possible_bill.total
+      and item.bill_without == second.lowest_possible_bill.total
+      and item.bursts_excused == second.bursts_used - first.bursts_used
+  )
+}
+
+proof fn shows_their_bill(shown: Report, state: State, customer: Str, month: YearMonth) {
+  require is_billed(shown, state, customer, month)
+
+  claim every bill: Bill {
+    if is_their_bill(bill, state, customer, month) { shows_bill(shown, bill) }
+  }
+
+  prove every bill: Bill {
+    every traffic: List<Traffic> {
+      every periods: List<Period> {
+        if is_bill_of(bill, state, customer, month, traffic, periods, shown.terms) {
+          shows_bill(shown, bill)
+        }
+      }
+    }
+  } by {
+    shows_the_right_bill(shown, state, customer, month, traffic, periods, bill)
+  }
+}
+
 // `is_billed` says that a report shows some right bill. There's only one, so it shows this one.
 proof fn shows_the_right_bill(
   shown: Report,

@@ -96,8 +96,8 @@ pub fn bill_for(month: [Traffic], emergencies: [Period], terms: Terms) -> Bill {
   prove ranked.count(traffic => summed(traffic) > rate - 1)
     == busier_than(month, emergencies, rate - 1)
   prove if price_setter is not none { earliest_at(month, emergencies, rate) == price_setter }
-  proof fewer_are_busier(month, month, emergencies, committed, rate - 1)
-  proof fewer_are_busier(month, month, emergencies, rate, committed)
+  proof fewer_are_busier(month, emergencies, month, emergencies, committed, rate - 1)
+  proof fewer_are_busier(month, emergencies, month, emergencies, rate, committed)
   burst_charge: Usd = if price_setter is some(setter) {
     terms.burst_charge(setter.total())
   } else {
@@ -146,48 +146,64 @@ proof fn place_is_rank(rising: [Int], at: Int) {
 }
 
 // Holds if every interval that counts in `smaller` counts in `larger` too, with at least its total.
-spec fn is_within(smaller: [Traffic], larger: [Traffic], emergencies: [Period]) -> Bool {
+spec fn is_within(
+  smaller: [Traffic],
+  emergencies: [Period],
+  larger: [Traffic],
+  larger_emergencies: [Period],
+) -> Bool {
   smaller.size == larger.size and every at in 0..smaller.size {
     if counts(smaller[at], emergencies) {
-      counts(larger[at], emergencies) and summed(larger[at]) >= summed(smaller[at])
+      counts(larger[at], larger_emergencies) and summed(larger[at]) >= summed(smaller[at])
     }
   }
 }
 
 proof fn fewer_are_busier(
   smaller: [Traffic],
-  larger: [Traffic],
   emergencies: [Period],
+  larger: [Traffic],
+  larger_emergencies: [Period],
   low: Int,
   high: Int,
 ) {
-  require is_within(smaller, larger, emergencies)
+  require is_within(smaller, emergencies, larger, larger_emergencies)
 
   claim if low <= high {
-    busier_than(smaller, emergencies, high) <= busier_than(larger, emergencies, low)
+    busier_than(smaller, emergencies, high) <= busier_than(larger, larger_emergencies, low)
   }
 
   if smaller.size > 0 {
-    fewer_are_busier(smaller[..smaller.size - 1], larger[..larger.size - 1], emergencies, low, high)
+    last = smaller.size - 1
+    fewer_are_busier(smaller[..last], emergencies, larger[..last], larger_emergencies, low, high)
   }
 }
 
 proof fn bill_grows(
   smaller: [Traffic],
-  larger: [Traffic],
   emergencies: [Period],
+  larger: [Traffic],
+  larger_emergencies: [Period],
   terms: Terms,
   low: Bill,
   high: Bill,
 ) {
-  require is_within(smaller, larger, emergencies)
-  require is_right(low, smaller, emergencies, terms), is_right(high, larger, emergencies, terms)
+  require is_within(smaller, emergencies, larger, larger_emergencies)
+  require is_right(low, smaller, emergencies, terms),
+    is_right(high, larger, larger_emergencies, terms)
 
   claim low.total <= high.total and low.bursts <= high.bursts
 
   if low.price_setter is some(first) {
     if high.price_setter is some(second) {
-      fewer_are_busier(smaller, larger, emergencies, summed(second), summed(first) - 1)
+      fewer_are_busier(
+        smaller,
+        emergencies,
+        larger,
+        larger_emergencies,
+        summed(second),
+        summed(first) - 1,
+      )
     }
   }
 }
@@ -213,12 +229,35 @@ pub proof fn lowest_bill_is_a_floor(
 
   bill_grows(
     now,
+    emergencies,
     later,
     emergencies,
     terms,
     bill_for(now, emergencies, terms),
     bill_for(later, emergencies, terms),
   )
+}
+
+// To excuse more intervals never raises a bill, or uses up a burst.
+pub proof fn excuses_never_raise_a_bill(
+  month: [Traffic],
+  more: [Period],
+  fewer: [Period],
+  terms: Terms,
+  low: Bill,
+  high: Bill,
+) {
+  require every traffic in month {
+    if any period in fewer { reaches(period, traffic.interval) } {
+      any period in more { reaches(period, traffic.interval) }
+    }
+  }
+
+  require is_right(low, month, more, terms), is_right(high, month, fewer, terms)
+
+  claim low.total <= high.total and low.bursts <= high.bursts
+
+  bill_grows(month, more, month, fewer, terms, low, high)
 }
 
 // Two months that differ only during emergencies have the same bill, with the same bursts, and the
@@ -283,8 +322,8 @@ pub proof fn only_one_bill_is_right(
   spec other_rate = if other_bill.price_setter is some(setter) { summed(setter) } else { 0 }
   ranked_alike(month, emergencies, other, other_emergencies, rate)
   ranked_alike(month, emergencies, other, other_emergencies, rate - 1)
-  fewer_are_busier(other, other, other_emergencies, other_rate, rate - 1)
-  fewer_are_busier(other, other, other_emergencies, rate, other_rate - 1)
+  fewer_are_busier(other, other_emergencies, other, other_emergencies, other_rate, rate - 1)
+  fewer_are_busier(other, other_emergencies, other, other_emergencies, rate, other_rate - 1)
 
   // If either rate were lower, too many intervals would be busier than it. And both bills show the
   // earliest interval at that rate.

@@ -5,10 +5,12 @@ import time { YearMonth }
 import server/http { Request, Response }
 import server/verbs { Verbs }
 import ./access { Engineer, User }
-import ./billing
+import ./billing { Bill }
+import ./coverage { is_hit }
 import ./intervals
 import ./paging { Wanted }
-import ./pricing { Usd }
+import ./pricing { Terms, Usd }
+import ./reports { is_their_bill }
 import ./state { database, State }
 
 pub fn add_routes(edit router: http.Router<User>) {
@@ -35,9 +37,46 @@ fn list(_: Engineer, request: Request, id: Str, month: YearMonth, wanted: Wanted
   })
 }
 
+// The item's figures are from the customer's right bills in these two states.
+pub spec fn compares(
+  item: Cost,
+  state: State,
+  withdrawn: State,
+  customer: Str,
+  month: YearMonth,
+) -> Bool {
+  any bill: Bill {
+    any without: Bill {
+      is_their_bill(bill, state, customer, month)
+        and is_their_bill(without, withdrawn, customer, month)
+        and item.bill == bill.total
+        and item.bill_without == without.total
+        and item.bursts_excused == without.bursts - bill.bursts
+    }
+  }
+}
+
 // Returns none unless the emergency excuses some of the month, and the customer has service in it
 // and is covered.
 pub fn cost_for(state: State, id: Str, customer: Str, month: YearMonth) -> Cost? {
+  claim (result is not none)
+    == (state.emergencies.row(id) is some(saved)
+      and saved.period.touches(intervals.of_month(month))
+      and any terms: Terms {
+        state.has_terms(customer, month, terms) and is_hit(saved.scope, customer, terms)
+      })
+
+  claim if result is some(item) {
+    item.customer == customer and item.cost.units == item.bill_without.units - item.bill.units
+  }
+
+  claim if result is some(item) {
+    compares(item, state, state.without_emergency(id), customer, month)
+  }
+
+  // An emergency never makes anyone pay more.
+  claim if result is some(item) { item.cost >= 0 and item.bursts_excused >= 0 }
+
   emergency = try state.emergencies.get(id)
   span = intervals.of_month(month)
   terms = try state.terms_in(customer, month)
@@ -45,13 +84,17 @@ pub fn cost_for(state: State, id: Str, customer: Str, month: YearMonth) -> Cost?
     return none
   }
 
-  var withdrawn = copy state
-
-  // allow(lost-edit): this is a dry run of withdrawing it.
-  withdrawn.emergencies.remove(id)
   traffic = state.traffic_in(customer, span)
-  bill = billing.bill_for(traffic, state.emergencies_in(customer, terms, span), terms)
-  without = billing.bill_for(traffic, withdrawn.emergencies_in(customer, terms, span), terms)
+  periods = state.emergencies_in(customer, terms, span)
+  withdrawn = state.without_emergency(id)
+  others = withdrawn.emergencies_in(customer, terms, span)
+  bill = billing.bill_for(traffic, periods, terms)
+  without = billing.bill_for(traffic, others, terms)
+  prove is_their_bill(bill, state, customer, month)
+  prove withdrawn.has_terms(customer, month, terms)
+    and withdrawn.has_traffic(customer, span, traffic)
+  prove is_their_bill(without, withdrawn, customer, month)
+  proof billing.excuses_never_raise_a_bill(traffic, periods, others, terms, bill, without)
   Cost {
     customer,
     bursts_excused: without.bursts - bill.bursts,

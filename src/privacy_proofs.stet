@@ -21,6 +21,24 @@ spec fn look_alike(one: State, other: State, customer: Str, month: YearMonth) ->
     }
 }
 
+// A state looks the same without an emergency that doesn't cover the customer in that month. So by
+// the proofs below, that emergency changes nothing that they're billed or shown for it.
+pub fn uncovering_emergency_is_hidden(
+  state: State,
+  id: Str,
+  customer: Str,
+  month: YearMonth,
+) -> ProofOnly<Bool> {
+  claim result
+
+  spec is_covered = state.emergencies.row(id) is some(emergency) and any terms: Terms {
+    state.has_terms(customer, month, terms) and is_hit(emergency.scope, customer, terms)
+  }
+
+  withdrawn = state.without_emergency(id)
+  proof_only(is_covered or look_alike(state, withdrawn, customer, month))
+}
+
 type Outcome<T> = replied(T) | refused(error.Error)
 
 inline fn outcome<T>(reply: fn() -> T fails error.Error) -> Outcome<T> {

@@ -8,6 +8,7 @@ import server/http { Request, Response }
 import server/verbs { Verbs }
 import ./access { User, Viewer }
 import ./billing { is_right, summed, Bill }
+import ./costs
 import ./coverage { is_hit }
 import ./intervals { Interval, Span }
 import ./missing { is_missing }
@@ -119,6 +120,17 @@ spec fn is_bill_of(
   state.has_traffic(customer, intervals.of_month(month), traffic)
     and state.has_excuses(customer, terms, intervals.of_month(month), periods)
     and is_right(bill, traffic, periods, terms)
+}
+
+// It's the right bill for what's saved, under the terms that are in force.
+pub spec fn is_their_bill(bill: Bill, state: State, customer: Str, month: YearMonth) -> Bool {
+  any terms: Terms {
+    state.has_terms(customer, month, terms) and any traffic: List<Traffic> {
+      any periods: List<Period> {
+        is_bill_of(bill, state, customer, month, traffic, periods, terms)
+      }
+    }
+  }
 }
 
 // The report shows the right bill for what's saved.

@@ -131,9 +131,8 @@ pub spec fn State.excuses(self, customer: Str, terms: Terms, interval: Interval)
 // The times of the emergencies that cover the customer.
 pub spec fn State.emergency_times(self, customer: Str, terms: Terms) -> [Period] {
   @emergencies.entries()
-    .map(((_, emergency)) => emergency)
-    .filter(emergency => is_hit(emergency.scope, customer, terms))
-    .map(emergency => emergency.period)
+    .filter(((_, emergency)) => is_hit(emergency.scope, customer, terms))
+    .map(((_, emergency)) => emergency.period)
 }
 
 // Within the span, these periods excuse just what the saved emergencies do for the customer.
@@ -205,15 +204,45 @@ pub fn State.emergencies_in(self, customer: Str, terms: Terms, span: Span) -> Li
   claim @has_excuses(customer, terms, span, result)
   claim result == @emergency_times(customer, terms).filter(period => period.touches(span))
 
-  saved = @emergencies.all().values()
-  prove every emergency in saved {
-    any id: Text { @emergencies.row(id) == emergency }
+  saved = @emergencies.all().to_list()
+  covering = saved.filter(((_, emergency)) => emergency.scope.covers(customer, terms))
+  prove covering == saved.filter(((_, emergency)) => is_hit(emergency.scope, customer, terms))
+  times = covering.map(((_, emergency)) => emergency.period)
+  prove times == @emergency_times(customer, terms)
+  proof times_are_the_excuses(self, customer, terms, times)
+  times.filter(period => period.touches(span))
+}
+
+proof fn times_are_the_excuses(state: State, customer: Str, terms: Terms, times: [Period]) {
+  require times == state.emergency_times(customer, terms)
+
+  claim every interval: Interval {
+    state.excuses(customer, terms, interval) == any period in times { reaches(period, interval) }
   }
 
-  saved
-    .filter(emergency => emergency.scope.covers(customer, terms))
-    .map(emergency => emergency.period)
-    .filter(period => period.touches(span))
+  prove every period in times {
+    any id: Text {
+      state.emergencies.row(id) is some(emergency)
+        and emergency.period == period
+        and is_hit(emergency.scope, customer, terms)
+    }
+  }
+
+  prove every id: Text {
+    if state.emergencies.row(id) is some(emergency) and is_hit(emergency.scope, customer, terms) {
+      times.has(emergency.period)
+    }
+  }
+}
+
+// Returns the state as it would be if this emergency were withdrawn.
+pub fn State.without_emergency(self, id: Str) -> State {
+  claim result.emergencies.row(id) is none and result.emergencies.differs_only_at(@emergencies, id)
+  claim identical(result, State { ..self, emergencies: result.emergencies })
+
+  var withdrawn = copy self
+  withdrawn.emergencies.remove(id)
+  withdrawn
 }
 
 pub spec fn State.differs_only_in_traffic(self, other: State) -> Bool {
