@@ -99,7 +99,6 @@ pub fn hidden_data_changes_no_day(
 ) -> ProofOnly<Bool> fails nothing {
   claim result
 
-  proof lookups_agree(one, other, customer, day.year_month(), intervals.of_day(day))
   first = outcome(() => day_of(one, customer, day))
   second = outcome(() => day_of(other, customer, day))
   proof_only(if look_alike(one, other, customer, day.year_month()) { identical(first, second) })

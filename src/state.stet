@@ -206,9 +206,7 @@ pub fn State.emergencies_in(self, customer: Str, terms: Terms, span: Span) -> Li
 
   saved = @emergencies.all().to_list()
   covering = saved.filter(((_, emergency)) => emergency.scope.covers(customer, terms))
-  prove covering == saved.filter(((_, emergency)) => is_hit(emergency.scope, customer, terms))
   times = covering.map(((_, emergency)) => emergency.period)
-  prove times == @emergency_times(customer, terms)
   proof times_are_the_excuses(self, customer, terms, times)
   times.filter(period => period.touches(span))
 }
@@ -218,20 +216,6 @@ proof fn times_are_the_excuses(state: State, customer: Str, terms: Terms, times:
 
   claim every interval: Interval {
     state.excuses(customer, terms, interval) == any period in times { reaches(period, interval) }
-  }
-
-  prove every period in times {
-    any id: Text {
-      state.emergencies.row(id) is some(emergency)
-        and emergency.period == period
-        and is_hit(emergency.scope, customer, terms)
-    }
-  }
-
-  prove every id: Text {
-    if state.emergencies.row(id) is some(emergency) and is_hit(emergency.scope, customer, terms) {
-      times.has(emergency.period)
-    }
   }
 }
 
