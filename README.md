@@ -5,12 +5,12 @@ many free bursts remain this month.
 
 1. Collectors send five-minute samples. Each goes, unchanged, into the five-minute UTC interval that
    it overlaps most, and a customer's samples in an interval are added up across stations.
-2. Intervals in an emergency are set aside. So are those with no samples.
+2. Intervals in an emergency that covers the customer are set aside. So are those with no samples.
 3. The busiest of the rest are forgiven: 5% of the month's intervals, unless the contract says otherwise.
 4. The next busiest sets the price. The bill is the monthly fee, plus the burst price for each Mbps
    of that interval's total above the committed rate. Money is in US dollars.
 
-NOTES.md has the open questions and the finer rules.
+NOTES.md has the finer rules.
 
 ## Running it
 
@@ -19,8 +19,8 @@ NOTES.md has the open questions and the finer rules.
 
 `ADMIN_TOKENS` is a list of `name:token` pairs, with commas between them. `HOST` and `PORT` default
 to 127.0.0.1 and 8080, `DATA` is the data folder (`data`), and `HOSTS` lists the names that it answers
-to. It speaks plain HTTP, so put TLS in front of it. Once a discard has been remembered, a release from
-before discards were remembered won't open the data folder.
+to. It speaks plain HTTP, so put TLS in front of it. Once a discard has been remembered, or an emergency
+has been given a list, a release from before that feature won't open the data folder.
 
 On an empty data folder, this bills December for a customer with no free bursts, so that one interval
 is enough to set a price:
@@ -42,7 +42,7 @@ for station in nassau kingston; do
 done
 
 admin $URL/emergencies --json '{"start": "2026-12-20T18:00:00Z", "end": "2026-12-22T00:00:00Z",
-  "reason": "Anchor strike"}'
+  "reason": "Anchor strike", "stations": ["kingston"]}'
 admin -X POST $URL/months/2026-12/close
 
 token=$(key '{"label": "Reef", "role": {"kind": "customer", "customer": "reef"}}')
@@ -76,7 +76,8 @@ An admin may also do what an engineer may, and an engineer may see every custome
 | `GET /customers/:customer/days/:day` | the customer | A day's 288 intervals, with their samples |
 | `GET /customers/:customer`, `GET /customers/:customer/contracts` | the customer | Their name and terms |
 | `POST /samples` | a collector | Up to 5,000 samples in 1 MiB, for its own station |
-| `GET`, `POST /emergencies`; `PUT`, `DELETE /emergencies/:id` | an engineer | Leave `end` out while one is going on |
+| `GET`, `POST /emergencies`; `PUT`, `DELETE /emergencies/:id` | an engineer | Leave `end` out while one is going on. `stations` and `customers` list who was hit, with up to 200 ids each. If both are empty, everyone is covered. A PUT keeps a list that it leaves out |
+| `GET /emergencies/:id/months/:month` | an engineer | What it cost in a month as in `2026-12`. Each covered customer has an item, such as `{"customer": "reef", "bursts_excused": 1, "bill": 600.00, "bill_without": 2100.00, "cost": 1500.00}` |
 | `DELETE /customers/:customer/samples/:station/:start?bits_per_second=N` | an engineer | Discards the sample with just that start, at any offset, and that rate. It's rejected if it's sent again. 404 if there's no such sample |
 | `DELETE /customers/:customer/discards/:station/:start?bits_per_second=N` | an engineer | Takes that discard back, so that the collector can send the sample again. It stores no sample. 404 if there's no such discard |
 | `GET /customers` | an engineer | Lists the customers |
@@ -88,7 +89,8 @@ An admin may also do what an engineer may, and an engineer may see every custome
 
 A batch is answered with `{"stored": 1, "duplicates": 0, "rejected": [{"index": 1, "reason": "conflict"}]}`,
 and is safe to send again. The other reasons are `not_finished`, `discarded`, `not_contracted` and `month_closed`.
-A list is `{"items": […], "next": …}`, and takes `?limit=` and `?cursor=`. An error is
+A list is `{"items": […], "next": …}`, and takes `?limit=` and `?cursor=`. A page of emergencies with long
+lists may be shorter than its limit, so follow `next` until it's null. An error is
 `{"error": "month_closed", "message": "…"}`. Any other write can be retried safely under an
 `Idempotency-Key` header, though a repeat of `POST /keys` gets 409 and not the token.
 
@@ -98,9 +100,10 @@ The numbers are those of the rules in NOTES.md.
 
 ### Proved
 **A report shows the right bill for what's saved (1, 2).** It's made from just that customer's samples
-in that calendar month, the terms then in force, and the emergencies that touch the month.
+in that calendar month, the terms then in force, and the emergencies that cover them and touch the
+month. An emergency covers them just if both its lists are empty, or it names them or a station in those terms.
 - Intervals are ranked by their totals across stations. The billed rate is the total of one measured
-  interval outside every emergency, and is the highest that's left once the free bursts are forgiven.
+  interval outside those emergencies, and is the highest that's left once the free bursts are forgiven.
   In a tie, the earliest is shown. Only one bill fits this description.
 - The burst charge is exact to the nearest cent. Whoever stays within their free bursts pays just the fee.
 - `bursts_remaining` is the free bursts less those used, down to 0. While some remain, any traffic at
@@ -117,18 +120,29 @@ in that calendar month, the terms then in force, and the emergencies that touch 
   that aren't saved. A day shows just its saved samples, and no rate where there are none.
 
 **Emergencies are free (4).** Adding, changing or removing samples that overlap a saved emergency
-changes no part of a bill.
+changes no part of the bill for a month in which it covers the customer. A day marks just the intervals
+that are excused for them.
+
+**Other people's emergencies change nothing (11).** If an emergency doesn't cover a customer in a month,
+their report, gaps and days for that month are the same as if it weren't there.
+
+**An emergency's cost is right (12).** `bill` is the total in the customer's report, and `bill_without` is
+the total in the report that they'd get with just that emergency removed. `cost` is the difference, and
+`bursts_excused` is the difference in `bursts_used`. Neither is ever negative. An item is made for a customer
+just if they have service in the month and are covered, and the emergency's times reach that month.
 
 **The lowest bill is a floor (5).** No batch of samples lowers it, or gives back a burst.
 
 **A closed bill is final (6).** No route reopens a closed month, removes a customer, or changes that
-month's terms, its samples or which of its intervals are excused. So after any number of changes, its
-report is still given, with the same terms, bursts, charges and price-setting interval.
+month's terms, its samples, which of its intervals an emergency excuses, or that emergency's lists. So after
+any number of changes, its report is still given, with the same terms, bursts, charges and price-setting
+interval.
 
-**Reports keep secrets (7).** A customer's month, gaps and days, and their refusals, are the same
-whatever other customers there are, whatever their traffic and prices, and whatever an emergency's
-reason. Of those who have signed in, a customer is let into only their own account, and a collector into
-none. The checks for an admin, an engineer and a collector admit just the roles that they should.
+**Reports keep secrets (7).** A customer's month, gaps and days, and their refusals, are the same whatever
+other customers there are, whatever their traffic and prices, and whatever an emergency's reason. They
+tell nothing of its lists but that it covers them. Of those who have signed in, a customer is let into
+only their own account, and a collector into none. The checks for an admin, an engineer and a collector
+admit just the roles that they should.
 
 **A discard sticks (8).** Every change that removes a sample remembers it, and no route saves a sample
 while its discard is remembered. A discard is forgotten only by a change that does nothing else. Taking
@@ -166,15 +180,21 @@ that the call would newly close.
 - That the routes hand the proved code the right time, and `POST /samples` the batch that was sent.
 - That staff's routes save the terms, emergencies and closes that were asked for, that a month can't be
   closed before it's over, and that a discard or a take-back hands the proved code the sample in its URL.
-- Which status and error a refused discard, take-back or close gets.
+- That an emergency's lists are checked for slips, sorted, and kept by a PUT that leaves them out, and that
+  withdrawing an emergency removes just that one.
+- That the pages of an emergency's costs have every customer's item, once and in order.
+- Which status and error a refused emergency, discard, take-back or close gets.
 - Which month is `current`, a report's list of emergencies, its `status` before it's closed, the reason
   given for a rejected sample, and how a receipt splits the rest into stored and duplicates.
-- That the other routes, such as a customer's name and contracts, keep secrets. Two tests run the
+- That the other routes, such as a customer's name and contracts, keep secrets. Three tests run the
   server with and without a secret, and compare all that another customer is sent.
 - That acknowledged samples survive races, crashes and power cuts.
 - That a new release leaves closed bills alone (6). A test opens test/closed-2026-12/, a data folder from
   an earlier release. Its one bill depends on rounding half a cent up, and on the margin after an emergency.
+  Another opens test/closed-over-a-break/, whose emergency was saved without lists, and still covers everyone.
 
-test/months.py compares whole months from the built server with a separate model. A month's report
-takes about 25 ms at 3 stations, and 0.6 s at the limit of 32. A batch of 5,000 samples takes about
-0.1 s and 0.3 s.
+test/months.py compares whole months and their costs from the built server with a separate model. A month's
+report takes about 25 ms at 3 stations, and 0.6 s at the limit of 32. A batch of 5,000 samples takes about
+0.1 s and 0.3 s. A page of costs takes about 0.1 s for each customer with a full month at 32 stations, so
+20 s for 200 of them, and that route may run for 10 minutes. test/full_page.py asks for a full page at one
+station each, and test/long_lists.py declares 5,000 emergencies with the longest lists.
