@@ -14,7 +14,8 @@ import ./reports { is_their_bill }
 import ./state { database, State }
 
 pub fn add_routes(edit router: http.Router<User>) {
-  // A page reads a month of samples for each of up to 200 customers, which can take minutes.
+  // A page reads a month of samples for each of up to 200 customers, which on a busy server
+  // can take longer than the usual time limit.
   router.with(
     http.Options { time_limit: 10m },
     group => group.read("GET /emergencies/:id/months/:month", list),
@@ -32,8 +33,10 @@ pub data Cost is Json {
 fn list(_: Engineer, request: Request, id: Str, month: YearMonth, wanted: Wanted) -> Response {
   database.read(request, state => {
     if not state.emergencies.has(id) { fail error.not_found() }
-    paging.reply(state.customers.all()
-      .page(wanted.cursor, wanted.limit, (customer, _) => { cost_for(state, id, customer, month) }))
+    all = state.customers.all()
+    paging.reply(
+      all.page(wanted.cursor, wanted.limit, (customer, _) => cost_for(state, id, customer, month))
+    )
   })
 }
 
