@@ -1,7 +1,13 @@
 # Notes
 
 ## Open questions about the spec
-None.
+- **What should a rate just under a volume price's `from_mbps` cost?** The ticket says that the burst price
+  applies. But on its terms, 1099 Mbps would then bill $2,498 and 1100 Mbps $2,000. More traffic would take
+  a bill below the floor that was shown (rule 5), and an emergency could raise a bill, at a negative cost
+  (rule 12). Those rules are kept: a lower rate is never charged more than `from_mbps` would be, so every
+  rate from 850 to 1100 Mbps bills $2,000. The other way to keep them is to hold the bill at $2,500 from
+  1100 Mbps until the volume price catches up, which takes back a discount that was offered.
+  Decide before closing such a month, since its bill is final.
 
 ## Rules that must always hold
 1. My traffic is added up across stations before my intervals are ranked.
@@ -20,6 +26,9 @@ None.
 11. An emergency that doesn't cover me in a month changes nothing that I'm billed or shown for that month.
 12. An emergency's cost is never negative, and in an open month `bill_without` is just what withdrawing it
     would bill.
+13. Terms with no volume price, which includes all that were saved before there was one, bill just as they
+    did then.
+14. A volume price never makes my bill higher than the same terms would without it.
 
 ## Other rules
 - Each contract says what share of intervals is forgiven, and the default is 5%. It's a share of the
@@ -80,9 +89,15 @@ None.
   Ending it again at a later month doesn't put off the end: set terms for the months between.
 - A customer is never removed. Their samples outlast the end of their service, and count again if
   those months are given terms.
-- Half a cent rounds up. A price with too many decimal places is refused.
+- From a billed rate of `from_mbps` on, compared in bits per second, all of it above the commitment is charged
+  at the volume price. Below that, the charge is the lower of the burst price's and what `from_mbps` would cost.
+- A volume price belongs to its dated terms. Terms that leave it out or give null have none, whatever
+  earlier terms had, and are shown with no `volume` field.
+- `from_mbps` has to be above the commitment, and the volume price above 0 and below the burst price. Any
+  other `volume` gets 400, ahead of a 404 for the customer or a 409.
+- A charge is rounded once, and half a cent rounds up. A price with too many decimal places is refused.
 - Another customer's account gets 404, as if it didn't exist.
-- Limits: 32 stations a contract, 100 Tbps a sample or a commitment, a fee of $1 billion, and $10,000
-  for each Mbps. A sample's or an emergency's time has to be in the years 0 to 9999, in UTC.
+- Limits: 32 stations a contract, 100 Tbps a sample, a commitment or a `from_mbps`, a fee of $1 billion,
+  and $10,000 for each Mbps. A sample's or an emergency's time has to be in the years 0 to 9999, in UTC.
 - A closed bill isn't stored. It's worked out each time it's shown, so samples are kept for good, and a
   release that changes how bills are worked out has to leave closed months as they were.
