@@ -1,5 +1,8 @@
 import server/scenarios
-import ./scene { add_customer, admin, engineer, set_terms, signed_in_as, usual_terms, with_server }
+import ./scene {
+  add_customer, admin, december, engineer, set_terms, signed_in_as, usual_terms, with_server,
+  with_server_on,
+}
 
 with scenarios
 
@@ -44,4 +47,23 @@ test "ending the service cancels later terms too" {
     expect listed.int_at("items.size") == 2
     expect listed.json_at("items.1") == `{"from":"2027-04","terms":null}`
   })
+}
+
+// A release that had no volume prices wrote this folder, and gave this report. Reef has 2100 Mbps
+// on December 10th, and the month is still open.
+const open_december = embed "../test/open-2026-12/"
+
+const report_then = `{"customer":"reef","month":"2026-12","status":"ended","terms":{`
+  + `"stations":["nassau","ponce"],"committed_mbps":100,"monthly_fee":500.00,`
+  + `"burst_price_per_mbps":2.0000,"free_burst_percent":0.00},`
+  + `"free_bursts":0,"bursts_used":1,"bursts_remaining":0,`
+  + `"lowest_possible_bill":{"monthly_fee":500.00,"burst_charge":4000.00,"total":4500.00},`
+  + `"price_setting_interval":{"start":"2026-12-10T20:00:00.000Z","bits_per_second":2100000000,`
+  + `"is_emergency":false,"samples":[`
+  + `{"station":"nassau","start":"2026-12-10T20:00:07.000Z","bits_per_second":2100000000}]},`
+  + `"missing_samples":[{"station":"nassau","count":8927},{"station":"ponce","count":8928}],`
+  + `"emergencies":[]}`
+
+test "terms that an earlier release saved give the same report" {
+  with_server_on(open_december, () => { expect december().body == report_then })
 }

@@ -1,0 +1,2 @@
+
+2010641812 4616 15 2 3971
