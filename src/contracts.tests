@@ -1,7 +1,7 @@
-import server/scenarios
+import server/scenarios { Reply, kill, start }
 import ./scene {
   add_customer, admin, december, engineer, set_terms, signed_in_as, usual_terms, with_server,
-  with_server_on,
+  with_server_on, sign_up_heavy_user, volume_terms,
 }
 
 with scenarios
@@ -46,6 +46,64 @@ test "ending the service cancels later terms too" {
     listed = admin().get("/customers/reef/contracts")
     expect listed.int_at("items.size") == 2
     expect listed.json_at("items.1") == `{"from":"2027-04","terms":null}`
+  })
+}
+
+// Sends Reef's terms from this month, with this JSON as their `volume`.
+fn put_volume(month: Str, volume: Str) -> Reply {
+  terms = `{"stations":["nassau","ponce"],"committed_mbps":100,"monthly_fee":500,`
+    + `"burst_price_per_mbps":2,"free_burst_percent":0,"volume":`
+  admin().put("/customers/reef/contracts/{month}", terms + volume + "}")
+}
+
+fn reefs_contracts() -> Reply { admin().get("/customers/reef/contracts") }
+
+test "a volume price is shown wherever terms are, until terms leave it out" {
+  with_server(() => {
+    add_customer("reef")
+    saved = put_volume("2026-11", `{"from_mbps":1100,"price_per_mbps":1.50}`)
+    shown = `{"from_mbps":1100,"price_per_mbps":1.5000}`
+    expect saved.json_at("terms.volume") == shown
+    kill()
+    start([])
+    expect reefs_contracts().json_at("items.0.terms.volume") == shown
+    expect december().json_at("terms.volume") == shown
+
+    cleared = put_volume("2026-11", "null")
+    expect cleared.status() == 200
+    for reply in [cleared, reefs_contracts(), december()] { expect not reply.contains("volume") }
+  })
+}
+
+test "a volume price has to start above the commitment, and be below the burst price" {
+  with_server(() => {
+    sign_up_heavy_user()
+    before = reefs_contracts().body
+    for volume in [
+      `{"from_mbps":100,"price_per_mbps":1.5}`,
+      `{"from_mbps":1100.5,"price_per_mbps":1.5}`,
+      `{"from_mbps":100000001,"price_per_mbps":1.5}`,
+      `{"from_mbps":1100,"price_per_mbps":0}`,
+      `{"from_mbps":1100,"price_per_mbps":-1}`,
+      `{"from_mbps":1100,"price_per_mbps":2}`,
+      `{"from_mbps":1100,"price_per_mbps":1.23456}`,
+      `{"from_mbps":1100,"price_per_mbps":null}`,
+      `{"from_mbps":1100,"price_per_mbps":1.5,"to_mbps":2000}`,
+      `{"from_mbps":1100}`,
+      `{"price_per_mbps":1.5}`,
+      `{}`,
+      `1.5`,
+    ] {
+      expect put_volume("2026-11", volume).status() == 400
+      expect reefs_contracts().body == before
+    }
+
+    for volume in [
+      `{"from_mbps":101,"price_per_mbps":1.9999}`,
+      `{"from_mbps":100000000,"price_per_mbps":0.0001}`,
+    ] {
+      expect put_volume("2026-11", volume).json_at("terms.volume") == volume
+    }
   })
 }
 

@@ -14,13 +14,23 @@ pub type FreeShare = Percent where 0 <= it < 100
 pub type Stations = List<StationId>
   where 1 <= it.size <= 32 and Set.of(it).size == it.size, "must be 1 to 32 different stations"
 
+pub type VolumePrice = FineUsd where it > 0
+
+// A lower price, in place of the burst price, for a month that's billed at `from_mbps` or more.
+pub data Volume { from_mbps: Mbps, price_per_mbps: VolumePrice }
+
 pub data Terms is Json {
   stations: Stations,  // where the customer's traffic lands
   committed_mbps: Mbps,
   monthly_fee: Fee,                  // pays for the committed rate
   burst_price_per_mbps: BurstPrice,  // for the part of the billed rate that's above it
   free_burst_percent: FreeShare = 5,
+  volume: Volume? = none,
 }
+  where if @volume is some(offer) { offer.from_mbps > @committed_mbps },
+    "must have a volume.from_mbps that's above committed_mbps",
+    if @volume is some(offer) { offer.price_per_mbps < @burst_price_per_mbps },
+    "must have a volume.price_per_mbps that's below burst_price_per_mbps"
 
 pub fn Terms.committed_bits_per_second(self) -> Int { @committed_mbps * 1_000_000 }
 

@@ -4,7 +4,7 @@ import json { Json }
 import server/scenarios { Reply, TestClient, as_user }
 import ./main
 import ./names { CustomerId, StationId }
-import ./pricing { FreeShare, Stations, Terms }
+import ./pricing { FreeShare, Stations, Terms, Volume, VolumePrice }
 import ./roles { AtStation, OfCustomer, Role }
 
 const admin_token = "a-token-for-the-tests-only"
@@ -115,6 +115,17 @@ pub fn month_of(customer: Str, month: Str) -> Reply {
 
 // 100 Mbps for $500 at these stations, $2 for each Mbps more, and no free bursts.
 pub fn terms_at(stations: Stations) -> Terms { Terms { ..usual_terms(0), stations } }
+
+// Reef's terms, with a lower price from 1100 Mbps.
+pub fn volume_terms(price_per_mbps: VolumePrice = 1.5) -> Terms {
+  Terms { ..terms_at(["nassau", "ponce"]), volume: Volume { from_mbps: 1100, price_per_mbps } }
+}
+
+// Reef has had these terms since November 2026.
+pub fn sign_up_heavy_user(terms: Terms = volume_terms()) {
+  add_customer("reef")
+  expect set_terms("reef", "2026-11", terms).status() == 200
+}
 
 // Three customers have had terms since November 2026. Each has 150 Mbps on December 10th, and a
 // higher peak on the 20th, at their first station.
