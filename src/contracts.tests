@@ -1,7 +1,8 @@
 import server/scenarios { Reply, kill, start }
 import ./scene {
   add_customer, admin, december, engineer, set_terms, signed_in_as, usual_terms, with_server,
-  with_server_on, sign_up_heavy_user, volume_terms,
+  with_server_on, sign_up_heavy_user, december_bill, month_of, refusal_of, send_peak, terms_at,
+  volume_terms,
 }
 
 with scenarios
@@ -107,6 +108,22 @@ test "a volume price has to start above the commitment, and be below the burst p
   })
 }
 
+test "later terms don't inherit a volume price, and a closed month can't be given one" {
+  with_server(() => {
+    sign_up_heavy_user()
+    expect set_terms("reef", "2026-12", terms_at(["nassau", "ponce"])).status() == 200
+    for day in ["11-10", "12-10"] { send_peak(day, 2100) }
+    expect month_of("reef", "2026-11").json_at("lowest_possible_bill.total") == "3500.00"
+    expect december_bill() == "4500.00"
+
+    expect admin().post("/months/2026-12/close", "").status() == 200
+    expect refusal_of(set_terms("reef", "2026-12", volume_terms())) == (409, "month_closed")
+    expect put_volume("2026-12", `{"from_mbps":100,"price_per_mbps":1.50}`).status() == 400
+    expect month_of("reef", "2026-11").json_at("lowest_possible_bill.total") == "3500.00"
+    expect december_bill() == "4500.00"
+  })
+}
+
 // A release that had no volume prices wrote this folder, and gave this report. Reef has 2100 Mbps
 // on December 10th, and the month is still open.
 const open_december = embed "../test/open-2026-12/"
@@ -122,6 +139,10 @@ const report_then = `{"customer":"reef","month":"2026-12","status":"ended","term
   + `"missing_samples":[{"station":"nassau","count":8927},{"station":"ponce","count":8928}],`
   + `"emergencies":[]}`
 
-test "terms that an earlier release saved give the same report" {
-  with_server_on(open_december, () => { expect december().body == report_then })
+test "terms that an earlier release saved give the same report, until they get a volume price" {
+  with_server_on(open_december, () => {
+    expect december().body == report_then
+    expect set_terms("reef", "2026-12", volume_terms()).status() == 200
+    expect december_bill() == "3500.00"
+  })
 }

@@ -1,7 +1,8 @@
 import server/scenarios { kill, start }
 import ./scene {
   add_customer, admin, amend, collector_at, costs_of, december_bills, declare, engineer, set_terms,
-  sign_up_islands, signed_in_as, terms_at, with_server, Break,
+  sign_up_islands, signed_in_as, terms_at, with_server, Break, december_bill, send_peak,
+  sign_up_heavy_user,
 }
 
 with scenarios
@@ -81,5 +82,31 @@ test "a month has costs just if the emergency excuses some of it, if only by its
       id = declare(Break { start: "2026-12-01T{began}Z", end: "2026-12-31T{ended}Z" }).text_at("id")
       expect costs_of(id, "2026-11").size == count and costs_of(id, "2027-01").size == count
     }
+  })
+}
+
+test "an excused interval doesn't count toward a volume price, but does in the bill without" {
+  with_server(() => {
+    sign_up_heavy_user()
+    send_peak("12-10", 600)
+    send_peak("12-20", 2100)
+    id = declare(Break {}).text_at("id")
+    expect december_bill() == "1500.00"
+    expect costs_of(id) == ["reef 1 1500.00 3500.00 2000.00"]
+  })
+}
+
+test "an emergency that leaves a customer just short of a volume price doesn't raise their bill" {
+  with_server(() => {
+    sign_up_heavy_user()
+    send_peak("12-10", 1099)
+    send_peak("12-20", 1100)
+    expect december_bill() == "2000.00"
+    id = declare(Break {}).text_at("id")
+    expect costs_of(id) == ["reef 1 2000.00 2000.00 0.00"]
+
+    expect admin().post("/months/2026-12/close", "").status() == 200
+    expect december_bill() == "2000.00"
+    expect costs_of(id) == ["reef 1 2000.00 2000.00 0.00"]
   })
 }

@@ -47,7 +47,12 @@ const parts_per_cent = 100_000_000
 
 // What a billed rate costs on top of the fee, exactly, in hundred-millionths of a cent.
 pub spec fn exact_burst_cost(terms: Terms, bits_per_second: Int) -> Int {
-  max(bits_per_second - terms.committed_mbps * 1_000_000, 0) * terms.burst_price_per_mbps.units
+  above = max(bits_per_second - terms.committed_mbps * 1_000_000, 0)
+  at_burst_price = above * terms.burst_price_per_mbps.units
+  volume = terms.volume else return at_burst_price
+  if bits_per_second >= volume.from_mbps * 1_000_000 { return above * volume.price_per_mbps.units }
+  at_threshold = (volume.from_mbps - terms.committed_mbps) * 1_000_000 * volume.price_per_mbps.units
+  min(at_burst_price, at_threshold)
 }
 
 // Returns what a month that's billed at this rate costs on top of the monthly fee.
@@ -59,6 +64,13 @@ pub fn Terms.burst_charge(self, bits_per_second: Int) -> Usd {
 
   committed = @committed_bits_per_second()
   if bits_per_second <= committed { return 0 }
-  cost = i128(bits_per_second - committed) * @burst_price_per_mbps.units
+  var cost = i128(bits_per_second - committed) * @burst_price_per_mbps.units
+  if @volume is some(volume) {
+    // A lower rate pays for `from_mbps` if that's cheaper. Otherwise more traffic could lower a
+    // bill, and an emergency could raise one (rules 5 and 12 in NOTES.md).
+    paid_for = max(bits_per_second, volume.from_mbps * 1_000_000)
+    cost = min(cost, i128(paid_for - committed) * volume.price_per_mbps.units)
+  }
+
   Usd.units(Int((cost + parts_per_cent / 2) / parts_per_cent))
 }

@@ -1,7 +1,7 @@
-import server/scenarios { Reply }
+import server/scenarios { Reply, kill, start }
 import ./scene {
   admin, cable_break, collector_at, engineer, send, set_terms, sign_up, signed_in_as, usual_terms,
-  with_server,
+  with_server, december, december_bill, send_peak, sign_up_heavy_user, volume_terms,
 }
 
 with scenarios
@@ -161,5 +161,68 @@ test "a day tells a measured zero from a missing sample, and marks an emergency"
       == `{"start":"2027-03-01T00:05:00.000Z","bits_per_second":null,"is_emergency":false,"samples":[]}`
     expect day.json_at("intervals.2.is_emergency") == "true"
     expect admin().get("/customers/reef/days/2027-01-31").status() == 404
+  })
+}
+
+test "a month that's billed above a volume price's threshold gets that price" {
+  with_server(() => {
+    sign_up_heavy_user()
+    expect december_bill() == "500.00"
+    send_peak("12-10", 600)
+    expect december_bill() == "1500.00"
+    send_peak("12-20", 2100)
+    report = december()
+    expect report.json_at("lowest_possible_bill")
+      == `{"monthly_fee":500.00,"burst_charge":3000.00,"total":3500.00}`
+    expect report.int_at("bursts_used") == 2
+    expect report.int_at("price_setting_interval.bits_per_second") == 2_100_000_000
+
+    kill()
+    start([])
+    expect december().body == report.body
+  })
+}
+
+test "stations are added up toward a volume price" {
+  with_server(() => {
+    sign_up_heavy_user()
+    for station in ["nassau", "ponce"] { send_peak("12-10", 800, station) }
+    expect december_bill() == "2750.00"
+  })
+}
+
+test "a forgiven burst doesn't count toward a volume price" {
+  with_server(() => {
+    sign_up_heavy_user(Terms { ..volume_terms(), free_burst_percent: 0.02 })
+    send_peak("12-05", 5000)
+    send_peak("12-10", 600)
+    expect december_bill() == "1500.00"
+    send_peak("12-20", 2100)
+    expect december_bill() == "3500.00"
+  })
+}
+
+test "half a cent of a volume charge rounds up" {
+  with_server(() => {
+    sign_up_heavy_user(volume_terms(1.2345))
+    send_peak("12-10", 2110)
+    expect december().json_at("lowest_possible_bill")
+      == `{"monthly_fee":500.00,"burst_charge":2481.35,"total":2981.35}`
+  })
+}
+
+test "the lowest bill doesn't fall as traffic reaches a volume price" {
+  with_server(() => {
+    sign_up_heavy_user()
+    for (day, mbps, total) in [
+      ("12-10", 849, "1998.00"),
+      ("12-11", 850, "2000.00"),
+      ("12-12", 1099, "2000.00"),
+      ("12-13", 1100, "2000.00"),
+      ("12-14", 1101, "2001.50"),
+    ] {
+      send_peak(day, mbps)
+      expect december_bill() == total
+    }
   })
 }

@@ -127,6 +127,12 @@ pub fn sign_up_heavy_user(terms: Terms = volume_terms()) {
   expect set_terms("reef", "2026-11", terms).status() == 200
 }
 
+// Sends one of Reef's samples, from 20:00:07 on a day in 2026, such as "12-10".
+pub fn send_peak(day: Str, mbps: Int, station: StationId = "nassau") {
+  sample = Sent { start: "2026-{day}T20:00:07Z", bits_per_second: mbps * 1_000_000 }
+  expect send_all(collector_at(station), [sample]).int_at("stored") == 1
+}
+
 // Three customers have had terms since November 2026. Each has 150 Mbps on December 10th, and a
 // higher peak on the 20th, at their first station.
 pub fn sign_up_islands() {
