@@ -95,3 +95,25 @@ test "a bill matches forgiving the busiest intervals one at a time" (
   expect bill.price_setter.map(setter => setter.total()) == left.max().map(mbps => mbps * 1_000_000)
   expect bill.total == Usd(500 + 2 * max((left.max() else 0) - 100, 0))
 }
+
+type Threshold = Int where 101 <= it <= 450
+type Cents = Int where 1 <= it < 200
+
+test "with a volume price, a bill is the least that this rate or any higher one is listed at" (
+  levels: List<Row>,
+  from_mbps: Threshold,
+  cents: Cents,
+) {
+  month = month_of(levels.map(row => row.map(level => level * 50)))
+  volume = pricing.Volume { from_mbps, price_per_mbps: pricing.FineUsd.units(cents * 100) }
+  plain = bill_for(month, [], terms(25))
+  billed = (plain.price_setter.map(setter => setter.total()) else 0) / 1_000_000
+
+  var least = Int.max_value()
+  for mbps in billed..=450 {
+    least = min(least, max(mbps - 100, 0) * if mbps >= from_mbps { cents } else { 200 })
+  }
+
+  expect bill_for(month, [], Terms { ..terms(25), volume })
+    == Bill { ..plain, burst_charge: Usd.units(least), total: Usd.units(50_000 + least) }
+}

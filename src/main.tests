@@ -6,7 +6,7 @@ import server/request_search
 import server/scenarios { TestClient, anonymous }
 import server/two_worlds
 import ./names { StationId }
-import ./pricing { Terms }
+import ./pricing { Terms, Volume }
 import ./roles { OfCustomer }
 import ./scene {
   add_customer, admin, cable_break, collector_at, engineer, issue_key, send, set_terms, sign_up,
@@ -133,6 +133,7 @@ test "a customer can't tell anything about another's traffic or prices" with sce
         ..usual_terms(),
         monthly_fee: 9,
         burst_price_per_mbps: 7,
+        volume: Volume { from_mbps: 800, price_per_mbps: 3 },
       })
     })
 

@@ -17,11 +17,12 @@ rng = random.Random(1)
 
 
 class Account:
-    """`rate(column, row)` gives a station's rate in an interval, or None if its sample is lost."""
+    """`rate(column, row)` gives a station's rate in an interval, or None if its sample is lost.
+    `volume` is the Mbps from which a volume price applies, and that price."""
 
-    def __init__(self, name, stations, committed_mbps, price, rate):
+    def __init__(self, name, stations, committed_mbps, price, rate, volume=None):
         self.name, self.stations = name, stations
-        self.committed_mbps, self.price = committed_mbps, price
+        self.committed_mbps, self.price, self.volume = committed_mbps, price, volume
         self.sent = {}
         self.rates = {
             (station, start): bits
@@ -37,6 +38,7 @@ class Account:
             "committed_mbps": self.committed_mbps,
             "monthly_fee": 4000,
             "burst_price_per_mbps": float(self.price),
+            "volume": self.volume and {"from_mbps": self.volume[0], "price_per_mbps": float(self.volume[1])},
         })
         for station in self.stations:
             self.sent[station] = {
@@ -73,6 +75,10 @@ class Account:
         stations, customers = emergency["stations"], emergency["customers"]
         return not stations + customers or self.name in customers or bool({*stations} & {*self.stations})
 
+    def list_charge(self, bits):
+        price = self.volume[1] if self.volume and bits >= self.volume[0] * 10**6 else self.price
+        return Decimal(max(bits - self.committed_mbps * 10**6, 0)) / 10**6 * Decimal(price)
+
     def bill(self, emergencies):
         """Returns the bursts used, the total, and the start and rate of the interval that sets it."""
         times = [emergency["times"] for emergency in emergencies if self.is_covered(emergency)]
@@ -87,7 +93,9 @@ class Account:
         setter = min(start for start, total in ranked.items() if total == billed)
         committed = self.committed_mbps * 10**6
         bursts = sum(total > committed for total in ranked.values())
-        charge = Decimal(max(billed - committed, 0)) / 10**6 * Decimal(self.price)
+        charge = self.list_charge(billed)
+        if self.volume and billed < self.volume[0] * 10**6:
+            charge = min(charge, self.list_charge(self.volume[0] * 10**6))
         return bursts, 4000 + charge.quantize(Decimal("0.01"), ROUND_HALF_UP), setter, billed
 
     def cost(self, emergency, emergencies):
@@ -127,6 +135,13 @@ def usual_rate(_column, _row):
 accounts = [
     Account("over", STATIONS[:3], 1000, "5.4321", usual_rate),
     Account("within", STATIONS[:3], 2400, "5.4321", usual_rate),
+    # These are billed near 2,200 Mbps, which is past, just short of, and far short of a volume price.
+    Account("heavy", STATIONS[:3], 1000, "5.4321", usual_rate, volume=(1500, "3.2109")),
+    Account("nearly", STATIONS[:3], 1000, "5.4321", usual_rate, volume=(2500, "3.2109")),
+    Account("light", STATIONS[:3], 1000, "5.4321", usual_rate, volume=(9000, "3.2109")),
+    # The highest threshold and volume price, at the highest rates.
+    Account("heaviest", STATIONS[-3:], 0, "10000", lambda _column, _row: 10**14 - rng.randrange(3),
+            volume=(10**8, "9999.9999")),
     # The most samples that a month can have, at the highest rates and price.
     Account("c" * 64, STATIONS, 0, "10000", lambda _column, _row: 10**14 - rng.randrange(3)),
     # The most gaps that a month can have.
@@ -136,8 +151,8 @@ names = [account.name for account in accounts]
 long_breaks = [
     {"times": (FIRST - 86400, FIRST + 4000), "stations": [], "customers": []},
     {"times": (FIRST + 10**6, FIRST + 10**6 + 3 * 86400), "stations": [], "customers": []},
-    # This overlaps the one before it, and covers all but "within".
-    {"times": (FIRST + 12 * 10**5, FIRST + 2 * 10**6), "stations": STATIONS[-1:], "customers": ["over"]},
+    # This overlaps the one before it, and covers only some of the accounts.
+    {"times": (FIRST + 12 * 10**5, FIRST + 2 * 10**6), "stations": STATIONS[-1:], "customers": ["over", "heavy", "nearly"]},
 ]
 breaks = long_breaks + [
     {"times": (began, began + 1), "stations": rng.sample(STATIONS, rng.randrange(3)),
