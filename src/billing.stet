@@ -260,6 +260,46 @@ pub proof fn excuses_never_raise_a_bill(
   bill_grows(month, more, month, fewer, terms, low, high)
 }
 
+// A volume price never raises a bill, and changes nothing in it but the charge.
+pub proof fn volume_price_never_raises_a_bill(
+  month: [Traffic],
+  emergencies: [Period],
+  terms: Terms,
+  bill: Bill,
+  without: Bill,
+) {
+  require is_right(bill, month, emergencies, terms)
+  require is_right(without, month, emergencies, Terms { ..terms, volume: none })
+
+  claim bill.total <= without.total
+  claim bill == Bill { ..without, burst_charge: bill.burst_charge, total: bill.total }
+
+  spec rate = if bill.price_setter is some(setter) { summed(setter) } else { 0 }
+  spec other_rate = if without.price_setter is some(setter) { summed(setter) } else { 0 }
+  ranked_alike(month, emergencies, month, emergencies, rate - 1)
+  ranked_alike(month, emergencies, month, emergencies, other_rate - 1)
+  fewer_are_busier(month, emergencies, month, emergencies, other_rate, rate - 1)
+  fewer_are_busier(month, emergencies, month, emergencies, rate, other_rate - 1)
+}
+
+// With no volume price, all of the billed rate above the commitment is at the burst price. This
+// doesn't use `exact_burst_cost`, so that a change to that can't alter these bills unnoticed.
+pub proof fn plain_terms_pay_the_burst_price(
+  month: [Traffic],
+  emergencies: [Period],
+  terms: Terms,
+  bill: Bill,
+) {
+  require terms.volume is none, is_right(bill, month, emergencies, terms)
+
+  claim if bill.price_setter is some(setter) {
+    above = max(summed(setter) - terms.committed_mbps * 1_000_000, 0)
+    bill.burst_charge.units == (above * terms.burst_price_per_mbps.units + 50_000_000) / 100_000_000
+  } else {
+    bill.burst_charge == 0
+  }
+}
+
 // Two months that differ only during emergencies have the same bill, with the same bursts, and the
 // same interval that sets its price.
 pub proof fn emergency_traffic_is_free(
