@@ -33,6 +33,7 @@ pub fn as_gaps(absent: [Interval]) -> List<Span> {
 
   var gaps = List<Span>()
   for interval in absent {
+    // A gap starts with one interval and only grows, so none is empty.
     invariant every gap in gaps { gap.first < gap.end }
 
     if gaps.last()?.end == interval {
