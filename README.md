@@ -8,7 +8,8 @@ many free bursts remain this month.
 2. Intervals in an emergency that covers the customer are set aside. So are those with no samples.
 3. The busiest of the rest are forgiven: 5% of the month's intervals, unless the contract says otherwise.
 4. The next busiest sets the price. The bill is the monthly fee, plus the burst price for each Mbps
-   of that interval's total above the committed rate. Money is in US dollars.
+   of that interval's total above the committed rate. Terms may have a lower volume price for a heavy
+   month. Money is in US dollars.
 
 NOTES.md has the finer rules.
 
@@ -19,8 +20,8 @@ NOTES.md has the finer rules.
 
 `ADMIN_TOKENS` is a list of `name:token` pairs, with commas between them. `HOST` and `PORT` default
 to 127.0.0.1 and 8080, `DATA` is the data folder (`data`), and `HOSTS` lists the names that it answers
-to. It speaks plain HTTP, so put TLS in front of it. Once a discard has been remembered, or an emergency
-has been given a list, a release from before that feature won't open the data folder.
+to. It speaks plain HTTP, so put TLS in front of it. Once a discard has been remembered, an emergency
+has been given a list, or terms a volume price, a release from before that feature won't open the data folder.
 
 On an empty data folder, this bills December for a customer with no free bursts, so that one interval
 is enough to set a price:
@@ -51,6 +52,28 @@ curl -s -H "Authorization: Bearer $token" $URL/customers/reef/months/2026-12
 
 The report's `price_setting_interval` is 150 Mbps on the 10th, and its `lowest_possible_bill` is
 600.00. That is the bill if no more traffic arrives, and once `status` is `closed`, it's the final bill.
+
+### A volume price
+
+Terms may have one more field, as in `"volume": {"from_mbps": 1100, "price_per_mbps": 1.50}`. When the
+month's billed rate is `from_mbps` or more, all of it that's above the commitment is charged at that price,
+in place of the burst price. Forgiven and excused intervals don't count toward it.
+
+At a lower rate the burst price applies, but **the charge never goes above what `from_mbps` would cost.**
+Otherwise more traffic could lower a bill, and an emergency could raise one. With 100 Mbps committed, a fee
+of $500, a burst price of $2 and the `volume` above:
+
+| Billed rate | Burst charge | Bill | Without the volume price |
+|-|-|-|-|
+| 600 Mbps | 500 × $2 = $1,000 | $1,500 | $1,500 |
+| 850 Mbps | 750 × $2 = $1,500 | $2,000 | $2,000 |
+| 1000 Mbps | $1,500, as for 1100 Mbps | $2,000 | $2,300 |
+| 1100 Mbps | 1000 × $1.50 = $1,500 | $2,000 | $2,500 |
+| 2100 Mbps | 2000 × $1.50 = $3,000 | $3,500 | $4,500 |
+
+`from_mbps` is a whole number, above `committed_mbps` and at most 100,000,000. `price_per_mbps` has up to four
+decimal places, and is above 0 and below the burst price. Both are needed. Terms that leave `volume` out, or
+give null, have none, so send it again with each later set of terms that should keep it.
 
 ### Setting up a collector
 
@@ -105,10 +128,15 @@ month. An emergency covers them just if both its lists are empty, or it names th
 - Intervals are ranked by their totals across stations. The billed rate is the total of one measured
   interval outside those emergencies, and is the highest that's left once the free bursts are forgiven.
   In a tie, the earliest is shown. Only one bill fits this description.
-- The burst charge is exact to the nearest cent. Whoever stays within their free bursts pays just the fee.
+- The burst charge is exact to the nearest cent, at the burst price or the volume price as described above.
+  Whoever stays within their free bursts pays just the fee.
 - `bursts_remaining` is the free bursts less those used, down to 0. While some remain, any traffic at
   all in that many intervals costs nothing. Past the free bursts, the billed rate is above the commitment.
 - A report is refused only if the customer doesn't exist, or has no service in that month.
+
+**A volume price only helps (13, 14).** A bill is never higher than under the same terms without one, and has
+the same bursts and price-setting interval. Terms with none pay the burst price for all of the billed rate
+that's above the commitment.
 
 **No sample is lost or invented (3).**
 - Every change, by any route, either only adds samples, or removes a single one and adds none. Each new
@@ -172,8 +200,8 @@ that the call would newly close.
 - At every change: that only an admin changes customers, terms or keys, or closes a month; that only
   staff change an emergency, discard a sample or take that back; and that a sample is added only by its
   station's collector, under a contract that lists the station (7).
-- The ranges of all inputs, that an interval has at most one sample from each station (3), and that a
-  total or a charge doesn't overflow.
+- The ranges of all inputs, that a volume price starts above the commitment and is below the burst price,
+  that an interval has at most one sample from each station (3), and that a total or a charge doesn't overflow.
 
 ### Only tested
 - Sign-in, that each route asks for the right caller, and reading and writing JSON.
@@ -183,7 +211,7 @@ that the call would newly close.
 - That an emergency's lists are checked for slips, sorted, and kept by a PUT that leaves them out, and that
   withdrawing an emergency removes just that one.
 - That the pages of an emergency's costs have every customer's item, once and in order.
-- Which status and error a refused emergency, discard, take-back or close gets.
+- Which status and error refused terms get, or a refused emergency, discard, take-back or close.
 - Which month is `current`, a report's list of emergencies, its `status` before it's closed, the reason
   given for a rejected sample, and how a receipt splits the rest into stored and duplicates.
 - That the other routes, such as a customer's name and contracts, keep secrets. Three tests run the
@@ -192,6 +220,8 @@ that the call would newly close.
 - That a new release leaves closed bills alone (6). A test opens test/closed-2026-12/, a data folder from
   an earlier release. Its one bill depends on rounding half a cent up, and on the margin after an emergency.
   Another opens test/closed-over-a-break/, whose emergency was saved without lists, and still covers everyone.
+- That terms from before there were volume prices are read as having none (13). A test opens
+  test/open-2026-12/, and expects the earlier release's report, byte for byte.
 
 test/months.py compares whole months and their costs from the built server with a separate model. A month's
 report takes about 25 ms at 3 stations, and 0.6 s at the limit of 32. A batch of 5,000 samples takes about
