@@ -122,14 +122,15 @@ lists may be shorter than its limit, so follow `next` until it's null. An error 
 The numbers are those of the rules in NOTES.md.
 
 ### Proved
-**A report shows the right bill for what's saved (1, 2).** It's made from just that customer's samples
-in that calendar month, the terms then in force, and the emergencies that cover them and touch the
-month. An emergency covers them just if both its lists are empty, or it names them or a station in those terms.
-- Intervals are ranked by their totals across stations. The billed rate is the total of one measured
-  interval outside those emergencies, and is the highest that's left once the free bursts are forgiven.
-  In a tie, the earliest is shown. Only one bill fits this description.
-- The burst charge is exact to the nearest cent, at the burst price or the volume price as described above.
-  Whoever stays within their free bursts pays just the fee.
+**A report shows the right bill for what's saved (1, 2).** It's made only from that customer's samples
+in that month's intervals, that month's terms, and the emergencies that cover them.
+- An emergency covers a customer if it names them, if it lists a station in that month's terms, or if both
+  its lists are empty. It excuses their intervals that are in it, or within 150 seconds of it.
+- Intervals that have samples and aren't excused are ranked by their totals across stations. The billed rate
+  is the highest total that's left once the free bursts are forgiven. In a tie, the earliest is shown.
+- The burst charge is exact to the nearest cent. From a volume price's `from_mbps` on, it's at that price.
+  Below that it's at the burst price, but never more than `from_mbps` would cost.
+- Whoever stays within their free bursts pays just the fee.
 - `bursts_remaining` is the free bursts less those used, down to 0. While some remain, any traffic at
   all in that many intervals costs nothing. Past the free bursts, the billed rate is above the commitment.
 - A report is refused only if the customer doesn't exist, or has no service in that month.
@@ -149,17 +150,19 @@ that's above the commitment.
 
 **Emergencies are free (4).** Adding, changing or removing samples that overlap a saved emergency
 changes no part of the bill for a month in which it covers the customer. A day marks just the intervals
-that are excused for them.
+that are excused for them. Cover goes by the terms as they now stand, so taking a station off a month's
+terms can end it, though that station's samples still count.
 
 **Other people's emergencies change nothing (11).** If an emergency doesn't cover a customer in a month,
 their report, gaps and days for that month are the same as if it weren't there.
 
 **An emergency's cost is right (12).** `bill` is the total in the customer's report, and `bill_without` is
 the total in the report that they'd get with just that emergency removed. `cost` is the difference, and
-`bursts_excused` is the difference in `bursts_used`. Neither is ever negative. An item is made for a customer
-just if they have service in the month and are covered, and the emergency's times reach that month.
+`bursts_excused` is the difference in `bursts_used`. Neither is ever negative. A customer has an item
+if the emergency covers them and excuses some of a month in which they have service, and not otherwise.
 
-**The lowest bill is a floor (5).** No batch of samples lowers it, or gives back a burst.
+**The lowest bill is a floor (5).** No batch of samples lowers it, or gives back a burst. Until the month is
+closed, staff can still lower it by an emergency, a discard or new terms.
 
 **A closed bill is final (6).** No route reopens a closed month, removes a customer, or changes that
 month's terms, its samples, which of its intervals an emergency excuses, or that emergency's lists. So after
@@ -167,30 +170,32 @@ any number of changes, its report is still given, with the same terms, bursts, c
 interval.
 
 **Reports keep secrets (7).** A customer's month, gaps and days, and their refusals, are the same whatever
-other customers there are, whatever their traffic and prices, and whatever an emergency's reason. They
-tell nothing of its lists but that it covers them. Of those who have signed in, a customer is let into
-only their own account, and a collector into none. The checks for an admin, an engineer and a collector
-admit just the roles that they should.
+other customers there are, and whatever their traffic and prices. These replies give away neither an
+emergency's reason nor who else it covers. Once signed in, a customer is let into only their own account,
+and a collector into none. Only an admin passes the check for an admin, only staff the one for an engineer,
+and only a collector the one for a collector.
 
 **A discard sticks (8).** Every change that removes a sample remembers it, and no route saves a sample
 while its discard is remembered. A discard is forgotten only by a change that does nothing else. Taking
-one back forgets just the one that's named, and works just if there is one and its month is open.
+one back forgets only the one that's named. That works if there is one and its month is open, and not
+otherwise. A sample with another start or rate is a different sample, and isn't kept out.
 
-**A discard removes only its own sample (9).** It works just if the customer has a sample with that
-station, start and rate, in an open month. It removes and remembers no other, and a refusal changes nothing.
+**A discard removes only its own sample (9).** It works if the customer has a sample with that
+station, start and rate in an open month, and otherwise changes nothing. It removes and remembers no other.
 
 **No month closes over an unended emergency (10).** No route closes a month while an emergency with no end
-excuses any of it. An emergency is found to hold up a close only if it has no end, and excuses an interval
-that the call would newly close.
+excuses any of it. No other emergency holds up a close, even one whose end is years away.
 
 ### Where the proofs stop
 - They assume that the library's store and calendar work as documented. Most are about calls that
-  return, so they don't rule out a panic, a request that runs out of time, or a 429 or 503 from a
+  return, so they don't rule out a panic, a request that runs out of time, or a 429, 500 or 503 from a
   busy server.
 - They start once a request has been parsed and its caller signed in, and end before the reply is
   written as JSON.
 - Rules 4 and 8 need every saved sample to be under its nearest interval. That's proved of an empty store,
   and every change keeps it so, but a data folder that's already there isn't checked.
+- Rule 8 doesn't cover a discard that was made under a release that kept no record of them. That sample is
+  stored again if it's resent.
 - Rule 6 is proved of one version of the program, and only tested from one release to the next. A closed
   report's list of emergencies isn't part of its bill, and changes if one that runs on past the month is
   ended or amended.
