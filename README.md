@@ -184,7 +184,7 @@ otherwise. A sample with another start or rate is a different sample, and isn't 
 station, start and rate in an open month, and otherwise changes nothing. It removes and remembers no other.
 
 **No month closes over an unended emergency (10).** No route closes a month while an emergency with no end
-excuses any of it. No other emergency holds up a close, even one whose end is years away.
+excuses any of it. The check for this objects to no other emergency, even one whose end is years away.
 
 ### Where the proofs stop
 - They assume that the library's store and calendar work as documented. Most are about calls that

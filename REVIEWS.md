@@ -33,7 +33,7 @@ README.md or NOTES.md allows each of these, but each can cost someone money. All
 ### Seen once, under overload
 A page of 200 costs got 500 `over_cpu`, while 12 customers and 6 collectors were calling without a pause. It didn't
 recur in about 500 more pages, under that kind of load and others. One of 40 such pages that were asked for at once
-got 503 after 54 s. No page had a wrong figure where it could be compared with an idle server's.
+got 503 after 54 s. The pages that were given under these two loads were all the same.
 
 ### What was tried
 - Rates at each edge of the volume price and of rounding, 27 odd or malformed forms of `volume`, the years 0 and
