@@ -48,3 +48,50 @@ got 503 after 54 s. The pages that were given under these two loads were all the
   byte for byte the same. That release refuses a folder with a volume price, and leaves it intact.
 - 6.5 million samples for 204 customers, 4,000 emergencies, 300 dated terms for one customer, and pages of costs
   that cover 3 of 3,000 customers. The largest page allowed, 200 customers at 32 stations each, wasn't tried.
+
+## 2027-01-07, of 2a35264: no bug found
+
+This second review looked where the first didn't. Its examples use the same terms and month.
+
+### For the owner to decide
+README.md or NOTES.md allows each of these, and all were seen on the built server. The numbers go on from above.
+
+9. **Taking the last station off an emergency excuses everyone.** An emergency lists only nassau. A PUT with
+   `"stations": []` gets 200, and a customer at kingston with 2100 Mbps in it goes from $4,500 to $500.
+10. **Deleting mistaken terms ends the service.** `DELETE /customers/reef/contracts/2026-12` doesn't go back to
+    November's terms. December's $4,500 becomes 404 `no_contract`, terms from 2027-03 are dropped, and January's
+    samples are rejected. Sending November's terms again doesn't undo it. December then closes with no warning,
+    and can never be billed.
+11. **A station that's left off the terms is free, and isn't reported as missing.** Its 5000 Mbps is rejected as
+    `not_contracted`, which only its collector sees. Adding the station afterward leaves the bill as it was,
+    unless the collector sends the sample again.
+12. **A wild sample can become a final bill.** One of 100 Tbps is stored, and the month closes at $200,000,300.
+    Free bursts would forgive a few such samples.
+13. **One damaged bit can lose a closed bill,** since it's worked out from the samples each time. With a bit flipped
+    in a table file, the server started and `/healthz` said ok, but one customer's closed month got 500 `damaged`.
+    README.md says nothing of backups.
+
+### Under overload, or while stopping
+These are the server library's ways of stopping and of holding off callers, so they aren't counted as bugs.
+- A page of costs that needs over 10 s of CPU gets 500 `over_cpu` if the server is sent SIGTERM meanwhile (3 times
+  of 3). It happened at no other time, so the first review's `over_cpu` is still unexplained.
+- With 12 customers and 6 collectors calling without a pause, 2 of 6 pages that need 23 s each got 503 after 67 s.
+- Of 200 reports at 32 stations that were asked for at once, about 165 got 429, and the server took 6.4 GB. With
+  `STET_MEMORY=1G` it stayed under that limit, and gave 8 to 16 of them.
+
+### What was tried
+- The largest page of costs: 200 customers with full months at 32 stations, or 57 million samples. It took 8 to 12 s,
+  and all 200 pairs of bills matched a separate model. It was the same after a close, and after 8 kills or stops in
+  the middle of writes, which lost no acknowledged sample.
+- 60,000 random calls and restarts against a model written from NOTES.md, with samples and emergencies at the ends
+  of months, in 1969 to 1970 and a leap February too. Receipts, refusals, bills, costs and paged lists all agreed.
+- 5,000 customers with 64-letter ids, 32 collectors sending for all of them at once, and 120,000 dated terms.
+- Keys revoked during writes and halfway through a request's body, and one `Idempotency-Key` on different discards
+  and from two collectors.
+- Discarding a sample by the start that a day shows, with fractions of a second and offsets. Odd numbers, paths,
+  names and roles, and the minute of grace against the real clock.
+- Writes refused by a limit on file size, which got 507 and lost nothing. Bits flipped in table files and journals,
+  which never gave a wrong report.
+- A folder from 43cc418, with a month closed over an unended emergency, and an emergency that ends after 9999.
+  Its reports were byte for byte the same, and the next month could be closed once the first was ended.
+- Not tried: the turn of a month on the real clock, a disk that's really full, and restoring a backup.
