@@ -1,5 +1,7 @@
+import codec
+import sha256
 import tasks
-import server/scenarios { Reply, move_clock, power_loss, start }
+import server/scenarios { Reply, kill, move_clock, power_loss, start }
 import ./scene {
   admin, amend, cable_break, collector_at, costs_of, december, december_bill, december_bills,
   declare, engineer, month_of, refusal_of, send, send_all, set_terms, sign_up, sign_up_islands,
@@ -247,5 +249,42 @@ test "an emergency that an earlier release saved still covers everyone" {
       "palm 1 600.00 1100.00 500.00",
       "reef 1 600.00 2100.00 1500.00",
     ]
+  })
+}
+
+// A release in which samples gave no cover closed this November, and left December open. Reef has
+// 2100 Mbps at Ponce on the 21st of each, during an emergency at Ponce, and its terms then lost
+// that station. That release billed $4,500 for each month.
+const closed_without_cover = embed "../test/closed-without-cover/"
+
+// These are that release's replies. The day's is too long to write out.
+fn expect_november_as_it_was() {
+  expect month_of("reef", "2026-11").body
+    == `{"customer":"reef","month":"2026-11","status":"closed","terms":{"stations":["nassau"],`
+      + `"committed_mbps":100,"monthly_fee":500.00,"burst_price_per_mbps":2.0000,`
+      + `"free_burst_percent":0.00},"free_bursts":0,"bursts_used":1,"bursts_remaining":0,`
+      + `"lowest_possible_bill":{"monthly_fee":500.00,"burst_charge":4000.00,"total":4500.00},`
+      + `"price_setting_interval":{"start":"2026-11-21T20:00:00.000Z",`
+      + `"bits_per_second":2100000000,"is_emergency":false,"samples":[`
+      + `{"station":"ponce","start":"2026-11-21T20:00:07.000Z","bits_per_second":2100000000}]},`
+      + `"missing_samples":[{"station":"nassau","count":8640}],"emergencies":[]}`
+  expect codec.hex(sha256.sha256(admin().get("/customers/reef/days/2026-11-21").body))
+    == "bcc7daed0758716a47f98cb14357e1a4ad7b784e987c8f03cd4e906125df0e94"
+  id = admin().get("/emergencies").text_at("items.0.id")
+  expect admin().get("/emergencies/{id}/months/2026-11").body == `{"items":[],"next":null}`
+}
+
+test "samples give no cover in a month that an earlier release closed, but do in later ones" {
+  with_server_on(closed_without_cover, () => {
+    expect_november_as_it_was()
+    expect december_bill() == "500.00"
+
+    for month in ["2026-11", "2026-12", "2027-01"] {
+      expect close_month(month).status() == 200
+      kill()
+      start([])
+      expect_november_as_it_was()
+      expect december_bill() == "500.00"
+    }
   })
 }

@@ -1,7 +1,8 @@
-import server/scenarios
+import server/scenarios { kill, start }
 import ./scene {
   admin, amend, collector_at, costs_of, december_bills, declare, month_of, send_all, set_terms,
-  sign_up_islands, terms_at, with_server, Break, Sent,
+  sign_up_islands, terms_at, with_server, Break, Sent, december, december_bill, send_peak,
+  sign_up_reef_and_palm,
 }
 
 fn pages_of(customer: Str) -> List<Text> {
@@ -72,5 +73,69 @@ test "who is covered goes by each month's terms, and not by where samples came f
       expect admin().get("/customers/palm/days/{day}").json_at("intervals.0.is_emergency")
         == is_emergency
     }
+  })
+}
+
+fn take_ponce_off_december() {
+  expect set_terms("reef", "2026-12", terms_at(["nassau"])).status() == 200
+}
+
+fn is_evening_excused(day: Str) -> Bool {
+  admin().get("/customers/reef/days/{day}").json_at("intervals.240.is_emergency") == "true"
+}
+
+test "taking a broken station off the terms doesn't bill its emergency traffic" with scenarios {
+  with_server(() => {
+    sign_up_reef_and_palm()
+    send_peak("12-10", 150)
+    send_peak("12-21", 2100, "ponce")
+    id = declare(Break { stations: ["ponce"] }).text_at("id")
+    take_ponce_off_december()
+
+    for status in ["ended", "closed"] {
+      report = december()
+      expect report.text_at("status") == status
+      expect december_bill() == "600.00" and report.int_at("bursts_used") == 1
+      expect report.int_at("emergencies.size") == 1 and is_evening_excused("2026-12-21")
+      expect costs_of(id) == ["reef 1 600.00 4500.00 3900.00"]
+
+      expect admin().post("/months/2026-12/close", "").status() == 200
+      kill()
+      start([])
+    }
+  })
+}
+
+test "a sample from any day of the month gives cover, until it's discarded" with scenarios {
+  with_server(() => {
+    sign_up_reef_and_palm()
+    send_peak("12-05", 50, "ponce")
+    send_peak("12-21", 2100)
+    take_ponce_off_december()
+    id = declare(Break { stations: ["ponce"] }).text_at("id")
+    expect december_bill() == "500.00" and is_evening_excused("2026-12-21")
+
+    sample = "ponce/2026-12-05T20:00:07Z?bits_per_second=50000000"
+    expect admin().delete("/customers/reef/samples/{sample}").status() == 204
+    expect december_bill() == "4500.00" and not is_evening_excused("2026-12-21")
+    expect december().json_at("emergencies") == "[]" and costs_of(id) == []
+  })
+}
+
+test "a sample gives cover in its interval's month, and a rejected one gives none" with scenarios {
+  (began, bill) = each(("23:57:29", "4500.00"), ("23:57:30", "500.00"))
+  with_server(() => {
+    sign_up_reef_and_palm()
+    ponce = collector_at("ponce")
+    first = Sent { start: "2026-11-30T{began}Z", bits_per_second: 50_000_000 }
+    expect send_all(ponce, [first]).int_at("stored") == 1
+    send_peak("12-21", 2100)
+    take_ponce_off_december()
+    _ = declare(Break { stations: ["ponce"] })
+    expect december_bill() == bill
+
+    late = send_all(ponce, [Sent { ..first, start: "2026-12-05T20:00:07Z" }])
+    expect late.text_at("rejected.0.reason") == "not_contracted"
+    expect december_bill() == bill
   })
 }

@@ -127,6 +127,13 @@ pub fn sign_up_heavy_user(terms: Terms = volume_terms()) {
   expect set_terms("reef", "2026-11", terms).status() == 200
 }
 
+// Since November 2026, Reef has landed at Nassau and Ponce, and Palm at Kingston.
+pub fn sign_up_reef_and_palm() {
+  for customer in ["reef", "palm"] { add_customer(customer) }
+  expect set_terms("reef", "2026-11", terms_at(["nassau", "ponce"])).status() == 200
+  expect set_terms("palm", "2026-11", terms_at(["kingston"])).status() == 200
+}
+
 // Sends one of Reef's samples, from 20:00:07 on a day in 2026, such as "12-10".
 pub fn send_peak(day: Str, mbps: Int, station: StationId = "nassau") {
   sample = Sent { start: "2026-{day}T20:00:07Z", bits_per_second: mbps * 1_000_000 }

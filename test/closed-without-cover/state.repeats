@@ -1,0 +1,1 @@
+ύo.ηuK–σ¤^Νrϋίο^²·$§σβc¨n?³_6§
