@@ -135,6 +135,39 @@ proof fn differences_are_excused(calm: State, stormy: State, customer: Str, term
   }
 }
 
+// Whatever a customer's terms have been changed to, an emergency at a station where they have a
+// sample that month never uses up a burst, and never sets their price.
+pub fn no_terms_bill_a_broken_station(
+  state: State,
+  id: Str,
+  customer: Str,
+  month: YearMonth,
+  now: Moment,
+) -> ProofOnly<Bool> fails nothing {
+  claim result
+
+  emergency = state.emergencies.get(id) else return proof_only(true)
+  spec applies = not state.is_closed(month)
+    and any station in emergency.scope.stations { state.has_sample_from(customer, month, station) }
+
+  shown = report(state, customer, month, now) catch _ { return proof_only(true) }
+  traffic = state.traffic_in(customer, intervals.of_month(month))
+  proof_only(if applies { bills_nothing_in(shown, traffic, emergency.period) })
+}
+
+// The report's bursts, and the interval that sets its price, are all outside the period.
+spec fn bills_nothing_in(shown: Report, month: [Traffic], period: Period) -> Bool {
+  shown.bursts_used <= month.count(traffic => {
+    not reaches(period, traffic.interval)
+      and summed(traffic) > shown.terms.committed_mbps * 1_000_000
+  })
+    and if shown.price_setting_interval is some(view) {
+      any traffic in month {
+        shows_interval(view, traffic) and not reaches(period, traffic.interval)
+      }
+    }
+}
+
 // Whatever samples are added, the lowest possible bill doesn't go down, and no burst is given back.
 // `samples.record_all` proves `only_adds_samples_to` of every batch.
 pub fn more_samples_never_lower_a_bill(

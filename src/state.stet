@@ -103,6 +103,14 @@ pub spec fn State.samples_at(self, customer: Str, interval: Interval) -> [Sample
   if @traffic.row((customer, interval)) is some(measured) { measured.samples } else { [] }
 }
 
+// Some interval of the month has a saved sample of the customer's from this station.
+pub spec fn State.has_sample_from(self, customer: Str, month: YearMonth, station: Str) -> Bool {
+  any interval: Interval {
+    intervals.of_month(month).first <= interval < intervals.of_month(month).end
+      and any sample in @samples_at(customer, interval) { sample.station == station }
+  }
+}
+
 pub spec fn State.is_discarded(self, customer: Str, sample: Sample) -> Bool {
   @discards.row((customer, sample)) is not none
 }
