@@ -29,6 +29,8 @@
 13. Terms with no volume price, which includes all that were saved before there was one, bill just as they
     did then.
 14. A volume price never makes my bill higher than the same terms would without it.
+15. Correcting my terms never takes away an emergency's cover for a month in which I have a sample from a
+    station that it hit.
 
 ## Other rules
 - Each contract says what share of intervals is forgiven, and the default is 5%. It's a share of the
@@ -60,8 +62,12 @@
 - An emergency excuses every interval within 150 seconds of it, since alignment moves a sample that
   far. One from 10:00 to 11:00 excuses the intervals that start from 09:55 to 11:00.
 - An emergency whose `stations` and `customers` are both empty covers everyone, as all do that were saved
-  before there were lists. Any other covers a customer in a month if it names them, or if their terms for
-  that month list one of its stations. Where their samples came from plays no part.
+  before there were lists. Any other covers a customer in a month if it names them, if their terms for
+  that month list one of its stations, or if any interval of that month has a saved sample of theirs from one.
+- A rejected or discarded sample gives no cover. So discarding the last one from a station that has left the
+  terms can raise a bill, and it can't be sent again until the station is back on them.
+- Samples give no cover in a month that was closed by a release from before they did. Its reports, days and
+  costs stay as they were.
 - A covered customer's whole interval is excused, at all their stations. It's the interval's month in which
   they have to be covered, so a sample from 23:58 on a month's last day goes by the next month's terms.
 - A list that's left out or null is empty on a POST, and stays as it was on a PUT. Its order means nothing,

@@ -27,7 +27,7 @@ pub fn closed_bill_never_changes(
   first = report(before, customer, month, earlier) catch _ { return proof_only(true) }
   span = intervals.of_month(month)
   traffic = before.traffic_in(customer, span)
-  periods = before.emergencies_in(customer, first.terms, span)
+  periods = before.emergencies_in(customer, month, first.terms, span)
   bill = billing.bill_for(traffic, periods, first.terms)
   proof shows_the_right_bill(first, before, customer, month, traffic, periods, bill)
   proof closed_month_is_kept(before, after, customer, month, first.terms, traffic, periods)
@@ -49,21 +49,27 @@ proof fn closed_month_is_kept(
 ) {
   require before.has_terms(customer, month, terms)
   require before.has_traffic(customer, intervals.of_month(month), traffic)
-  require before.has_excuses(customer, terms, intervals.of_month(month), periods)
+  require before.has_excuses(customer, month, terms, intervals.of_month(month), periods)
 
   claim if before.is_closed(month) and after.keeps_closed_months(before) {
     after.has_terms(customer, month, terms)
       and after.has_traffic(customer, intervals.of_month(month), traffic)
-      and after.has_excuses(customer, terms, intervals.of_month(month), periods)
+      and after.has_excuses(customer, month, terms, intervals.of_month(month), periods)
   }
 }
 
 // Some moment of the sample's five minutes is in a saved emergency that covers the customer.
-spec fn is_in_emergency(state: State, customer: Str, terms: Terms, sample: Sample) -> Bool {
+spec fn is_in_emergency(
+  state: State,
+  customer: Str,
+  month: YearMonth,
+  terms: Terms,
+  sample: Sample,
+) -> Bool {
   any id: Text {
     any moment: Moment {
       state.emergencies.row(id) is some(emergency)
-        and is_hit(emergency.scope, customer, terms)
+        and state.is_covered(emergency.scope, customer, month, terms)
         and sample.start.micros() <= moment.micros() < sample.start.micros() + 300_000_000
         and emergency.period.start <= moment
         and if emergency.period.end is some(end) { moment < end }
@@ -72,21 +78,43 @@ spec fn is_in_emergency(state: State, customer: Str, terms: Terms, sample: Sampl
 }
 
 // The customer's samples differ only in intervals that have one from an emergency, in either state.
-spec fn differ_in_emergencies(calm: State, stormy: State, customer: Str, terms: Terms) -> Bool {
+spec fn differ_in_emergencies(
+  calm: State,
+  stormy: State,
+  customer: Str,
+  month: YearMonth,
+  terms: Terms,
+) -> Bool {
   every interval: Interval {
     calm.samples_at(customer, interval) == stormy.samples_at(customer, interval)
       or (any sample in calm.samples_at(customer, interval) {
-        is_in_emergency(calm, customer, terms, sample)
+        is_in_emergency(calm, customer, month, terms, sample)
       })
       or any sample in stormy.samples_at(customer, interval) {
-        is_in_emergency(stormy, customer, terms, sample)
+        is_in_emergency(stormy, customer, month, terms, sample)
       }
   }
 }
 
+// Each emergency covers the customer in both states, or in neither.
+spec fn cover_alike(
+  one: State,
+  other: State,
+  customer: Str,
+  month: YearMonth,
+  terms: Terms,
+) -> Bool {
+  every id: Text {
+    if one.emergencies.row(id) is some(emergency) {
+      one.is_covered(emergency.scope, customer, month, terms)
+        == other.is_covered(emergency.scope, customer, month, terms)
+    }
+  }
+}
+
 // Adding, changing or removing samples that overlap an emergency changes no part of the bill of a
-// customer whom it covers in that month. `State.rules` proves that every change keeps `is_aligned`
-// true.
+// customer whom it covers in that month, unless it changes which emergencies cover them. A discard
+// can do that, and a batch can't. `State.rules` proves that every change keeps `is_aligned` true.
 pub fn emergency_samples_change_no_bill(
   calm: State,
   stormy: State,
@@ -100,17 +128,18 @@ pub fn emergency_samples_change_no_bill(
   spec applies = calm.is_aligned()
     and stormy.is_aligned()
     and stormy.differs_only_in_traffic(calm)
-    and differ_in_emergencies(calm, stormy, customer, first.terms)
+    and differ_in_emergencies(calm, stormy, customer, month, first.terms)
+    and cover_alike(calm, stormy, customer, month, first.terms)
   second = report(stormy, customer, month, now) catch _ { return proof_only(not applies) }
 
   span = intervals.of_month(month)
-  periods = calm.emergencies_in(customer, first.terms, span)
+  periods = calm.emergencies_in(customer, month, first.terms, span)
   (quiet, busy) = (calm.traffic_in(customer, span), stormy.traffic_in(customer, span))
   bill = billing.bill_for(quiet, periods, first.terms)
   busy_bill = billing.bill_for(busy, periods, first.terms)
-  proof differences_are_excused(calm, stormy, customer, first.terms)
+  proof differences_are_excused(calm, stormy, customer, month, first.terms)
   prove if applies {
-    stormy.has_excuses(customer, first.terms, span, periods) and first.terms == second.terms
+    stormy.has_excuses(customer, month, first.terms, span, periods) and first.terms == second.terms
   }
 
   prove if applies { busy_bill == bill } by {
@@ -123,14 +152,21 @@ pub fn emergency_samples_change_no_bill(
   proof_only(if applies { have_same_bill(first, second) })
 }
 
-proof fn differences_are_excused(calm: State, stormy: State, customer: Str, terms: Terms) {
+proof fn differences_are_excused(
+  calm: State,
+  stormy: State,
+  customer: Str,
+  month: YearMonth,
+  terms: Terms,
+) {
   claim if calm.is_aligned()
       and stormy.is_aligned()
       and stormy.differs_only_in_traffic(calm)
-      and differ_in_emergencies(calm, stormy, customer, terms) {
+      and differ_in_emergencies(calm, stormy, customer, month, terms)
+      and cover_alike(calm, stormy, customer, month, terms) {
     every interval: Interval {
       calm.samples_at(customer, interval) == stormy.samples_at(customer, interval)
-        or calm.excuses(customer, terms, interval)
+        or calm.excuses(customer, month, terms, interval)
     }
   }
 }
@@ -147,11 +183,25 @@ pub fn no_terms_bill_a_broken_station(
   claim result
 
   emergency = state.emergencies.get(id) else return proof_only(true)
-  spec applies = not state.is_closed(month)
+  spec applies = state.samples_give_cover(month)
     and any station in emergency.scope.stations { state.has_sample_from(customer, month, station) }
 
   shown = report(state, customer, month, now) catch _ { return proof_only(true) }
-  traffic = state.traffic_in(customer, intervals.of_month(month))
+  span = intervals.of_month(month)
+  traffic = state.traffic_in(customer, span)
+  periods = state.emergencies_in(customer, month, shown.terms, span)
+  bill = billing.bill_for(traffic, periods, shown.terms)
+  proof shows_the_right_bill(shown, state, customer, month, traffic, periods, bill)
+  prove if applies {
+    state.is_covered(emergency.scope, customer, month, shown.terms)
+  }
+
+  prove every each in traffic {
+    if applies and reaches(emergency.period, each.interval) {
+      any period in periods { reaches(period, each.interval) }
+    }
+  }
+
   proof_only(if applies { bills_nothing_in(shown, traffic, emergency.period) })
 }
 
@@ -169,7 +219,7 @@ spec fn bills_nothing_in(shown: Report, month: [Traffic], period: Period) -> Boo
 }
 
 // Whatever samples are added, the lowest possible bill doesn't go down, and no burst is given back.
-// `samples.record_all` proves `only_adds_samples_to` of every batch.
+// `samples.record_all` proves `only_adds_samples_to` and `adds_under_contract_to` of every batch.
 pub fn more_samples_never_lower_a_bill(
   before: State,
   after: State,
@@ -180,17 +230,19 @@ pub fn more_samples_never_lower_a_bill(
 ) -> ProofOnly<Bool> fails nothing {
   claim result
 
-  spec applies = after.only_adds_samples_to(before)
+  spec applies = after.only_adds_samples_to(before) and after.adds_under_contract_to(before)
   first = report(before, customer, month, earlier) catch _ { return proof_only(true) }
   second = report(after, customer, month, later) catch _ { return proof_only(not applies) }
 
   span = intervals.of_month(month)
-  periods = before.emergencies_in(customer, first.terms, span)
+  periods = before.emergencies_in(customer, month, first.terms, span)
   (fewer, more) = (before.traffic_in(customer, span), after.traffic_in(customer, span))
   low = billing.bill_for(fewer, periods, first.terms)
   high = billing.bill_for(more, periods, first.terms)
+  proof batch_changes_no_cover(before, after, customer, month, first.terms)
+  proof same_cover_same_excuses(before, after, customer, month, first.terms)
   prove if applies {
-    after.has_excuses(customer, first.terms, span, periods) and first.terms == second.terms
+    after.has_excuses(customer, month, first.terms, span, periods) and first.terms == second.terms
   }
 
   prove every at in 0..fewer.size {
@@ -213,6 +265,36 @@ pub fn more_samples_never_lower_a_bill(
         and second.bursts_remaining <= first.bursts_remaining
     }
   )
+}
+
+// A new sample's station is in the terms, so its emergencies covered the customer already.
+proof fn batch_changes_no_cover(
+  before: State,
+  after: State,
+  customer: Str,
+  month: YearMonth,
+  terms: Terms,
+) {
+  require before.has_terms(customer, month, terms)
+
+  claim if after.only_adds_samples_to(before) and after.adds_under_contract_to(before) {
+    cover_alike(before, after, customer, month, terms)
+  }
+}
+
+proof fn same_cover_same_excuses(
+  one: State,
+  other: State,
+  customer: Str,
+  month: YearMonth,
+  terms: Terms,
+) {
+  claim if other.differs_only_in_traffic(one) and cover_alike(one, other, customer, month, terms) {
+    every interval: Interval {
+      one.excuses(customer, month, terms, interval)
+        == other.excuses(customer, month, terms, interval)
+    }
+  }
 }
 
 proof fn interval_grows(before: State, after: State, customer: Str, fewer: Traffic, more: Traffic) {

@@ -28,7 +28,7 @@ fn close(admin: Admin, request: Request, month: YearMonth) -> Response {
       fail error.conflict(message, code: "emergency_not_ended")
     }
 
-    if not state.is_closed(month) { state.closed_through = month }
+    state.close(month)
     http.json_of(200, Closed { closed_through: state.closed_through })
   })
 }

@@ -6,12 +6,11 @@ import server/http { Request, Response }
 import server/verbs { Verbs }
 import ./access { Engineer, User }
 import ./billing { Bill }
-import ./coverage { is_hit }
 import ./intervals
 import ./paging { Wanted }
 import ./pricing { Terms, Usd }
 import ./reports { is_their_bill }
-import ./state { database, State }
+import ./state { database, withdrawing_changes_no_cover, State }
 
 pub fn add_routes(edit router: http.Router<User>) {
   // A page reads a month of samples for each of up to 200 customers, which on a busy server
@@ -66,7 +65,8 @@ pub fn cost_for(state: State, id: Str, customer: Str, month: YearMonth) -> Cost?
     == (state.emergencies.row(id) is some(saved)
       and saved.period.touches(intervals.of_month(month))
       and any terms: Terms {
-        state.has_terms(customer, month, terms) and is_hit(saved.scope, customer, terms)
+        state.has_terms(customer, month, terms)
+          and state.is_covered(saved.scope, customer, month, terms)
       })
 
   claim if result is some(item) {
@@ -83,20 +83,20 @@ pub fn cost_for(state: State, id: Str, customer: Str, month: YearMonth) -> Cost?
   emergency = try state.emergencies.get(id)
   span = intervals.of_month(month)
   terms = try state.terms_in(customer, month)
-  if not emergency.period.touches(span) or not emergency.scope.covers(customer, terms) {
-    return none
-  }
+  if not emergency.period.touches(span) { return none }
+  if state.covering([emergency], customer, month, terms).is_empty() { return none }
 
   traffic = state.traffic_in(customer, span)
-  periods = state.emergencies_in(customer, terms, span)
+  periods = state.emergencies_in(customer, month, terms, span, loaded: traffic)
   withdrawn = state.without_emergency(id)
-  others = withdrawn.emergencies_in(customer, terms, span)
+  others = withdrawn.emergencies_in(customer, month, terms, span, loaded: traffic)
   bill = billing.bill_for(traffic, periods, terms)
   without = billing.bill_for(traffic, others, terms)
   prove is_their_bill(bill, state, customer, month)
   prove withdrawn.has_terms(customer, month, terms)
     and withdrawn.has_traffic(customer, span, traffic)
   prove is_their_bill(without, withdrawn, customer, month)
+  proof withdrawing_changes_no_cover(state, withdrawn, customer, month, terms)
   proof billing.excuses_never_raise_a_bill(traffic, periods, others, terms, bill, without)
   Cost {
     customer,

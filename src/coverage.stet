@@ -6,7 +6,8 @@ import ./pricing { Terms }
 // saved in order, so that lists with the same ids are equal.
 pub data Scope { stations: List<StationId> = [], customers: List<CustomerId> = [] }
 
-// Returns whether the customer is covered in a month for which they have these terms.
+// Returns whether the customer is covered in a month for which they have these terms, whatever
+// their samples. Those can give cover too, so ask `State.covering` for the whole answer.
 pub fn Scope.covers(self, customer: Str, terms: Terms) -> Bool {
   claim result == is_hit(self, customer, terms)
 

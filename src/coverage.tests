@@ -47,8 +47,7 @@ test "an emergency covers the customers that it names, and everyone if it names 
   })
 }
 
-test "who is covered goes by each month's terms, and not by where samples came from"
-    with scenarios {
+test "who is covered goes by each month's own terms and samples" with scenarios {
   with_server(() => {
     sign_up_islands()
     _ = send_all(collector_at("kingston"), [
@@ -62,12 +61,12 @@ test "who is covered goes by each month's terms, and not by where samples came f
 
     _ = set_terms("palm", "2026-12", terms_at(["kingston", "ponce"]))
     _ = set_terms("reef", "2026-12", terms_at(["nassau"]))
-    expect december_bills() == ["900.00", "500.00", "2200.00"]
-    expect month_of("reef", "2026-12").json_at("emergencies") == "[]"
+    expect december_bills() == ["900.00", "500.00", "500.00"]
+    expect month_of("reef", "2026-12").int_at("emergencies.size") == 1
     november = month_of("palm", "2026-11")
     expect november.json_at("lowest_possible_bill.total") == "1100.00"
     expect november.json_at("emergencies") == "[]"
-    expect costs_of(id) == ["palm 2 500.00 1100.00 600.00"]
+    expect costs_of(id) == ["palm 2 500.00 1100.00 600.00", "reef 2 500.00 2200.00 1700.00"]
     expect costs_of(id, "2026-11") == ["reef 0 500.00 500.00 0.00"]
     for (day, is_emergency) in [("2026-11-30", "false"), ("2026-12-01", "true")] {
       expect admin().get("/customers/palm/days/{day}").json_at("intervals.0.is_emergency")

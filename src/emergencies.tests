@@ -92,7 +92,8 @@ test "a typing slip in a list is refused, but an id that's already in it isn't c
     id = scene.declare(tortola).text_at("id")
     _ = set_terms("cay", "2026-11", terms_at(["nassau"]))
     expect scene.amend(id, Break { ..tortola, end: "2026-12-23T00:00:00Z" }).status() == 200
-    expect december_bills() == ["900.00", "1100.00", "2100.00"] and costs_of(id) == []
+    expect december_bills() == ["600.00", "1100.00", "2100.00"]
+    expect costs_of(id) == ["cay 1 600.00 900.00 300.00"]
     expect scene.amend(id, Break { stations: ["tortola", "ponce"] }).status() == 200
     expect refusal_of(scene.amend(id, Break { stations: ["tortola", "ponse"] }))
       == (400, "unknown_station")

@@ -16,7 +16,7 @@ spec fn look_alike(one: State, other: State, customer: Str, month: YearMonth) ->
     })
     and every terms: Terms {
       if one.has_terms(customer, month, terms) {
-        one.emergency_times(customer, terms) == other.emergency_times(customer, terms)
+        one.emergency_times(customer, month, terms) == other.emergency_times(customer, month, terms)
       }
     }
 }
@@ -32,10 +32,34 @@ pub fn uncovering_emergency_is_hidden(
   claim result
 
   spec is_covered = state.emergencies.row(id) is some(emergency) and any terms: Terms {
-    state.has_terms(customer, month, terms) and is_hit(emergency.scope, customer, terms)
+    state.has_terms(customer, month, terms)
+      and state.is_covered(emergency.scope, customer, month, terms)
   }
 
   withdrawn = state.without_emergency(id)
+  prove every terms: Terms {
+    every scope: Scope {
+      withdrawn.is_covered(scope, customer, month, terms)
+        == state.is_covered(scope, customer, month, terms)
+    }
+  } by {
+    withdrawing_changes_no_cover(state, withdrawn, customer, month, terms)
+  }
+
+  prove every terms: Terms {
+    if not is_covered and state.has_terms(customer, month, terms) {
+      state.emergency_times(customer, month, terms)
+        == withdrawn.emergency_times(customer, month, terms)
+    }
+  } by {
+    withdrawing_changes_no_cover(state, withdrawn, customer, month, terms)
+    filter_same(
+      withdrawn.emergencies.entries(),
+      ((_, each)) => withdrawn.is_covered(each.scope, customer, month, terms),
+      ((_, each)) => state.is_covered(each.scope, customer, month, terms),
+    )
+  }
+
   proof_only(is_covered or look_alike(state, withdrawn, customer, month))
 }
 

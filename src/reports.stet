@@ -9,12 +9,12 @@ import server/verbs { Verbs }
 import ./access { User, Viewer }
 import ./billing { is_right, summed, Bill }
 import ./costs
-import ./coverage { is_hit }
+import ./coverage { Scope }
 import ./intervals { Interval, Span }
 import ./missing { is_missing }
 import ./names { StationId }
 import ./pricing { Terms, Usd }
-import ./state { database, State }
+import ./state { database, withdrawing_changes_no_cover, State }
 import ./traffic { reaches, Period, Sample, Traffic }
 
 pub fn add_routes(edit router: http.Router<User>) {
@@ -118,7 +118,7 @@ spec fn is_bill_of(
   terms: Terms,
 ) -> Bool {
   state.has_traffic(customer, intervals.of_month(month), traffic)
-    and state.has_excuses(customer, terms, intervals.of_month(month), periods)
+    and state.has_excuses(customer, month, terms, intervals.of_month(month), periods)
     and is_right(bill, traffic, periods, terms)
 }
 
@@ -172,7 +172,7 @@ fn report(state: State, customer: Str, month: YearMonth, now: Moment) -> Report 
   terms = terms_for(state, customer, month)
   span = intervals.of_month(month)
   traffic = state.traffic_in(customer, span)
-  periods = state.emergencies_in(customer, terms, span)
+  periods = state.emergencies_in(customer, month, terms, span, loaded: traffic)
   bill = billing.bill_for(traffic, periods, terms)
   Report {
     customer,
@@ -311,15 +311,17 @@ fn day_of(state: State, customer: Str, day: Date) -> Day {
           and result.intervals.size == traffic.size
           and every at, view in result.intervals {
             shows_interval(view, traffic[at])
-              and view.is_emergency == state.excuses(customer, terms, traffic[at].interval)
+              and view.is_emergency
+                == state.excuses(customer, day.year_month(), terms, traffic[at].interval)
           }
       }
     }
   }
 
-  terms = terms_for(state, customer, day.year_month())
+  month = day.year_month()
+  terms = terms_for(state, customer, month)
   span = intervals.of_day(day)
-  periods = state.emergencies_in(customer, terms, span)
+  periods = state.emergencies_in(customer, month, terms, span)
   Day { intervals: state.traffic_in(customer, span).map(traffic => view_of(traffic, periods)) }
 }
 

@@ -97,6 +97,9 @@ fn record_all(edit state: State, station: StationId, readings: [Reading], now: M
   claim state.only_adds_samples_to(old state)
   claim were_sent(state, old state, station, readings)
 
+  // So a batch never brings a customer under an emergency's cover, which could lower their bill.
+  claim state.adds_under_contract_to(old state)
+
   claim result.stored + result.duplicates + result.rejected.size == readings.size
 
   var receipt = Receipt {}
@@ -119,6 +122,7 @@ fn record_all(edit state: State, station: StationId, readings: [Reading], now: M
     invariant every each in receipt.rejected { each.index < index }
     invariant saves_no_rejected(state, old state, station, readings, receipt.rejected)
     invariant state.only_adds_samples_to(old state)
+    invariant state.adds_under_contract_to(old state)
     invariant were_sent(state, old state, station, readings)
     invariant receipt.stored + receipt.duplicates + receipt.rejected.size == index
 

@@ -5,10 +5,10 @@ import server/saved_state { Tx }
 import server/store
 import ./coverage { is_hit, Scope }
 import ./intervals { Interval, Span }
-import ./names { Label }
+import ./names { Label, StationId }
 import ./pricing { Terms }
 import ./roles { Role }
-import ./traffic { reaches, Period, Sample, Traffic }
+import ./traffic { reaches, stations_in, Period, Sample, Traffic }
 
 pub data Customer { name: Label }
 
@@ -44,6 +44,9 @@ KeyIndexes is store.Indexes<Text, IssuedKey> {
   fn add_keys(edit self, _id: Text, key: IssuedKey) { @hash.add_unique(key.hash) }
 }
 
+// The last month that was closed by a release in which samples gave no cover, if any was.
+pub data EarlierCloses { through: YearMonth? }
+
 pub type State {
   pub customers: store.Table<Text, Customer> = store.Table(),
   pub contracts: store.Table<(Text, YearMonth), Contract> = store.Table(),  // by customer
@@ -53,6 +56,8 @@ pub type State {
   pub emergencies: store.Table<Text, Emergency> = store.Table(),
   pub keys: store.Table<Text, IssuedKey, store.InMemory, KeyIndexes> = store.Table(),
   pub closed_through: YearMonth? = none,  // the last month whose bills are final
+  // none until this release, or a later one, closes a month
+  pub earlier_closes: EarlierCloses? = none,
 }
 
 pub State is store.Tables
@@ -61,6 +66,22 @@ pub const database = saved_state.Database<State>.new()
 
 pub fn State.is_closed(self, month: YearMonth) -> Bool {
   @closed_through is some(last) and month <= last
+}
+
+// Closes this month, and all before it.
+pub fn State.close(edit self, month: YearMonth) {
+  if @is_closed(month) { return }
+  @earlier_closes = EarlierCloses { through: @closed_earlier() }
+  @closed_through = month
+}
+
+pub fn State.closed_earlier(self) -> YearMonth? {
+  if @earlier_closes is some(closes) { closes.through } else { @closed_through }
+}
+
+// They don't in a month that an earlier release closed, whose bills have to stay as they were.
+pub fn State.samples_give_cover(self, month: YearMonth) -> Bool {
+  not (@closed_earlier() is some(last) and month <= last)
 }
 
 pub fn State.is_open(self, interval: Interval) -> Bool {
@@ -129,17 +150,36 @@ spec fn State.scope_at(self, id: Str, interval: Interval) -> Scope? {
   if reaches(emergency.period, interval) { emergency.scope } else { none }
 }
 
-// In the next three, `terms` are the customer's for the month in question.
-pub spec fn State.excuses(self, customer: Str, terms: Terms, interval: Interval) -> Bool {
+// In the next four, `terms` are the customer's for the month.
+pub spec fn State.is_covered(
+  self,
+  scope: Scope,
+  customer: Str,
+  month: YearMonth,
+  terms: Terms,
+) -> Bool {
+  opaque
+  is_hit(scope, customer, terms)
+    or @samples_give_cover(month)
+      and any station in scope.stations { @has_sample_from(customer, month, station) }
+}
+
+pub spec fn State.excuses(
+  self,
+  customer: Str,
+  month: YearMonth,
+  terms: Terms,
+  interval: Interval,
+) -> Bool {
   any id: Text {
-    @scope_at(id, interval) is some(scope) and is_hit(scope, customer, terms)
+    @scope_at(id, interval) is some(scope) and @is_covered(scope, customer, month, terms)
   }
 }
 
 // The times of the emergencies that cover the customer.
-pub spec fn State.emergency_times(self, customer: Str, terms: Terms) -> [Period] {
+pub spec fn State.emergency_times(self, customer: Str, month: YearMonth, terms: Terms) -> [Period] {
   @emergencies.entries()
-    .filter(((_, emergency)) => is_hit(emergency.scope, customer, terms))
+    .filter(((_, emergency)) => @is_covered(emergency.scope, customer, month, terms))
     .map(((_, emergency)) => emergency.period)
 }
 
@@ -147,13 +187,15 @@ pub spec fn State.emergency_times(self, customer: Str, terms: Terms) -> [Period]
 pub spec fn State.has_excuses(
   self,
   customer: Str,
+  month: YearMonth,
   terms: Terms,
   span: Span,
   periods: [Period],
 ) -> Bool {
   every interval: Interval {
     if span.first <= interval < span.end {
-      @excuses(customer, terms, interval) == any period in periods { reaches(period, interval) }
+      @excuses(customer, month, terms, interval)
+        == any period in periods { reaches(period, interval) }
     }
   }
 }
@@ -206,24 +248,150 @@ pub fn State.traffic_in(self, customer: Str, span: Span) -> List<Traffic> {
   found
 }
 
-// Returns the times of the emergencies that excuse any of the span's intervals, for a customer who
-// has these terms then.
-pub fn State.emergencies_in(self, customer: Str, terms: Terms, span: Span) -> List<Period> {
-  claim @has_excuses(customer, terms, span, result)
-  claim result == @emergency_times(customer, terms).filter(period => period.touches(span))
+// Returns the stations from which the customer has a saved sample in the month.
+fn State.sampled_stations(
+  self,
+  customer: Str,
+  month: YearMonth,
+  loaded: [Traffic]?,
+) -> Set<StationId> {
+  proved require if loaded is some(traffic) {
+    @has_traffic(customer, intervals.of_month(month), traffic)
+  }
 
-  saved = @emergencies.all().to_list()
-  covering = saved.filter(((_, emergency)) => emergency.scope.covers(customer, terms))
-  times = covering.map(((_, emergency)) => emergency.period)
-  proof times_are_the_excuses(self, customer, terms, times)
-  times.filter(period => period.touches(span))
+  claim every station: StationId {
+    result.has(station) == @has_sample_from(customer, month, station)
+  }
+
+  if loaded is some(traffic) {
+    proof traffic_has_the_samples(self, customer, month, traffic)
+    return stations_in(traffic)
+  }
+
+  traffic = @traffic_in(customer, intervals.of_month(month))
+  proof traffic_has_the_samples(self, customer, month, traffic)
+  stations_in(traffic)
 }
 
-proof fn times_are_the_excuses(state: State, customer: Str, terms: Terms, times: [Period]) {
-  require times == state.emergency_times(customer, terms)
+proof fn traffic_has_the_samples(state: State, customer: Str, month: YearMonth, list: [Traffic]) {
+  require state.has_traffic(customer, intervals.of_month(month), list)
+
+  claim every station: StationId {
+    state.has_sample_from(customer, month, station) == any traffic in list {
+      any sample in traffic.samples { sample.station == station }
+    }
+  }
+
+  span = intervals.of_month(month)
+  prove every interval: Interval {
+    if span.first <= interval < span.end {
+      list[Int(interval) - Int(span.first)].interval == interval
+    }
+  }
+}
+
+// Returns those of the emergencies that cover the customer, who has these terms in that month. That
+// may take the whole month's traffic, which is slow to read, so pass it if it's `loaded` already.
+pub fn State.covering(
+  self,
+  emergencies: [Emergency],
+  customer: Str,
+  month: YearMonth,
+  terms: Terms,
+  loaded: [Traffic]? = none,
+) -> List<Emergency> {
+  proved require if loaded is some(traffic) {
+    @has_traffic(customer, intervals.of_month(month), traffic)
+  }
+
+  claim result == emergencies.filter(each => @is_covered(each.scope, customer, month, terms))
+
+  needs_samples = @samples_give_cover(month) and emergencies.any(each => {
+    not each.scope.stations.is_empty() and not each.scope.covers(customer, terms)
+  })
+
+  sampled = if needs_samples {
+    @sampled_stations(customer, month, loaded)
+  } else {
+    Set<StationId>()
+  }
+
+  prove every each in emergencies {
+    @is_covered(each.scope, customer, month, terms)
+      == (each.scope.covers(customer, terms)
+        or each.scope.stations.any(station => sampled.has(station)))
+  }
+
+  emergencies.filter(each => {
+    each.scope.covers(customer, terms) or each.scope.stations.any(station => sampled.has(station))
+  })
+}
+
+// Returns the times of the emergencies that excuse any of the span's intervals for the customer.
+// The span is in this month.
+pub fn State.emergencies_in(
+  self,
+  customer: Str,
+  month: YearMonth,
+  terms: Terms,
+  span: Span,
+  loaded: [Traffic]? = none,
+) -> List<Period> {
+  proved require if loaded is some(traffic) {
+    @has_traffic(customer, intervals.of_month(month), traffic)
+  }
+
+  claim @has_excuses(customer, month, terms, span, result)
+  claim result == @emergency_times(customer, month, terms).filter(period => period.touches(span))
+
+  saved = @emergencies.all().to_list()
+  touching =
+    saved.map(((_, emergency)) => emergency).filter(emergency => emergency.period.touches(span))
+  proof filters_commute(saved, span, scope => @is_covered(scope, customer, month, terms))
+  spec times = @emergency_times(customer, month, terms)
+  found = @covering(touching, customer, month, terms, loaded).map(emergency => emergency.period)
+  prove found == times.filter(period => period.touches(span))
+  prove every period in found { times.has(period) }
+  prove every period in times {
+    if period.touches(span) { found.has(period) }
+  }
+
+  prove every interval: Interval {
+    every period in times {
+      if span.first <= interval < span.end and reaches(period, interval) { found.has(period) }
+    }
+  }
+
+  proof times_are_the_excuses(self, customer, month, terms, times)
+  found
+}
+
+proof fn filters_commute(saved: [(Text, Emergency)], span: Span, covers: fn(Scope) -> Bool) {
+  claim saved
+      .map(((_, emergency)) => emergency)
+      .filter(emergency => emergency.period.touches(span))
+      .filter(emergency => covers(emergency.scope))
+      .map(emergency => emergency.period)
+    == saved
+      .filter(((_, emergency)) => covers(emergency.scope))
+      .map(((_, emergency)) => emergency.period)
+      .filter(period => period.touches(span))
+
+  if saved.size > 0 { filters_commute(saved[..saved.size - 1], span, covers) }
+}
+
+proof fn times_are_the_excuses(
+  state: State,
+  customer: Str,
+  month: YearMonth,
+  terms: Terms,
+  times: [Period],
+) {
+  require times == state.emergency_times(customer, month, terms)
 
   claim every interval: Interval {
-    state.excuses(customer, terms, interval) == any period in times { reaches(period, interval) }
+    state.excuses(customer, month, terms, interval)
+      == any period in times { reaches(period, interval) }
   }
 }
 
@@ -237,6 +405,21 @@ pub fn State.without_emergency(self, id: Str) -> State {
   withdrawn
 }
 
+pub proof fn withdrawing_changes_no_cover(
+  state: State,
+  withdrawn: State,
+  customer: Str,
+  month: YearMonth,
+  terms: Terms,
+) {
+  require identical(withdrawn, State { ..state, emergencies: withdrawn.emergencies })
+
+  claim every scope: Scope {
+    withdrawn.is_covered(scope, customer, month, terms)
+      == state.is_covered(scope, customer, month, terms)
+  }
+}
+
 pub spec fn State.differs_only_in_traffic(self, other: State) -> Bool {
   identical(self, State { ..other, traffic: @traffic })
 }
@@ -247,6 +430,28 @@ pub spec fn State.only_adds_samples_to(self, before: State) -> Bool {
     every interval: Interval {
       every sample in before.samples_at(customer, interval) {
         @samples_at(customer, interval).has(sample)
+      }
+    }
+  }
+}
+
+// Each sample that wasn't there `before` is from a station in its customer's terms for its month.
+pub spec fn State.adds_under_contract_to(self, before: State) -> Bool {
+  every customer: Text {
+    every interval: Interval {
+      every sample in @samples_at(customer, interval) {
+        before.samples_at(customer, interval).has(sample)
+          or before.is_contracted(customer, interval, sample.station)
+      }
+    }
+  }
+}
+
+spec fn State.is_contracted(self, customer: Str, interval: Interval, station: StationId) -> Bool {
+  every month: YearMonth {
+    if intervals.of_month(month).first <= interval < intervals.of_month(month).end {
+      any terms: Terms {
+        @has_terms(customer, month, terms) and terms.stations.has(station)
       }
     }
   }
@@ -281,6 +486,7 @@ pub proof fn starts_with_none_discarded(state: State) {
 // All that a bill is made from is as it was `before`, in each month that was closed then.
 pub spec fn State.keeps_closed_months(self, before: State) -> Bool {
   (if before.closed_through is some(month) { @is_closed(month) })
+    and @closed_earlier() == before.closed_earlier()
     and (every id: Text {
       if before.customers.row(id) is not none { @customers.row(id) is not none }
     })
@@ -328,7 +534,16 @@ pub State is saved_state.Stored {
 
   fn rules(before: State, after: State, edit tx: Tx) {
     // A new table won't compile until it's listed here.
-    State { customers, contracts, traffic, discards, emergencies, keys, closed_through } = after
+    State {
+      customers,
+      contracts,
+      traffic,
+      discards,
+      emergencies,
+      keys,
+      closed_through,
+      earlier_closes,
+    } = after
 
     // A change only adds samples, unless it's a discard, which removes one and adds none. So to
     // replace a sample takes two changes, and nothing can drop samples as a side effect.
@@ -369,6 +584,7 @@ pub State is saved_state.Stored {
 
     // To take a discard back is a change of its own, so nothing can forget one as a side effect.
     leaves_accounts = closed_through == before.closed_through
+      and earlier_closes == before.earlier_closes
       and customers.all_changes(before.customers, (_, _, _) => false)
       and contracts.all_changes(before.contracts, (_, _, _) => false)
       and keys.all_changes(before.keys, (_, _, _) => false)
@@ -387,6 +603,10 @@ pub State is saved_state.Stored {
     stays_closed = if before.closed_through is some(month) { after.is_closed(month) } else { true }
     kept_closed = tx.keeps_rule("a closed month is never reopened", stays_closed)
     proved require kept_closed
+
+    same_cover = after.closed_earlier() == before.closed_earlier()
+    kept_cover = tx.keeps_rule("the months in which samples give cover never change", same_cover)
+    proved require kept_cover
 
     terms_are_open =
       contracts.all_changes(before.contracts, ((_, from), _, _) => not before.is_closed(from))

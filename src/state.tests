@@ -151,12 +151,12 @@ test "a discard stays until it's taken back" {
 
 fn close_march(edit state: State) {
   state.emergencies.put("ongoing", emergency("02-20T00:00:00", "12-01T00:00:00"))
-  state.closed_through = month("2027-03")
+  state.close(month("2027-03"))
 }
 
 test "a month never closes while an emergency in it has no end" {
   rule = "a month never closes while an emergency in it has no end"
-  expect broken_rule(root, state => { state.closed_through = month("2027-03") }) == rule
+  expect broken_rule(root, state => state.close(month("2027-03"))) == rule
   for (start, allowed) in [("04-01T00:02:29", false), ("04-01T00:02:30", true)] {
     expect is_allowed(state => {
       state.emergencies.put("new", emergency(start, none))
@@ -169,6 +169,19 @@ test "a closed month is never reopened" {
   expect is_allowed(close_march)
   expect not is_allowed(state => { state.closed_through = month("2027-01") })
   expect not is_allowed(state => { state.closed_through = none })
+}
+
+test "the months in which samples give cover never change" {
+  through = each(none, some(month("2027-01")), some(month("2027-03")))
+  expect broken_rule(root, state => {
+    close_march(edit state)
+    state.earlier_closes = EarlierCloses { through }
+  }) == "the months in which samples give cover never change"
+
+  expect not is_allowed(state => {
+    close_march(edit state)
+    state.earlier_closes = none
+  })
 }
 
 test "a closed month's terms never change" {

@@ -13,6 +13,21 @@ pub data Traffic { interval: Interval, samples: List<Sample> }
 
 pub fn Traffic.total(self) -> Int { @samples.sum(sample => sample.bits_per_second) }
 
+pub fn stations_in(month: [Traffic]) -> Set<StationId> {
+  claim every station: StationId {
+    result.has(station) == any traffic in month {
+      any sample in traffic.samples { sample.station == station }
+    }
+  }
+
+  var found = Set<StationId>()
+  for traffic in month {
+    for sample in traffic.samples { found.add(sample.station) }
+  }
+
+  found
+}
+
 // The time of an emergency. It has no `end` while it's still going on.
 pub data Period { start: Moment, end: Moment? }
 

@@ -31,8 +31,8 @@ class Account:
             if (bits := rate(column, row)) is not None
         }
 
-    def send(self, tokens):
-        call("PUT", f"/customers/{self.name}", {"name": "n" * 500})
+    def set_terms(self, stations):
+        self.stations = stations
         call("PUT", f"/customers/{self.name}/contracts/{MONTH}", {
             "stations": self.stations,
             "committed_mbps": self.committed_mbps,
@@ -40,6 +40,10 @@ class Account:
             "burst_price_per_mbps": float(self.price),
             "volume": self.volume and {"from_mbps": self.volume[0], "price_per_mbps": float(self.volume[1])},
         })
+
+    def send(self, tokens):
+        call("PUT", f"/customers/{self.name}", {"name": "n" * 500})
+        self.set_terms(self.stations)
         for station in self.stations:
             self.sent[station] = {
                 start: {"customer": self.name, "start": stamp(start + rng.randint(-150, 149)),
@@ -73,7 +77,9 @@ class Account:
 
     def is_covered(self, emergency):
         stations, customers = emergency["stations"], emergency["customers"]
-        return not stations + customers or self.name in customers or bool({*stations} & {*self.stations})
+        return not stations + customers or self.name in customers or any(
+            station in self.stations or self.sent.get(station) for station in stations
+        )
 
     def list_charge(self, bits):
         price = self.volume[1] if self.volume and bits >= self.volume[0] * 10**6 else self.price
@@ -132,7 +138,10 @@ def usual_rate(_column, _row):
     return None if rng.random() < 0.2 else rng.randrange(10**9)
 
 
+# Its terms lose every station but the first, once its samples are in. The second never sent any.
+moved = Account("moved", STATIONS[-4:], 10, "1", lambda column, _row: None if column == 1 else rng.randrange(10**6))
 accounts = [
+    moved,
     Account("over", STATIONS[:3], 1000, "5.4321", usual_rate),
     Account("within", STATIONS[:3], 2400, "5.4321", usual_rate),
     # These are billed near 2,200 Mbps, which is past, just short of, and far short of a volume price.
@@ -169,6 +178,7 @@ try:
     for account in accounts:
         account.send(tokens)
         account.correct(tokens)
+    moved.set_terms(moved.stations[:1])
     for each in breaks:
         began, ended = each["times"]
         each["id"] = call("POST", "/emergencies", {
