@@ -2,7 +2,7 @@ import server/scenarios { Reply, kill, start }
 import ./scene {
   add_customer, admin, december, engineer, set_terms, signed_in_as, usual_terms, with_server,
   with_server_on, sign_up_heavy_user, december_bill, month_of, refusal_of, send_peak, terms_at,
-  volume_terms,
+  volume_terms, collector_at, send, sign_up_reef_and_palm,
 }
 
 with scenarios
@@ -47,6 +47,60 @@ test "ending the service cancels later terms too" {
     listed = admin().get("/customers/reef/contracts")
     expect listed.int_at("items.size") == 2
     expect listed.json_at("items.1") == `{"from":"2027-04","terms":null}`
+  })
+}
+
+fn end_from(customer: Str, month_and_query: Str) -> Reply {
+  admin().delete("/customers/{customer}/contracts/{month_and_query}")
+}
+
+test "deleting mistaken terms doesn't end the service unless that's confirmed" {
+  with_server(() => {
+    sign_up_reef_and_palm()
+    send_peak("12-10", 2100)
+    terms = terms_at(["nassau", "ponce"])
+    _ = set_terms("reef", "2026-12", Terms { ..terms, monthly_fee: 5000 })
+    _ = set_terms("reef", "2027-03", Terms { ..terms, monthly_fee: 600 })
+    before = reefs_contracts().body
+    for month in ["2026-12", "2027-02"] {
+      refused = end_from("reef", month)
+      expect refusal_of(refused) == (409, "confirm_needed")
+      expect refused.contains("ends the service") and refused.contains("PUT")
+    }
+
+    expect reefs_contracts().body == before and december_bill() == "9000.00"
+    _ = set_terms("reef", "2026-12", terms)
+    expect december_bill() == "4500.00"
+
+    expect end_from("reef", "2026-12?confirm=yes").status() == 400
+    expect end_from("reef", "2026-12?confirm=true").status() == 204
+    expect refusal_of(december()) == (404, "no_contract")
+    expect reefs_contracts().int_at("items.size") == 2
+    expect reefs_contracts().json_at("items.1") == `{"from":"2026-12","terms":null}`
+    expect end_from("reef", "2026-12").status() == 204
+  })
+}
+
+test "a saved sample in any month that would lose its service has to be confirmed" {
+  with_server(() => {
+    sign_up_reef_and_palm()
+    expect send(collector_at("kingston"), "palm", [("01-02T20:00:07", 50)]).int_at("stored") == 1
+    for month in ["2027-06", "2027-02"] { expect end_from("palm", month).status() == 204 }
+    for query in ["", "?confirm=false"] {
+      expect refusal_of(end_from("palm", "2026-12{query}")) == (409, "confirm_needed")
+    }
+
+    expect admin().post("/months/2026-12/close", "").status() == 200
+    for query in ["", "?confirm=true"] {
+      expect refusal_of(end_from("palm", "2026-12{query}")) == (409, "month_closed")
+      expect end_from("nobody", "2026-12{query}").status() == 404
+    }
+
+    for value in ["yes", "", "1", "0", "on", "TRUE", "true%20", "true&confirm=false"] {
+      for customer in ["palm", "nobody"] {
+        expect end_from(customer, "2026-12?confirm={value}").status() == 400
+      }
+    }
   })
 }
 
