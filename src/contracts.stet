@@ -9,7 +9,7 @@ import ./access { Admin, User, Viewer }
 import ./closing
 import ./paging { Wanted }
 import ./pricing { Terms }
-import ./state { database, Contract }
+import ./state { database, Contract, State }
 
 pub fn add_routes(edit router: http.Router<User>) {
   router.read("GET /customers/:customer/contracts", list)
@@ -45,16 +45,50 @@ fn save_terms(
   })
 }
 
-// Ends the service from this month on. Terms that were set for later months go too, or the customer
-// would be billed again when those came.
-fn end_service(admin: Admin, request: Request, customer: Str, month: YearMonth) -> Response {
+data Confirmation { confirm: Bool = false }
+Confirmation is http.Query { null_is_none = false }
+
+fn end_service(
+  admin: Admin,
+  request: Request,
+  customer: Str,
+  month: YearMonth,
+  given: Confirmation,
+) -> Response {
   database.write(request, admin.by, (state, _) => {
-    if not state.customers.has(customer) { fail error.not_found() }
-    if state.is_closed(month) { fail closing.refusal() }
-    remove_after(edit state.contracts, customer, month)
-    state.contracts.put((customer, month), Contract { terms: none })
+    end_service_from(edit state, customer, month, given.confirm)
     http.empty(204)
   })
+}
+
+spec fn has_sample_in(state: State, customer: Str, month: YearMonth) -> Bool {
+  any station: Text { state.has_sample_from(customer, month, station) }
+}
+
+// Terms that were set for later months go too, or the customer would be billed again when those
+// came.
+fn end_service_from(edit state: State, customer: Str, month: YearMonth, is_confirmed: Bool) {
+  // Unless it's confirmed, no terms are dropped, and a month that has a sample is billed as before.
+  claim every key: (Text, YearMonth) {
+    if not is_confirmed and (old state).contracts.row(key) is some(was) and was.terms is not none {
+      state.contracts.row(key) == was
+    }
+  }
+
+  claim every billed: YearMonth {
+    every terms: Terms {
+      if not is_confirmed
+          and has_sample_in(old state, customer, billed)
+          and (old state).has_terms(customer, billed, terms) {
+        state.has_terms(customer, billed, terms)
+      }
+    }
+  }
+
+  if not state.customers.has(customer) { fail error.not_found() }
+  if state.is_closed(month) { fail closing.refusal() }
+  remove_after(edit state.contracts, customer, month)
+  state.contracts.put((customer, month), Contract { terms: none })
 }
 
 fn remove_after(
