@@ -31,6 +31,7 @@
 14. A volume price never makes my bill higher than the same terms would without it.
 15. Correcting my terms never takes away an emergency's cover for a month in which I have a sample from a
     station that it hit.
+16. Ending a service never drops terms, or leaves billable samples unbilled, unless an admin confirms it.
 
 ## Other rules
 - Each contract says what share of intervals is forgiven, and the default is 5%. It's a share of the
@@ -93,6 +94,10 @@
   new terms. Terms can be corrected until their month is closed, and apply to all of it.
 - Terms hold until the customer's next dated terms. Ending the service also cancels later terms.
   Ending it again at a later month doesn't put off the end: set terms for the months between.
+- Ending the service has to be confirmed if the customer has terms dated that month or later, or a saved sample
+  in a month that would lose its service. A later end of service isn't terms, and a discarded sample isn't saved.
+  A `confirm` that isn't just `true` or `false` gets 400, even an empty one. Then come 404, `month_closed` and
+  `confirm_needed`.
 - A customer is never removed. Their samples outlast the end of their service, and count again if
   those months are given terms.
 - From a billed rate of `from_mbps` on, compared in bits per second, all of it above the commitment is charged

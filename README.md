@@ -105,7 +105,8 @@ An admin may also do what an engineer may, and an engineer may see every custome
 | `DELETE /customers/:customer/discards/:station/:start?bits_per_second=N` | an engineer | Takes that discard back, so that the collector can send the sample again. It stores no sample. 404 if there's no such discard |
 | `GET /customers` | an engineer | Lists the customers |
 | `PUT /customers/:customer` | an admin | Adds or renames a customer |
-| `PUT`, `DELETE /customers/:customer/contracts/:month` | an admin | Sets the terms, or ends the service, from that month on |
+| `PUT /customers/:customer/contracts/:month` | an admin | Sets or corrects the terms from that month on |
+| `DELETE /customers/:customer/contracts/:month` | an admin | Ends the service from that month on, and doesn't go back to earlier terms. If that would drop terms, or take the service from a month that has a sample, it gets 409 `confirm_needed` and changes nothing, unless it has `?confirm=true` |
 | `POST /months/:month/close` | an admin | Makes every bill up to that month final. This can't be undone. If an emergency in what it would close has no end, it gets 409 `emergency_not_ended`, with that emergency's id, and closes nothing. An estimated end is enough |
 | `GET`, `POST /keys`; `DELETE /keys/:id` | an admin | Keys of `kind` `engineer`, `collector` or `customer`. A token is shown once |
 | `GET /healthz` | anyone | Readiness |

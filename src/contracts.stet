@@ -7,6 +7,7 @@ import server/store
 import server/verbs { Verbs }
 import ./access { Admin, User, Viewer }
 import ./closing
+import ./intervals { Interval }
 import ./paging { Wanted }
 import ./pricing { Terms }
 import ./state { database, Contract, State }
@@ -45,8 +46,9 @@ fn save_terms(
   })
 }
 
-data Confirmation { confirm: Bool = false }
-Confirmation is http.Query { null_is_none = false }
+// A query's Bool would take other words too, such as "yes".
+type TrueOrFalse = Text where it == "true" or it == "false", "must be true or false"
+data Confirmation is http.Query { confirm: TrueOrFalse = "false" }
 
 fn end_service(
   admin: Admin,
@@ -56,7 +58,7 @@ fn end_service(
   given: Confirmation,
 ) -> Response {
   database.write(request, admin.by, (state, _) => {
-    end_service_from(edit state, customer, month, given.confirm)
+    end_service_from(edit state, customer, month, given.confirm == "true")
     http.empty(204)
   })
 }
@@ -65,9 +67,88 @@ spec fn has_sample_in(state: State, customer: Str, month: YearMonth) -> Bool {
   any station: Text { state.has_sample_from(customer, month, station) }
 }
 
+spec fn has_terms_from(state: State, customer: Str, month: YearMonth) -> Bool {
+  any from: YearMonth {
+    from >= month
+      and state.contracts.row((customer, from)) is some(contract)
+      and contract.terms is not none
+  }
+}
+
+// This month or a later one has both service and a saved sample.
+spec fn bills_samples_from(state: State, customer: Str, month: YearMonth) -> Bool {
+  any billed: YearMonth {
+    billed >= month
+      and has_sample_in(state, customer, billed)
+      and any terms: Terms { state.has_terms(customer, billed, terms) }
+  }
+}
+
+// Returns whether ending the service from this month would drop terms, or leave a sample unbilled.
+fn needs_confirming(state: State, customer: Str, month: YearMonth) -> Bool {
+  claim result
+    == (has_terms_from(state, customer, month) or bills_samples_from(state, customer, month))
+
+  contracts = state.contracts.all().under(customer).to_list()
+  if contracts.any((((_, from), contract)) => from >= month and contract.terms is not none) {
+    return true
+  }
+
+  // With no terms to come, a service that has ended never starts again. So the first sample
+  // decides.
+  interval = state.first_sampled(customer, intervals.from_month(month)) else return false
+  sampled = interval.month()
+  proof first_sample_is_in(state, customer, month, interval, sampled)
+  proof service_stays_ended(state, customer, month, sampled)
+  state.terms_in(customer, sampled) is not none
+}
+
+proof fn first_sample_is_in(
+  state: State,
+  customer: Str,
+  month: YearMonth,
+  found: Interval,
+  sampled: YearMonth,
+) {
+  require intervals.of_month(sampled).first <= found < intervals.of_month(sampled).end
+  require intervals.of_month(month).first <= found, state.samples_at(customer, found).size > 0
+  require every interval: Interval {
+    if intervals.of_month(month).first <= interval < found {
+      state.samples_at(customer, interval).size == 0
+    }
+  }
+
+  claim month <= sampled and has_sample_in(state, customer, sampled)
+  claim every other: YearMonth {
+    if month <= other < sampled { not has_sample_in(state, customer, other) }
+  }
+
+  prove state.has_sample_from(customer, sampled, state.samples_at(customer, found)[0].station)
+}
+
+proof fn service_stays_ended(state: State, customer: Str, month: YearMonth, ended: YearMonth) {
+  require not has_terms_from(state, customer, month), month <= ended
+
+  claim every later: YearMonth {
+    every terms: Terms {
+      if ended <= later and state.has_terms(customer, ended, none) {
+        not state.has_terms(customer, later, terms)
+      }
+    }
+  }
+}
+
 // Terms that were set for later months go too, or the customer would be billed again when those
 // came.
 fn end_service_from(edit state: State, customer: Str, month: YearMonth, is_confirmed: Bool) {
+  claim succeeds
+    == ((old state).customers.row(customer) is not none
+      and not (old state).is_closed(month)
+      and (is_confirmed
+        or not (has_terms_from(old state, customer, month)
+          or bills_samples_from(old state, customer, month))))
+  claim if fails { identical(state, old state) }
+
   // Unless it's confirmed, no terms are dropped, and a month that has a sample is billed as before.
   claim every key: (Text, YearMonth) {
     if not is_confirmed and (old state).contracts.row(key) is some(was) and was.terms is not none {
@@ -87,6 +168,13 @@ fn end_service_from(edit state: State, customer: Str, month: YearMonth, is_confi
 
   if not state.customers.has(customer) { fail error.not_found() }
   if state.is_closed(month) { fail closing.refusal() }
+  if not is_confirmed and needs_confirming(state, customer, month) {
+    fail error.conflict(
+      "This call ends the service, which would drop terms or leave samples unbilled. A PUT corrects terms. To end the service anyway, add ?confirm=true.",
+      code: "confirm_needed",
+    )
+  }
+
   remove_after(edit state.contracts, customer, month)
   state.contracts.put((customer, month), Contract { terms: none })
 }

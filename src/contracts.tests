@@ -1,3 +1,4 @@
+import tasks
 import server/scenarios { Reply, kill, start }
 import ./scene {
   add_customer, admin, december, engineer, set_terms, signed_in_as, usual_terms, with_server,
@@ -43,7 +44,7 @@ test "ending the service cancels later terms too" {
   with_server(() => {
     add_customer("reef")
     for month in ["2027-02", "2027-06"] { _ = set_terms("reef", month, usual_terms()) }
-    expect admin().delete("/customers/reef/contracts/2027-04").status() == 204
+    expect admin().delete("/customers/reef/contracts/2027-04?confirm=true").status() == 204
     listed = admin().get("/customers/reef/contracts")
     expect listed.int_at("items.size") == 2
     expect listed.json_at("items.1") == `{"from":"2027-04","terms":null}`
@@ -101,6 +102,40 @@ test "a saved sample in any month that would lose its service has to be confirme
         expect end_from(customer, "2026-12?confirm={value}").status() == 400
       }
     }
+  })
+}
+
+test "only a sample that's saved, in a month that has service, needs confirming" {
+  with_server(() => {
+    sign_up_reef_and_palm()
+    (nassau, kingston) = (collector_at("nassau"), collector_at("kingston"))
+    _ = send(kingston, "palm", [("01-31T23:57:29", 50)])
+    _ = send(nassau, "reef", [("01-10T20:00:07", 50), ("01-31T23:57:30", 50)])
+    expect end_from("palm", "2027-02").status() == 204
+    expect end_from("reef", "2027-02").status() == 409
+
+    // Reef's first sample is discarded, and its second is then left in a month with no service.
+    sample = "nassau/2027-01-10T20:00:07Z?bits_per_second=50000000"
+    expect admin().delete("/customers/reef/samples/{sample}").status() == 204
+    expect end_from("reef", "2026-12").status() == 409
+    expect end_from("reef", "2027-02?confirm=true").status() == 204
+    expect end_from("reef", "2026-12").status() == 204
+  })
+}
+
+test "a sample that races with an unconfirmed end of service is either billed or refused" {
+  with_server(() => {
+    sign_up_reef_and_palm()
+    nassau = collector_at("nassau")
+    replies = simulate(only: [], () => tasks.map_index(2, at => {
+      if at == 0 {
+        send(nassau, "reef", [("01-10T20:00:07", 50)])
+      } else {
+        end_from("reef", "2026-12")
+      }
+    }))
+
+    expect (replies[0].int_at("stored"), replies[1].status()) is (1, 409) | (0, 204)
   })
 }
 

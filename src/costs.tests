@@ -68,7 +68,7 @@ test "a customer with no service in the month has no item, even if they're named
     sign_up_islands()
     for customer in ["late", "never"] { add_customer(customer) }
     _ = set_terms("late", "2027-01", terms_at(["ponce"]))
-    _ = admin().delete("/customers/cay/contracts/2026-12")
+    _ = admin().delete("/customers/cay/contracts/2026-12?confirm=true")
     named = declare(Break { end: none, customers: ["cay", "late", "never", "palm"] }).text_at("id")
     expect costs_of(named) == [palm]
     expect costs_of(named, "9999-12") == ["late 0 500.00 500.00 0.00", "palm 0 500.00 500.00 0.00"]

@@ -58,9 +58,20 @@ pub fn of_month(month: YearMonth) -> Span {
   Span { first: of_day(month.first_day()).first, end: of_day(month.last_day()).end }
 }
 
+// That month and all after it, to the end of the calendar.
+pub fn from_month(month: YearMonth) -> Span {
+  Span { first: of_month(month).first, end: of_month(YearMonth { year: 9999, month: 12 }).end }
+}
+
 pub fn Interval.month(self) -> YearMonth {
   claim every month: YearMonth {
     if of_month(month).first <= self < of_month(month).end { result == month }
+  }
+
+  claim every month: YearMonth {
+    if from_month(month).first <= self < from_month(month).end {
+      of_month(result).first <= self < of_month(result).end
+    }
   }
 
   time.date(@start()).year_month()

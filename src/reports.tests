@@ -119,7 +119,7 @@ test "accepted samples still count once their station is taken off the contract"
       == `{"stored":0,"duplicates":1,"rejected":[{"index":1,"reason":"not_contracted"}]}`
 
     // They outlast the end of the service too, in case that was a mistake.
-    expect admin().delete("/customers/reef/contracts/2027-02").status() == 204
+    expect admin().delete("/customers/reef/contracts/2027-02?confirm=true").status() == 204
     expect reef("2027-02").text_at("error") == "no_contract"
     _ = set_terms("reef", "2027-02", nassau_only)
     expect reef("2027-02").body == after.body

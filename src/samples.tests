@@ -222,7 +222,7 @@ test "a discard is of one customer's sample at one station, and outlasts their c
     expect send_all(nassau, [palms]).body == one_stored
     expect send_all(collector_at("kingston"), [wrong]).body == one_stored
 
-    expect admin().delete("/customers/reef/contracts/2026-11").status() == 204
+    expect admin().delete("/customers/reef/contracts/2026-11?confirm=true").status() == 204
     expect send_all(nassau, [wrong]).text_at("rejected.0.reason") == "discarded"
   })
 }

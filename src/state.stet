@@ -248,6 +248,32 @@ pub fn State.traffic_in(self, customer: Str, span: Span) -> List<Traffic> {
   found
 }
 
+// Returns the first of the span's intervals in which the customer has a saved sample.
+pub fn State.first_sampled(self, customer: Str, span: Span) -> Interval? {
+  claim if result is some(found) {
+    span.first <= found < span.end and @samples_at(customer, found).size > 0
+  }
+
+  claim every interval: Interval {
+    if span.first <= interval < span.end and @samples_at(customer, interval).size > 0 {
+      result is some(found) and found <= interval
+    }
+  }
+
+  for row in @traffic.all().from((customer, span.first)).before((customer, span.end)) {
+    invariant every interval: Interval {
+      if span.first <= interval < span.end and @samples_at(customer, interval).size > 0 {
+        _rest.rows_left().get((customer, interval)) is not none
+      }
+    }
+
+    // A discard can leave a row with no samples.
+    if not row.value().samples.is_empty() { return row.key().1 }
+  }
+
+  none
+}
+
 // Returns the stations from which the customer has a saved sample in the month.
 fn State.sampled_stations(
   self,
