@@ -1,7 +1,8 @@
 import server/scenarios { Reply, kill, start }
 import ./scene {
   add_customer, admin, cable_break, collector_at, costs_of, december_bills, engineer, refusal_of,
-  set_terms, sign_up, sign_up_islands, signed_in_as, terms_at, with_server, Break,
+  set_terms, sign_up, sign_up_islands, signed_in_as, terms_at, with_server, Break, month_of,
+  send_all, sign_up_reef_and_palm, Sent,
 }
 
 with scenarios
@@ -125,5 +126,38 @@ test "each list holds up to 200 ids" {
     expect scene.declare(Break { stations: ids }).status() == 400
     expect scene.declare(Break { customers: ids }).status() == 400
     expect scene.declare(Break { stations: ids[1..], customers: ids[1..] }).status() == 201
+  })
+}
+
+fn palms_bill() -> Text {
+  month_of("palm", "2026-12").json_at("lowest_possible_bill.total")
+}
+
+test "taking the last station off an emergency doesn't excuse everyone" {
+  with_server(() => {
+    sign_up_reef_and_palm()
+    _ = send_all(collector_at("kingston"), [
+      Sent { customer: "palm", start: "2026-12-21T20:00:07Z", bits_per_second: 2_100_000_000 },
+    ])
+    first = scene.declare(Break { stations: ["nassau"] }).text_at("id")
+    before = admin().get("/emergencies").body
+    no_lists = Break { stations: [], customers: [] }
+    for change in [Break { stations: [] }, no_lists] {
+      refused = scene.amend(first, Break { ..change, reason: "storm" })
+      expect refusal_of(refused) == (409, "would_cover_everyone")
+      expect refused.contains("Withdraw") and refused.contains("declare a new one")
+      expect palms_bill() == "4500.00" and admin().get("/emergencies").body == before
+    }
+
+    expect scene.amend(first, Break { ..no_lists, end: "2026-12-01T00:00:00Z" }).status() == 400
+    expect scene.amend(first, Break { stations: [], customers: ["reef"] }).status() == 200
+    expect refusal_of(scene.amend(first, Break { customers: [] })) == (409, "would_cover_everyone")
+
+    second = scene.declare(Break {})
+    expect second.status() == 201 and scene.amend(second.text_at("id"), no_lists).status() == 200
+    expect palms_bill() == "500.00"
+
+    expect admin().post("/months/2026-12/close", "").status() == 200
+    expect refusal_of(scene.amend(first, Break { customers: [] })) == (409, "month_closed")
   })
 }
