@@ -6,12 +6,18 @@ import ./pricing { Terms }
 // saved in order, so that lists with the same ids are equal.
 pub data Scope { stations: List<StationId> = [], customers: List<CustomerId> = [] }
 
+pub fn Scope.is_everyone(self) -> Bool {
+  claim result == (@stations.size + @customers.size == 0)
+
+  @stations.is_empty() and @customers.is_empty()
+}
+
 // Returns whether the customer is covered in a month for which they have these terms, whatever
 // their samples. Those can give cover too, so ask `State.covering` for the whole answer.
 pub fn Scope.covers(self, customer: Str, terms: Terms) -> Bool {
   claim result == is_hit(self, customer, terms)
 
-  if @stations.is_empty() and @customers.is_empty() { return true }
+  if @is_everyone() { return true }
   @customers.any(named => named == customer)
     or terms.stations.any(station => @stations.has(station))
 }

@@ -651,6 +651,14 @@ pub State is saved_state.Stored {
     kept_excuses = tx.keeps_rule("what's excused in a closed month never changes", excuses_are_open)
     proved require kept_excuses
 
+    none_widen = emergencies.all_changes(before.emergencies, (_, was, now) => match (was, now) {
+      (some(first), some(edited)) => first.scope.is_everyone() or not edited.scope.is_everyone()
+      else => true
+    })
+
+    kept_scopes = tx.keeps_rule("an edit never widens an emergency to everyone", none_widen)
+    proved require kept_scopes
+
     // One with no end would excuse the rest of the month, for good.
     have_ends = closed_through == before.closed_through
       or emergencies.all().values().all(emergency => {

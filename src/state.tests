@@ -24,6 +24,7 @@ const root = "admin:root"
 fn broken_rule(user: Str, change: fn(edit State)) -> Text? {
   var before = State { closed_through: month("2027-02") }
   before.emergencies.put("ongoing", emergency("02-20T00:00:00", none))
+  before.emergencies.put("local", local(Scope { stations: ["nassau"] }))
   before.customers.put("reef", Customer { name: "Reef" })
   terms = Terms { ..usual_terms(), stations: ["castries", "kingston", "nassau"] }
   before.contracts.put(("reef", month("2027-01")), Contract { terms })
@@ -54,6 +55,11 @@ fn emergency(start: Str, end: Str?) -> Emergency {
     period: Period { start: at(start), end: end.map(text => at(text)) },
     reason: "anchor",
   }
+}
+
+// An emergency in March, which is still open.
+fn local(take scope: Scope) -> Emergency {
+  Emergency { ..emergency("03-01T03:00:00", "03-01T04:00:00"), scope: Frozen.of(scope) }
 }
 
 fn sample(station: names.StationId, start: Str) -> Sample {
@@ -219,6 +225,14 @@ test "whom an emergency is for never changes in a closed month" {
   expect is_allowed(state => {
     state.emergencies.put("new", Emergency { ..emergency("03-01T00:02:30", none), scope })
   })
+}
+
+test "an edit never widens an emergency to everyone" {
+  expect broken_rule(root, state => state.emergencies.put("local", local(Scope {})))
+    == "an edit never widens an emergency to everyone"
+  expect is_allowed(state => state.emergencies.put("local", local(Scope { customers: ["reef"] })))
+  expect is_allowed(state => state.emergencies.put("new", local(Scope {})))
+  expect is_allowed(state => state.emergencies.remove("local"))
 }
 
 test "a customer is never removed" {
