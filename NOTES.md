@@ -32,6 +32,7 @@
 15. Correcting my terms never takes away an emergency's cover for a month in which I have a sample from a
     station that it hit.
 16. Ending a service never drops terms, or leaves billable samples unbilled, unless an admin confirms it.
+17. Editing an emergency never widens it from some customers to everyone.
 
 ## Other rules
 - Each contract says what share of intervals is forgiven, and the default is 5%. It's a share of the
@@ -73,6 +74,8 @@
   they have to be covered, so a sample from 23:58 on a month's last day goes by the next month's terms.
 - A list that's left out or null is empty on a POST, and stays as it was on a PUT. Its order means nothing,
   and it's shown sorted. One with a malformed or repeated id, or more than 200, gets a plain 400.
+- A PUT that would leave both lists empty, when they weren't, gets 409 `would_cover_everyone`, after any 400 or
+  `month_closed`. One that happens to list every customer or station is accepted.
 - A station that's in nobody's saved terms, for any month, gets 400 `unknown_station`. After that, a customer
   who doesn't exist gets 400 `unknown_customer`. Ids that are already in that list of the emergency aren't
   checked again. Any 400 comes before a 409.

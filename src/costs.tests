@@ -26,10 +26,11 @@ test "an emergency's cost has an item for each customer that it covers" {
     expect costs_of(id) == [palm, reef]
     expect december_bills() == ["900.00", "600.00", "600.00"]
 
-    _ = amend(id, Break { stations: [], customers: [] })
-    expect costs_of(id) == [cay, palm, reef]
-    _ = amend(id, Break { stations: ["ponce"] })
-    expect costs_of(id) == [reef]
+    _ = admin().delete("/emergencies/{id}")
+    for_all = declare(Break {}).text_at("id")
+    expect costs_of(for_all) == [cay, palm, reef]
+    _ = amend(for_all, Break { stations: ["ponce"] })
+    expect costs_of(for_all) == [reef]
   })
 }
 

@@ -34,12 +34,12 @@ test "an emergency covers the customers that it names, and everyone if it names 
     with scenarios {
   with_server(() => {
     sign_up_islands()
-    id = declare(Break { stations: ["ponce"] }).text_at("id")
+    id = declare(Break {}).text_at("id")
     for (change, bills) in [
-      (Break { customers: ["reef", "palm"] }, "900.00 600.00 600.00"),
-      (Break { stations: [], customers: ["cay"] }, "600.00 1100.00 2100.00"),
       (Break { stations: [], customers: [] }, "600.00 600.00 600.00"),
       (Break { stations: ["ponce"] }, "900.00 1100.00 600.00"),
+      (Break { customers: ["reef", "palm"] }, "900.00 600.00 600.00"),
+      (Break { stations: [], customers: ["cay"] }, "600.00 1100.00 2100.00"),
     ] {
       expect amend(id, change).status() == 200
       expect december_bills().join(" ") == bills

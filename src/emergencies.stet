@@ -133,6 +133,13 @@ fn amend(caller: Engineer, request: Request, id: Str, declaration: Declaration) 
     was = error.found(state.emergencies.get(id))
     emergency = declaration.checked(state, was.scope, tx.now)
     check_change(state, was, emergency)
+    if emergency.scope.is_everyone() and not was.scope.is_everyone() {
+      fail error.conflict(
+        "With both lists empty, this would cover everyone. Withdraw the emergency, or declare a new one for everyone.",
+        code: "would_cover_everyone",
+      )
+    }
+
     state.emergencies.put(id, emergency)
     http.json_of(200, listed(id, emergency))
   })
