@@ -1,8 +1,8 @@
 import server/scenarios { Reply, kill, start }
 import ./scene {
-  add_customer, admin, cable_break, collector_at, costs_of, december_bills, engineer, refusal_of,
-  set_terms, sign_up, sign_up_islands, signed_in_as, terms_at, with_server, Break, month_of,
-  send_all, sign_up_reef_and_palm, Sent,
+  december_bill, send_peak, add_customer, admin, cable_break, collector_at, costs_of,
+  december_bills, engineer, refusal_of, set_terms, sign_up, sign_up_islands, signed_in_as, terms_at,
+  with_server, Break, month_of, send_all, sign_up_reef_and_palm, Sent,
 }
 
 with scenarios
@@ -159,5 +159,30 @@ test "taking the last station off an emergency doesn't excuse everyone" {
 
     expect admin().post("/months/2026-12/close", "").status() == 200
     expect refusal_of(scene.amend(first, Break { customers: [] })) == (409, "month_closed")
+  })
+}
+
+test "mending an emergency's reason doesn't reopen it" {
+  with_server(() => {
+    sign_up_reef_and_palm()
+    send_peak("12-28", 2100)
+    id = scene.declare(Break {}).text_at("id")
+    path = "/emergencies/{id}"
+    mended = admin().put(path, `{"start":"2026-12-20T18:00:00Z","reason":"storm"}`)
+    expect mended.text_at("reason") == "storm"
+    expect mended.json_at("end") == `"2026-12-22T00:00:00.000Z"` and december_bill() == "4500.00"
+    expect admin().put(path, `{"start":"2026-12-22T00:00:00Z","reason":"storm"}`).status() == 400
+
+    reopened = admin().put(path, `{"start":"2026-12-20T18:00:00Z","end":null,"reason":"storm"}`)
+    expect reopened.json_at("end") == "null" and december_bill() == "500.00"
+    expect refusal_of(admin().post("/months/2026-12/close", "")) == (409, "emergency_not_ended")
+    expect admin().put(path, `{"start":"2026-12-22T00:00:00Z","reason":"storm"}`).json_at("end")
+      == "null"
+
+    expect scene.amend(id, Break {}).status() == 200
+    expect admin().post("/months/2026-12/close", "").status() == 200
+    expect admin().put(path, `{"start":"2026-12-20T18:00:00Z","reason":"flood"}`).status() == 200
+    expect refusal_of(scene.amend(id, Break { end: none })) == (409, "month_closed")
+    expect december_bill() == "4500.00"
   })
 }
