@@ -50,31 +50,39 @@ type HitCustomers = List<CustomerId>
 
 data Declaration is Json {
   start: SentTime,
-  end: SentTime? = none,
+  end: SentTime?? = none,  // none if it's left out, and some(none) if it's null
   reason: Label,
   stations: HitStations? = none,
   customers: HitCustomers? = none,
 }
 
 // An end may be an estimate, but a start in the future can only be a mistake. A list that's left
-// out stays as it `was`, so that ending an emergency doesn't widen it.
-fn Declaration.checked(self, state: State, was: Scope, now: Moment) -> Emergency {
+// out stays as it was in the `saved` emergency, so that ending one doesn't widen it.
+fn Declaration.checked(self, state: State, saved: Emergency?, now: Moment) -> Emergency {
+  // An edit changes nothing that it leaves out, and only a null takes an end off.
+  claim if succeeds and saved is some(was) {
+    (if @end is none { result.period.end == was.period.end })
+      and (if @stations is none { result.scope.stations == was.scope.stations })
+      and (if @customers is none { result.scope.customers == was.scope.customers })
+      and if was.period.end is not none and result.period.end is none { @end is some(none) }
+  }
+
+  claim if succeeds and result.period.end is some(end) { result.period.start < end }
+
   error.check(not intervals.is_future(@start, now), "An emergency can't start in the future.")
-  if @end is some(end) {
+  period = Period { start: @start, end: if @end is some(sent) { sent } else { none } }
+  if period.end is some(end) {
     error.check(@start < end, "An emergency has to end after it starts.")
   }
 
+  was = saved?.scope else Frozen.of(Scope {})
   scope = Scope {
     stations: if @stations is some(sent) { sent.sorted() } else { was.stations },
     customers: if @customers is some(sent) { sent.sorted() } else { was.customers },
   }
 
   check_new_ids(state, was, scope)
-  Emergency {
-    period: Period { start: @start, end: @end },
-    reason: @reason,
-    scope: Frozen.of(scope),
-  }
+  Emergency { period, reason: @reason, scope: Frozen.of(scope) }
 }
 
 // A typing slip would leave someone unexcused. An id is a slug, so it's safe to show and to log.
@@ -121,7 +129,7 @@ fn list(_: Engineer, request: Request, wanted: Wanted) -> Response {
 
 fn declare(caller: Engineer, request: Request, declaration: Declaration) -> Response {
   database.write(request, caller.by, (state, tx) => {
-    (id, emergency) = (tx.new_id(), declaration.checked(state, Scope {}, tx.now))
+    (id, emergency) = (tx.new_id(), declaration.checked(state, none, tx.now))
     check_change(state, none, emergency)
     state.emergencies.insert(id, emergency)
     http.json_of(201, listed(id, emergency))
@@ -131,7 +139,7 @@ fn declare(caller: Engineer, request: Request, declaration: Declaration) -> Resp
 fn amend(caller: Engineer, request: Request, id: Str, declaration: Declaration) -> Response {
   database.write(request, caller.by, (state, tx) => {
     was = error.found(state.emergencies.get(id))
-    emergency = declaration.checked(state, was.scope, tx.now)
+    emergency = declaration.checked(state, was, tx.now)
     check_change(state, was, emergency)
     if emergency.scope.is_everyone() and not was.scope.is_everyone() {
       fail error.conflict(
