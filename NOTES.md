@@ -32,7 +32,8 @@
 15. Correcting my terms never takes away an emergency's cover for a month in which I have a sample from a
     station that it hit.
 16. Ending a service never drops terms, or leaves billable samples unbilled, unless an admin confirms it.
-17. Editing an emergency never widens it from some customers to everyone.
+17. Editing an emergency never widens it from some customers to everyone, and never takes off its end unless
+    that's asked for.
 
 ## Other rules
 - Each contract says what share of intervals is forgiven, and the default is 5%. It's a share of the
@@ -72,6 +73,8 @@
   costs stay as they were.
 - A covered customer's whole interval is excused, at all their stations. It's the interval's month in which
   they have to be covered, so a sample from 23:58 on a month's last day goes by the next month's terms.
+- An `end` that's left out or null means no end on a POST. On a PUT, only null takes it off. One that's left out
+  stays as it was, and the start has to be before it.
 - A list that's left out or null is empty on a POST, and stays as it was on a PUT. Its order means nothing,
   and it's shown sorted. One with a malformed or repeated id, or more than 200, gets a plain 400.
 - A PUT that would leave both lists empty, when they weren't, gets 409 `would_cover_everyone`, after any 400 or

@@ -99,7 +99,7 @@ An admin may also do what an engineer may, and an engineer may see every custome
 | `GET /customers/:customer/days/:day` | the customer | A day's 288 intervals, with their samples |
 | `GET /customers/:customer`, `GET /customers/:customer/contracts` | the customer | Their name and terms |
 | `POST /samples` | a collector | Up to 5,000 samples in 1 MiB, for its own station |
-| `GET`, `POST /emergencies`; `PUT`, `DELETE /emergencies/:id` | an engineer | Leave `end` out while one is going on. `stations` and `customers` list who was hit, with up to 200 ids each. If both are empty, everyone is covered. A PUT keeps a list that it leaves out, and gets 409 `would_cover_everyone` if it would take off the last id |
+| `GET`, `POST /emergencies`; `PUT`, `DELETE /emergencies/:id` | an engineer | Declare it with no `end` while it's going on. `stations` and `customers` list who was hit, with up to 200 ids each. If both are empty, everyone is covered. A PUT keeps an end or a list that it leaves out, and `"end": null` takes the end off. It gets 409 `would_cover_everyone` if it would take off the last id |
 | `GET /emergencies/:id/months/:month` | an engineer | What it cost in a month as in `2026-12`. Each covered customer has an item, such as `{"customer": "reef", "bursts_excused": 1, "bill": 600.00, "bill_without": 2100.00, "cost": 1500.00}` |
 | `DELETE /customers/:customer/samples/:station/:start?bits_per_second=N` | an engineer | Discards the sample with just that start, at any offset, and that rate. It's rejected if it's sent again. 404 if there's no such sample |
 | `DELETE /customers/:customer/discards/:station/:start?bits_per_second=N` | an engineer | Takes that discard back, so that the collector can send the sample again. It stores no sample. 404 if there's no such discard |

@@ -33,7 +33,7 @@ test "nothing changes a closed month's bill" {
     _ = send(nassau, "reef", [("02-10T00:00:00", 150), ("02-25T00:00:00", 900)])
     id = staff.post("/emergencies", cable_break("02-20T00:00:00", "03-08T00:00:00")).text_at("id")
     _ = close_month("2027-02")
-    expect staff.put("/emergencies/{id}", cable_break("02-20T00:00:00", none)).status() == 200
+    expect amend(id, Break { start: "2027-02-20T00:00:00Z", end: none }).json_at("end") == "null"
     final = february()
     expect final.text_at("status") == "closed"
       and final.json_at("lowest_possible_bill.total") == "600.00"
@@ -118,7 +118,7 @@ test "an estimated end is enough, and only an emergency in what's newly closed n
     expect close_month("2027-02").text_at("message")
       == "Emergency {later} has no end. Give it one first, even an estimate."
 
-    expect staff.put("/emergencies/{id}", cable_break(in_margin, none)).status() == 200
+    expect amend(id, Break { start: "2027-{in_margin}Z", end: none }).json_at("end") == "null"
     expect close_month("2026-12").status() == 200
   })
 }

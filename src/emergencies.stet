@@ -56,8 +56,8 @@ data Declaration is Json {
   customers: HitCustomers? = none,
 }
 
-// An end may be an estimate, but a start in the future can only be a mistake. A list that's left
-// out stays as it was in the `saved` emergency, so that ending one doesn't widen it.
+// An end may be an estimate, but a start in the future can only be a mistake. An end or a list
+// that's left out stays as it was in the `saved` emergency.
 fn Declaration.checked(self, state: State, saved: Emergency?, now: Moment) -> Emergency {
   // An edit changes nothing that it leaves out, and only a null takes an end off.
   claim if succeeds and saved is some(was) {
@@ -70,7 +70,7 @@ fn Declaration.checked(self, state: State, saved: Emergency?, now: Moment) -> Em
   claim if succeeds and result.period.end is some(end) { result.period.start < end }
 
   error.check(not intervals.is_future(@start, now), "An emergency can't start in the future.")
-  period = Period { start: @start, end: if @end is some(sent) { sent } else { none } }
+  period = Period { start: @start, end: if @end is some(sent) { sent } else { saved?.period.end } }
   if period.end is some(end) {
     error.check(@start < end, "An emergency has to end after it starts.")
   }
