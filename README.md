@@ -22,6 +22,7 @@ NOTES.md has the finer rules.
 to 127.0.0.1 and 8080, `DATA` is the data folder (`data`), and `HOSTS` lists the names that it answers
 to. It speaks plain HTTP, so put TLS in front of it. Once a discard has been remembered, an emergency
 has been given a list, or terms a volume price, a release from before that feature won't open the data folder.
+Nor will one from before samples gave cover, once a later release has closed a month.
 
 On an empty data folder, this bills December for a customer with no free bursts, so that one interval
 is enough to set a price:
@@ -52,6 +53,50 @@ curl -s -H "Authorization: Bearer $token" $URL/customers/reef/months/2026-12
 
 The report's `price_setting_interval` is 150 Mbps on the 10th, and its `lowest_possible_bill` is
 600.00. That is the bill if no more traffic arrives, and once `status` is `closed`, it's the final bill.
+
+### Backups
+
+**Closed bills depend on the data folder.** A bill isn't stored, but is worked out from the samples, terms and
+emergencies there each time it's shown. If the folder is lost, or one bit in it is damaged, only a backup can
+bring that bill back. **`/healthz` doesn't look for damage,** and nor does starting the server read every sample.
+So it can say ok while a report gets 500 `damaged`.
+
+Back up after each close, before each upgrade, and as often in between as you can't afford to lose samples.
+Run these commands in the server's working folder, with `BACKUP` set to the backup's file, as in
+`BACKUP=/backups/2027-01-07.tar.gz`. If `DATA` names another folder, write that in place of `data`.
+
+**To back up,** stop the server with SIGTERM or Ctrl-C, and wait for it to exit. A copy that's made while it runs
+may be useless. Then run this, with a new name for each backup, and start the server again:
+
+```sh
+(umask 077 && tar -czhf "$BACKUP" -C data . && sync "$BACKUP")
+```
+
+Copy the file to another machine, and keep it private, since it has every customer's traffic and prices. Keep
+older ones too: a backup of a damaged folder has the same damage. To check one, restore it somewhere else, and
+ask for each customer's closed months. The server isn't told of these backups, so its log still says that it
+knows of none.
+
+**To restore,** stop the server, and run this. It checks the file, and sets aside any folder that's there:
+
+```sh
+gzip -t "$BACKUP" &&
+  { [ ! -e data ] || mv data "data.set-aside-$(date +%s)"; } &&
+  mkdir -m 700 data && tar -xzf "$BACKUP" -C data && sync
+```
+
+If that succeeds, start the same release or a later one. `ADMIN_TOKENS` isn't in the backup, so set it as before.
+With `DATA_THERE=1`, the server refuses to start on an empty folder.
+
+**A restore undoes everything since the backup,** even what was acknowledged:
+
+- Months that were closed since are open again, and their bills can change. Redo the rest of this list, and compare
+  each bill with the one that was sent, before closing them again.
+- Samples are gone, until the collectors send them again. Discards, and take-backs of them, are undone too, so
+  a sample that was discarded can count again.
+- Customers, terms, ends of service and emergencies are as they were at the backup.
+- **Keys that were revoked since work again,** so revoke them again. Those that were issued since don't work.
+- A write that's retried under an `Idempotency-Key` from after the backup is carried out anew.
 
 ### A volume price
 
