@@ -1,13 +1,11 @@
 # Notes
 
 ## Open questions about the spec
-- **What should a rate just under a volume price's `from_mbps` cost?** The ticket says that the burst price
-  applies. But on its terms, 1099 Mbps would then bill $2,498 and 1100 Mbps $2,000. More traffic would take
-  a bill below the floor that was shown (rule 5), and an emergency could raise a bill, at a negative cost
-  (rule 12). Those rules are kept: a lower rate is never charged more than `from_mbps` would be, so every
-  rate from 850 to 1100 Mbps bills $2,000. The other way to keep them is to hold the bill at $2,500 from
-  1100 Mbps until the volume price catches up, which takes back a discount that was offered.
-  Decide before closing such a month, since its bill is final.
+- **Should a station that's known only from saved samples be allowed in an emergency's list?** If the only terms
+  that listed a station are replaced, listing it gets 400 `unknown_station`, even in a month with samples from it.
+  The ticket on cover says that it doesn't matter whether terms change before or after an emergency is declared,
+  but an earlier ticket asked for just this refusal, so it's kept. Until that's decided, declare the emergency
+  first, or name the customers in it.
 
 ## Rules that must always hold
 1. My traffic is added up across stations before my intervals are ranked.
