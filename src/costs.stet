@@ -6,11 +6,12 @@ import server/http { Request, Response }
 import server/verbs { Verbs }
 import ./access { Engineer, User }
 import ./billing { Bill }
+import ./coverage { Scope }
 import ./intervals
 import ./paging { Wanted }
 import ./pricing { Terms, Usd }
 import ./reports { is_their_bill }
-import ./state { database, withdrawing_changes_no_cover, State }
+import ./state { database, State }
 
 pub fn add_routes(edit router: http.Router<User>) {
   // A page reads a month of samples for each of up to 200 customers, which on a busy server
@@ -96,7 +97,11 @@ pub fn cost_for(state: State, id: Str, customer: Str, month: YearMonth) -> Cost?
   prove withdrawn.has_terms(customer, month, terms)
     and withdrawn.has_traffic(customer, span, traffic)
   prove is_their_bill(without, withdrawn, customer, month)
-  proof withdrawing_changes_no_cover(state, withdrawn, customer, month, terms)
+  prove every scope: Scope {
+    withdrawn.is_covered(scope, customer, month, terms)
+      == state.is_covered(scope, customer, month, terms)
+  }
+
   proof billing.excuses_never_raise_a_bill(traffic, periods, others, terms, bill, without)
   Cost {
     customer,

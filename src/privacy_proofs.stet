@@ -38,21 +38,11 @@ pub fn uncovering_emergency_is_hidden(
 
   withdrawn = state.without_emergency(id)
   prove every terms: Terms {
-    every scope: Scope {
-      withdrawn.is_covered(scope, customer, month, terms)
-        == state.is_covered(scope, customer, month, terms)
-    }
-  } by {
-    withdrawing_changes_no_cover(state, withdrawn, customer, month, terms)
-  }
-
-  prove every terms: Terms {
     if not is_covered and state.has_terms(customer, month, terms) {
       state.emergency_times(customer, month, terms)
         == withdrawn.emergency_times(customer, month, terms)
     }
   } by {
-    withdrawing_changes_no_cover(state, withdrawn, customer, month, terms)
     filter_same(
       withdrawn.emergencies.entries(),
       ((_, each)) => withdrawn.is_covered(each.scope, customer, month, terms),

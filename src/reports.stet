@@ -9,12 +9,11 @@ import server/verbs { Verbs }
 import ./access { User, Viewer }
 import ./billing { is_right, summed, Bill }
 import ./costs
-import ./coverage { Scope }
 import ./intervals { Interval, Span }
 import ./missing { is_missing }
 import ./names { StationId }
 import ./pricing { Terms, Usd }
-import ./state { database, withdrawing_changes_no_cover, State }
+import ./state { database, State }
 import ./traffic { reaches, Period, Sample, Traffic }
 
 pub fn add_routes(edit router: http.Router<User>) {

@@ -378,9 +378,6 @@ pub fn State.emergencies_in(
   found = @covering(touching, customer, month, terms, loaded).map(emergency => emergency.period)
   prove found == times.filter(period => period.touches(span))
   prove every period in found { times.has(period) }
-  prove every period in times {
-    if period.touches(span) { found.has(period) }
-  }
 
   prove every interval: Interval {
     every period in times {
@@ -429,21 +426,6 @@ pub fn State.without_emergency(self, id: Str) -> State {
   var withdrawn = copy self
   withdrawn.emergencies.remove(id)
   withdrawn
-}
-
-pub proof fn withdrawing_changes_no_cover(
-  state: State,
-  withdrawn: State,
-  customer: Str,
-  month: YearMonth,
-  terms: Terms,
-) {
-  require identical(withdrawn, State { ..state, emergencies: withdrawn.emergencies })
-
-  claim every scope: Scope {
-    withdrawn.is_covered(scope, customer, month, terms)
-      == state.is_covered(scope, customer, month, terms)
-  }
 }
 
 pub spec fn State.differs_only_in_traffic(self, other: State) -> Bool {
