@@ -38,3 +38,18 @@ with running():
          "cost": 2 + 2 * number}
         for number, name in enumerate(NAMES)
     ]
+
+    # Only the last customer ever lands at nassau, so this page reads everyone else's month in vain.
+    moved = {**TERMS, "stations": ["nassau"]}
+    call("PUT", f"/customers/{NAMES[-1]}/contracts/2025-01", moved)
+    other = call("POST", "/emergencies", {
+        "start": "2025-01-05T00:00:00Z", "end": "2025-01-06T00:00:00Z", "reason": "storm",
+        "stations": ["nassau"],
+    })
+    items = call("GET", f"/emergencies/{other['id']}/months/2025-01")["items"]
+    assert [item["customer"] for item in items] == NAMES[-1:]
+
+    # Once ponce is off everyone's terms, their samples give them the same cover.
+    for name in NAMES:
+        call("PUT", f"/customers/{name}/contracts/2025-01", moved)
+    assert call("GET", path) == first
