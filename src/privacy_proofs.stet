@@ -53,6 +53,26 @@ pub fn uncovering_emergency_is_hidden(
   proof_only(is_covered or look_alike(state, withdrawn, customer, month))
 }
 
+// Cover goes by the customer's own samples, so nobody else's traffic changes what they're shown.
+pub proof fn others_traffic_is_hidden(one: State, other: State, customer: Str, month: YearMonth) {
+  require other.differs_only_in_traffic(one)
+  require every interval: Interval {
+    one.traffic.row((customer, interval)) == other.traffic.row((customer, interval))
+  }
+
+  claim look_alike(one, other, customer, month)
+
+  prove every terms: Terms {
+    one.emergency_times(customer, month, terms) == other.emergency_times(customer, month, terms)
+  } by {
+    filter_same(
+      one.emergencies.entries(),
+      ((_, each)) => one.is_covered(each.scope, customer, month, terms),
+      ((_, each)) => other.is_covered(each.scope, customer, month, terms),
+    )
+  }
+}
+
 type Outcome<T> = replied(T) | refused(error.Error)
 
 inline fn outcome<T>(reply: fn() -> T fails error.Error) -> Outcome<T> {

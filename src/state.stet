@@ -44,7 +44,7 @@ KeyIndexes is store.Indexes<Text, IssuedKey> {
   fn add_keys(edit self, _id: Text, key: IssuedKey) { @hash.add_unique(key.hash) }
 }
 
-// The last month that was closed by a release in which samples gave no cover, if any was.
+// Records `State.closed_earlier`, once `closed_through` has moved on from it.
 pub data EarlierCloses { through: YearMonth? }
 
 pub type State {
@@ -55,9 +55,8 @@ pub type State {
   pub discards: store.Table<(Text, Sample), Discard> = store.Table(),  // by customer
   pub emergencies: store.Table<Text, Emergency> = store.Table(),
   pub keys: store.Table<Text, IssuedKey, store.InMemory, KeyIndexes> = store.Table(),
-  pub closed_through: YearMonth? = none,  // the last month whose bills are final
-  // none until this release, or a later one, closes a month
-  pub earlier_closes: EarlierCloses? = none,
+  pub closed_through: YearMonth? = none,      // the last month whose bills are final
+  pub earlier_closes: EarlierCloses? = none,  // none while every close was an earlier release's
 }
 
 pub State is store.Tables
@@ -70,17 +69,27 @@ pub fn State.is_closed(self, month: YearMonth) -> Bool {
 
 // Closes this month, and all before it.
 pub fn State.close(edit self, month: YearMonth) {
+  claim @is_closed(month)
+  claim every other: YearMonth {
+    @samples_give_cover(other) == (old self).samples_give_cover(other)
+  }
+
   if @is_closed(month) { return }
   @earlier_closes = EarlierCloses { through: @closed_earlier() }
   @closed_through = month
 }
 
+// Returns the last month that was closed by a release in which samples gave no cover, if any was.
 pub fn State.closed_earlier(self) -> YearMonth? {
   if @earlier_closes is some(closes) { closes.through } else { @closed_through }
 }
 
 // They don't in a month that an earlier release closed, whose bills have to stay as they were.
 pub fn State.samples_give_cover(self, month: YearMonth) -> Bool {
+  // In a new store, or one that an earlier release left, they do in just the open months. A rule
+  // keeps it to those months from then on.
+  claim if @earlier_closes is none { result == not @is_closed(month) }
+
   not (@closed_earlier() is some(last) and month <= last)
 }
 
