@@ -171,7 +171,9 @@ The numbers are those of the rules in NOTES.md.
 **A report shows the right bill for what's saved (1, 2).** It's made only from that customer's samples
 in that month's intervals, that month's terms, and the emergencies that cover them.
 - An emergency covers a customer if it names them, if it lists a station in that month's terms, or if both
-  its lists are empty. It excuses their intervals that are in it, or within 150 seconds of it.
+  its lists are empty. It also does if it lists a station from which they have a saved sample in that month,
+  unless the month was closed by a release from before that rule. It excuses their intervals that are in it, or
+  within 150 seconds of it.
 - Intervals that have samples and aren't excused are ranked by their totals across stations. The billed rate
   is the highest total that's left once the free bursts are forgiven. In a tie, the earliest is shown.
 - The burst charge is exact to the nearest cent. From a volume price's `from_mbps` on, it's at that price.
@@ -195,9 +197,21 @@ that's above the commitment.
   that aren't saved. A day shows just its saved samples, and no rate where there are none.
 
 **Emergencies are free (4).** Adding, changing or removing samples that overlap a saved emergency
-changes no part of the bill for a month in which it covers the customer. A day marks just the intervals
-that are excused for them. Cover goes by the terms as they now stand, so taking a station off a month's
-terms can end it, though that station's samples still count.
+changes no part of the bill for a month in which it covers the customer, so long as the same emergencies
+still cover them. No batch changes which do, but discarding the last sample from a station that has left the
+terms can. A day marks just the intervals that are excused for them.
+
+**Correcting terms keeps an emergency's cover (15).** If a customer has a sample in a month from a station
+that an emergency lists, then under any terms it uses up no burst in that month, and doesn't set the price.
+That leaves out only the months that were closed by a release from before this rule.
+
+**Ending a service loses no bill unless it's confirmed (16).** Without that, it drops no terms, and every month
+that has a sample keeps the terms that it had. Confirmation is asked for only if terms would be dropped, or a
+month with a sample would lose its service. A refusal changes nothing.
+
+**Editing an emergency doesn't widen it to everyone, or reopen it unasked (17).** No route empties both lists of
+one that had an id in either. The emergency that's made from a PUT's body keeps the end and the lists that the
+body left out, and loses its end only to a null.
 
 **Other people's emergencies change nothing (11).** If an emergency doesn't cover a customer in a month,
 their report, gaps and days for that month are the same as if it weren't there.
@@ -211,9 +225,9 @@ if the emergency covers them and excuses some of a month in which they have serv
 closed, staff can still lower it by an emergency, a discard or new terms.
 
 **A closed bill is final (6).** No route reopens a closed month, removes a customer, or changes that
-month's terms, its samples, which of its intervals an emergency excuses, or that emergency's lists. So after
-any number of changes, its report is still given, with the same terms, bursts, charges and price-setting
-interval.
+month's terms, its samples, which of its intervals an emergency excuses, that emergency's lists, or whether
+samples give cover in it. So after any number of changes, its report is still given, with the same terms,
+bursts, charges and price-setting interval.
 
 **Reports keep secrets (7).** A customer's month, gaps and days, and their refusals, are the same whatever
 other customers there are, and whatever their traffic and prices. These replies give away neither an
@@ -236,6 +250,7 @@ excuses any of it. The check for this objects to no other emergency, even one wh
 - They assume that the library's store and calendar work as documented. Most are about calls that
   return, so they don't rule out a panic, a request that runs out of time, or a 429, 500 or 503 from a
   busy server.
+- They're about one data folder as it goes on. Restoring a backup undoes what came after it, even a close.
 - They start once a request has been parsed and its caller signed in, and end before the reply is
   written as JSON.
 - Rules 4 and 8 need every saved sample to be under its nearest interval. That's proved of an empty store,
@@ -259,10 +274,11 @@ excuses any of it. The check for this objects to no other emergency, even one wh
 - That the routes hand the proved code the right time, and `POST /samples` the batch that was sent.
 - That staff's routes save the terms, emergencies and closes that were asked for, that a month can't be
   closed before it's over, and that a discard or a take-back hands the proved code the sample in its URL.
-- That an emergency's lists are checked for slips, sorted, and kept by a PUT that leaves them out, and that
-  withdrawing an emergency removes just that one.
+- That only `?confirm=true` confirms an end of service, and that the service then does end.
+- That an emergency's lists are checked for slips and sorted, and that withdrawing an emergency removes just
+  that one.
 - That the pages of an emergency's costs have every customer's item, once and in order.
-- Which status and error refused terms get, or a refused emergency, discard, take-back or close.
+- Which status and error refused terms get, or a refused end of service, emergency, discard, take-back or close.
 - Which month is `current`, a report's list of emergencies, its `status` before it's closed, the reason
   given for a rejected sample, and how a receipt splits the rest into stored and duplicates.
 - That the other routes, such as a customer's name and contracts, keep secrets. Three tests run the
@@ -271,11 +287,16 @@ excuses any of it. The check for this objects to no other emergency, even one wh
 - That a new release leaves closed bills alone (6). A test opens test/closed-2026-12/, a data folder from
   an earlier release. Its one bill depends on rounding half a cent up, and on the margin after an emergency.
   Another opens test/closed-over-a-break/, whose emergency was saved without lists, and still covers everyone.
+  A third opens test/closed-without-cover/, where samples give no cover in the closed month, but do in the next.
+- That the steps for a backup work. test/backup.py runs the commands above.
 - That terms from before there were volume prices are read as having none (13). A test opens
   test/open-2026-12/, and expects the earlier release's report, byte for byte.
 
 test/months.py compares whole months and their costs from the built server with a separate model. A month's
 report takes about 25 ms at 3 stations, and 0.6 s at the limit of 32. A batch of 5,000 samples takes about
 0.1 s and 0.3 s. A page of costs takes about 0.1 s for each customer with a full month at 32 stations, so
-20 s for 200 of them, and that route may run for 10 minutes. test/full_page.py asks for a full page at one
-station each, and test/long_lists.py declares 5,000 emergencies with the longest lists.
+20 s for 200 of them, and that route may run for 10 minutes. If an emergency lists stations, and doesn't cover
+a customer by name or by their terms, their month's samples are read to tell. At 32 stations, that adds about
+30 ms to a day in that emergency, and to a page of costs for each such customer that it passes.
+test/full_page.py asks for a full page at one station each, and test/long_lists.py declares 5,000 emergencies
+with the longest lists.
