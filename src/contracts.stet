@@ -89,9 +89,16 @@ fn needs_confirming(state: State, customer: Str, month: YearMonth) -> Bool {
   claim result
     == (has_terms_from(state, customer, month) or bills_samples_from(state, customer, month))
 
-  contracts = state.contracts.all().under(customer).to_list()
-  if contracts.any((((_, from), contract)) => from >= month and contract.terms is not none) {
-    return true
+  for row in state.contracts.all().under(customer) {
+    invariant every from: YearMonth {
+      if from >= month
+          and state.contracts.row((customer, from)) is some(contract)
+          and contract.terms is not none {
+        _rest.rows_left().get((customer, from)) is not none
+      }
+    }
+
+    if row.key().1 >= month and row.value().terms is not none { return true }
   }
 
   // With no terms to come, a service that has ended never starts again. So the first sample
