@@ -4,6 +4,7 @@ import os
 import re
 import shutil
 import subprocess
+import zlib
 from pathlib import Path
 from urllib.error import HTTPError
 
@@ -38,6 +39,29 @@ def is_refused(key):
     return False
 
 
+def unpacked(archive):
+    """What's between gzip's header and its checksum, or None if that can't be unpacked."""
+    try:
+        return zlib.decompress(archive[10:-8], wbits=-zlib.MAX_WBITS)
+    except zlib.error:
+        return None
+
+
+def damaged(archive):
+    """Flips the first bit from the middle on that changes the contents.
+
+    Not every bit does: the store's spare room is all zeros, and those can be packed in more than one way.
+    """
+    contents = unpacked(archive)
+    assert contents
+    for bit in range(len(archive) // 2 * 8, len(archive) * 8):
+        flipped = bytearray(archive)
+        flipped[bit // 8] ^= 1 << bit % 8
+        if unpacked(flipped) != contents:
+            return flipped
+    raise AssertionError("no bit changes the contents")
+
+
 os.environ["DATA"] = "data"
 with running():
     call("PUT", "/customers/reef", {"name": "Reef"})
@@ -68,9 +92,7 @@ with running():
     assert is_refused(reef)
 
 # A damaged backup is refused, and the folder stays where it is.
-damaged = bytearray(Path("copy.tar.gz").read_bytes())
-damaged[len(damaged) // 2] ^= 1
-Path("copy.tar.gz").write_bytes(damaged)
+Path("copy.tar.gz").write_bytes(damaged(Path("copy.tar.gz").read_bytes()))
 assert not follow("To restore")
 with running():
     assert report("2024-12", later) == closed_report
