@@ -156,6 +156,10 @@ An admin may also do what an engineer may, and an engineer may see every custome
 | `GET`, `POST /keys`; `DELETE /keys/:id` | an admin | Keys of `kind` `engineer`, `collector` or `customer`. A token is shown once |
 | `GET /healthz` | anyone | Readiness |
 
+An emergency can list only stations that are in somebody's terms, for any month. Any other gets 400
+`unknown_station`, even if there are samples from it. So declare the emergency before you take a broken station
+off the last terms that list it, or else name its customers.
+
 A batch is answered with `{"stored": 1, "duplicates": 0, "rejected": [{"index": 1, "reason": "conflict"}]}`,
 and is safe to send again. The other reasons are `not_finished`, `discarded`, `not_contracted` and `month_closed`.
 A list is `{"items": […], "next": …}`, and takes `?limit=` and `?cursor=`. A page of emergencies with long
@@ -183,7 +187,7 @@ in that month's intervals, that month's terms, and the emergencies that cover th
   all in that many intervals costs nothing. Past the free bursts, the billed rate is above the commitment.
 - A report is refused only if the customer doesn't exist, or has no service in that month.
 
-**A volume price only helps (13, 14).** A bill is never higher than under the same terms without one, and has
+**A volume price only helps (11).** A bill is never higher than under the same terms without one, and has
 the same bursts and price-setting interval. Terms with none pay the burst price for all of the billed rate
 that's above the commitment.
 
@@ -201,22 +205,22 @@ changes no part of the bill for a month in which it covers the customer, so long
 still cover them. No batch changes which do, but discarding the last sample from a station that has left the
 terms can. A day marks just the intervals that are excused for them.
 
-**Correcting terms keeps an emergency's cover (15).** If a customer has a sample in a month from a station
+**Correcting terms keeps an emergency's cover (4).** If a customer has a sample in a month from a station
 that an emergency lists, then under any terms it uses up no burst in that month, and doesn't set the price.
 That leaves out only the months that were closed by a release from before this rule.
 
-**Ending a service loses no bill unless it's confirmed (16).** Without that, it drops no terms, and every month
+**Ending a service loses no bill unless it's confirmed (12).** Without that, it drops no terms, and every month
 that has a sample keeps the terms that it had. Confirmation is asked for only if terms would be dropped, or a
 month with a sample would lose its service. A refusal changes nothing.
 
-**Editing an emergency doesn't widen it to everyone, or reopen it unasked (17).** No route empties both lists of
+**Editing an emergency doesn't widen it to everyone, or reopen it unasked (13).** No route empties both lists of
 one that had an id in either. The emergency that's made from a PUT's body keeps the end and the lists that the
 body left out, and loses its end only to a null.
 
-**Other people's emergencies change nothing (11).** If an emergency doesn't cover a customer in a month,
+**Other people's emergencies change nothing (4).** If an emergency doesn't cover a customer in a month,
 their report, gaps and days for that month are the same as if it weren't there.
 
-**An emergency's cost is right (12).** `bill` is the total in the customer's report, and `bill_without` is
+**An emergency's cost is right (10).** `bill` is the total in the customer's report, and `bill_without` is
 the total in the report that they'd get with just that emergency removed. `cost` is the difference, and
 `bursts_excused` is the difference in `bursts_used`. Neither is ever negative. A customer has an item
 if the emergency covers them and excuses some of a month in which they have service, and not otherwise.
@@ -240,10 +244,10 @@ while its discard is remembered. A discard is forgotten only by a change that do
 one back forgets only the one that's named. That works if there is one and its month is open, and not
 otherwise. A sample with another start or rate is a different sample, and isn't kept out.
 
-**A discard removes only its own sample (9).** It works if the customer has a sample with that
+**A discard removes only its own sample (8).** It works if the customer has a sample with that
 station, start and rate in an open month, and otherwise changes nothing. It removes and remembers no other.
 
-**No month closes over an unended emergency (10).** No route closes a month while an emergency with no end
+**No month closes over an unended emergency (9).** No route closes a month while an emergency with no end
 excuses any of it. The check for this objects to no other emergency, even one whose end is years away.
 
 ### Where the proofs stop
@@ -289,7 +293,7 @@ excuses any of it. The check for this objects to no other emergency, even one wh
   Another opens test/closed-over-a-break/, whose emergency was saved without lists, and still covers everyone.
   A third opens test/closed-without-cover/, where samples give no cover in the closed month, but do in the next.
 - That the steps for a backup work. test/backup.py runs the commands above.
-- That terms from before there were volume prices are read as having none (13). A test opens
+- That terms from before there were volume prices are read as having none. A test opens
   test/open-2026-12/, and expects the earlier release's report, byte for byte.
 
 test/months.py compares whole months and their costs from the built server with a separate model. A month's

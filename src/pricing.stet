@@ -67,7 +67,7 @@ pub fn Terms.burst_charge(self, bits_per_second: Int) -> Usd {
   var cost = i128(bits_per_second - committed) * @burst_price_per_mbps.units
   if @volume is some(volume) {
     // A lower rate pays for `from_mbps` if that's cheaper. Otherwise more traffic could lower a
-    // bill, and an emergency could raise one (rules 5 and 12 in NOTES.md).
+    // bill, and an emergency could raise one (rules 5 and 10 in NOTES.md).
     paid_for = max(bits_per_second, volume.from_mbps * 1_000_000)
     cost = min(cost, i128(paid_for - committed) * volume.price_per_mbps.units)
   }
