@@ -2,7 +2,7 @@ import server/scenarios { kill, start }
 import ./scene {
   admin, amend, collector_at, costs_of, december_bills, declare, month_of, send_all, set_terms,
   sign_up_islands, terms_at, with_server, Break, Sent, december, december_bill, send_peak,
-  sign_up_reef_and_palm,
+  sign_up_reef_and_palm, refusal_of, sign_up_heavy_user, volume_terms,
 }
 
 fn pages_of(customer: Str) -> List<Text> {
@@ -136,5 +136,69 @@ test "a sample gives cover in its interval's month, and a rejected one gives non
     late = send_all(ponce, [Sent { ..first, start: "2026-12-05T20:00:07Z" }])
     expect late.text_at("rejected.0.reason") == "not_contracted"
     expect december_bill() == bill
+  })
+}
+
+test "a sample keeps its cover under new terms, with or without a volume price" with scenarios {
+  with_server(() => {
+    sign_up_heavy_user(terms_at(["nassau", "ponce"]))
+    send_peak("12-10", 600)
+    send_peak("12-21", 2100, "ponce")
+    id = declare(Break { stations: ["ponce"] }).text_at("id")
+    _ = set_terms("reef", "2026-12", Terms { ..volume_terms(), stations: ["nassau"] })
+    expect costs_of(id) == ["reef 1 1500.00 3500.00 2000.00"]
+
+    take_ponce_off_december()
+    expect costs_of(id) == ["reef 1 1500.00 4500.00 3000.00"]
+  })
+}
+
+test "taking a discard back gives no cover until its sample is stored again" with scenarios {
+  with_server(() => {
+    sign_up_heavy_user(terms_at(["nassau", "ponce"]))
+    ponce = collector_at("ponce")
+    quiet = Sent { start: "2026-12-05T20:00:07Z", bits_per_second: 50_000_000 }
+    expect send_all(ponce, [quiet]).int_at("stored") == 1
+    send_peak("12-21", 2100)
+    take_ponce_off_december()
+    expect declare(Break { stations: ["ponce"] }).status() == 201
+
+    named = "ponce/2026-12-05T20:00:07Z?bits_per_second=50000000"
+    expect admin().delete("/customers/reef/samples/{named}").status() == 204
+    expect admin().delete("/customers/reef/discards/{named}").status() == 204
+    expect send_all(ponce, [quiet]).text_at("rejected.0.reason") == "not_contracted"
+    expect december_bill() == "4500.00"
+
+    _ = set_terms("reef", "2026-12", terms_at(["nassau", "ponce"]))
+    expect send_all(ponce, [quiet]).int_at("stored") == 1
+    take_ponce_off_december()
+    expect december_bill() == "500.00"
+  })
+}
+
+test "a station that's known only from samples can't be listed, but its customers can"
+    with scenarios {
+  with_server(() => {
+    sign_up_heavy_user(terms_at(["nassau", "ponce"]))
+    send_peak("12-21", 2100, "ponce")
+    _ = set_terms("reef", "2026-11", terms_at(["nassau"]))
+    expect refusal_of(declare(Break { stations: ["ponce"] })) == (400, "unknown_station")
+    expect december_bill() == "4500.00"
+
+    expect declare(Break { customers: ["reef"] }).status() == 201
+    expect december_bill() == "500.00"
+  })
+}
+
+test "a sample gives cover again when an ended service gets new terms" with scenarios {
+  with_server(() => {
+    sign_up_heavy_user(terms_at(["nassau", "ponce"]))
+    send_peak("12-21", 2100, "ponce")
+    id = declare(Break { stations: ["ponce"] }).text_at("id")
+    expect admin().delete("/customers/reef/contracts/2026-12?confirm=true").status() == 204
+    expect costs_of(id) == []
+
+    take_ponce_off_december()
+    expect costs_of(id) == ["reef 1 500.00 4500.00 4000.00"]
   })
 }

@@ -186,3 +186,17 @@ test "mending an emergency's reason doesn't reopen it" {
     expect december_bill() == "4500.00"
   })
 }
+
+test "a declaration that's repeated under its Idempotency-Key is saved once, even after a crash" {
+  with_server(() => {
+    retrying = admin().with_header("idempotency-key", "the-anchor-strike")
+    first = retrying.post("/emergencies", json.encode(Break {}))
+    expect first.status() == 201
+
+    kill()
+    start([])
+    repeated = retrying.post("/emergencies", json.encode(Break {}))
+    expect repeated.status() == 201 and repeated.body == first.body
+    expect admin().get("/emergencies").int_at("items.size") == 1
+  })
+}

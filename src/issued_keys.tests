@@ -38,3 +38,15 @@ test "an account is shown only to its customer and to staff" {
     expect signed_in_as("palm").get("/customers").status() == 403
   })
 }
+
+test "a key's token isn't shown again to a repeat under its Idempotency-Key" {
+  with_server(() => {
+    retrying = admin().with_header("idempotency-key", "the-night-shift")
+    wanted = `{"label":"night shift","role":{"kind":"engineer"}}`
+    first = retrying.post("/keys", wanted)
+    repeated = retrying.post("/keys", wanted)
+    expect first.status() == 201 and repeated.status() == 409
+    expect not repeated.contains(first.text_at("token"))
+    expect admin().get("/keys").int_at("items.size") == 1
+  })
+}

@@ -1,7 +1,8 @@
 import server/scenarios { Reply, kill, start }
 import ./scene {
   admin, cable_break, collector_at, engineer, send, set_terms, sign_up, signed_in_as, usual_terms,
-  with_server, december, december_bill, send_peak, sign_up_heavy_user, volume_terms,
+  with_server, december, december_bill, send_peak, sign_up_heavy_user, volume_terms, add_customer,
+  send_all, Sent,
 }
 
 with scenarios
@@ -224,5 +225,25 @@ test "the lowest bill doesn't fall as traffic reaches a volume price" {
       send_peak(day, mbps)
       expect december_bill() == total
     }
+  })
+}
+
+test "a leap day counts in February, and its last minutes are aligned to March" {
+  with_server(() => {
+    add_customer("reef")
+    _ = set_terms("reef", "2024-02", Terms { ..usual_terms(), stations: ["nassau", "ponce"] })
+    _ = send_all(collector_at("nassau"), [
+      Sent { start: "2024-02-29T20:00:07Z", bits_per_second: 2_100_000_000 },
+      Sent { start: "2024-02-29T23:57:30Z", bits_per_second: 2_100_000_000 },
+    ])
+
+    for (month, free, remaining) in [("2024-02", 417, 416), ("2024-03", 446, 445)] {
+      report = reef(month)
+      expect report.int_at("free_bursts") == free and report.int_at("bursts_remaining") == remaining
+      expect report.json_at("price_setting_interval") == "null"
+    }
+
+    expect reef("2024-02").json_at("missing_samples")
+      == `[{"station":"nassau","count":8351},{"station":"ponce","count":8352}]`
   })
 }

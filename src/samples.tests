@@ -3,6 +3,7 @@ import server/scenarios { TestClient, kill, start }
 import ./scene {
   add_customer, admin, batch, collector_at, december, december_bill, engineer, send, send_all,
   set_terms, sign_up, sign_up_reef_in_november, signed_in_as, usual_terms, with_server, Sent,
+  sign_up_heavy_user, terms_at,
 }
 
 with scenarios
@@ -59,6 +60,22 @@ test "a malformed batch stores nothing, and only a collector may send one" {
 
     expect send(admin(), "reef", [good]).status() == 403
     expect send(nassau, "reef", [good]).body == one_stored
+  })
+}
+
+test "a batch may be empty, and holds up to 5,000 samples" {
+  with_server(() => {
+    sign_up_heavy_user(terms_at(["nassau", "ponce"]))
+    nassau = collector_at("nassau")
+    empty = send_all(nassau, [])
+    expect empty.status() == 200 and empty.body == `{"stored":0,"duplicates":0,"rejected":[]}`
+
+    repeated = Sent { start: "2026-12-10T20:00:07Z", bits_per_second: 150_000_000 }
+    expect send_all(nassau, List.filled(5001, repeated)).status() == 400
+    expect december_bill() == "500.00"
+    expect send_all(nassau, List.filled(5000, repeated)).body
+      == `{"stored":1,"duplicates":4999,"rejected":[]}`
+    expect december_bill() == "600.00"
   })
 }
 
