@@ -208,7 +208,7 @@ fn show_missing(viewer: Viewer, request: Request, month: YearMonth) -> Response 
   )
 }
 
-spec fn covers(gaps: [Gap], station: Str, interval: Interval) -> Bool {
+spec fn is_in_a_gap(gaps: [Gap], station: Str, interval: Interval) -> Bool {
   any gap in gaps {
     gap.station == station and gap.start.micros() <= Int(interval) * 300_000_000 < gap.end.micros()
   }
@@ -225,7 +225,7 @@ spec fn are_gaps(
 ) -> Bool {
   every station: StationId {
     every interval: Interval {
-      covers(gaps, station, interval)
+      is_in_a_gap(gaps, station, interval)
         == (stations.has(station)
           and span.first <= interval < span.end
           and interval < not_due
@@ -267,7 +267,7 @@ fn gaps_in(state: State, customer: Str, month: YearMonth, not_due: Interval) -> 
 fn all_gaps(stations: [StationId], month: [Traffic], not_due: Interval) -> List<Gap> {
   claim every station: StationId {
     every interval: Interval {
-      covers(result, station, interval)
+      is_in_a_gap(result, station, interval)
         == (stations.has(station) and any traffic in month {
           traffic.interval == interval and is_missing(station, traffic, not_due)
         })
@@ -283,7 +283,7 @@ fn gaps_at(station: Str, month: [Traffic], not_due: Interval) -> List<Gap> {
   }
 
   claim every interval: Interval {
-    covers(result, station, interval) == any traffic in month {
+    is_in_a_gap(result, station, interval) == any traffic in month {
       traffic.interval == interval and is_missing(station, traffic, not_due)
     }
   }

@@ -44,8 +44,8 @@ KeyIndexes is store.Indexes<Text, IssuedKey> {
   fn add_keys(edit self, _id: Text, key: IssuedKey) { @hash.add_unique(key.hash) }
 }
 
-// Records `State.closed_earlier`, once `closed_through` has moved on from it.
-pub data EarlierCloses { through: YearMonth? }
+// The months that were closed before a release let samples give cover, if any were.
+pub data WithoutSampleCover { through: YearMonth? }
 
 pub type State {
   pub customers: store.Table<Text, Customer> = store.Table(),
@@ -55,11 +55,12 @@ pub type State {
   pub discards: store.Table<(Text, Sample), Discard> = store.Table(),  // by customer
   pub emergencies: store.Table<Text, Emergency> = store.Table(),
   pub keys: store.Table<Text, IssuedKey, store.InMemory, KeyIndexes> = store.Table(),
-  pub closed_through: YearMonth? = none,      // the last month whose bills are final
-  pub earlier_closes: EarlierCloses? = none,  // none while every close was an earlier release's
+  pub closed_through: YearMonth? = none,  // the last month whose bills are final
+  // This is none until a release in which samples give cover closes a month.
+  pub without_sample_cover: WithoutSampleCover? = none,
 }
 
-pub State is store.Tables
+pub State is store.Tables { without_sample_cover as "earlier_closes" }
 
 pub const database = saved_state.Database<State>.new()
 
@@ -75,22 +76,22 @@ pub fn State.close(edit self, month: YearMonth) {
   }
 
   if @is_closed(month) { return }
-  @earlier_closes = EarlierCloses { through: @closed_earlier() }
+  @without_sample_cover = WithoutSampleCover { through: @last_month_without_sample_cover() }
   @closed_through = month
 }
 
 // Returns the last month that was closed by a release in which samples gave no cover, if any was.
-pub fn State.closed_earlier(self) -> YearMonth? {
-  if @earlier_closes is some(closes) { closes.through } else { @closed_through }
+pub fn State.last_month_without_sample_cover(self) -> YearMonth? {
+  if @without_sample_cover is some(months) { months.through } else { @closed_through }
 }
 
 // They don't in a month that an earlier release closed, whose bills have to stay as they were.
 pub fn State.samples_give_cover(self, month: YearMonth) -> Bool {
   // In a new store, or one that an earlier release left, they do in just the open months. A rule
   // keeps it to those months from then on.
-  claim if @earlier_closes is none { result == not @is_closed(month) }
+  claim if @without_sample_cover is none { result == not @is_closed(month) }
 
-  not (@closed_earlier() is some(last) and month <= last)
+  not (@last_month_without_sample_cover() is some(last) and month <= last)
 }
 
 pub fn State.is_open(self, interval: Interval) -> Bool {
@@ -503,7 +504,7 @@ pub proof fn starts_with_none_discarded(state: State) {
 // All that a bill is made from is as it was `before`, in each month that was closed then.
 pub spec fn State.keeps_closed_months(self, before: State) -> Bool {
   (if before.closed_through is some(month) { @is_closed(month) })
-    and @closed_earlier() == before.closed_earlier()
+    and @last_month_without_sample_cover() == before.last_month_without_sample_cover()
     and (every id: Text {
       if before.customers.row(id) is not none { @customers.row(id) is not none }
     })
@@ -559,7 +560,7 @@ pub State is saved_state.Stored {
       emergencies,
       keys,
       closed_through,
-      earlier_closes,
+      without_sample_cover,
     } = after
 
     // A change only adds samples, unless it's a discard, which removes one and adds none. So to
@@ -601,7 +602,7 @@ pub State is saved_state.Stored {
 
     // To take a discard back is a change of its own, so nothing can forget one as a side effect.
     leaves_accounts = closed_through == before.closed_through
-      and earlier_closes == before.earlier_closes
+      and without_sample_cover == before.without_sample_cover
       and customers.all_changes(before.customers, (_, _, _) => false)
       and contracts.all_changes(before.contracts, (_, _, _) => false)
       and keys.all_changes(before.keys, (_, _, _) => false)
@@ -621,7 +622,7 @@ pub State is saved_state.Stored {
     kept_closed = tx.keeps_rule("a closed month is never reopened", stays_closed)
     proved require kept_closed
 
-    same_cover = after.closed_earlier() == before.closed_earlier()
+    same_cover = after.last_month_without_sample_cover() == before.last_month_without_sample_cover()
     kept_cover = tx.keeps_rule("the months in which samples give cover never change", same_cover)
     proved require kept_cover
 

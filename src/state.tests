@@ -181,12 +181,12 @@ test "the months in which samples give cover never change" {
   through = each(none, some(month("2027-01")), some(month("2027-03")))
   expect broken_rule(root, state => {
     close_march(edit state)
-    state.earlier_closes = EarlierCloses { through }
+    state.without_sample_cover = WithoutSampleCover { through }
   }) == "the months in which samples give cover never change"
 
   expect not is_allowed(state => {
     close_march(edit state)
-    state.earlier_closes = none
+    state.without_sample_cover = none
   })
 }
 
