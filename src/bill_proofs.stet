@@ -27,7 +27,7 @@ pub fn closed_bill_never_changes(
   first = report(before, customer, month, earlier) catch _ { return proof_only(true) }
   span = intervals.of_month(month)
   traffic = before.traffic_in(customer, span)
-  periods = before.emergencies_in(customer, month, first.terms, span)
+  periods = coverage.excuses_in(before, customer, month, first.terms, span)
   bill = billing.bill_for(traffic, periods, first.terms)
   proof shows_the_right_bill(first, before, customer, month, traffic, periods, bill)
   proof closed_month_is_kept(before, after, customer, month, first.terms, traffic, periods)
@@ -49,12 +49,12 @@ proof fn closed_month_is_kept(
 ) {
   require before.has_terms(customer, month, terms)
   require before.has_traffic(customer, intervals.of_month(month), traffic)
-  require before.has_excuses(customer, month, terms, intervals.of_month(month), periods)
+  require has_excuses(before, customer, month, terms, intervals.of_month(month), periods)
 
   claim if before.is_closed(month) and after.keeps_closed_months(before) {
     after.has_terms(customer, month, terms)
       and after.has_traffic(customer, intervals.of_month(month), traffic)
-      and after.has_excuses(customer, month, terms, intervals.of_month(month), periods)
+      and has_excuses(after, customer, month, terms, intervals.of_month(month), periods)
   }
 }
 
@@ -69,7 +69,7 @@ spec fn is_in_emergency(
   any id: Text {
     any moment: Moment {
       state.emergencies.row(id) is some(emergency)
-        and state.is_covered(emergency.scope, customer, month, terms)
+        and is_covered(state, emergency.scope, customer, month, terms)
         and sample.start.micros() <= moment.micros() < sample.start.micros() + 300_000_000
         and emergency.period.start <= moment
         and if emergency.period.end is some(end) { moment < end }
@@ -106,8 +106,8 @@ spec fn cover_alike(
 ) -> Bool {
   every id: Text {
     if one.emergencies.row(id) is some(emergency) {
-      one.is_covered(emergency.scope, customer, month, terms)
-        == other.is_covered(emergency.scope, customer, month, terms)
+      is_covered(one, emergency.scope, customer, month, terms)
+        == is_covered(other, emergency.scope, customer, month, terms)
     }
   }
 }
@@ -133,13 +133,13 @@ pub fn emergency_samples_change_no_bill(
   second = report(stormy, customer, month, now) catch _ { return proof_only(not applies) }
 
   span = intervals.of_month(month)
-  periods = calm.emergencies_in(customer, month, first.terms, span)
+  periods = coverage.excuses_in(calm, customer, month, first.terms, span)
   (quiet, busy) = (calm.traffic_in(customer, span), stormy.traffic_in(customer, span))
   bill = billing.bill_for(quiet, periods, first.terms)
   busy_bill = billing.bill_for(busy, periods, first.terms)
   proof differences_are_excused(calm, stormy, customer, month, first.terms)
   prove if applies {
-    stormy.has_excuses(customer, month, first.terms, span, periods) and first.terms == second.terms
+    has_excuses(stormy, customer, month, first.terms, span, periods) and first.terms == second.terms
   }
 
   prove if applies { busy_bill == bill } by {
@@ -166,7 +166,7 @@ proof fn differences_are_excused(
       and cover_alike(calm, stormy, customer, month, terms) {
     every interval: Interval {
       calm.samples_at(customer, interval) == stormy.samples_at(customer, interval)
-        or calm.excuses(customer, month, terms, interval)
+        or is_excused(calm, customer, month, terms, interval)
     }
   }
 }
@@ -183,17 +183,17 @@ pub fn no_terms_bill_a_broken_station(
   claim result
 
   emergency = state.emergencies.get(id) else return proof_only(true)
-  spec applies = state.samples_give_cover(month)
+  spec applies = samples_give_cover(state, month)
     and any station in emergency.scope.stations { state.has_sample_from(customer, month, station) }
 
   shown = report(state, customer, month, now) catch _ { return proof_only(true) }
   span = intervals.of_month(month)
   traffic = state.traffic_in(customer, span)
-  periods = state.emergencies_in(customer, month, shown.terms, span)
+  periods = coverage.excuses_in(state, customer, month, shown.terms, span)
   bill = billing.bill_for(traffic, periods, shown.terms)
   proof shows_the_right_bill(shown, state, customer, month, traffic, periods, bill)
   prove if applies {
-    state.is_covered(emergency.scope, customer, month, shown.terms)
+    is_covered(state, emergency.scope, customer, month, shown.terms)
   }
 
   prove every each in traffic {
@@ -235,14 +235,14 @@ pub fn more_samples_never_lower_a_bill(
   second = report(after, customer, month, later) catch _ { return proof_only(not applies) }
 
   span = intervals.of_month(month)
-  periods = before.emergencies_in(customer, month, first.terms, span)
+  periods = coverage.excuses_in(before, customer, month, first.terms, span)
   (fewer, more) = (before.traffic_in(customer, span), after.traffic_in(customer, span))
   low = billing.bill_for(fewer, periods, first.terms)
   high = billing.bill_for(more, periods, first.terms)
   proof batch_changes_no_cover(before, after, customer, month, first.terms)
   proof same_cover_same_excuses(before, after, customer, month, first.terms)
   prove if applies {
-    after.has_excuses(customer, month, first.terms, span, periods) and first.terms == second.terms
+    has_excuses(after, customer, month, first.terms, span, periods) and first.terms == second.terms
   }
 
   prove every at in 0..fewer.size {
@@ -291,8 +291,8 @@ proof fn same_cover_same_excuses(
 ) {
   claim if other.differs_only_in_traffic(one) and cover_alike(one, other, customer, month, terms) {
     every interval: Interval {
-      one.excuses(customer, month, terms, interval)
-        == other.excuses(customer, month, terms, interval)
+      is_excused(one, customer, month, terms, interval)
+        == is_excused(other, customer, month, terms, interval)
     }
   }
 }

@@ -6,7 +6,7 @@ import server/http { Request, Response }
 import server/verbs { Verbs }
 import ./access { Engineer, User }
 import ./billing { Bill }
-import ./coverage { Scope }
+import ./coverage { is_covered, Scope }
 import ./intervals
 import ./paging { Wanted }
 import ./pricing { Terms, Usd }
@@ -67,7 +67,7 @@ pub fn cost_for(state: State, id: Str, customer: Str, month: YearMonth) -> Cost?
       and saved.period.touches(intervals.of_month(month))
       and any terms: Terms {
         state.has_terms(customer, month, terms)
-          and state.is_covered(saved.scope, customer, month, terms)
+          and is_covered(state, saved.scope, customer, month, terms)
       })
 
   claim if result is some(item) {
@@ -85,12 +85,12 @@ pub fn cost_for(state: State, id: Str, customer: Str, month: YearMonth) -> Cost?
   span = intervals.of_month(month)
   terms = try state.terms_in(customer, month)
   if not emergency.period.touches(span) { return none }
-  if state.covering([emergency], customer, month, terms).is_empty() { return none }
+  if not coverage.covers(state, emergency.scope, customer, month, terms) { return none }
 
   traffic = state.traffic_in(customer, span)
-  periods = state.emergencies_in(customer, month, terms, span, loaded: traffic)
+  periods = coverage.excuses_in_month(state, customer, month, terms, traffic)
   withdrawn = state.without_emergency(id)
-  others = withdrawn.emergencies_in(customer, month, terms, span, loaded: traffic)
+  others = coverage.excuses_in_month(withdrawn, customer, month, terms, traffic)
   bill = billing.bill_for(traffic, periods, terms)
   without = billing.bill_for(traffic, others, terms)
   prove is_their_bill(bill, state, customer, month)
@@ -98,8 +98,8 @@ pub fn cost_for(state: State, id: Str, customer: Str, month: YearMonth) -> Cost?
     and withdrawn.has_traffic(customer, span, traffic)
   prove is_their_bill(without, withdrawn, customer, month)
   prove every scope: Scope {
-    withdrawn.is_covered(scope, customer, month, terms)
-      == state.is_covered(scope, customer, month, terms)
+    is_covered(withdrawn, scope, customer, month, terms)
+      == is_covered(state, scope, customer, month, terms)
   }
 
   proof billing.excuses_never_raise_a_bill(traffic, periods, others, terms, bill, without)

@@ -16,7 +16,8 @@ spec fn look_alike(one: State, other: State, customer: Str, month: YearMonth) ->
     })
     and every terms: Terms {
       if one.has_terms(customer, month, terms) {
-        one.emergency_times(customer, month, terms) == other.emergency_times(customer, month, terms)
+        emergency_times(one, customer, month, terms)
+          == emergency_times(other, customer, month, terms)
       }
     }
 }
@@ -31,26 +32,26 @@ pub fn uncovering_emergency_is_hidden(
 ) -> ProofOnly<Bool> {
   claim result
 
-  spec is_covered = state.emergencies.row(id) is some(emergency) and any terms: Terms {
+  spec is_their_emergency = state.emergencies.row(id) is some(emergency) and any terms: Terms {
     state.has_terms(customer, month, terms)
-      and state.is_covered(emergency.scope, customer, month, terms)
+      and is_covered(state, emergency.scope, customer, month, terms)
   }
 
   withdrawn = state.without_emergency(id)
   prove every terms: Terms {
-    if not is_covered and state.has_terms(customer, month, terms) {
-      state.emergency_times(customer, month, terms)
-        == withdrawn.emergency_times(customer, month, terms)
+    if not is_their_emergency and state.has_terms(customer, month, terms) {
+      emergency_times(state, customer, month, terms)
+        == emergency_times(withdrawn, customer, month, terms)
     }
   } by {
     filter_same(
       withdrawn.emergencies.entries(),
-      ((_, each)) => withdrawn.is_covered(each.scope, customer, month, terms),
-      ((_, each)) => state.is_covered(each.scope, customer, month, terms),
+      ((_, each)) => is_covered(withdrawn, each.scope, customer, month, terms),
+      ((_, each)) => is_covered(state, each.scope, customer, month, terms),
     )
   }
 
-  proof_only(is_covered or look_alike(state, withdrawn, customer, month))
+  proof_only(is_their_emergency or look_alike(state, withdrawn, customer, month))
 }
 
 // Cover goes by the customer's own samples, so nobody else's traffic changes what they're shown.
@@ -63,12 +64,12 @@ pub proof fn others_traffic_is_hidden(one: State, other: State, customer: Str, m
   claim look_alike(one, other, customer, month)
 
   prove every terms: Terms {
-    one.emergency_times(customer, month, terms) == other.emergency_times(customer, month, terms)
+    emergency_times(one, customer, month, terms) == emergency_times(other, customer, month, terms)
   } by {
     filter_same(
       one.emergencies.entries(),
-      ((_, each)) => one.is_covered(each.scope, customer, month, terms),
-      ((_, each)) => other.is_covered(each.scope, customer, month, terms),
+      ((_, each)) => is_covered(one, each.scope, customer, month, terms),
+      ((_, each)) => is_covered(other, each.scope, customer, month, terms),
     )
   }
 }

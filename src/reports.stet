@@ -9,6 +9,7 @@ import server/verbs { Verbs }
 import ./access { User, Viewer }
 import ./billing { is_right, summed, Bill }
 import ./costs
+import ./coverage { emergency_times, has_excuses, is_covered, is_excused, samples_give_cover }
 import ./intervals { Interval, Span }
 import ./missing { is_missing }
 import ./names { StationId }
@@ -117,7 +118,7 @@ spec fn is_bill_of(
   terms: Terms,
 ) -> Bool {
   state.has_traffic(customer, intervals.of_month(month), traffic)
-    and state.has_excuses(customer, month, terms, intervals.of_month(month), periods)
+    and has_excuses(state, customer, month, terms, intervals.of_month(month), periods)
     and is_right(bill, traffic, periods, terms)
 }
 
@@ -171,7 +172,7 @@ fn report(state: State, customer: Str, month: YearMonth, now: Moment) -> Report 
   terms = terms_for(state, customer, month)
   span = intervals.of_month(month)
   traffic = state.traffic_in(customer, span)
-  periods = state.emergencies_in(customer, month, terms, span, loaded: traffic)
+  periods = coverage.excuses_in_month(state, customer, month, terms, traffic)
   bill = billing.bill_for(traffic, periods, terms)
   Report {
     customer,
@@ -311,7 +312,7 @@ fn day_of(state: State, customer: Str, day: Date) -> Day {
           and every at, view in result.intervals {
             shows_interval(view, traffic[at])
               and view.is_emergency
-                == state.excuses(customer, day.year_month(), terms, traffic[at].interval)
+                == is_excused(state, customer, day.year_month(), terms, traffic[at].interval)
           }
       }
     }
@@ -320,7 +321,7 @@ fn day_of(state: State, customer: Str, day: Date) -> Day {
   month = day.year_month()
   terms = terms_for(state, customer, month)
   span = intervals.of_day(day)
-  periods = state.emergencies_in(customer, month, terms, span)
+  periods = coverage.excuses_in(state, customer, month, terms, span)
   Day { intervals: state.traffic_in(customer, span).map(traffic => view_of(traffic, periods)) }
 }
 

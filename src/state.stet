@@ -3,12 +3,12 @@ import error
 import time { YearMonth }
 import server/saved_state { Tx }
 import server/store
-import ./coverage { is_hit, Scope }
+import ./coverage { samples_give_cover, scope_at, Scope }
 import ./intervals { Interval, Span }
 import ./names { Label, StationId }
 import ./pricing { Terms }
 import ./roles { Role }
-import ./traffic { reaches, stations_in, Period, Sample, Traffic }
+import ./traffic { Period, Sample, Traffic }
 
 pub data Customer { name: Label }
 
@@ -72,7 +72,7 @@ pub fn State.is_closed(self, month: YearMonth) -> Bool {
 pub fn State.close(edit self, month: YearMonth) {
   claim @is_closed(month)
   claim every other: YearMonth {
-    @samples_give_cover(other) == (old self).samples_give_cover(other)
+    samples_give_cover(self, other) == samples_give_cover(old self, other)
   }
 
   if @is_closed(month) { return }
@@ -83,15 +83,6 @@ pub fn State.close(edit self, month: YearMonth) {
 // Returns the last month that was closed by a release in which samples gave no cover, if any was.
 pub fn State.last_month_without_sample_cover(self) -> YearMonth? {
   if @without_sample_cover is some(months) { months.through } else { @closed_through }
-}
-
-// They don't in a month that an earlier release closed, whose bills have to stay as they were.
-pub fn State.samples_give_cover(self, month: YearMonth) -> Bool {
-  // In a new store, or one that an earlier release left, they do in just the open months. A rule
-  // keeps it to those months from then on.
-  claim if @without_sample_cover is none { result == not @is_closed(month) }
-
-  not (@last_month_without_sample_cover() is some(last) and month <= last)
 }
 
 pub fn State.is_open(self, interval: Interval) -> Bool {
@@ -151,62 +142,6 @@ pub spec fn State.has_traffic(self, customer: Str, span: Span, list: [Traffic]) 
   list.size == max(Int(span.end) - Int(span.first), 0) and every at, traffic in list {
     Int(traffic.interval) == Int(span.first) + at
       and traffic.samples == @samples_at(customer, traffic.interval)
-  }
-}
-
-// Whom this emergency is for, if it reaches the interval.
-spec fn State.scope_at(self, id: Str, interval: Interval) -> Scope? {
-  emergency = try @emergencies.row(id)
-  if reaches(emergency.period, interval) { emergency.scope } else { none }
-}
-
-// In the next four, `terms` are the customer's for the month.
-pub spec fn State.is_covered(
-  self,
-  scope: Scope,
-  customer: Str,
-  month: YearMonth,
-  terms: Terms,
-) -> Bool {
-  opaque
-  is_hit(scope, customer, terms)
-    or @samples_give_cover(month)
-      and any station in scope.stations { @has_sample_from(customer, month, station) }
-}
-
-pub spec fn State.excuses(
-  self,
-  customer: Str,
-  month: YearMonth,
-  terms: Terms,
-  interval: Interval,
-) -> Bool {
-  any id: Text {
-    @scope_at(id, interval) is some(scope) and @is_covered(scope, customer, month, terms)
-  }
-}
-
-// The times of the emergencies that cover the customer.
-pub spec fn State.emergency_times(self, customer: Str, month: YearMonth, terms: Terms) -> [Period] {
-  @emergencies.entries()
-    .filter(((_, emergency)) => @is_covered(emergency.scope, customer, month, terms))
-    .map(((_, emergency)) => emergency.period)
-}
-
-// Within the span, these periods excuse just what the saved emergencies do for the customer.
-pub spec fn State.has_excuses(
-  self,
-  customer: Str,
-  month: YearMonth,
-  terms: Terms,
-  span: Span,
-  periods: [Period],
-) -> Bool {
-  every interval: Interval {
-    if span.first <= interval < span.end {
-      @excuses(customer, month, terms, interval)
-        == any period in periods { reaches(period, interval) }
-    }
   }
 }
 
@@ -282,150 +217,6 @@ pub fn State.first_sampled(self, customer: Str, span: Span) -> Interval? {
   }
 
   none
-}
-
-// Returns the stations from which the customer has a saved sample in the month.
-fn State.sampled_stations(
-  self,
-  customer: Str,
-  month: YearMonth,
-  loaded: [Traffic]?,
-) -> Set<StationId> {
-  proved require if loaded is some(traffic) {
-    @has_traffic(customer, intervals.of_month(month), traffic)
-  }
-
-  claim every station: StationId {
-    result.has(station) == @has_sample_from(customer, month, station)
-  }
-
-  if loaded is some(traffic) {
-    proof traffic_has_the_samples(self, customer, month, traffic)
-    return stations_in(traffic)
-  }
-
-  traffic = @traffic_in(customer, intervals.of_month(month))
-  proof traffic_has_the_samples(self, customer, month, traffic)
-  stations_in(traffic)
-}
-
-proof fn traffic_has_the_samples(state: State, customer: Str, month: YearMonth, list: [Traffic]) {
-  require state.has_traffic(customer, intervals.of_month(month), list)
-
-  claim every station: StationId {
-    state.has_sample_from(customer, month, station) == any traffic in list {
-      any sample in traffic.samples { sample.station == station }
-    }
-  }
-
-  span = intervals.of_month(month)
-  prove every interval: Interval {
-    if span.first <= interval < span.end {
-      list[Int(interval) - Int(span.first)].interval == interval
-    }
-  }
-}
-
-// Returns those of the emergencies that cover the customer, who has these terms in that month. That
-// may take the whole month's traffic, which is slow to read, so pass it if it's `loaded` already.
-pub fn State.covering(
-  self,
-  emergencies: [Emergency],
-  customer: Str,
-  month: YearMonth,
-  terms: Terms,
-  loaded: [Traffic]? = none,
-) -> List<Emergency> {
-  proved require if loaded is some(traffic) {
-    @has_traffic(customer, intervals.of_month(month), traffic)
-  }
-
-  claim result == emergencies.filter(each => @is_covered(each.scope, customer, month, terms))
-
-  needs_samples = @samples_give_cover(month) and emergencies.any(each => {
-    not each.scope.stations.is_empty() and not each.scope.covers(customer, terms)
-  })
-
-  sampled = if needs_samples {
-    @sampled_stations(customer, month, loaded)
-  } else {
-    Set<StationId>()
-  }
-
-  prove every each in emergencies {
-    @is_covered(each.scope, customer, month, terms)
-      == (each.scope.covers(customer, terms)
-        or each.scope.stations.any(station => sampled.has(station)))
-  }
-
-  emergencies.filter(each => {
-    each.scope.covers(customer, terms) or each.scope.stations.any(station => sampled.has(station))
-  })
-}
-
-// Returns the times of the emergencies that excuse any of the span's intervals for the customer.
-// The span is in this month.
-pub fn State.emergencies_in(
-  self,
-  customer: Str,
-  month: YearMonth,
-  terms: Terms,
-  span: Span,
-  loaded: [Traffic]? = none,
-) -> List<Period> {
-  proved require if loaded is some(traffic) {
-    @has_traffic(customer, intervals.of_month(month), traffic)
-  }
-
-  claim @has_excuses(customer, month, terms, span, result)
-  claim result == @emergency_times(customer, month, terms).filter(period => period.touches(span))
-
-  saved = @emergencies.all().to_list()
-  touching =
-    saved.map(((_, emergency)) => emergency).filter(emergency => emergency.period.touches(span))
-  proof filters_commute(saved, span, scope => @is_covered(scope, customer, month, terms))
-  spec times = @emergency_times(customer, month, terms)
-  found = @covering(touching, customer, month, terms, loaded).map(emergency => emergency.period)
-  prove found == times.filter(period => period.touches(span))
-  prove every period in found { times.has(period) }
-
-  prove every interval: Interval {
-    every period in times {
-      if span.first <= interval < span.end and reaches(period, interval) { found.has(period) }
-    }
-  }
-
-  proof times_are_the_excuses(self, customer, month, terms, times)
-  found
-}
-
-proof fn filters_commute(saved: [(Text, Emergency)], span: Span, covers: fn(Scope) -> Bool) {
-  claim saved
-      .map(((_, emergency)) => emergency)
-      .filter(emergency => emergency.period.touches(span))
-      .filter(emergency => covers(emergency.scope))
-      .map(emergency => emergency.period)
-    == saved
-      .filter(((_, emergency)) => covers(emergency.scope))
-      .map(((_, emergency)) => emergency.period)
-      .filter(period => period.touches(span))
-
-  if saved.size > 0 { filters_commute(saved[..saved.size - 1], span, covers) }
-}
-
-proof fn times_are_the_excuses(
-  state: State,
-  customer: Str,
-  month: YearMonth,
-  terms: Terms,
-  times: [Period],
-) {
-  require times == state.emergency_times(customer, month, terms)
-
-  claim every interval: Interval {
-    state.excuses(customer, month, terms, interval)
-      == any period in times { reaches(period, interval) }
-  }
 }
 
 // Returns the state as it would be if this emergency were withdrawn.
@@ -516,7 +307,9 @@ pub spec fn State.keeps_closed_months(self, before: State) -> Bool {
     })
     and every id: Text {
       every interval: Interval {
-        if not before.is_open(interval) { @scope_at(id, interval) == before.scope_at(id, interval) }
+        if not before.is_open(interval) {
+          scope_at(self, id, interval) == scope_at(before, id, interval)
+        }
       }
     }
 }
