@@ -25,12 +25,13 @@ pub fn closed_bill_never_changes(
 
   spec is_final = before.is_closed(month) and after.keeps_closed_months(before)
   first = report(before, customer, month, earlier) catch _ { return proof_only(true) }
+  service = MonthOfService { customer, month, terms: first.terms }
   span = intervals.of_month(month)
   traffic = before.traffic_in(customer, span)
-  periods = coverage.excuses_in(before, customer, month, first.terms, span)
+  periods = coverage.excuses_in(before, service, span)
   bill = billing.bill_for(traffic, periods, first.terms)
   proof shows_the_right_bill(first, before, customer, month, traffic, periods, bill)
-  proof closed_month_is_kept(before, after, customer, month, first.terms, traffic, periods)
+  proof closed_month_is_kept(before, after, service, traffic, periods)
 
   second = report(after, customer, month, later) catch _ { return proof_only(not is_final) }
   proof shows_the_right_bill(second, after, customer, month, traffic, periods, bill)
@@ -41,35 +42,27 @@ pub fn closed_bill_never_changes(
 proof fn closed_month_is_kept(
   before: State,
   after: State,
-  customer: Str,
-  month: YearMonth,
-  terms: Terms,
+  service: MonthOfService,
   traffic: [Traffic],
   periods: [Period],
 ) {
-  require before.has_terms(customer, month, terms)
-  require before.has_traffic(customer, intervals.of_month(month), traffic)
-  require has_excuses(before, customer, month, terms, intervals.of_month(month), periods)
+  require before.serves(service)
+  require before.has_traffic(service.customer, intervals.of_month(service.month), traffic)
+  require has_excuses(before, service, intervals.of_month(service.month), periods)
 
-  claim if before.is_closed(month) and after.keeps_closed_months(before) {
-    after.has_terms(customer, month, terms)
-      and after.has_traffic(customer, intervals.of_month(month), traffic)
-      and has_excuses(after, customer, month, terms, intervals.of_month(month), periods)
+  claim if before.is_closed(service.month) and after.keeps_closed_months(before) {
+    after.serves(service)
+      and after.has_traffic(service.customer, intervals.of_month(service.month), traffic)
+      and has_excuses(after, service, intervals.of_month(service.month), periods)
   }
 }
 
 // Some moment of the sample's five minutes is in a saved emergency that covers the customer.
-spec fn is_in_emergency(
-  state: State,
-  customer: Str,
-  month: YearMonth,
-  terms: Terms,
-  sample: Sample,
-) -> Bool {
+spec fn is_in_emergency(state: State, service: MonthOfService, sample: Sample) -> Bool {
   any id: Text {
     any moment: Moment {
       state.emergencies.row(id) is some(emergency)
-        and is_covered(state, emergency.scope, customer, month, terms)
+        and is_covered(state, emergency.scope, service)
         and sample.start.micros() <= moment.micros() < sample.start.micros() + 300_000_000
         and emergency.period.start <= moment
         and if emergency.period.end is some(end) { moment < end }
@@ -78,36 +71,23 @@ spec fn is_in_emergency(
 }
 
 // The customer's samples differ only in intervals that have one from an emergency, in either state.
-spec fn differ_in_emergencies(
-  calm: State,
-  stormy: State,
-  customer: Str,
-  month: YearMonth,
-  terms: Terms,
-) -> Bool {
+spec fn differ_in_emergencies(calm: State, stormy: State, service: MonthOfService) -> Bool {
   every interval: Interval {
-    calm.samples_at(customer, interval) == stormy.samples_at(customer, interval)
-      or (any sample in calm.samples_at(customer, interval) {
-        is_in_emergency(calm, customer, month, terms, sample)
+    calm.samples_at(service.customer, interval) == stormy.samples_at(service.customer, interval)
+      or (any sample in calm.samples_at(service.customer, interval) {
+        is_in_emergency(calm, service, sample)
       })
-      or any sample in stormy.samples_at(customer, interval) {
-        is_in_emergency(stormy, customer, month, terms, sample)
+      or any sample in stormy.samples_at(service.customer, interval) {
+        is_in_emergency(stormy, service, sample)
       }
   }
 }
 
 // Each emergency covers the customer in both states, or in neither.
-spec fn cover_alike(
-  one: State,
-  other: State,
-  customer: Str,
-  month: YearMonth,
-  terms: Terms,
-) -> Bool {
+spec fn cover_alike(one: State, other: State, service: MonthOfService) -> Bool {
   every id: Text {
     if one.emergencies.row(id) is some(emergency) {
-      is_covered(one, emergency.scope, customer, month, terms)
-        == is_covered(other, emergency.scope, customer, month, terms)
+      is_covered(one, emergency.scope, service) == is_covered(other, emergency.scope, service)
     }
   }
 }
@@ -125,21 +105,22 @@ pub fn emergency_samples_change_no_bill(
   claim result
 
   first = report(calm, customer, month, now) catch _ { return proof_only(true) }
+  service = MonthOfService { customer, month, terms: first.terms }
   spec applies = calm.is_aligned()
     and stormy.is_aligned()
     and stormy.differs_only_in_traffic(calm)
-    and differ_in_emergencies(calm, stormy, customer, month, first.terms)
-    and cover_alike(calm, stormy, customer, month, first.terms)
+    and differ_in_emergencies(calm, stormy, service)
+    and cover_alike(calm, stormy, service)
   second = report(stormy, customer, month, now) catch _ { return proof_only(not applies) }
 
   span = intervals.of_month(month)
-  periods = coverage.excuses_in(calm, customer, month, first.terms, span)
+  periods = coverage.excuses_in(calm, service, span)
   (quiet, busy) = (calm.traffic_in(customer, span), stormy.traffic_in(customer, span))
   bill = billing.bill_for(quiet, periods, first.terms)
   busy_bill = billing.bill_for(busy, periods, first.terms)
-  proof differences_are_excused(calm, stormy, customer, month, first.terms)
+  proof differences_are_excused(calm, stormy, service)
   prove if applies {
-    has_excuses(stormy, customer, month, first.terms, span, periods) and first.terms == second.terms
+    has_excuses(stormy, service, span, periods) and first.terms == second.terms
   }
 
   prove if applies { busy_bill == bill } by {
@@ -152,21 +133,15 @@ pub fn emergency_samples_change_no_bill(
   proof_only(if applies { have_same_bill(first, second) })
 }
 
-proof fn differences_are_excused(
-  calm: State,
-  stormy: State,
-  customer: Str,
-  month: YearMonth,
-  terms: Terms,
-) {
+proof fn differences_are_excused(calm: State, stormy: State, service: MonthOfService) {
   claim if calm.is_aligned()
       and stormy.is_aligned()
       and stormy.differs_only_in_traffic(calm)
-      and differ_in_emergencies(calm, stormy, customer, month, terms)
-      and cover_alike(calm, stormy, customer, month, terms) {
+      and differ_in_emergencies(calm, stormy, service)
+      and cover_alike(calm, stormy, service) {
     every interval: Interval {
-      calm.samples_at(customer, interval) == stormy.samples_at(customer, interval)
-        or is_excused(calm, customer, month, terms, interval)
+      calm.samples_at(service.customer, interval) == stormy.samples_at(service.customer, interval)
+        or is_excused(calm, service, interval)
     }
   }
 }
@@ -187,14 +162,13 @@ pub fn no_terms_bill_a_broken_station(
     and any station in emergency.scope.stations { state.has_sample_from(customer, month, station) }
 
   shown = report(state, customer, month, now) catch _ { return proof_only(true) }
+  service = MonthOfService { customer, month, terms: shown.terms }
   span = intervals.of_month(month)
   traffic = state.traffic_in(customer, span)
-  periods = coverage.excuses_in(state, customer, month, shown.terms, span)
+  periods = coverage.excuses_in(state, service, span)
   bill = billing.bill_for(traffic, periods, shown.terms)
   proof shows_the_right_bill(shown, state, customer, month, traffic, periods, bill)
-  prove if applies {
-    is_covered(state, emergency.scope, customer, month, shown.terms)
-  }
+  prove if applies { is_covered(state, emergency.scope, service) }
 
   prove every each in traffic {
     if applies and reaches(emergency.period, each.interval) {
@@ -232,17 +206,18 @@ pub fn more_samples_never_lower_a_bill(
 
   spec applies = after.only_adds_samples_to(before) and after.adds_under_contract_to(before)
   first = report(before, customer, month, earlier) catch _ { return proof_only(true) }
+  service = MonthOfService { customer, month, terms: first.terms }
   second = report(after, customer, month, later) catch _ { return proof_only(not applies) }
 
   span = intervals.of_month(month)
-  periods = coverage.excuses_in(before, customer, month, first.terms, span)
+  periods = coverage.excuses_in(before, service, span)
   (fewer, more) = (before.traffic_in(customer, span), after.traffic_in(customer, span))
   low = billing.bill_for(fewer, periods, first.terms)
   high = billing.bill_for(more, periods, first.terms)
-  proof batch_changes_no_cover(before, after, customer, month, first.terms)
-  proof same_cover_same_excuses(before, after, customer, month, first.terms)
+  proof batch_changes_no_cover(before, after, service)
+  proof same_cover_same_excuses(before, after, service)
   prove if applies {
-    has_excuses(after, customer, month, first.terms, span, periods) and first.terms == second.terms
+    has_excuses(after, service, span, periods) and first.terms == second.terms
   }
 
   prove every at in 0..fewer.size {
@@ -268,31 +243,18 @@ pub fn more_samples_never_lower_a_bill(
 }
 
 // A new sample's station is in the terms, so its emergencies covered the customer already.
-proof fn batch_changes_no_cover(
-  before: State,
-  after: State,
-  customer: Str,
-  month: YearMonth,
-  terms: Terms,
-) {
-  require before.has_terms(customer, month, terms)
+proof fn batch_changes_no_cover(before: State, after: State, service: MonthOfService) {
+  require before.serves(service)
 
   claim if after.only_adds_samples_to(before) and after.adds_under_contract_to(before) {
-    cover_alike(before, after, customer, month, terms)
+    cover_alike(before, after, service)
   }
 }
 
-proof fn same_cover_same_excuses(
-  one: State,
-  other: State,
-  customer: Str,
-  month: YearMonth,
-  terms: Terms,
-) {
-  claim if other.differs_only_in_traffic(one) and cover_alike(one, other, customer, month, terms) {
+proof fn same_cover_same_excuses(one: State, other: State, service: MonthOfService) {
+  claim if other.differs_only_in_traffic(one) and cover_alike(one, other, service) {
     every interval: Interval {
-      is_excused(one, customer, month, terms, interval)
-        == is_excused(other, customer, month, terms, interval)
+      is_excused(one, service, interval) == is_excused(other, service, interval)
     }
   }
 }
@@ -351,6 +313,8 @@ pub fn cost_is_what_withdrawing_adds(
 }
 
 proof fn shows_their_bill(shown: Report, state: State, customer: Str, month: YearMonth) {
+  spec service = MonthOfService { customer, month, terms: shown.terms }
+
   require is_billed(shown, state, customer, month)
 
   claim every bill: Bill {
@@ -360,9 +324,7 @@ proof fn shows_their_bill(shown: Report, state: State, customer: Str, month: Yea
   prove every bill: Bill {
     every traffic: List<Traffic> {
       every periods: List<Period> {
-        if is_bill_of(bill, state, customer, month, traffic, periods, shown.terms) {
-          shows_bill(shown, bill)
-        }
+        if is_bill_of(bill, state, service, traffic, periods) { shows_bill(shown, bill) }
       }
     }
   } by {
@@ -380,19 +342,17 @@ proof fn shows_the_right_bill(
   periods: [Period],
   bill: Bill,
 ) {
+  spec service = MonthOfService { customer, month, terms: shown.terms }
+
   require is_billed(shown, state, customer, month)
 
-  claim if is_bill_of(bill, state, customer, month, traffic, periods, shown.terms) {
-    shows_bill(shown, bill)
-  }
+  claim if is_bill_of(bill, state, service, traffic, periods) { shows_bill(shown, bill) }
 
-  if is_bill_of(bill, state, customer, month, traffic, periods, shown.terms) {
+  if is_bill_of(bill, state, service, traffic, periods) {
     prove every other: List<Traffic> {
       every others: List<Period> {
         every other_bill: Bill {
-          if is_bill_of(other_bill, state, customer, month, other, others, shown.terms) {
-            other_bill == bill
-          }
+          if is_bill_of(other_bill, state, service, other, others) { other_bill == bill }
         }
       }
     } by {

@@ -11,7 +11,7 @@ import ./intervals
 import ./paging { Wanted }
 import ./pricing { Terms, Usd }
 import ./reports { is_their_bill }
-import ./state { database, State }
+import ./state { database, MonthOfService, State }
 
 pub fn add_routes(edit router: http.Router<User>) {
   // A page reads a month of samples for each of up to 200 customers, which on a busy server
@@ -66,8 +66,8 @@ pub fn cost_for(state: State, id: Str, customer: Str, month: YearMonth) -> Cost?
     == (state.emergencies.row(id) is some(saved)
       and saved.period.touches(intervals.of_month(month))
       and any terms: Terms {
-        state.has_terms(customer, month, terms)
-          and is_covered(state, saved.scope, customer, month, terms)
+        service = MonthOfService { customer, month, terms }
+        state.serves(service) and is_covered(state, saved.scope, service)
       })
 
   claim if result is some(item) {
@@ -82,27 +82,25 @@ pub fn cost_for(state: State, id: Str, customer: Str, month: YearMonth) -> Cost?
   claim if result is some(item) { item.cost >= 0 and item.bursts_excused >= 0 }
 
   emergency = try state.emergencies.get(id)
+  service = MonthOfService { customer, month, terms: try state.terms_in(customer, month) }
   span = intervals.of_month(month)
-  terms = try state.terms_in(customer, month)
   if not emergency.period.touches(span) { return none }
-  if not coverage.covers(state, emergency.scope, customer, month, terms) { return none }
+  if not coverage.covers(state, emergency.scope, service) { return none }
 
   traffic = state.traffic_in(customer, span)
-  periods = coverage.excuses_in_month(state, customer, month, terms, traffic)
+  periods = coverage.excuses_in_month(state, service, traffic)
   withdrawn = state.without_emergency(id)
-  others = coverage.excuses_in_month(withdrawn, customer, month, terms, traffic)
-  bill = billing.bill_for(traffic, periods, terms)
-  without = billing.bill_for(traffic, others, terms)
+  others = coverage.excuses_in_month(withdrawn, service, traffic)
+  bill = billing.bill_for(traffic, periods, service.terms)
+  without = billing.bill_for(traffic, others, service.terms)
   prove is_their_bill(bill, state, customer, month)
-  prove withdrawn.has_terms(customer, month, terms)
-    and withdrawn.has_traffic(customer, span, traffic)
+  prove withdrawn.serves(service) and withdrawn.has_traffic(customer, span, traffic)
   prove is_their_bill(without, withdrawn, customer, month)
   prove every scope: Scope {
-    is_covered(withdrawn, scope, customer, month, terms)
-      == is_covered(state, scope, customer, month, terms)
+    is_covered(withdrawn, scope, service) == is_covered(state, scope, service)
   }
 
-  proof billing.excuses_never_raise_a_bill(traffic, periods, others, terms, bill, without)
+  proof billing.excuses_never_raise_a_bill(traffic, periods, others, service.terms, bill, without)
   Cost {
     customer,
     bursts_excused: without.bursts - bill.bursts,

@@ -4,6 +4,7 @@ import ./scene {
   sign_up_islands, terms_at, with_server, Break, Sent, december, december_bill, send_peak,
   sign_up_reef_and_palm, refusal_of, sign_up_heavy_user, volume_terms,
 }
+import ./pricing { Terms }
 
 fn pages_of(customer: Str) -> List<Text> {
   ["months/2026-12", "days/2026-12-20"].map(

@@ -15,9 +15,9 @@ spec fn look_alike(one: State, other: State, customer: Str, month: YearMonth) ->
       one.traffic.row((customer, interval)) == other.traffic.row((customer, interval))
     })
     and every terms: Terms {
-      if one.has_terms(customer, month, terms) {
-        emergency_times(one, customer, month, terms)
-          == emergency_times(other, customer, month, terms)
+      service = MonthOfService { customer, month, terms }
+      if one.serves(service) {
+        emergency_times(one, service) == emergency_times(other, service)
       }
     }
 }
@@ -33,21 +33,22 @@ pub fn uncovering_emergency_is_hidden(
   claim result
 
   spec is_their_emergency = state.emergencies.row(id) is some(emergency) and any terms: Terms {
-    state.has_terms(customer, month, terms)
-      and is_covered(state, emergency.scope, customer, month, terms)
+    service = MonthOfService { customer, month, terms }
+    state.serves(service) and is_covered(state, emergency.scope, service)
   }
 
   withdrawn = state.without_emergency(id)
   prove every terms: Terms {
-    if not is_their_emergency and state.has_terms(customer, month, terms) {
-      emergency_times(state, customer, month, terms)
-        == emergency_times(withdrawn, customer, month, terms)
+    service = MonthOfService { customer, month, terms }
+    if not is_their_emergency and state.serves(service) {
+      emergency_times(state, service) == emergency_times(withdrawn, service)
     }
   } by {
+    service = MonthOfService { customer, month, terms }
     filter_same(
       withdrawn.emergencies.entries(),
-      ((_, each)) => is_covered(withdrawn, each.scope, customer, month, terms),
-      ((_, each)) => is_covered(state, each.scope, customer, month, terms),
+      ((_, each)) => is_covered(withdrawn, each.scope, service),
+      ((_, each)) => is_covered(state, each.scope, service),
     )
   }
 
@@ -64,12 +65,14 @@ pub proof fn others_traffic_is_hidden(one: State, other: State, customer: Str, m
   claim look_alike(one, other, customer, month)
 
   prove every terms: Terms {
-    emergency_times(one, customer, month, terms) == emergency_times(other, customer, month, terms)
+    service = MonthOfService { customer, month, terms }
+    emergency_times(one, service) == emergency_times(other, service)
   } by {
+    service = MonthOfService { customer, month, terms }
     filter_same(
       one.emergencies.entries(),
-      ((_, each)) => is_covered(one, each.scope, customer, month, terms),
-      ((_, each)) => is_covered(other, each.scope, customer, month, terms),
+      ((_, each)) => is_covered(one, each.scope, service),
+      ((_, each)) => is_covered(other, each.scope, service),
     )
   }
 }
@@ -134,6 +137,7 @@ pub fn hidden_data_changes_no_day(
 ) -> ProofOnly<Bool> fails nothing {
   claim result
 
+  proof lookups_agree(one, other, customer, day.year_month(), intervals.of_day(day))
   first = outcome(() => day_of(one, customer, day))
   second = outcome(() => day_of(other, customer, day))
   proof_only(if look_alike(one, other, customer, day.year_month()) { identical(first, second) })

@@ -14,7 +14,7 @@ import ./intervals { Interval, Span }
 import ./missing { is_missing }
 import ./names { StationId }
 import ./pricing { Terms, Usd }
-import ./state { database, State }
+import ./state { database, MonthOfService, State }
 import ./traffic { reaches, Period, Sample, Traffic }
 
 pub fn add_routes(edit router: http.Router<User>) {
@@ -111,35 +111,32 @@ spec fn shows_bill(shown: Report, bill: Bill) -> Bool {
 spec fn is_bill_of(
   bill: Bill,
   state: State,
-  customer: Str,
-  month: YearMonth,
+  service: MonthOfService,
   traffic: [Traffic],
   periods: [Period],
-  terms: Terms,
 ) -> Bool {
-  state.has_traffic(customer, intervals.of_month(month), traffic)
-    and has_excuses(state, customer, month, terms, intervals.of_month(month), periods)
-    and is_right(bill, traffic, periods, terms)
+  state.has_traffic(service.customer, intervals.of_month(service.month), traffic)
+    and has_excuses(state, service, intervals.of_month(service.month), periods)
+    and is_right(bill, traffic, periods, service.terms)
 }
 
 // It's the right bill for what's saved, under the terms that are in force.
 pub spec fn is_their_bill(bill: Bill, state: State, customer: Str, month: YearMonth) -> Bool {
   any terms: Terms {
-    state.has_terms(customer, month, terms) and any traffic: List<Traffic> {
-      any periods: List<Period> {
-        is_bill_of(bill, state, customer, month, traffic, periods, terms)
-      }
+    service = MonthOfService { customer, month, terms }
+    state.serves(service) and any traffic: List<Traffic> {
+      any periods: List<Period> { is_bill_of(bill, state, service, traffic, periods) }
     }
   }
 }
 
 // The report shows the right bill for what's saved.
 spec fn is_billed(shown: Report, state: State, customer: Str, month: YearMonth) -> Bool {
-  state.has_terms(customer, month, shown.terms) and any traffic: List<Traffic> {
+  service = MonthOfService { customer, month, terms: shown.terms }
+  state.serves(service) and any traffic: List<Traffic> {
     any periods: List<Period> {
       any bill: Bill {
-        is_bill_of(bill, state, customer, month, traffic, periods, shown.terms)
-          and shows_bill(shown, bill)
+        is_bill_of(bill, state, service, traffic, periods) and shows_bill(shown, bill)
       }
     }
   }
@@ -169,10 +166,10 @@ fn report(state: State, customer: Str, month: YearMonth, now: Moment) -> Report 
       and (result.status is :closed) == (state.closed_through is some(last) and month <= last)
   }
 
-  terms = terms_for(state, customer, month)
-  span = intervals.of_month(month)
-  traffic = state.traffic_in(customer, span)
-  periods = coverage.excuses_in_month(state, customer, month, terms, traffic)
+  service = find_service(state, customer, month)
+  terms = service.terms
+  traffic = state.traffic_in(customer, intervals.of_month(month))
+  periods = coverage.excuses_in_month(state, service, traffic)
   bill = billing.bill_for(traffic, periods, terms)
   Report {
     customer,
@@ -251,7 +248,7 @@ fn gaps_in(state: State, customer: Str, month: YearMonth, not_due: Interval) -> 
     }
   }
 
-  terms = terms_for(state, customer, month)
+  terms = find_service(state, customer, month).terms
   span = intervals.of_month(month)
   traffic = state.traffic_in(customer, span)
   gaps = all_gaps(terms.stations, traffic, not_due)
@@ -306,32 +303,34 @@ fn day_of(state: State, customer: Str, day: Date) -> Day {
   claim succeeds == is_served(state, customer, day.year_month())
   claim if succeeds {
     any terms: Terms {
-      state.has_terms(customer, day.year_month(), terms) and any traffic: List<Traffic> {
+      service = MonthOfService { customer, month: day.year_month(), terms }
+      state.serves(service) and any traffic: List<Traffic> {
         state.has_traffic(customer, intervals.of_day(day), traffic)
           and result.intervals.size == traffic.size
           and every at, view in result.intervals {
             shows_interval(view, traffic[at])
-              and view.is_emergency
-                == is_excused(state, customer, day.year_month(), terms, traffic[at].interval)
+              and view.is_emergency == is_excused(state, service, traffic[at].interval)
           }
       }
     }
   }
 
-  month = day.year_month()
-  terms = terms_for(state, customer, month)
+  service = find_service(state, customer, day.year_month())
   span = intervals.of_day(day)
-  periods = coverage.excuses_in(state, customer, month, terms, span)
+  periods = coverage.excuses_in(state, service, span)
   Day { intervals: state.traffic_in(customer, span).map(traffic => view_of(traffic, periods)) }
 }
 
-fn terms_for(state: State, customer: Str, month: YearMonth) -> Terms {
+fn find_service(state: State, customer: Str, month: YearMonth) -> MonthOfService {
   claim succeeds == is_served(state, customer, month)
-  claim if succeeds { state.has_terms(customer, month, result) }
+  claim if succeeds {
+    result.customer == customer and result.month == month and state.serves(result)
+  }
 
   if not state.customers.has(customer) { fail error.not_found() }
-  state.terms_in(customer, month)
+  terms = state.terms_in(customer, month)
     else fail error.new(404, "There is no contract for that month.", code: "no_contract")
+  MonthOfService { customer, month, terms }
 }
 
 fn status_of(state: State, month: YearMonth, now: Moment) -> Status {

@@ -121,6 +121,14 @@ pub spec fn State.has_terms(self, customer: Str, month: YearMonth, terms: Terms?
     }
 }
 
+// A customer's service in one month, which is what a bill is for.
+pub data MonthOfService { customer: Str, month: YearMonth, terms: Terms }
+
+// These are the customer's terms for that month.
+pub spec fn State.serves(self, service: MonthOfService) -> Bool {
+  @has_terms(service.customer, service.month, service.terms)
+}
+
 pub spec fn State.samples_at(self, customer: Str, interval: Interval) -> [Sample] {
   if @traffic.row((customer, interval)) is some(measured) { measured.samples } else { [] }
 }

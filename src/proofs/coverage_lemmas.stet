@@ -21,24 +21,22 @@ proof fn traffic_has_the_samples(state: State, customer: Str, month: YearMonth, 
 // The sampled stations have to be known only if some emergency needs them.
 proof fn samples_settle_cover(
   state: State,
-  customer: Str,
-  month: YearMonth,
-  terms: Terms,
+  service: MonthOfService,
   emergencies: [Emergency],
   sampled: Set<StationId>,
 ) {
   require every station: StationId {
     sampled.has(station)
-      == (state.has_sample_from(customer, month, station)
-        and any each in emergencies { needs_samples(state, each.scope, customer, month, terms) })
+      == (state.has_sample_from(service.customer, service.month, station)
+        and any each in emergencies { needs_samples(state, each.scope, service) })
   }
 
-  claim those_covering(emergencies, customer, terms, sampled)
-    == emergencies.filter(each => is_covered(state, each.scope, customer, month, terms))
+  claim those_covering(emergencies, service, sampled)
+    == emergencies.filter(each => is_covered(state, each.scope, service))
 
   prove every each in emergencies {
-    is_covered(state, each.scope, customer, month, terms)
-      == (each.scope.covers_without_samples(customer, terms) or each.scope.has_any_station(sampled))
+    is_covered(state, each.scope, service)
+      == (each.scope.covers_without_samples(service) or each.scope.has_any_station(sampled))
   }
 }
 
@@ -57,34 +55,21 @@ spec fn omits_none_reaching(state: State, span: Span, list: [Emergency]) -> Bool
 
 proof fn covering_are_the_excuses(
   state: State,
-  customer: Str,
-  month: YearMonth,
-  terms: Terms,
+  service: MonthOfService,
   span: Span,
   touching: [Emergency],
   covering: [Emergency],
 ) {
   require touching == saved_emergencies(state).filter(emergency => emergency.period.touches(span))
   require omits_none_reaching(state, span, touching)
-  require covering == touching.filter(each => is_covered(state, each.scope, customer, month, terms))
+  require covering == touching.filter(each => is_covered(state, each.scope, service))
 
-  claim has_excuses(
-    state,
-    customer,
-    month,
-    terms,
-    span,
-    covering.map(emergency => emergency.period),
-  )
+  claim has_excuses(state, service, span, covering.map(emergency => emergency.period))
   claim covering.map(emergency => emergency.period)
-    == emergency_times(state, customer, month, terms).filter(period => period.touches(span))
+    == emergency_times(state, service).filter(period => period.touches(span))
 
-  filters_commute(
-    state.emergencies.entries(),
-    span,
-    scope => is_covered(state, scope, customer, month, terms),
-  )
-  times = emergency_times(state, customer, month, terms)
+  filters_commute(state.emergencies.entries(), span, scope => is_covered(state, scope, service))
+  times = emergency_times(state, service)
   found = covering.map(emergency => emergency.period)
   prove found == times.filter(period => period.touches(span))
   prove every period in found { times.has(period) }
@@ -95,7 +80,7 @@ proof fn covering_are_the_excuses(
     }
   }
 
-  times_are_the_excuses(state, customer, month, terms, times)
+  times_are_the_excuses(state, service, times)
 }
 
 proof fn filters_commute(saved: [(Text, Emergency)], span: Span, is_kept: fn(Scope) -> Bool) {
@@ -112,17 +97,10 @@ proof fn filters_commute(saved: [(Text, Emergency)], span: Span, is_kept: fn(Sco
   if saved.size > 0 { filters_commute(saved[..saved.size - 1], span, is_kept) }
 }
 
-proof fn times_are_the_excuses(
-  state: State,
-  customer: Str,
-  month: YearMonth,
-  terms: Terms,
-  times: [Period],
-) {
-  require times == emergency_times(state, customer, month, terms)
+proof fn times_are_the_excuses(state: State, service: MonthOfService, times: [Period]) {
+  require times == emergency_times(state, service)
 
   claim every interval: Interval {
-    is_excused(state, customer, month, terms, interval)
-      == any period in times { reaches(period, interval) }
+    is_excused(state, service, interval) == any period in times { reaches(period, interval) }
   }
 }
