@@ -1,11 +1,10 @@
-// The stored data. Its parts look things up in it, and have the rules that every change has to
-// pass.
+// The tables of stored data, and which months are closed.
 part state/lookups, state/rules, state/invariants
 
 import error
 import time { YearMonth }
 import server/saved_state { Tx }
-import server/store
+import server/store { Indexes, Place, SavedKey }
 import ./coverage { samples_give_cover, scope_at, Scope }
 import ./intervals { Interval, Span }
 import ./names { Label, StationId }
