@@ -3,16 +3,12 @@ import sha256
 import tasks
 import server/scenarios { Reply, kill, move_clock, power_loss, start }
 import ./scene {
-  admin, amend, cable_break, collector_at, costs_of, december, december_bill, december_bills,
-  declare, engineer, month_of, refusal_of, send, send_all, set_terms, sign_up, sign_up_islands,
+  admin, amend, bill_of, cable_break, close_month, collector_at, costs_of, declare, engineer,
+  island_bills, month_of, refusal_of, send, send_all, set_terms, sign_up, sign_up_islands,
   sign_up_reef_in_november, terms_at, usual_terms, with_server, with_server_on, Break, Sent,
 }
 
 with scenarios
-
-fn close_month(month: Str) -> Reply { admin().post("/months/{month}/close", "") }
-
-fn february() -> Reply { admin().get("/customers/reef/months/2027-02") }
 
 test "a month can be closed once its last samples are due, and stays closed" {
   with_server(() => {
@@ -34,7 +30,7 @@ test "nothing changes a closed month's bill" {
     id = staff.post("/emergencies", cable_break("02-20T00:00:00", "03-08T00:00:00")).text_at("id")
     _ = close_month("2027-02")
     expect amend(id, Break { start: "2027-02-20T00:00:00Z", end: none }).json_at("end") == "null"
-    final = february()
+    final = month_of("reef", "2027-02")
     expect final.text_at("status") == "closed"
       and final.json_at("lowest_possible_bill.total") == "600.00"
 
@@ -55,13 +51,14 @@ test "nothing changes a closed month's bill" {
       expect reply.status() == 409 and reply.text_at("error") == "month_closed"
     }
 
-    expect february().body == final.body
+    expect month_of("reef", "2027-02").body == final.body
 
     // What comes after February is still open.
     expect set_terms("reef", "2027-03", usual_terms()).status() == 200
     expect staff.put("/emergencies/{id}", cable_break("02-20T00:00:00", "03-01T00:00:00")).status()
       == 200
-    expect february().json_at("lowest_possible_bill") == final.json_at("lowest_possible_bill")
+    expect month_of("reef", "2027-02").json_at("lowest_possible_bill")
+      == final.json_at("lowest_possible_bill")
   })
 }
 
@@ -72,12 +69,12 @@ test "a sample that races with the close is either billed or refused" {
     replies = simulate(only: [], () => tasks.map_index(2, at => {
       if at == 0 { return send(nassau, "reef", [("02-10T00:00:00", 150)]) }
       _ = close_month("2027-02")
-      february()
+      month_of("reef", "2027-02")
     }))
 
     total = if replies[0].int_at("stored") == 1 { "600.00" } else { "500.00" }
     expect replies[1].json_at("lowest_possible_bill.total") == total
-    expect february().body == replies[1].body
+    expect month_of("reef", "2027-02").body == replies[1].body
   })
 }
 
@@ -92,14 +89,14 @@ test "a month doesn't close over an emergency that nobody ended" {
     refused = close_month("2026-12")
     expect refused.status() == 409 and refused.text_at("error") == "emergency_not_ended"
     expect refused.text_at("message").contains(id)
-    expect december().text_at("status") == "ended"
-    expect admin().get("/customers/reef/months/2026-11").text_at("status") == "ended"
+    expect month_of("reef", "2026-12").text_at("status") == "ended"
+    expect month_of("reef", "2026-11").text_at("status") == "ended"
     expect close_month("2026-11").status() == 200
 
     repaired = `{"start":"2026-12-20T18:00:00Z","end":"2026-12-22T00:00:00Z","reason":"anchor"}`
     expect staff.put("/emergencies/{id}", repaired).status() == 200
     expect close_month("2026-12").status() == 200
-    expect december_bill() == "2100.00"
+    expect bill_of("reef", "2026-12") == "2100.00"
   })
 }
 
@@ -150,7 +147,7 @@ const into_january = Break { end: "2027-01-03T00:00:00Z" }
 test "an emergency's lists are fixed once it excuses some of a closed month" {
   with_server(() => {
     id = close_over_a_break()
-    expect december_bills() == ["600.00", "1100.00", "600.00"]
+    expect island_bills() == ["600.00", "1100.00", "600.00"]
     for change in [
       Break { ..into_january, customers: ["palm"] },
       Break { ..into_january, customers: ["reef"] },
@@ -190,7 +187,7 @@ test "after a close, a second emergency and new terms change only the open month
       == `[{"start":"2027-01-01T00:02:30.000Z","end":"2027-01-04T00:00:00.000Z"}]`
     expect month_of("cay", "2027-01").json_at("emergencies")
       == `[{"start":"2026-12-20T18:00:00.000Z","end":"2027-01-03T00:00:00.000Z"}]`
-    expect december_bills() == ["600.00", "1100.00", "600.00"]
+    expect island_bills() == ["600.00", "1100.00", "600.00"]
     expect costs_of(first) == ["cay 1 600.00 900.00 300.00", "reef 1 600.00 2100.00 1500.00"]
   })
 }
@@ -222,7 +219,7 @@ const closed_december = embed "../test/closed-2026-12/"
 // don't edit these figures or write the folder again. Keep the old rules for closed months instead.
 test "a month that an earlier release closed keeps its bill" {
   with_server_on(closed_december, () => {
-    report = admin().get("/customers/reef/months/2026-12")
+    report = month_of("reef", "2026-12")
     expect report.text_at("status") == "closed"
     expect report.json_at("lowest_possible_bill")
       == `{"monthly_fee":500.00,"burst_charge":0.01,"total":500.01}`
@@ -239,7 +236,7 @@ test "an emergency that an earlier release saved still covers everyone" {
   with_server_on(closed_over_a_break, () => {
     saved = admin().get("/emergencies")
     expect saved.json_at("items.0.stations") == "[]" and saved.json_at("items.0.customers") == "[]"
-    expect december_bills() == ["600.00", "600.00", "600.00"]
+    expect island_bills() == ["600.00", "600.00", "600.00"]
     for customer in ["cay", "palm", "reef"] {
       expect month_of(customer, "2026-12").text_at("status") == "closed"
     }
@@ -277,14 +274,14 @@ fn expect_november_as_it_was() {
 test "samples give no cover in a month that an earlier release closed, but do in later ones" {
   with_server_on(closed_without_cover, () => {
     expect_november_as_it_was()
-    expect december_bill() == "500.00"
+    expect bill_of("reef", "2026-12") == "500.00"
 
     for month in ["2026-11", "2026-12", "2027-01"] {
       expect close_month(month).status() == 200
       kill()
       start([])
       expect_november_as_it_was()
-      expect december_bill() == "500.00"
+      expect bill_of("reef", "2026-12") == "500.00"
     }
   })
 }

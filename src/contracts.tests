@@ -1,9 +1,9 @@
 import tasks
 import server/scenarios { Reply, kill, start }
 import ./scene {
-  add_customer, admin, december, engineer, set_terms, signed_in_as, usual_terms, with_server,
-  with_server_on, sign_up_heavy_user, december_bill, month_of, refusal_of, send_peak, terms_at,
-  volume_terms, collector_at, send, sign_up_reef_and_palm,
+  add_customer, admin, bill_of, close_month, collector_at, engineer, month_of, refusal_of, send,
+  send_peak, set_terms, sign_up_heavy_user, sign_up_reef_and_palm, signed_in_as, terms_at,
+  usual_terms, volume_terms, with_server, with_server_on,
 }
 
 with scenarios
@@ -69,13 +69,13 @@ test "deleting mistaken terms doesn't end the service unless that's confirmed" {
       expect refused.contains("ends the service") and refused.contains("PUT")
     }
 
-    expect reefs_contracts().body == before and december_bill() == "9000.00"
+    expect reefs_contracts().body == before and bill_of("reef", "2026-12") == "9000.00"
     _ = set_terms("reef", "2026-12", terms)
-    expect december_bill() == "4500.00"
+    expect bill_of("reef", "2026-12") == "4500.00"
 
     expect end_from("reef", "2026-12?confirm=yes").status() == 400
     expect end_from("reef", "2026-12?confirm=true").status() == 204
-    expect refusal_of(december()) == (404, "no_contract")
+    expect refusal_of(month_of("reef", "2026-12")) == (404, "no_contract")
     expect reefs_contracts().int_at("items.size") == 2
     expect reefs_contracts().json_at("items.1") == `{"from":"2026-12","terms":null}`
     expect end_from("reef", "2026-12").status() == 204
@@ -91,7 +91,7 @@ test "a saved sample in any month that would lose its service has to be confirme
       expect refusal_of(end_from("palm", "2026-12{query}")) == (409, "confirm_needed")
     }
 
-    expect admin().post("/months/2026-12/close", "").status() == 200
+    expect close_month("2026-12").status() == 200
     for query in ["", "?confirm=true"] {
       expect refusal_of(end_from("palm", "2026-12{query}")) == (409, "month_closed")
       expect end_from("nobody", "2026-12{query}").status() == 404
@@ -157,11 +157,13 @@ test "a volume price is shown wherever terms are, until terms leave it out" {
     kill()
     start([])
     expect reefs_contracts().json_at("items.0.terms.volume") == shown
-    expect december().json_at("terms.volume") == shown
+    expect month_of("reef", "2026-12").json_at("terms.volume") == shown
 
     cleared = put_volume("2026-11", "null")
     expect cleared.status() == 200
-    for reply in [cleared, reefs_contracts(), december()] { expect not reply.contains("volume") }
+    for reply in [cleared, reefs_contracts(), month_of("reef", "2026-12")] {
+      expect not reply.contains("volume")
+    }
   })
 }
 
@@ -202,14 +204,14 @@ test "later terms don't inherit a volume price, and a closed month can't be give
     sign_up_heavy_user()
     expect set_terms("reef", "2026-12", terms_at(["nassau", "ponce"])).status() == 200
     for day in ["11-10", "12-10"] { send_peak(day, 2100) }
-    expect month_of("reef", "2026-11").json_at("lowest_possible_bill.total") == "3500.00"
-    expect december_bill() == "4500.00"
+    expect bill_of("reef", "2026-11") == "3500.00"
+    expect bill_of("reef", "2026-12") == "4500.00"
 
-    expect admin().post("/months/2026-12/close", "").status() == 200
+    expect close_month("2026-12").status() == 200
     expect refusal_of(set_terms("reef", "2026-12", volume_terms())) == (409, "month_closed")
     expect put_volume("2026-12", `{"from_mbps":100,"price_per_mbps":1.50}`).status() == 400
-    expect month_of("reef", "2026-11").json_at("lowest_possible_bill.total") == "3500.00"
-    expect december_bill() == "4500.00"
+    expect bill_of("reef", "2026-11") == "3500.00"
+    expect bill_of("reef", "2026-12") == "4500.00"
   })
 }
 
@@ -230,8 +232,8 @@ const report_then = `{"customer":"reef","month":"2026-12","status":"ended","term
 
 test "terms that an earlier release saved give the same report, until they get a volume price" {
   with_server_on(open_december, () => {
-    expect december().body == report_then
+    expect month_of("reef", "2026-12").body == report_then
     expect set_terms("reef", "2026-12", volume_terms()).status() == 200
-    expect december_bill() == "3500.00"
+    expect bill_of("reef", "2026-12") == "3500.00"
   })
 }

@@ -1,8 +1,8 @@
 import server/scenarios { kill, start }
 import ./scene {
-  add_customer, admin, amend, collector_at, costs_of, december_bills, declare, engineer, set_terms,
-  sign_up_islands, signed_in_as, terms_at, with_server, Break, december_bill, send_peak,
-  sign_up_heavy_user,
+  add_customer, admin, amend, bill_of, close_month, collector_at, costs_of, declare, engineer,
+  island_bills, send_peak, set_terms, sign_up_heavy_user, sign_up_islands, signed_in_as, terms_at,
+  with_server, Break,
 }
 
 with scenarios
@@ -24,7 +24,7 @@ test "an emergency's cost has an item for each customer that it covers" {
     kill()
     start([])
     expect costs_of(id) == [palm, reef]
-    expect december_bills() == ["900.00", "600.00", "600.00"]
+    expect island_bills() == ["900.00", "600.00", "600.00"]
 
     _ = admin().delete("/emergencies/{id}")
     for_all = declare(Break {}).text_at("id")
@@ -92,7 +92,7 @@ test "an excused interval doesn't count toward a volume price, but does in the b
     send_peak("12-10", 600)
     send_peak("12-20", 2100)
     id = declare(Break {}).text_at("id")
-    expect december_bill() == "1500.00"
+    expect bill_of("reef", "2026-12") == "1500.00"
     expect costs_of(id) == ["reef 1 1500.00 3500.00 2000.00"]
   })
 }
@@ -102,12 +102,12 @@ test "an emergency that leaves a customer just short of a volume price doesn't r
     sign_up_heavy_user()
     send_peak("12-10", 1099)
     send_peak("12-20", 1100)
-    expect december_bill() == "2000.00"
+    expect bill_of("reef", "2026-12") == "2000.00"
     id = declare(Break {}).text_at("id")
     expect costs_of(id) == ["reef 1 2000.00 2000.00 0.00"]
 
-    expect admin().post("/months/2026-12/close", "").status() == 200
-    expect december_bill() == "2000.00"
+    expect close_month("2026-12").status() == 200
+    expect bill_of("reef", "2026-12") == "2000.00"
     expect costs_of(id) == ["reef 1 2000.00 2000.00 0.00"]
   })
 }

@@ -1,8 +1,8 @@
 import server/scenarios { kill, start }
 import ./scene {
-  admin, amend, collector_at, costs_of, december_bills, declare, month_of, send_all, set_terms,
-  sign_up_islands, terms_at, with_server, Break, Sent, december, december_bill, send_peak,
-  sign_up_reef_and_palm, refusal_of, sign_up_heavy_user, volume_terms,
+  admin, amend, bill_of, close_month, collector_at, costs_of, declare, island_bills, month_of,
+  refusal_of, send_all, send_peak, set_terms, sign_up_heavy_user, sign_up_islands,
+  sign_up_reef_and_palm, terms_at, volume_terms, with_server, Break, Sent,
 }
 import ./pricing { Terms }
 
@@ -16,11 +16,11 @@ test "an emergency at a station covers just those who land there, at all their s
     with scenarios {
   with_server(() => {
     sign_up_islands()
-    expect december_bills() == ["900.00", "1100.00", "2100.00"]
+    expect island_bills() == ["900.00", "1100.00", "2100.00"]
     before = pages_of("palm") + pages_of("cay")
 
     _ = declare(Break { stations: ["ponce"] })
-    expect december_bills() == ["900.00", "1100.00", "600.00"]
+    expect island_bills() == ["900.00", "1100.00", "600.00"]
     reef = month_of("reef", "2026-12")
     expect reef.int_at("bursts_used") == 1
     expect reef.json_at("emergencies")
@@ -43,7 +43,7 @@ test "an emergency covers the customers that it names, and everyone if it names 
       (Break { stations: [], customers: ["cay"] }, "600.00 1100.00 2100.00"),
     ] {
       expect amend(id, change).status() == 200
-      expect december_bills().join(" ") == bills
+      expect island_bills().join(" ") == bills
     }
   })
 }
@@ -58,11 +58,11 @@ test "who is covered goes by each month's own terms and samples" with scenarios 
       Sent { start: "2026-12-20T20:00:07Z", bits_per_second: 50_000_000 },
     ])
     id = declare(Break { start: "2026-11-20T00:00:00Z", stations: ["ponce"] }).text_at("id")
-    expect december_bills() == ["900.00", "1100.00", "500.00"]
+    expect island_bills() == ["900.00", "1100.00", "500.00"]
 
     _ = set_terms("palm", "2026-12", terms_at(["kingston", "ponce"]))
     _ = set_terms("reef", "2026-12", terms_at(["nassau"]))
-    expect december_bills() == ["900.00", "500.00", "500.00"]
+    expect island_bills() == ["900.00", "500.00", "500.00"]
     expect month_of("reef", "2026-12").int_at("emergencies.size") == 1
     november = month_of("palm", "2026-11")
     expect november.json_at("lowest_possible_bill.total") == "1100.00"
@@ -93,13 +93,13 @@ test "taking a broken station off the terms doesn't bill its emergency traffic" 
     take_ponce_off_december()
 
     for status in ["ended", "closed"] {
-      report = december()
+      report = month_of("reef", "2026-12")
       expect report.text_at("status") == status
-      expect december_bill() == "600.00" and report.int_at("bursts_used") == 1
+      expect bill_of("reef", "2026-12") == "600.00" and report.int_at("bursts_used") == 1
       expect report.int_at("emergencies.size") == 1 and is_evening_excused("2026-12-21")
       expect costs_of(id) == ["reef 1 600.00 4500.00 3900.00"]
 
-      expect admin().post("/months/2026-12/close", "").status() == 200
+      expect close_month("2026-12").status() == 200
       kill()
       start([])
     }
@@ -113,12 +113,12 @@ test "a sample from any day of the month gives cover, until it's discarded" with
     send_peak("12-21", 2100)
     take_ponce_off_december()
     id = declare(Break { stations: ["ponce"] }).text_at("id")
-    expect december_bill() == "500.00" and is_evening_excused("2026-12-21")
+    expect bill_of("reef", "2026-12") == "500.00" and is_evening_excused("2026-12-21")
 
     sample = "ponce/2026-12-05T20:00:07Z?bits_per_second=50000000"
     expect admin().delete("/customers/reef/samples/{sample}").status() == 204
-    expect december_bill() == "4500.00" and not is_evening_excused("2026-12-21")
-    expect december().json_at("emergencies") == "[]" and costs_of(id) == []
+    expect bill_of("reef", "2026-12") == "4500.00" and not is_evening_excused("2026-12-21")
+    expect month_of("reef", "2026-12").json_at("emergencies") == "[]" and costs_of(id) == []
   })
 }
 
@@ -132,11 +132,11 @@ test "a sample gives cover in its interval's month, and a rejected one gives non
     send_peak("12-21", 2100)
     take_ponce_off_december()
     _ = declare(Break { stations: ["ponce"] })
-    expect december_bill() == bill
+    expect bill_of("reef", "2026-12") == bill
 
     late = send_all(ponce, [Sent { ..first, start: "2026-12-05T20:00:07Z" }])
     expect late.text_at("rejected.0.reason") == "not_contracted"
-    expect december_bill() == bill
+    expect bill_of("reef", "2026-12") == bill
   })
 }
 
@@ -168,12 +168,12 @@ test "taking a discard back gives no cover until its sample is stored again" wit
     expect admin().delete("/customers/reef/samples/{named}").status() == 204
     expect admin().delete("/customers/reef/discards/{named}").status() == 204
     expect send_all(ponce, [quiet]).text_at("rejected.0.reason") == "not_contracted"
-    expect december_bill() == "4500.00"
+    expect bill_of("reef", "2026-12") == "4500.00"
 
     _ = set_terms("reef", "2026-12", terms_at(["nassau", "ponce"]))
     expect send_all(ponce, [quiet]).int_at("stored") == 1
     take_ponce_off_december()
-    expect december_bill() == "500.00"
+    expect bill_of("reef", "2026-12") == "500.00"
   })
 }
 
@@ -184,10 +184,10 @@ test "a station that's known only from samples can't be listed, but its customer
     send_peak("12-21", 2100, "ponce")
     _ = set_terms("reef", "2026-11", terms_at(["nassau"]))
     expect refusal_of(declare(Break { stations: ["ponce"] })) == (400, "unknown_station")
-    expect december_bill() == "4500.00"
+    expect bill_of("reef", "2026-12") == "4500.00"
 
     expect declare(Break { customers: ["reef"] }).status() == 201
-    expect december_bill() == "500.00"
+    expect bill_of("reef", "2026-12") == "500.00"
   })
 }
 

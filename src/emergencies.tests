@@ -1,8 +1,8 @@
 import server/scenarios { Reply, kill, start }
 import ./scene {
-  december_bill, send_peak, add_customer, admin, cable_break, collector_at, costs_of,
-  december_bills, engineer, refusal_of, set_terms, sign_up, sign_up_islands, signed_in_as, terms_at,
-  with_server, Break, month_of, send_all, sign_up_reef_and_palm, Sent,
+  add_customer, admin, bill_of, cable_break, close_month, collector_at, costs_of, engineer,
+  island_bills, refusal_of, send_all, send_peak, set_terms, sign_up, sign_up_islands,
+  sign_up_reef_and_palm, signed_in_as, terms_at, with_server, Break, Sent,
 }
 
 with scenarios
@@ -93,7 +93,7 @@ test "a typing slip in a list is refused, but an id that's already in it isn't c
     id = scene.declare(tortola).text_at("id")
     _ = set_terms("cay", "2026-11", terms_at(["nassau"]))
     expect scene.amend(id, Break { ..tortola, end: "2026-12-23T00:00:00Z" }).status() == 200
-    expect december_bills() == ["600.00", "1100.00", "2100.00"]
+    expect island_bills() == ["600.00", "1100.00", "2100.00"]
     expect costs_of(id) == ["cay 1 600.00 900.00 300.00"]
     expect scene.amend(id, Break { stations: ["tortola", "ponce"] }).status() == 200
     expect refusal_of(scene.amend(id, Break { stations: ["tortola", "ponse"] }))
@@ -129,10 +129,6 @@ test "each list holds up to 200 ids" {
   })
 }
 
-fn palms_bill() -> Text {
-  month_of("palm", "2026-12").json_at("lowest_possible_bill.total")
-}
-
 test "taking the last station off an emergency doesn't excuse everyone" {
   with_server(() => {
     sign_up_reef_and_palm()
@@ -146,7 +142,7 @@ test "taking the last station off an emergency doesn't excuse everyone" {
       refused = scene.amend(first, Break { ..change, reason: "storm" })
       expect refusal_of(refused) == (409, "would_cover_everyone")
       expect refused.contains("Withdraw") and refused.contains("declare a new one")
-      expect palms_bill() == "4500.00" and admin().get("/emergencies").body == before
+      expect bill_of("palm", "2026-12") == "4500.00" and admin().get("/emergencies").body == before
     }
 
     expect scene.amend(first, Break { ..no_lists, end: "2026-12-01T00:00:00Z" }).status() == 400
@@ -155,9 +151,9 @@ test "taking the last station off an emergency doesn't excuse everyone" {
 
     second = scene.declare(Break {})
     expect second.status() == 201 and scene.amend(second.text_at("id"), no_lists).status() == 200
-    expect palms_bill() == "500.00"
+    expect bill_of("palm", "2026-12") == "500.00"
 
-    expect admin().post("/months/2026-12/close", "").status() == 200
+    expect close_month("2026-12").status() == 200
     expect refusal_of(scene.amend(first, Break { customers: [] })) == (409, "month_closed")
   })
 }
@@ -170,20 +166,21 @@ test "mending an emergency's reason doesn't reopen it" {
     path = "/emergencies/{id}"
     mended = admin().put(path, `{"start":"2026-12-20T18:00:00Z","reason":"storm"}`)
     expect mended.text_at("reason") == "storm"
-    expect mended.json_at("end") == `"2026-12-22T00:00:00.000Z"` and december_bill() == "4500.00"
+    expect mended.json_at("end") == `"2026-12-22T00:00:00.000Z"`
+      and bill_of("reef", "2026-12") == "4500.00"
     expect admin().put(path, `{"start":"2026-12-22T00:00:00Z","reason":"storm"}`).status() == 400
 
     reopened = admin().put(path, `{"start":"2026-12-20T18:00:00Z","end":null,"reason":"storm"}`)
-    expect reopened.json_at("end") == "null" and december_bill() == "500.00"
-    expect refusal_of(admin().post("/months/2026-12/close", "")) == (409, "emergency_not_ended")
+    expect reopened.json_at("end") == "null" and bill_of("reef", "2026-12") == "500.00"
+    expect refusal_of(close_month("2026-12")) == (409, "emergency_not_ended")
     expect admin().put(path, `{"start":"2026-12-22T00:00:00Z","reason":"storm"}`).json_at("end")
       == "null"
 
     expect scene.amend(id, Break {}).status() == 200
-    expect admin().post("/months/2026-12/close", "").status() == 200
+    expect close_month("2026-12").status() == 200
     expect admin().put(path, `{"start":"2026-12-20T18:00:00Z","reason":"flood"}`).status() == 200
     expect refusal_of(scene.amend(id, Break { end: none })) == (409, "month_closed")
-    expect december_bill() == "4500.00"
+    expect bill_of("reef", "2026-12") == "4500.00"
   })
 }
 

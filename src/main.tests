@@ -9,7 +9,7 @@ import ./names { StationId }
 import ./pricing { Terms, Volume }
 import ./roles { OfCustomer }
 import ./scene {
-  add_customer, admin, cable_break, collector_at, engineer, issue_key, send, set_terms, sign_up,
+  add_customer, admin, close_month, collector_at, engineer, issue_key, send, set_terms, sign_up,
   signed_in_as, usual_terms, with_server, Break,
 }
 
@@ -37,7 +37,7 @@ fn set_up_customer(name: Str) -> Customer {
   id = staff.post("/emergencies", json.encode(hit)).text_at("id")
   _ = staff.put("/emergencies/{id}", json.encode(Break { ..hit, end: "2027-03-01T06:00:00Z" }))
   _ = staff.get("/emergencies/{id}/months/2027-03")
-  _ = admin().post("/months/2027-01/close", "")
+  _ = close_month("2027-01")
 
   owner = signed_in_as(name)
   for path in ["months/2027-02", "months/2027-02/missing", "days/2027-02-10"] {

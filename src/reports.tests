@@ -1,8 +1,8 @@
 import server/scenarios { Reply, kill, start }
 import ./scene {
-  admin, cable_break, collector_at, engineer, send, set_terms, sign_up, signed_in_as, usual_terms,
-  with_server, december, december_bill, send_peak, sign_up_heavy_user, volume_terms, add_customer,
-  send_all, Sent,
+  add_customer, admin, bill_of, cable_break, collector_at, engineer, month_of, send, send_all,
+  send_peak, set_terms, sign_up, sign_up_heavy_user, signed_in_as, usual_terms, volume_terms,
+  with_server, Sent,
 }
 
 with scenarios
@@ -10,7 +10,9 @@ with scenarios
 // This gives two free bursts in a month of any length.
 fn sign_up_reef() { sign_up("reef", usual_terms(0.03)) }
 
-fn reef(month: Str) -> Reply { admin().get("/customers/reef/months/{month}") }
+fn gaps_of(customer: Str, month: Str) -> Reply {
+  admin().get("/customers/{customer}/months/{month}/missing")
+}
 
 fn standing(report: Reply) -> (Int, Text) {
   (report.int_at("bursts_remaining"), report.json_at("lowest_possible_bill.total"))
@@ -45,7 +47,7 @@ test "a month that has ended shows the interval that set its price" {
     ])
     _ = send(collector_at("kingston"), "reef", [("02-10T19:59:10", 70), ("02-11T20:00:00", 120)])
 
-    february = reef("2027-02")
+    february = month_of("reef", "2027-02")
     expect february.text_at("status") == "ended" and february.int_at("bursts_used") == 4
     expect february.json_at("lowest_possible_bill")
       == `{"monthly_fee":500.00,"burst_charge":100.00,"total":600.00}`
@@ -54,7 +56,7 @@ test "a month that has ended shows the interval that set its price" {
         + `"is_emergency":false,"samples":[`
         + `{"station":"kingston","start":"2027-02-10T19:59:10.000Z","bits_per_second":70000000},`
         + `{"station":"nassau","start":"2027-02-10T20:00:40.000Z","bits_per_second":80000000}]}`
-    expect reef("2027-03").int_at("bursts_used") == 1
+    expect month_of("reef", "2027-03").int_at("bursts_used") == 1
   })
 }
 
@@ -70,13 +72,15 @@ test "an emergency gives back the bursts in it, in each month that it touches" {
 
     staff = engineer()
     id = staff.post("/emergencies", cable_break("03-01T00:01:00", none)).text_at("id")
-    expect reef("2027-02").int_at("bursts_used") == 1 and reef("current").int_at("bursts_used") == 0
-    expect reef("2027-02").json_at("emergencies")
+    expect month_of("reef", "2027-02").int_at("bursts_used") == 1
+      and month_of("reef", "current").int_at("bursts_used") == 0
+    expect month_of("reef", "2027-02").json_at("emergencies")
       == `[{"start":"2027-03-01T00:01:00.000Z","end":null}]`
 
     _ = staff.put("/emergencies/{id}", cable_break("03-01T01:00:00", "03-01T03:00:00"))
-    expect reef("2027-02").int_at("bursts_used") == 2 and reef("current").int_at("bursts_used") == 1
-    expect reef("2027-02").int_at("emergencies.size") == 0
+    expect month_of("reef", "2027-02").int_at("bursts_used") == 2
+      and month_of("reef", "current").int_at("bursts_used") == 1
+    expect month_of("reef", "2027-02").int_at("emergencies.size") == 0
   })
 }
 
@@ -87,12 +91,12 @@ test "each month has its own terms, and each customer their own traffic" {
     _ = send(collector_at("nassau"), "reef-2", [("03-01T01:00:00", 900)])
     _ = set_terms("reef", "2027-04", Terms { ..usual_terms(), monthly_fee: 750 })
 
-    expect reef("2027-01").text_at("error") == "no_contract"
-    expect standing(reef("current")) == (2, "500.00")
-      and reef("current").text_at("status") == "running"
-    expect standing(reef("2027-04")) == (432, "750.00")
-      and reef("2027-04").text_at("status") == "upcoming"
-    expect reef("9999-12").json_at("price_setting_interval") == "null"
+    expect month_of("reef", "2027-01").text_at("error") == "no_contract"
+    expect standing(month_of("reef", "current")) == (2, "500.00")
+      and month_of("reef", "current").text_at("status") == "running"
+    expect standing(month_of("reef", "2027-04")) == (432, "750.00")
+      and month_of("reef", "2027-04").text_at("status") == "upcoming"
+    expect month_of("reef", "9999-12").json_at("price_setting_interval") == "null"
     expect signed_in_as("reef-2").get("/customers/reef/months/current").status() == 404
   })
 }
@@ -103,11 +107,11 @@ test "accepted samples still count once their station is taken off the contract"
     (nassau, kingston) = (collector_at("nassau"), collector_at("kingston"))
     _ = send(nassau, "reef", [("02-10T20:00:00", 80)])
     _ = send(kingston, "reef", [("02-10T20:00:00", 70), ("02-11T20:00:00", 120)])
-    before = reef("2027-02")
+    before = month_of("reef", "2027-02")
 
     nassau_only = Terms { ..usual_terms(0), stations: ["nassau"] }
     expect set_terms("reef", "2027-02", nassau_only).status() == 200
-    after = reef("2027-02")
+    after = month_of("reef", "2027-02")
     expect standing(after) == (0, "600.00") and after.int_at("bursts_used") == 2
     expect after.json_at("price_setting_interval") == before.json_at("price_setting_interval")
     expect admin().get("/customers/reef/days/2027-02-11").int_at("intervals.240.bits_per_second")
@@ -115,15 +119,15 @@ test "accepted samples still count once their station is taken off the contract"
 
     // No more are expected from it, or accepted, but one that's sent again is still acknowledged.
     expect after.json_at("missing_samples") == `[{"station":"nassau","count":8063}]`
-    expect not reef("2027-02/missing").contains("kingston")
+    expect not gaps_of("reef", "2027-02").contains("kingston")
     expect send(kingston, "reef", [("02-11T20:00:00", 120), ("02-12T20:00:00", 900)]).body
       == `{"stored":0,"duplicates":1,"rejected":[{"index":1,"reason":"not_contracted"}]}`
 
     // They outlast the end of the service too, in case that was a mistake.
     expect admin().delete("/customers/reef/contracts/2027-02?confirm=true").status() == 204
-    expect reef("2027-02").text_at("error") == "no_contract"
+    expect month_of("reef", "2027-02").text_at("error") == "no_contract"
     _ = set_terms("reef", "2027-02", nassau_only)
-    expect reef("2027-02").body == after.body
+    expect month_of("reef", "2027-02").body == after.body
   })
 }
 
@@ -134,18 +138,18 @@ test "samples that are due and haven't come are reported, until they come" {
     _ = send(nassau, "reef", [("03-01T00:00:00", 0), ("03-01T00:10:00", 50)])
 
     // It's just after 09:00, so the 107 intervals up to 08:55 are due.
-    expect reef("current").json_at("missing_samples")
+    expect month_of("reef", "current").json_at("missing_samples")
       == `[{"station":"nassau","count":105},{"station":"kingston","count":107}]`
-    gaps = reef("2027-03/missing")
+    gaps = gaps_of("reef", "2027-03")
     expect gaps.int_at("gaps.size") == 3
     expect gaps.json_at("gaps.0")
       == `{"station":"nassau","start":"2027-03-01T00:05:00.000Z","end":"2027-03-01T00:10:00.000Z","count":1}`
     expect gaps.text_at("gaps.2.end") == "2027-03-01T08:55:00.000Z"
 
     _ = send(nassau, "reef", [("03-01T00:05:00", 50)])
-    expect reef("2027-03/missing").text_at("gaps.0.start") == "2027-03-01T00:15:00.000Z"
-    expect reef("2027-02").int_at("missing_samples.0.count") == 8064
-    expect reef("2027-04/missing").body == `{"gaps":[]}`
+    expect gaps_of("reef", "2027-03").text_at("gaps.0.start") == "2027-03-01T00:15:00.000Z"
+    expect month_of("reef", "2027-02").int_at("missing_samples.0.count") == 8064
+    expect gaps_of("reef", "2027-04").body == `{"gaps":[]}`
   })
 }
 
@@ -168,11 +172,11 @@ test "a day tells a measured zero from a missing sample, and marks an emergency"
 test "a month that's billed above a volume price's threshold gets that price" {
   with_server(() => {
     sign_up_heavy_user()
-    expect december_bill() == "500.00"
+    expect bill_of("reef", "2026-12") == "500.00"
     send_peak("12-10", 600)
-    expect december_bill() == "1500.00"
+    expect bill_of("reef", "2026-12") == "1500.00"
     send_peak("12-20", 2100)
-    report = december()
+    report = month_of("reef", "2026-12")
     expect report.json_at("lowest_possible_bill")
       == `{"monthly_fee":500.00,"burst_charge":3000.00,"total":3500.00}`
     expect report.int_at("bursts_used") == 2
@@ -180,7 +184,7 @@ test "a month that's billed above a volume price's threshold gets that price" {
 
     kill()
     start([])
-    expect december().body == report.body
+    expect month_of("reef", "2026-12").body == report.body
   })
 }
 
@@ -188,7 +192,7 @@ test "stations are added up toward a volume price" {
   with_server(() => {
     sign_up_heavy_user()
     for station in ["nassau", "ponce"] { send_peak("12-10", 800, station) }
-    expect december_bill() == "2750.00"
+    expect bill_of("reef", "2026-12") == "2750.00"
   })
 }
 
@@ -197,9 +201,9 @@ test "a forgiven burst doesn't count toward a volume price" {
     sign_up_heavy_user(Terms { ..volume_terms(), free_burst_percent: 0.02 })
     send_peak("12-05", 5000)
     send_peak("12-10", 600)
-    expect december_bill() == "1500.00"
+    expect bill_of("reef", "2026-12") == "1500.00"
     send_peak("12-20", 2100)
-    expect december_bill() == "3500.00"
+    expect bill_of("reef", "2026-12") == "3500.00"
   })
 }
 
@@ -207,7 +211,7 @@ test "half a cent of a volume charge rounds up" {
   with_server(() => {
     sign_up_heavy_user(volume_terms(1.2345))
     send_peak("12-10", 2110)
-    expect december().json_at("lowest_possible_bill")
+    expect month_of("reef", "2026-12").json_at("lowest_possible_bill")
       == `{"monthly_fee":500.00,"burst_charge":2481.35,"total":2981.35}`
   })
 }
@@ -223,7 +227,7 @@ test "the lowest bill doesn't fall as traffic reaches a volume price" {
       ("12-14", 1101, "2001.50"),
     ] {
       send_peak(day, mbps)
-      expect december_bill() == total
+      expect bill_of("reef", "2026-12") == total
     }
   })
 }
@@ -238,12 +242,12 @@ test "a leap day counts in February, and its last minutes are aligned to March" 
     ])
 
     for (month, free, remaining) in [("2024-02", 417, 416), ("2024-03", 446, 445)] {
-      report = reef(month)
+      report = month_of("reef", month)
       expect report.int_at("free_bursts") == free and report.int_at("bursts_remaining") == remaining
       expect report.json_at("price_setting_interval") == "null"
     }
 
-    expect reef("2024-02").json_at("missing_samples")
+    expect month_of("reef", "2024-02").json_at("missing_samples")
       == `[{"station":"nassau","count":8351},{"station":"ponce","count":8352}]`
   })
 }

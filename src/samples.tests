@@ -1,9 +1,9 @@
 import tasks
 import server/scenarios { TestClient, kill, start }
 import ./scene {
-  add_customer, admin, batch, collector_at, december, december_bill, engineer, send, send_all,
-  set_terms, sign_up, sign_up_reef_in_november, signed_in_as, usual_terms, with_server, Sent,
-  sign_up_heavy_user, terms_at,
+  add_customer, admin, batch, bill_of, close_month, collector_at, engineer, month_of, send,
+  send_all, set_terms, sign_up, sign_up_heavy_user, sign_up_reef_in_november, signed_in_as,
+  terms_at, usual_terms, with_server, Sent,
 }
 
 with scenarios
@@ -72,10 +72,10 @@ test "a batch may be empty, and holds up to 5,000 samples" {
 
     repeated = Sent { start: "2026-12-10T20:00:07Z", bits_per_second: 150_000_000 }
     expect send_all(nassau, List.filled(5001, repeated)).status() == 400
-    expect december_bill() == "500.00"
+    expect bill_of("reef", "2026-12") == "500.00"
     expect send_all(nassau, List.filled(5000, repeated)).body
       == `{"stored":1,"duplicates":4999,"rejected":[]}`
-    expect december_bill() == "600.00"
+    expect bill_of("reef", "2026-12") == "600.00"
   })
 }
 
@@ -96,7 +96,7 @@ test "a wrong sample is discarded, and is missing until another is sent" {
     expect staff.get("/customers/reef/months/2027-02").int_at("missing_samples.0.count") == 8064
 
     expect send(nassau, "reef", [("02-01T00:00:03", 90)]).body == one_stored
-    _ = admin().post("/months/2027-02/close", "")
+    _ = close_month("2027-02")
     expect staff.delete(corrected).text_at("error") == "month_closed"
     expect staff.get(day).int_at("intervals.0.bits_per_second") == 110_000_000
   })
@@ -114,18 +114,18 @@ test "a discarded sample doesn't come back with its old batch" {
     sign_up_reef_in_november()
     (nassau, staff) = (collector_at("nassau"), engineer())
     _ = send_all(nassau, [wrong])
-    expect december_bill() == "18300.00"
+    expect bill_of("reef", "2026-12") == "18300.00"
     expect staff.delete(wrong.path("samples")).status() == 204
-    expect december_bill() == "500.00"
+    expect bill_of("reef", "2026-12") == "500.00"
 
     kill()
     start([])
     quiet = Sent { start: "2026-12-10T20:05:07Z", bits_per_second: 50_000_000 }
     receipt = send_all(nassau, [wrong, quiet])
-    expect december_bill() == "500.00"
+    expect bill_of("reef", "2026-12") == "500.00"
     expect receipt.body
       == `{"stored":1,"duplicates":0,"rejected":[{"index":0,"reason":"discarded"}]}`
-    expect december().int_at("missing_samples.0.count") == 8927
+    expect month_of("reef", "2026-12").int_at("missing_samples.0.count") == 8927
   })
 }
 
@@ -147,13 +147,13 @@ fn with_discarded(samples: [Sent], scene: fn(TestClient, TestClient)) {
 test "a repeated discard leaves the corrected sample" {
   with_discarded([wrong], (nassau, staff) => {
     expect send_all(nassau, [right]).body == one_stored
-    expect december_bill() == "600.00"
+    expect bill_of("reef", "2026-12") == "600.00"
 
     repeated = staff.delete(wrong.path("samples"))
-    expect december_bill() == "600.00"
+    expect bill_of("reef", "2026-12") == "600.00"
     expect repeated.status() == 404
     expect send_all(nassau, [wrong]).text_at("rejected.0.reason") == "discarded"
-    expect december_bill() == "600.00"
+    expect bill_of("reef", "2026-12") == "600.00"
   })
 }
 
@@ -168,11 +168,11 @@ test "a discard needs its sample's rate, and its start at any offset" {
 
     on_the_mark = Sent { ..right, start: "2026-12-10T20:00:00Z" }
     expect staff.delete(on_the_mark.path("samples")).status() == 404
-    expect december_bill() == "600.00"
+    expect bill_of("reef", "2026-12") == "600.00"
     expect staff.delete(Sent { ..right, start: "2026-12-10T15:00:07-05:00" }.path("samples"))
         .status()
       == 204
-    expect december_bill() == "500.00"
+    expect bill_of("reef", "2026-12") == "500.00"
 
     // Both discards are remembered, and the one that got 404 isn't.
     expect send_all(nassau, [wrong, right, on_the_mark]).body
@@ -184,7 +184,11 @@ test "a sample with a fraction of a second is discarded by its start, as sent or
   with_discarded([], (nassau, staff) => {
     sent = Sent { ..wrong, start: "2026-12-10T21:00:07.123456789+01:00" }
     _ = send_all(nassau, [sent])
-    shown = Sent { ..sent, start: december().text_at("price_setting_interval.samples.0.start") }
+    shown = Sent {
+      ..sent,
+      start: month_of("reef", "2026-12").text_at("price_setting_interval.samples.0.start"),
+    }
+
     expect staff.delete(each(sent.path("samples"), shown.path("samples"))).status() == 204
     expect send_all(nassau, [sent]).text_at("rejected.0.reason") == "discarded"
   })
@@ -198,14 +202,14 @@ test "an engineer takes a discard back, and the collector can then send its samp
     }
 
     expect staff.delete(right.path("discards")).status() == 204
-    expect december_bill() == "500.00"
+    expect bill_of("reef", "2026-12") == "500.00"
     expect staff.delete(right.path("discards")).status() == 404
     expect send_all(nassau, [wrong, right]).body
       == `{"stored":1,"duplicates":0,"rejected":[{"index":0,"reason":"discarded"}]}`
-    expect december_bill() == "600.00"
+    expect bill_of("reef", "2026-12") == "600.00"
 
     // Once the month is closed, neither kind of correction can be made.
-    expect admin().post("/months/2026-12/close", "").status() == 200
+    expect close_month("2026-12").status() == 200
     for reply in [staff.delete(wrong.path("discards")), staff.delete(right.path("samples"))] {
       expect reply.status() == 409 and reply.text_at("error") == "month_closed"
     }
@@ -213,7 +217,7 @@ test "an engineer takes a discard back, and the collector can then send its samp
     expect staff.delete(right.path("discards")).status() == 404
     expect staff.delete(wrong.path("samples")).status() == 404
     expect send_all(nassau, [wrong]).text_at("rejected.0.reason") == "discarded"
-    expect december_bill() == "600.00"
+    expect bill_of("reef", "2026-12") == "600.00"
   })
 }
 
@@ -252,7 +256,8 @@ test "discards that race with the old batch and its correction remove just the w
     }))
 
     expect replies[1..].map(reply => reply.status()).sorted() == [204, 404]
-    expect december_bill() == if replies[0].int_at("stored") == 1 { "600.00" } else { "500.00" }
+    expect bill_of("reef", "2026-12")
+      == if replies[0].int_at("stored") == 1 { "600.00" } else { "500.00" }
   })
 }
 

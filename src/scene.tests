@@ -71,10 +71,6 @@ pub fn sign_up_reef_in_november() {
     == 200
 }
 
-pub fn december() -> Reply { admin().get("/customers/reef/months/2026-12") }
-
-pub fn december_bill() -> Text { december().json_at("lowest_possible_bill.total") }
-
 // A sample, just as a collector writes it.
 pub data Sent is Json { customer: Text = "reef", start: Text, bits_per_second: Int }
 
@@ -102,15 +98,6 @@ pub fn send(collector: TestClient, customer: Str, samples: [(Str, Int)]) -> Repl
 pub fn cable_break(start: Str, end: Str?) -> Text {
   started = json.object().put("reason", "anchor").put("start", "2027-{start}Z")
   if end is some(time) { started.put("end", "2027-{time}Z").finish() } else { started.finish() }
-}
-
-// The December bills of cay, palm and reef.
-pub fn december_bills() -> List<Text> {
-  ["cay", "palm", "reef"].map(id => month_of(id, "2026-12").json_at("lowest_possible_bill.total"))
-}
-
-pub fn month_of(customer: Str, month: Str) -> Reply {
-  admin().get("/customers/{customer}/months/{month}")
 }
 
 // 100 Mbps for $500 at these stations, $2 for each Mbps more, and no free bursts.
@@ -172,6 +159,20 @@ pub fn declare(sent: Break) -> Reply { admin().post("/emergencies", json.encode(
 pub fn amend(id: Str, sent: Break) -> Reply { admin().put("/emergencies/{id}", json.encode(sent)) }
 
 pub fn refusal_of(reply: Reply) -> (Int, Text) { (reply.status(), reply.text_at("error")) }
+
+pub fn close_month(month: Str) -> Reply { admin().post("/months/{month}/close", "") }
+
+// The customer's report for a month.
+pub fn month_of(customer: Str, month: Str) -> Reply {
+  admin().get("/customers/{customer}/months/{month}")
+}
+
+pub fn bill_of(customer: Str, month: Str) -> Text {
+  month_of(customer, month).json_at("lowest_possible_bill.total")
+}
+
+// The December bills of cay, palm and reef.
+pub fn island_bills() -> List<Text> { ["cay", "palm", "reef"].map(id => bill_of(id, "2026-12")) }
 
 // An emergency's items for a month. Each is its customer, bursts, bill, bill without it, and cost.
 pub fn costs_of(id: Str, month: Str = "2026-12") -> List<Text> {
