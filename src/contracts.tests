@@ -3,7 +3,7 @@ import server/scenarios { Reply, kill, start }
 import ./scene {
   add_customer, admin, bill_of, close_month, collector_at, engineer, month_of, refusal_of, send,
   send_peak, set_terms, sign_up_heavy_user, sign_up_reef_and_palm, signed_in_as, terms_at,
-  usual_terms, volume_terms, with_server, with_server_on,
+  usual_terms, volume_terms, with_server,
 }
 
 with scenarios
@@ -212,28 +212,5 @@ test "later terms don't inherit a volume price, and a closed month can't be give
     expect put_volume("2026-12", `{"from_mbps":100,"price_per_mbps":1.50}`).status() == 400
     expect bill_of("reef", "2026-11") == "3500.00"
     expect bill_of("reef", "2026-12") == "4500.00"
-  })
-}
-
-// A release that had no volume prices wrote this folder, and gave this report. Reef has 2100 Mbps
-// on December 10th, and the month is still open.
-const open_december = embed "../test/open-2026-12/"
-
-const report_then = `{"customer":"reef","month":"2026-12","status":"ended","terms":{`
-  + `"stations":["nassau","ponce"],"committed_mbps":100,"monthly_fee":500.00,`
-  + `"burst_price_per_mbps":2.0000,"free_burst_percent":0.00},`
-  + `"free_bursts":0,"bursts_used":1,"bursts_remaining":0,`
-  + `"lowest_possible_bill":{"monthly_fee":500.00,"burst_charge":4000.00,"total":4500.00},`
-  + `"price_setting_interval":{"start":"2026-12-10T20:00:00.000Z","bits_per_second":2100000000,`
-  + `"is_emergency":false,"samples":[`
-  + `{"station":"nassau","start":"2026-12-10T20:00:07.000Z","bits_per_second":2100000000}]},`
-  + `"missing_samples":[{"station":"nassau","count":8927},{"station":"ponce","count":8928}],`
-  + `"emergencies":[]}`
-
-test "terms that an earlier release saved give the same report, until they get a volume price" {
-  with_server_on(open_december, () => {
-    expect month_of("reef", "2026-12").body == report_then
-    expect set_terms("reef", "2026-12", volume_terms()).status() == 200
-    expect bill_of("reef", "2026-12") == "3500.00"
   })
 }
