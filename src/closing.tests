@@ -2,8 +2,8 @@ import tasks
 import server/scenarios { move_clock, power_loss, start }
 import ./scene {
   admin, amend, bill_of, cable_break, close_month, collector_at, costs_of, declare, engineer,
-  island_bills, month_of, refusal_of, send, send_all, set_terms, sign_up, sign_up_islands,
-  sign_up_reef_in_november, terms_at, usual_terms, with_server, Break, Sent,
+  island_bills, month_of, refusal_of, send, send_all, set_terms, set_up_islands, sign_up, terms_at,
+  usual_terms, with_server, Break, Sent,
 }
 
 with scenarios
@@ -22,7 +22,7 @@ test "a month can be closed once its last samples are due, and stays closed" {
 
 test "nothing changes a closed month's bill" {
   with_server(() => {
-    sign_up("reef", usual_terms(0))
+    sign_up("reef", "2027-02", usual_terms(0))
     (nassau, staff) = (collector_at("nassau"), engineer())
     _ = send(nassau, "reef", [("02-10T00:00:00", 150), ("02-25T00:00:00", 900)])
     id = staff.post("/emergencies", cable_break("02-20T00:00:00", "03-08T00:00:00")).text_at("id")
@@ -62,7 +62,7 @@ test "nothing changes a closed month's bill" {
 
 test "a sample that races with the close is either billed or refused" {
   with_server(() => {
-    sign_up("reef", usual_terms(0))
+    sign_up("reef", "2027-02", usual_terms(0))
     nassau = collector_at("nassau")
     replies = simulate(only: [], () => tasks.map_index(2, at => {
       if at == 0 { return send(nassau, "reef", [("02-10T00:00:00", 150)]) }
@@ -78,7 +78,7 @@ test "a sample that races with the close is either billed or refused" {
 
 test "a month doesn't close over an emergency that nobody ended" {
   with_server(() => {
-    sign_up_reef_in_november()
+    sign_up("reef", "2026-11", terms_at(["nassau"]))
     (nassau, staff) = (collector_at("nassau"), engineer())
     _ = send_all(nassau, [Sent { start: "2026-12-25T20:00:07Z", bits_per_second: 900_000_000 }])
     forgotten = `{"start":"2026-12-20T18:00:00Z","reason":"anchor"}`
@@ -132,7 +132,7 @@ test "of a close and an unended emergency that race, just one is accepted" {
 
 // Declares a break at Tortola and Ponce that runs on into January, and closes December over it.
 fn close_over_a_break() -> Text {
-  sign_up_islands()
+  set_up_islands()
   id = declare(Break { end: none, stations: ["tortola", "ponce"] }).text_at("id")
   expect refusal_of(close_month("2026-12")) == (409, "emergency_not_ended")
   expect amend(id, into_january).status() == 200
@@ -192,7 +192,7 @@ test "after a close, a second emergency and new terms change only the open month
 
 test "a change of lists that races with the close is either billed or refused" {
   with_server(() => {
-    sign_up_islands()
+    set_up_islands()
     id = declare(Break { stations: ["ponce"] }).text_at("id")
     replies = simulate(only: [], () => tasks.map_index(2, at => {
       if at == 0 { return amend(id, Break { customers: ["palm"] }) }

@@ -2,8 +2,7 @@ import tasks
 import server/scenarios { Reply, kill, start }
 import ./scene {
   add_customer, admin, bill_of, close_month, collector_at, engineer, month_of, refusal_of, send,
-  send_peak, set_terms, sign_up_heavy_user, sign_up_reef_and_palm, signed_in_as, terms_at,
-  usual_terms, volume_terms, with_server,
+  send_peak, set_terms, sign_up, signed_in_as, terms_at, usual_terms, volume_terms, with_server,
 }
 
 with scenarios
@@ -57,7 +56,8 @@ fn end_from(customer: Str, month_and_query: Str) -> Reply {
 
 test "deleting mistaken terms doesn't end the service unless that's confirmed" {
   with_server(() => {
-    sign_up_reef_and_palm()
+    sign_up("reef", "2026-11", terms_at(["nassau", "ponce"]))
+    sign_up("palm", "2026-11", terms_at(["kingston"]))
     send_peak("12-10", 2100)
     terms = terms_at(["nassau", "ponce"])
     _ = set_terms("reef", "2026-12", Terms { ..terms, monthly_fee: 5000 })
@@ -84,7 +84,8 @@ test "deleting mistaken terms doesn't end the service unless that's confirmed" {
 
 test "a saved sample in any month that would lose its service has to be confirmed" {
   with_server(() => {
-    sign_up_reef_and_palm()
+    sign_up("reef", "2026-11", terms_at(["nassau", "ponce"]))
+    sign_up("palm", "2026-11", terms_at(["kingston"]))
     expect send(collector_at("kingston"), "palm", [("01-02T20:00:07", 50)]).int_at("stored") == 1
     for month in ["2027-06", "2027-02"] { expect end_from("palm", month).status() == 204 }
     for query in ["", "?confirm=false"] {
@@ -107,7 +108,8 @@ test "a saved sample in any month that would lose its service has to be confirme
 
 test "only a sample that's saved, in a month that has service, needs confirming" {
   with_server(() => {
-    sign_up_reef_and_palm()
+    sign_up("reef", "2026-11", terms_at(["nassau", "ponce"]))
+    sign_up("palm", "2026-11", terms_at(["kingston"]))
     (nassau, kingston) = (collector_at("nassau"), collector_at("kingston"))
     _ = send(kingston, "palm", [("01-31T23:57:29", 50)])
     _ = send(nassau, "reef", [("01-10T20:00:07", 50), ("01-31T23:57:30", 50)])
@@ -125,7 +127,8 @@ test "only a sample that's saved, in a month that has service, needs confirming"
 
 test "a sample that races with an unconfirmed end of service is either billed or refused" {
   with_server(() => {
-    sign_up_reef_and_palm()
+    sign_up("reef", "2026-11", terms_at(["nassau", "ponce"]))
+    sign_up("palm", "2026-11", terms_at(["kingston"]))
     nassau = collector_at("nassau")
     replies = simulate(only: [], () => tasks.map_index(2, at => {
       if at == 0 {
@@ -169,7 +172,7 @@ test "a volume price is shown wherever terms are, until terms leave it out" {
 
 test "a volume price has to start above the commitment, and be below the burst price" {
   with_server(() => {
-    sign_up_heavy_user()
+    sign_up("reef", "2026-11", volume_terms())
     before = reefs_contracts().body
     for volume in [
       `{"from_mbps":100,"price_per_mbps":1.5}`,
@@ -201,7 +204,7 @@ test "a volume price has to start above the commitment, and be below the burst p
 
 test "later terms don't inherit a volume price, and a closed month can't be given one" {
   with_server(() => {
-    sign_up_heavy_user()
+    sign_up("reef", "2026-11", volume_terms())
     expect set_terms("reef", "2026-12", terms_at(["nassau", "ponce"])).status() == 200
     for day in ["11-10", "12-10"] { send_peak(day, 2100) }
     expect bill_of("reef", "2026-11") == "3500.00"

@@ -1,7 +1,7 @@
 import server/scenarios { kill, start }
 import ./scene {
   add_customer, admin, amend, bill_of, close_month, collector_at, costs_of, declare, engineer,
-  island_bills, send_peak, set_terms, sign_up_heavy_user, sign_up_islands, signed_in_as, terms_at,
+  island_bills, send_peak, set_terms, set_up_islands, sign_up, signed_in_as, terms_at, volume_terms,
   with_server, Break,
 }
 
@@ -13,7 +13,7 @@ const reef = "reef 1 600.00 2100.00 1500.00"
 
 test "an emergency's cost has an item for each customer that it covers" {
   with_server(() => {
-    sign_up_islands()
+    set_up_islands()
     id = declare(Break { stations: ["ponce"] }).text_at("id")
     expect engineer().get("/emergencies/{id}/months/2026-12").body
       == `{"items":[{"customer":"reef","bursts_excused":1,"bill":600.00,"bill_without":2100.00,`
@@ -36,7 +36,7 @@ test "an emergency's cost has an item for each customer that it covers" {
 
 test "costs are listed a page at a time, to staff alone" {
   with_server(() => {
-    sign_up_islands()
+    set_up_islands()
     id = declare(Break { stations: ["ponce"], customers: ["reef", "palm"] }).text_at("id")
     path = "/emergencies/{id}/months/2026-12"
     first = admin().get("{path}?limit=1")
@@ -54,7 +54,7 @@ test "costs are listed a page at a time, to staff alone" {
 
 test "an emergency costs nothing for traffic that another excuses too" {
   with_server(() => {
-    sign_up_islands()
+    set_up_islands()
     first = declare(Break { stations: ["ponce"] }).text_at("id")
     second = declare(Break { customers: ["reef"] }).text_at("id")
     for id in [first, second] { expect costs_of(id) == ["reef 0 600.00 600.00 0.00"] }
@@ -66,7 +66,7 @@ test "an emergency costs nothing for traffic that another excuses too" {
 
 test "a customer with no service in the month has no item, even if they're named" {
   with_server(() => {
-    sign_up_islands()
+    set_up_islands()
     for customer in ["late", "never"] { add_customer(customer) }
     _ = set_terms("late", "2027-01", terms_at(["ponce"]))
     _ = admin().delete("/customers/cay/contracts/2026-12?confirm=true")
@@ -78,7 +78,7 @@ test "a customer with no service in the month has no item, even if they're named
 
 test "a month has costs just if the emergency excuses some of it, if only by its margin" {
   with_server(() => {
-    sign_up_islands()
+    set_up_islands()
     for (began, ended, count) in [("00:02:29", "23:57:31", 3), ("00:02:30", "23:57:30", 0)] {
       id = declare(Break { start: "2026-12-01T{began}Z", end: "2026-12-31T{ended}Z" }).text_at("id")
       expect costs_of(id, "2026-11").size == count and costs_of(id, "2027-01").size == count
@@ -88,7 +88,7 @@ test "a month has costs just if the emergency excuses some of it, if only by its
 
 test "an excused interval doesn't count toward a volume price, but does in the bill without" {
   with_server(() => {
-    sign_up_heavy_user()
+    sign_up("reef", "2026-11", volume_terms())
     send_peak("12-10", 600)
     send_peak("12-20", 2100)
     id = declare(Break {}).text_at("id")
@@ -99,7 +99,7 @@ test "an excused interval doesn't count toward a volume price, but does in the b
 
 test "an emergency that leaves a customer just short of a volume price doesn't raise their bill" {
   with_server(() => {
-    sign_up_heavy_user()
+    sign_up("reef", "2026-11", volume_terms())
     send_peak("12-10", 1099)
     send_peak("12-20", 1100)
     expect bill_of("reef", "2026-12") == "2000.00"

@@ -1,8 +1,8 @@
 import server/scenarios { kill, start }
 import ./scene {
   admin, amend, bill_of, close_month, collector_at, costs_of, declare, island_bills, month_of,
-  refusal_of, send_all, send_peak, set_terms, sign_up_heavy_user, sign_up_islands,
-  sign_up_reef_and_palm, terms_at, volume_terms, with_server, Break, Sent,
+  refusal_of, send_all, send_peak, set_terms, set_up_islands, sign_up, terms_at, volume_terms,
+  with_server, Break, Sent,
 }
 import ./pricing { Terms }
 
@@ -15,7 +15,7 @@ fn pages_of(customer: Str) -> List<Text> {
 test "an emergency at a station covers just those who land there, at all their stations"
     with scenarios {
   with_server(() => {
-    sign_up_islands()
+    set_up_islands()
     expect island_bills() == ["900.00", "1100.00", "2100.00"]
     before = pages_of("palm") + pages_of("cay")
 
@@ -34,7 +34,7 @@ test "an emergency at a station covers just those who land there, at all their s
 test "an emergency covers the customers that it names, and everyone if it names nothing"
     with scenarios {
   with_server(() => {
-    sign_up_islands()
+    set_up_islands()
     id = declare(Break {}).text_at("id")
     for (change, bills) in [
       (Break { stations: [], customers: [] }, "600.00 600.00 600.00"),
@@ -50,7 +50,7 @@ test "an emergency covers the customers that it names, and everyone if it names 
 
 test "who is covered goes by each month's own terms and samples" with scenarios {
   with_server(() => {
-    sign_up_islands()
+    set_up_islands()
     _ = send_all(collector_at("kingston"), [
       Sent { customer: "palm", start: "2026-11-25T20:00:07Z", bits_per_second: 400_000_000 },
     ])
@@ -86,7 +86,8 @@ fn is_evening_excused(day: Str) -> Bool {
 
 test "taking a broken station off the terms doesn't bill its emergency traffic" with scenarios {
   with_server(() => {
-    sign_up_reef_and_palm()
+    sign_up("reef", "2026-11", terms_at(["nassau", "ponce"]))
+    sign_up("palm", "2026-11", terms_at(["kingston"]))
     send_peak("12-10", 150)
     send_peak("12-21", 2100, "ponce")
     id = declare(Break { stations: ["ponce"] }).text_at("id")
@@ -108,7 +109,8 @@ test "taking a broken station off the terms doesn't bill its emergency traffic" 
 
 test "a sample from any day of the month gives cover, until it's discarded" with scenarios {
   with_server(() => {
-    sign_up_reef_and_palm()
+    sign_up("reef", "2026-11", terms_at(["nassau", "ponce"]))
+    sign_up("palm", "2026-11", terms_at(["kingston"]))
     send_peak("12-05", 50, "ponce")
     send_peak("12-21", 2100)
     take_ponce_off_december()
@@ -125,7 +127,8 @@ test "a sample from any day of the month gives cover, until it's discarded" with
 test "a sample gives cover in its interval's month, and a rejected one gives none" with scenarios {
   (began, bill) = each(("23:57:29", "4500.00"), ("23:57:30", "500.00"))
   with_server(() => {
-    sign_up_reef_and_palm()
+    sign_up("reef", "2026-11", terms_at(["nassau", "ponce"]))
+    sign_up("palm", "2026-11", terms_at(["kingston"]))
     ponce = collector_at("ponce")
     first = Sent { start: "2026-11-30T{began}Z", bits_per_second: 50_000_000 }
     expect send_all(ponce, [first]).int_at("stored") == 1
@@ -142,7 +145,7 @@ test "a sample gives cover in its interval's month, and a rejected one gives non
 
 test "a sample keeps its cover under new terms, with or without a volume price" with scenarios {
   with_server(() => {
-    sign_up_heavy_user(terms_at(["nassau", "ponce"]))
+    sign_up("reef", "2026-11", terms_at(["nassau", "ponce"]))
     send_peak("12-10", 600)
     send_peak("12-21", 2100, "ponce")
     id = declare(Break { stations: ["ponce"] }).text_at("id")
@@ -156,7 +159,7 @@ test "a sample keeps its cover under new terms, with or without a volume price" 
 
 test "taking a discard back gives no cover until its sample is stored again" with scenarios {
   with_server(() => {
-    sign_up_heavy_user(terms_at(["nassau", "ponce"]))
+    sign_up("reef", "2026-11", terms_at(["nassau", "ponce"]))
     ponce = collector_at("ponce")
     quiet = Sent { start: "2026-12-05T20:00:07Z", bits_per_second: 50_000_000 }
     expect send_all(ponce, [quiet]).int_at("stored") == 1
@@ -180,7 +183,7 @@ test "taking a discard back gives no cover until its sample is stored again" wit
 test "a station that's known only from samples can't be listed, but its customers can"
     with scenarios {
   with_server(() => {
-    sign_up_heavy_user(terms_at(["nassau", "ponce"]))
+    sign_up("reef", "2026-11", terms_at(["nassau", "ponce"]))
     send_peak("12-21", 2100, "ponce")
     _ = set_terms("reef", "2026-11", terms_at(["nassau"]))
     expect refusal_of(declare(Break { stations: ["ponce"] })) == (400, "unknown_station")
@@ -193,7 +196,7 @@ test "a station that's known only from samples can't be listed, but its customer
 
 test "a sample gives cover again when an ended service gets new terms" with scenarios {
   with_server(() => {
-    sign_up_heavy_user(terms_at(["nassau", "ponce"]))
+    sign_up("reef", "2026-11", terms_at(["nassau", "ponce"]))
     send_peak("12-21", 2100, "ponce")
     id = declare(Break { stations: ["ponce"] }).text_at("id")
     expect admin().delete("/customers/reef/contracts/2026-12?confirm=true").status() == 204

@@ -1,8 +1,8 @@
 import server/scenarios { Reply, kill, start }
 import ./scene {
   add_customer, admin, bill_of, cable_break, close_month, collector_at, costs_of, engineer,
-  island_bills, refusal_of, send_all, send_peak, set_terms, sign_up, sign_up_islands,
-  sign_up_reef_and_palm, signed_in_as, terms_at, with_server, Break, Sent,
+  island_bills, refusal_of, send_all, send_peak, set_terms, set_up_islands, sign_up, signed_in_as,
+  terms_at, usual_terms, with_server, Break, Sent,
 }
 
 with scenarios
@@ -37,7 +37,7 @@ test "an emergency has started, and ends after that" {
 
 test "a customer or a collector can't declare an emergency" {
   with_server(() => {
-    sign_up("reef")
+    sign_up("reef", "2027-02", usual_terms())
     for client in [signed_in_as("reef"), collector_at("nassau")] {
       expect client.post("/emergencies", cable_break("03-01T06:00:00", none)).status() == 403
     }
@@ -58,7 +58,7 @@ fn lists_of(reply: Reply, at: Str = "") -> (Text, Text) {
 
 test "an emergency's lists are shown sorted, and one that's left out of a PUT stays as it was" {
   with_server(() => {
-    sign_up_islands()
+    set_up_islands()
     expect lists_of(scene.declare(Break {})) == ("[]", "[]")
     declared = scene.declare(Break { stations: ["tortola", "ponce"] })
     expect declared.status() == 201 and lists_of(declared) == (`["ponce","tortola"]`, "[]")
@@ -80,7 +80,7 @@ test "an emergency's lists are shown sorted, and one that's left out of a PUT st
 
 test "a typing slip in a list is refused, but an id that's already in it isn't checked again" {
   with_server(() => {
-    sign_up_islands()
+    set_up_islands()
     slip = scene.declare(Break { stations: ["ponse"], customers: ["nobody"] })
     expect refusal_of(slip) == (400, "unknown_station") and slip.contains("ponse")
     expect refusal_of(scene.declare(Break { customers: ["nobody"] })) == (400, "unknown_customer")
@@ -118,10 +118,7 @@ test "a station is known from terms for any month, and a customer even without t
 test "each list holds up to 200 ids" {
   with_server(() => {
     ids = List.filled_by(201, at => "{at}".pad_start(64, 'x'))
-    for id in ids {
-      add_customer(id)
-      _ = set_terms(id, "2026-11", terms_at([id]))
-    }
+    for id in ids { sign_up(id, "2026-11", terms_at([id])) }
 
     expect scene.declare(Break { stations: ids }).status() == 400
     expect scene.declare(Break { customers: ids }).status() == 400
@@ -131,7 +128,8 @@ test "each list holds up to 200 ids" {
 
 test "taking the last station off an emergency doesn't excuse everyone" {
   with_server(() => {
-    sign_up_reef_and_palm()
+    sign_up("reef", "2026-11", terms_at(["nassau", "ponce"]))
+    sign_up("palm", "2026-11", terms_at(["kingston"]))
     _ = send_all(collector_at("kingston"), [
       Sent { customer: "palm", start: "2026-12-21T20:00:07Z", bits_per_second: 2_100_000_000 },
     ])
@@ -160,7 +158,8 @@ test "taking the last station off an emergency doesn't excuse everyone" {
 
 test "mending an emergency's reason doesn't reopen it" {
   with_server(() => {
-    sign_up_reef_and_palm()
+    sign_up("reef", "2026-11", terms_at(["nassau", "ponce"]))
+    sign_up("palm", "2026-11", terms_at(["kingston"]))
     send_peak("12-28", 2100)
     id = scene.declare(Break {}).text_at("id")
     path = "/emergencies/{id}"

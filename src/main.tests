@@ -18,7 +18,7 @@ fn set_up_customer(name: Str) -> Customer {
   // A leak is recognized by the customer's name, so they have a station that's named after them.
   // It isn't just their name, which any reply may repeat from the path.
   landing: StationId = "{name}-landing"
-  sign_up(name, Terms { ..usual_terms(0), stations: ["nassau", landing] })
+  sign_up(name, "2027-02", Terms { ..usual_terms(0), stations: ["nassau", landing] })
   _ = send(collector_at(landing), name, [("02-10T00:00:00", 20)])
   (nassau, staff) = (collector_at("nassau"), engineer())
   _ = send(nassau, name, [
@@ -82,7 +82,7 @@ test "no sequence of requests breaks a rule" (seed: request_search.Seed) with sc
 // An outsider also can't tell whether the account exists.
 test "an account's terms and traffic are shown only to its customer and to staff" with scenarios {
   with_server(() => {
-    for customer in ["reef", "palm"] { sign_up(customer) }
+    for customer in ["reef", "palm"] { sign_up(customer, "2027-02", usual_terms()) }
     (owner, staff) = (signed_in_as("reef"), engineer())
     outsiders = [signed_in_as("palm"), collector_at("nassau")]
     for page in [
@@ -106,8 +106,7 @@ test "an account's terms and traffic are shown only to its customer and to staff
 fn set_up_neighbors() -> TestClient {
   nassau = collector_at("nassau")
   for customer in ["palm", "reef"] {
-    add_customer(customer)
-    _ = set_terms(customer, "2027-01", usual_terms(0))
+    sign_up(customer, "2027-01", usual_terms(0))
     expect send(nassau, customer, [("01-10T01:00:00", 170)]).int_at("stored") == 1
   }
 

@@ -1,14 +1,13 @@
 import server/scenarios { Reply, kill, start }
 import ./scene {
-  add_customer, admin, bill_of, cable_break, collector_at, engineer, month_of, send, send_all,
-  send_peak, set_terms, sign_up, sign_up_heavy_user, signed_in_as, usual_terms, volume_terms,
-  with_server, Sent,
+  admin, bill_of, cable_break, collector_at, engineer, month_of, send, send_all, send_peak,
+  set_terms, sign_up, signed_in_as, usual_terms, volume_terms, with_server, Sent,
 }
 
 with scenarios
 
 // This gives two free bursts in a month of any length.
-fn sign_up_reef() { sign_up("reef", usual_terms(0.03)) }
+fn two_free_bursts() -> Terms { usual_terms(0.03) }
 
 fn gaps_of(customer: Str, month: Str) -> Reply {
   admin().get("/customers/{customer}/months/{month}/missing")
@@ -20,7 +19,7 @@ fn standing(report: Reply) -> (Int, Text) {
 
 test "bursts count down, and then the lowest bill rises" {
   with_server(() => {
-    sign_up_reef()
+    sign_up("reef", "2027-02", two_free_bursts())
     (nassau, customer) = (collector_at("nassau"), signed_in_as("reef"))
     expect standing(customer.get("/customers/reef/months/current")) == (2, "500.00")
     for (clock, mbps, remaining, total) in [
@@ -38,7 +37,7 @@ test "bursts count down, and then the lowest bill rises" {
 
 test "a month that has ended shows the interval that set its price" {
   with_server(() => {
-    sign_up_reef()
+    sign_up("reef", "2027-02", two_free_bursts())
     _ = send(collector_at("nassau"), "reef", [
       ("02-01T00:00:00", 900),
       ("02-10T20:00:40", 80),
@@ -62,7 +61,7 @@ test "a month that has ended shows the interval that set its price" {
 
 test "an emergency gives back the bursts in it, in each month that it touches" {
   with_server(() => {
-    sign_up_reef()
+    sign_up("reef", "2027-02", two_free_bursts())
     _ = send(collector_at("nassau"), "reef", [
       ("02-28T22:00:00", 900),
       ("02-28T23:57:00", 900),
@@ -86,8 +85,8 @@ test "an emergency gives back the bursts in it, in each month that it touches" {
 
 test "each month has its own terms, and each customer their own traffic" {
   with_server(() => {
-    sign_up_reef()
-    sign_up("reef-2")
+    sign_up("reef", "2027-02", two_free_bursts())
+    sign_up("reef-2", "2027-02", usual_terms())
     _ = send(collector_at("nassau"), "reef-2", [("03-01T01:00:00", 900)])
     _ = set_terms("reef", "2027-04", Terms { ..usual_terms(), monthly_fee: 750 })
 
@@ -103,7 +102,7 @@ test "each month has its own terms, and each customer their own traffic" {
 
 test "accepted samples still count once their station is taken off the contract" {
   with_server(() => {
-    sign_up("reef", usual_terms(0))
+    sign_up("reef", "2027-02", usual_terms(0))
     (nassau, kingston) = (collector_at("nassau"), collector_at("kingston"))
     _ = send(nassau, "reef", [("02-10T20:00:00", 80)])
     _ = send(kingston, "reef", [("02-10T20:00:00", 70), ("02-11T20:00:00", 120)])
@@ -133,7 +132,7 @@ test "accepted samples still count once their station is taken off the contract"
 
 test "samples that are due and haven't come are reported, until they come" {
   with_server(() => {
-    sign_up_reef()
+    sign_up("reef", "2027-02", two_free_bursts())
     nassau = collector_at("nassau")
     _ = send(nassau, "reef", [("03-01T00:00:00", 0), ("03-01T00:10:00", 50)])
 
@@ -155,7 +154,7 @@ test "samples that are due and haven't come are reported, until they come" {
 
 test "a day tells a measured zero from a missing sample, and marks an emergency" {
   with_server(() => {
-    sign_up_reef()
+    sign_up("reef", "2027-02", two_free_bursts())
     _ = send(collector_at("nassau"), "reef", [("03-01T00:00:00", 0), ("03-01T00:10:00", 50)])
     _ = engineer().post("/emergencies", cable_break("03-01T00:12:30", none))
 
@@ -171,7 +170,7 @@ test "a day tells a measured zero from a missing sample, and marks an emergency"
 
 test "a month that's billed above a volume price's threshold gets that price" {
   with_server(() => {
-    sign_up_heavy_user()
+    sign_up("reef", "2026-11", volume_terms())
     expect bill_of("reef", "2026-12") == "500.00"
     send_peak("12-10", 600)
     expect bill_of("reef", "2026-12") == "1500.00"
@@ -190,7 +189,7 @@ test "a month that's billed above a volume price's threshold gets that price" {
 
 test "stations are added up toward a volume price" {
   with_server(() => {
-    sign_up_heavy_user()
+    sign_up("reef", "2026-11", volume_terms())
     for station in ["nassau", "ponce"] { send_peak("12-10", 800, station) }
     expect bill_of("reef", "2026-12") == "2750.00"
   })
@@ -198,7 +197,7 @@ test "stations are added up toward a volume price" {
 
 test "a forgiven burst doesn't count toward a volume price" {
   with_server(() => {
-    sign_up_heavy_user(Terms { ..volume_terms(), free_burst_percent: 0.02 })
+    sign_up("reef", "2026-11", Terms { ..volume_terms(), free_burst_percent: 0.02 })
     send_peak("12-05", 5000)
     send_peak("12-10", 600)
     expect bill_of("reef", "2026-12") == "1500.00"
@@ -209,7 +208,7 @@ test "a forgiven burst doesn't count toward a volume price" {
 
 test "half a cent of a volume charge rounds up" {
   with_server(() => {
-    sign_up_heavy_user(volume_terms(1.2345))
+    sign_up("reef", "2026-11", volume_terms(1.2345))
     send_peak("12-10", 2110)
     expect month_of("reef", "2026-12").json_at("lowest_possible_bill")
       == `{"monthly_fee":500.00,"burst_charge":2481.35,"total":2981.35}`
@@ -218,7 +217,7 @@ test "half a cent of a volume charge rounds up" {
 
 test "the lowest bill doesn't fall as traffic reaches a volume price" {
   with_server(() => {
-    sign_up_heavy_user()
+    sign_up("reef", "2026-11", volume_terms())
     for (day, mbps, total) in [
       ("12-10", 849, "1998.00"),
       ("12-11", 850, "2000.00"),
@@ -234,8 +233,7 @@ test "the lowest bill doesn't fall as traffic reaches a volume price" {
 
 test "a leap day counts in February, and its last minutes are aligned to March" {
   with_server(() => {
-    add_customer("reef")
-    _ = set_terms("reef", "2024-02", Terms { ..usual_terms(), stations: ["nassau", "ponce"] })
+    sign_up("reef", "2024-02", Terms { ..usual_terms(), stations: ["nassau", "ponce"] })
     _ = send_all(collector_at("nassau"), [
       Sent { start: "2024-02-29T20:00:07Z", bits_per_second: 2_100_000_000 },
       Sent { start: "2024-02-29T23:57:30Z", bits_per_second: 2_100_000_000 },

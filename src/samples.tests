@@ -2,8 +2,7 @@ import tasks
 import server/scenarios { TestClient, kill, start }
 import ./scene {
   add_customer, admin, batch, bill_of, close_month, collector_at, engineer, month_of, send,
-  send_all, set_terms, sign_up, sign_up_heavy_user, sign_up_reef_in_november, signed_in_as,
-  terms_at, usual_terms, with_server, Sent,
+  send_all, set_terms, sign_up, signed_in_as, terms_at, usual_terms, with_server, Sent,
 }
 
 with scenarios
@@ -12,7 +11,7 @@ const one_stored = `{"stored":1,"duplicates":0,"rejected":[]}`
 
 test "a station has one sample in an interval, and the first stands" {
   with_server(() => {
-    sign_up("reef")
+    sign_up("reef", "2027-02", usual_terms())
     nassau = collector_at("nassau")
     expect send(nassau, "reef", [("03-01T08:00:03", 70)]).body == one_stored
     expect send(collector_at("kingston"), "reef", [("03-01T08:00:03", 70)]).body == one_stored
@@ -27,7 +26,7 @@ test "a station has one sample in an interval, and the first stands" {
 
 test "a sample needs a contract for its station, in the month that it's aligned to" {
   with_server(() => {
-    sign_up("reef")
+    sign_up("reef", "2027-02", usual_terms())
     nassau = collector_at("nassau")
     expect send(nassau, "reef", [("01-31T23:58:00", 1)]).body == one_stored
     for reply in [
@@ -42,7 +41,7 @@ test "a sample needs a contract for its station, in the month that it's aligned 
 
 test "a sample is refused until its five minutes are over" {
   with_server(() => {
-    sign_up("reef")
+    sign_up("reef", "2027-02", usual_terms())
     samples = [("03-01T08:59:00", 1), ("12-01T00:00:00", 1), ("03-01T08:55:50", 1)]
     expect send(collector_at("nassau"), "reef", samples).body
       == `{"stored":1,"duplicates":0,"rejected":[{"index":0,"reason":"not_finished"},{"index":1,"reason":"not_finished"}]}`
@@ -51,7 +50,7 @@ test "a sample is refused until its five minutes are over" {
 
 test "a malformed batch stores nothing, and only a collector may send one" {
   with_server(() => {
-    sign_up("reef")
+    sign_up("reef", "2027-02", usual_terms())
     nassau = collector_at("nassau")
     good = ("03-01T08:00:00", 1)
     for bad in [("03-01T07:00:00", -1), ("03-01T07:00:00", 100_000_001), ("02-30T07:00:00", 1)] {
@@ -65,7 +64,7 @@ test "a malformed batch stores nothing, and only a collector may send one" {
 
 test "a batch may be empty, and holds up to 5,000 samples" {
   with_server(() => {
-    sign_up_heavy_user(terms_at(["nassau", "ponce"]))
+    sign_up("reef", "2026-11", terms_at(["nassau", "ponce"]))
     nassau = collector_at("nassau")
     empty = send_all(nassau, [])
     expect empty.status() == 200 and empty.body == `{"stored":0,"duplicates":0,"rejected":[]}`
@@ -81,7 +80,7 @@ test "a batch may be empty, and holds up to 5,000 samples" {
 
 test "a wrong sample is discarded, and is missing until another is sent" {
   with_server(() => {
-    sign_up("reef")
+    sign_up("reef", "2027-02", usual_terms())
     (nassau, staff) = (collector_at("nassau"), engineer())
     _ = send(nassau, "reef", [("02-01T00:00:03", 9000)])
     _ = send(collector_at("kingston"), "reef", [("02-01T00:00:00", 20)])
@@ -111,7 +110,7 @@ fn Sent.path(self, kind: Str, station: Str = "nassau") -> Text {
 
 test "a discarded sample doesn't come back with its old batch" {
   with_server(() => {
-    sign_up_reef_in_november()
+    sign_up("reef", "2026-11", terms_at(["nassau"]))
     (nassau, staff) = (collector_at("nassau"), engineer())
     _ = send_all(nassau, [wrong])
     expect bill_of("reef", "2026-12") == "18300.00"
@@ -133,7 +132,7 @@ test "a discarded sample doesn't come back with its old batch" {
 // and an engineer.
 fn with_discarded(samples: [Sent], scene: fn(TestClient, TestClient)) {
   with_server(() => {
-    sign_up_reef_in_november()
+    sign_up("reef", "2026-11", terms_at(["nassau"]))
     (nassau, staff) = (collector_at("nassau"), engineer())
     for sample in samples {
       expect send_all(nassau, [sample]).body == one_stored
@@ -263,7 +262,7 @@ test "discards that race with the old batch and its correction remove just the w
 
 test "when collectors send at once, each station's sample is stored once" {
   with_server(() => {
-    sign_up("reef")
+    sign_up("reef", "2027-02", usual_terms())
     (nassau, kingston) = (collector_at("nassau"), collector_at("kingston"))
     collectors = [copy nassau, copy nassau, copy kingston]
     stored = simulate(only: [], () => {
@@ -282,7 +281,7 @@ test "when collectors send at once, each station's sample is stored once" {
 
 test "whatever fails, an acknowledged batch is kept, and no batch is kept in part" {
   with_server(() => {
-    sign_up("reef")
+    sign_up("reef", "2027-02", usual_terms())
     collectors = [collector_at("nassau"), collector_at("kingston")]
     body = batch("reef", [("03-01T08:00:00", 70), ("03-01T08:05:00", 80)])
     replies = simulate(() => tasks.map_index(2, at => collectors[at].post("/samples", body)))

@@ -54,21 +54,22 @@ pub fn usual_terms(free_burst_percent: FreeShare = 5) -> Terms {
   }
 }
 
+// 100 Mbps for $500 at these stations, $2 for each Mbps more, and no free bursts.
+pub fn terms_at(stations: Stations) -> Terms { Terms { ..usual_terms(0), stations } }
+
+// Terms at Nassau and Ponce, with a lower price from 1100 Mbps.
+pub fn volume_terms(price_per_mbps: VolumePrice = 1.5) -> Terms {
+  Terms { ..terms_at(["nassau", "ponce"]), volume: Volume { from_mbps: 1100, price_per_mbps } }
+}
+
 pub fn set_terms(customer: Str, month: Str, terms: Terms) -> Reply {
   admin().put("/customers/{customer}/contracts/{month}", json.encode(terms))
 }
 
-// Adds a customer who has had these terms since February.
-pub fn sign_up(customer: Str, terms: Terms = usual_terms()) {
+// Adds a customer who has these terms from that month on.
+pub fn sign_up(customer: Str, month: Str, terms: Terms) {
   add_customer(customer)
-  expect set_terms(customer, "2027-02", terms).status() == 200
-}
-
-// Reef has had just one station, and no free bursts, since November 2026.
-pub fn sign_up_reef_in_november() {
-  add_customer("reef")
-  expect set_terms("reef", "2026-11", Terms { ..usual_terms(0), stations: ["nassau"] }).status()
-    == 200
+  expect set_terms(customer, month, terms).status() == 200
 }
 
 // A sample, just as a collector writes it.
@@ -100,27 +101,6 @@ pub fn cable_break(start: Str, end: Str?) -> Text {
   if end is some(time) { started.put("end", "2027-{time}Z").finish() } else { started.finish() }
 }
 
-// 100 Mbps for $500 at these stations, $2 for each Mbps more, and no free bursts.
-pub fn terms_at(stations: Stations) -> Terms { Terms { ..usual_terms(0), stations } }
-
-// Reef's terms, with a lower price from 1100 Mbps.
-pub fn volume_terms(price_per_mbps: VolumePrice = 1.5) -> Terms {
-  Terms { ..terms_at(["nassau", "ponce"]), volume: Volume { from_mbps: 1100, price_per_mbps } }
-}
-
-// Reef has had these terms since November 2026.
-pub fn sign_up_heavy_user(terms: Terms = volume_terms()) {
-  add_customer("reef")
-  expect set_terms("reef", "2026-11", terms).status() == 200
-}
-
-// Since November 2026, Reef has landed at Nassau and Ponce, and Palm at Kingston.
-pub fn sign_up_reef_and_palm() {
-  for customer in ["reef", "palm"] { add_customer(customer) }
-  expect set_terms("reef", "2026-11", terms_at(["nassau", "ponce"])).status() == 200
-  expect set_terms("palm", "2026-11", terms_at(["kingston"])).status() == 200
-}
-
 // Sends one of Reef's samples, from 20:00:07 on a day in 2026, such as "12-10".
 pub fn send_peak(day: Str, mbps: Int, station: StationId = "nassau") {
   sample = Sent { start: "2026-{day}T20:00:07Z", bits_per_second: mbps * 1_000_000 }
@@ -129,15 +109,14 @@ pub fn send_peak(day: Str, mbps: Int, station: StationId = "nassau") {
 
 // Three customers have had terms since November 2026. Each has 150 Mbps on December 10th, and a
 // higher peak on the 20th, at their first station.
-pub fn sign_up_islands() {
+pub fn set_up_islands() {
   islands: List<(Text, Stations, Int)> = [
     ("reef", ["nassau", "ponce"], 900),
     ("palm", ["kingston"], 400),
     ("cay", ["tortola"], 300),
   ]
   for (customer, stations, peak) in islands {
-    add_customer(customer)
-    expect set_terms(customer, "2026-11", terms_at(stations)).status() == 200
+    sign_up(customer, "2026-11", terms_at(stations))
     expect send_all(collector_at(stations[0]), [
       Sent { customer, start: "2026-12-10T20:00:07Z", bits_per_second: 150_000_000 },
       Sent { customer, start: "2026-12-20T20:00:07Z", bits_per_second: peak * 1_000_000 },
