@@ -2,7 +2,7 @@ import tasks
 import server/scenarios { move_clock, power_loss, start }
 import ./scene {
   admin, amend, bill_of, cable_break, close_month, collector_at, costs_of, declare, engineer,
-  island_bills, month_of, refusal_of, send, send_all, set_terms, set_up_islands, sign_up, terms_at,
+  island_bills, month_of, refusal_of, send, set_terms, set_up_islands, sign_up, terms_at,
   usual_terms, with_server, Break, Sent,
 }
 
@@ -24,7 +24,7 @@ test "nothing changes a closed month's bill" {
   with_server(() => {
     sign_up("reef", "2027-02", usual_terms(0))
     (nassau, staff) = (collector_at("nassau"), engineer())
-    _ = send(nassau, "reef", [("02-10T00:00:00", 150), ("02-25T00:00:00", 900)])
+    _ = send(nassau, [Sent("2027-02-10T00:00:00Z", 150), Sent("2027-02-25T00:00:00Z", 900)])
     id = staff.post("/emergencies", cable_break("02-20T00:00:00", "03-08T00:00:00")).text_at("id")
     _ = close_month("2027-02")
     expect amend(id, Break { start: "2027-02-20T00:00:00Z", end: none }).json_at("end") == "null"
@@ -34,10 +34,10 @@ test "nothing changes a closed month's bill" {
 
     power_loss()
     start([])
-    expect send(nassau, "reef", [
-      ("02-10T00:00:00", 150),
-      ("02-11T00:00:00", 900),
-      ("03-01T00:00:00", 1),
+    expect send(nassau, [
+      Sent("2027-02-10T00:00:00Z", 150),
+      Sent("2027-02-11T00:00:00Z", 900),
+      Sent("2027-03-01T00:00:00Z", 1),
     ]).body == `{"stored":1,"duplicates":1,"rejected":[{"index":1,"reason":"month_closed"}]}`
     for reply in [
       set_terms("reef", "2027-02", usual_terms()),
@@ -65,7 +65,7 @@ test "a sample that races with the close is either billed or refused" {
     sign_up("reef", "2027-02", usual_terms(0))
     nassau = collector_at("nassau")
     replies = simulate(only: [], () => tasks.map_index(2, at => {
-      if at == 0 { return send(nassau, "reef", [("02-10T00:00:00", 150)]) }
+      if at == 0 { return send(nassau, [Sent("2027-02-10T00:00:00Z", 150)]) }
       _ = close_month("2027-02")
       month_of("reef", "2027-02")
     }))
@@ -80,7 +80,7 @@ test "a month doesn't close over an emergency that nobody ended" {
   with_server(() => {
     sign_up("reef", "2026-11", terms_at(["nassau"]))
     (nassau, staff) = (collector_at("nassau"), engineer())
-    _ = send_all(nassau, [Sent { start: "2026-12-25T20:00:07Z", bits_per_second: 900_000_000 }])
+    _ = send(nassau, [Sent("2026-12-25T20:00:07Z", 900)])
     forgotten = `{"start":"2026-12-20T18:00:00Z","reason":"anchor"}`
     id = staff.post("/emergencies", forgotten).text_at("id")
 

@@ -1,8 +1,9 @@
 import tasks
 import server/scenarios { Reply, kill, start }
 import ./scene {
-  add_customer, admin, bill_of, close_month, collector_at, engineer, month_of, refusal_of, send,
-  send_peak, set_terms, sign_up, signed_in_as, terms_at, usual_terms, volume_terms, with_server,
+  add_customer, add_sample, admin, bill_of, close_month, collector_at, engineer, month_of,
+  refusal_of, send, set_terms, sign_up, signed_in_as, terms_at, usual_terms, volume_terms,
+  with_server, Sent,
 }
 
 with scenarios
@@ -58,7 +59,7 @@ test "deleting mistaken terms doesn't end the service unless that's confirmed" {
   with_server(() => {
     sign_up("reef", "2026-11", terms_at(["nassau", "ponce"]))
     sign_up("palm", "2026-11", terms_at(["kingston"]))
-    send_peak("12-10", 2100)
+    add_sample("nassau", Sent("2026-12-10T20:00:07Z", 2100))
     terms = terms_at(["nassau", "ponce"])
     _ = set_terms("reef", "2026-12", Terms { ..terms, monthly_fee: 5000 })
     _ = set_terms("reef", "2027-03", Terms { ..terms, monthly_fee: 600 })
@@ -86,7 +87,7 @@ test "a saved sample in any month that would lose its service has to be confirme
   with_server(() => {
     sign_up("reef", "2026-11", terms_at(["nassau", "ponce"]))
     sign_up("palm", "2026-11", terms_at(["kingston"]))
-    expect send(collector_at("kingston"), "palm", [("01-02T20:00:07", 50)]).int_at("stored") == 1
+    add_sample("kingston", Sent("2027-01-02T20:00:07Z", 50, "palm"))
     for month in ["2027-06", "2027-02"] { expect end_from("palm", month).status() == 204 }
     for query in ["", "?confirm=false"] {
       expect refusal_of(end_from("palm", "2026-12{query}")) == (409, "confirm_needed")
@@ -111,8 +112,8 @@ test "only a sample that's saved, in a month that has service, needs confirming"
     sign_up("reef", "2026-11", terms_at(["nassau", "ponce"]))
     sign_up("palm", "2026-11", terms_at(["kingston"]))
     (nassau, kingston) = (collector_at("nassau"), collector_at("kingston"))
-    _ = send(kingston, "palm", [("01-31T23:57:29", 50)])
-    _ = send(nassau, "reef", [("01-10T20:00:07", 50), ("01-31T23:57:30", 50)])
+    _ = send(kingston, [Sent("2027-01-31T23:57:29Z", 50, "palm")])
+    _ = send(nassau, [Sent("2027-01-10T20:00:07Z", 50), Sent("2027-01-31T23:57:30Z", 50)])
     expect end_from("palm", "2027-02").status() == 204
     expect end_from("reef", "2027-02").status() == 409
 
@@ -132,7 +133,7 @@ test "a sample that races with an unconfirmed end of service is either billed or
     nassau = collector_at("nassau")
     replies = simulate(only: [], () => tasks.map_index(2, at => {
       if at == 0 {
-        send(nassau, "reef", [("01-10T20:00:07", 50)])
+        send(nassau, [Sent("2027-01-10T20:00:07Z", 50)])
       } else {
         end_from("reef", "2026-12")
       }
@@ -206,7 +207,7 @@ test "later terms don't inherit a volume price, and a closed month can't be give
   with_server(() => {
     sign_up("reef", "2026-11", volume_terms())
     expect set_terms("reef", "2026-12", terms_at(["nassau", "ponce"])).status() == 200
-    for day in ["11-10", "12-10"] { send_peak(day, 2100) }
+    for day in ["2026-11-10", "2026-12-10"] { add_sample("nassau", Sent("{day}T20:00:07Z", 2100)) }
     expect bill_of("reef", "2026-11") == "3500.00"
     expect bill_of("reef", "2026-12") == "4500.00"
 

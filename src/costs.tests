@@ -1,8 +1,8 @@
 import server/scenarios { kill, start }
 import ./scene {
-  add_customer, admin, amend, bill_of, close_month, collector_at, costs_of, declare, engineer,
-  island_bills, send_peak, set_terms, set_up_islands, sign_up, signed_in_as, terms_at, volume_terms,
-  with_server, Break,
+  add_customer, add_sample, admin, amend, bill_of, close_month, collector_at, costs_of, declare,
+  engineer, island_bills, set_terms, set_up_islands, sign_up, signed_in_as, terms_at, volume_terms,
+  with_server, Break, Sent,
 }
 
 with scenarios
@@ -89,8 +89,8 @@ test "a month has costs just if the emergency excuses some of it, if only by its
 test "an excused interval doesn't count toward a volume price, but does in the bill without" {
   with_server(() => {
     sign_up("reef", "2026-11", volume_terms())
-    send_peak("12-10", 600)
-    send_peak("12-20", 2100)
+    add_sample("nassau", Sent("2026-12-10T20:00:07Z", 600))
+    add_sample("nassau", Sent("2026-12-20T20:00:07Z", 2100))
     id = declare(Break {}).text_at("id")
     expect bill_of("reef", "2026-12") == "1500.00"
     expect costs_of(id) == ["reef 1 1500.00 3500.00 2000.00"]
@@ -100,8 +100,8 @@ test "an excused interval doesn't count toward a volume price, but does in the b
 test "an emergency that leaves a customer just short of a volume price doesn't raise their bill" {
   with_server(() => {
     sign_up("reef", "2026-11", volume_terms())
-    send_peak("12-10", 1099)
-    send_peak("12-20", 1100)
+    add_sample("nassau", Sent("2026-12-10T20:00:07Z", 1099))
+    add_sample("nassau", Sent("2026-12-20T20:00:07Z", 1100))
     expect bill_of("reef", "2026-12") == "2000.00"
     id = declare(Break {}).text_at("id")
     expect costs_of(id) == ["reef 1 2000.00 2000.00 0.00"]

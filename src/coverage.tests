@@ -1,7 +1,7 @@
 import server/scenarios { kill, start }
 import ./scene {
-  admin, amend, bill_of, close_month, collector_at, costs_of, declare, island_bills, month_of,
-  refusal_of, send_all, send_peak, set_terms, set_up_islands, sign_up, terms_at, volume_terms,
+  add_sample, admin, amend, bill_of, close_month, collector_at, costs_of, declare, island_bills,
+  month_of, refusal_of, send, set_terms, set_up_islands, sign_up, terms_at, volume_terms,
   with_server, Break, Sent,
 }
 import ./pricing { Terms }
@@ -51,12 +51,8 @@ test "an emergency covers the customers that it names, and everyone if it names 
 test "who is covered goes by each month's own terms and samples" with scenarios {
   with_server(() => {
     set_up_islands()
-    _ = send_all(collector_at("kingston"), [
-      Sent { customer: "palm", start: "2026-11-25T20:00:07Z", bits_per_second: 400_000_000 },
-    ])
-    _ = send_all(collector_at("ponce"), [
-      Sent { start: "2026-12-20T20:00:07Z", bits_per_second: 50_000_000 },
-    ])
+    _ = send(collector_at("kingston"), [Sent("2026-11-25T20:00:07Z", 400, "palm")])
+    _ = send(collector_at("ponce"), [Sent("2026-12-20T20:00:07Z", 50)])
     id = declare(Break { start: "2026-11-20T00:00:00Z", stations: ["ponce"] }).text_at("id")
     expect island_bills() == ["900.00", "1100.00", "500.00"]
 
@@ -88,8 +84,8 @@ test "taking a broken station off the terms doesn't bill its emergency traffic" 
   with_server(() => {
     sign_up("reef", "2026-11", terms_at(["nassau", "ponce"]))
     sign_up("palm", "2026-11", terms_at(["kingston"]))
-    send_peak("12-10", 150)
-    send_peak("12-21", 2100, "ponce")
+    add_sample("nassau", Sent("2026-12-10T20:00:07Z", 150))
+    add_sample("ponce", Sent("2026-12-21T20:00:07Z", 2100))
     id = declare(Break { stations: ["ponce"] }).text_at("id")
     take_ponce_off_december()
 
@@ -111,8 +107,8 @@ test "a sample from any day of the month gives cover, until it's discarded" with
   with_server(() => {
     sign_up("reef", "2026-11", terms_at(["nassau", "ponce"]))
     sign_up("palm", "2026-11", terms_at(["kingston"]))
-    send_peak("12-05", 50, "ponce")
-    send_peak("12-21", 2100)
+    add_sample("ponce", Sent("2026-12-05T20:00:07Z", 50))
+    add_sample("nassau", Sent("2026-12-21T20:00:07Z", 2100))
     take_ponce_off_december()
     id = declare(Break { stations: ["ponce"] }).text_at("id")
     expect bill_of("reef", "2026-12") == "500.00" and is_evening_excused("2026-12-21")
@@ -130,14 +126,14 @@ test "a sample gives cover in its interval's month, and a rejected one gives non
     sign_up("reef", "2026-11", terms_at(["nassau", "ponce"]))
     sign_up("palm", "2026-11", terms_at(["kingston"]))
     ponce = collector_at("ponce")
-    first = Sent { start: "2026-11-30T{began}Z", bits_per_second: 50_000_000 }
-    expect send_all(ponce, [first]).int_at("stored") == 1
-    send_peak("12-21", 2100)
+    first = Sent("2026-11-30T{began}Z", 50)
+    expect send(ponce, [first]).int_at("stored") == 1
+    add_sample("nassau", Sent("2026-12-21T20:00:07Z", 2100))
     take_ponce_off_december()
     _ = declare(Break { stations: ["ponce"] })
     expect bill_of("reef", "2026-12") == bill
 
-    late = send_all(ponce, [Sent { ..first, start: "2026-12-05T20:00:07Z" }])
+    late = send(ponce, [Sent { ..first, start: "2026-12-05T20:00:07Z" }])
     expect late.text_at("rejected.0.reason") == "not_contracted"
     expect bill_of("reef", "2026-12") == bill
   })
@@ -146,8 +142,8 @@ test "a sample gives cover in its interval's month, and a rejected one gives non
 test "a sample keeps its cover under new terms, with or without a volume price" with scenarios {
   with_server(() => {
     sign_up("reef", "2026-11", terms_at(["nassau", "ponce"]))
-    send_peak("12-10", 600)
-    send_peak("12-21", 2100, "ponce")
+    add_sample("nassau", Sent("2026-12-10T20:00:07Z", 600))
+    add_sample("ponce", Sent("2026-12-21T20:00:07Z", 2100))
     id = declare(Break { stations: ["ponce"] }).text_at("id")
     _ = set_terms("reef", "2026-12", Terms { ..volume_terms(), stations: ["nassau"] })
     expect costs_of(id) == ["reef 1 1500.00 3500.00 2000.00"]
@@ -161,20 +157,20 @@ test "taking a discard back gives no cover until its sample is stored again" wit
   with_server(() => {
     sign_up("reef", "2026-11", terms_at(["nassau", "ponce"]))
     ponce = collector_at("ponce")
-    quiet = Sent { start: "2026-12-05T20:00:07Z", bits_per_second: 50_000_000 }
-    expect send_all(ponce, [quiet]).int_at("stored") == 1
-    send_peak("12-21", 2100)
+    quiet = Sent("2026-12-05T20:00:07Z", 50)
+    expect send(ponce, [quiet]).int_at("stored") == 1
+    add_sample("nassau", Sent("2026-12-21T20:00:07Z", 2100))
     take_ponce_off_december()
     expect declare(Break { stations: ["ponce"] }).status() == 201
 
     named = "ponce/2026-12-05T20:00:07Z?bits_per_second=50000000"
     expect admin().delete("/customers/reef/samples/{named}").status() == 204
     expect admin().delete("/customers/reef/discards/{named}").status() == 204
-    expect send_all(ponce, [quiet]).text_at("rejected.0.reason") == "not_contracted"
+    expect send(ponce, [quiet]).text_at("rejected.0.reason") == "not_contracted"
     expect bill_of("reef", "2026-12") == "4500.00"
 
     _ = set_terms("reef", "2026-12", terms_at(["nassau", "ponce"]))
-    expect send_all(ponce, [quiet]).int_at("stored") == 1
+    expect send(ponce, [quiet]).int_at("stored") == 1
     take_ponce_off_december()
     expect bill_of("reef", "2026-12") == "500.00"
   })
@@ -184,7 +180,7 @@ test "a station that's known only from samples can't be listed, but its customer
     with scenarios {
   with_server(() => {
     sign_up("reef", "2026-11", terms_at(["nassau", "ponce"]))
-    send_peak("12-21", 2100, "ponce")
+    add_sample("ponce", Sent("2026-12-21T20:00:07Z", 2100))
     _ = set_terms("reef", "2026-11", terms_at(["nassau"]))
     expect refusal_of(declare(Break { stations: ["ponce"] })) == (400, "unknown_station")
     expect bill_of("reef", "2026-12") == "4500.00"
@@ -197,7 +193,7 @@ test "a station that's known only from samples can't be listed, but its customer
 test "a sample gives cover again when an ended service gets new terms" with scenarios {
   with_server(() => {
     sign_up("reef", "2026-11", terms_at(["nassau", "ponce"]))
-    send_peak("12-21", 2100, "ponce")
+    add_sample("ponce", Sent("2026-12-21T20:00:07Z", 2100))
     id = declare(Break { stations: ["ponce"] }).text_at("id")
     expect admin().delete("/customers/reef/contracts/2026-12?confirm=true").status() == 204
     expect costs_of(id) == []

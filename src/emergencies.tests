@@ -1,7 +1,7 @@
 import server/scenarios { Reply, kill, start }
 import ./scene {
-  add_customer, admin, bill_of, cable_break, close_month, collector_at, costs_of, engineer,
-  island_bills, refusal_of, send_all, send_peak, set_terms, set_up_islands, sign_up, signed_in_as,
+  add_customer, add_sample, admin, bill_of, cable_break, close_month, collector_at, costs_of,
+  engineer, island_bills, refusal_of, send, set_terms, set_up_islands, sign_up, signed_in_as,
   terms_at, usual_terms, with_server, Break, Sent,
 }
 
@@ -130,9 +130,7 @@ test "taking the last station off an emergency doesn't excuse everyone" {
   with_server(() => {
     sign_up("reef", "2026-11", terms_at(["nassau", "ponce"]))
     sign_up("palm", "2026-11", terms_at(["kingston"]))
-    _ = send_all(collector_at("kingston"), [
-      Sent { customer: "palm", start: "2026-12-21T20:00:07Z", bits_per_second: 2_100_000_000 },
-    ])
+    _ = send(collector_at("kingston"), [Sent("2026-12-21T20:00:07Z", 2100, "palm")])
     first = scene.declare(Break { stations: ["nassau"] }).text_at("id")
     before = admin().get("/emergencies").body
     no_lists = Break { stations: [], customers: [] }
@@ -160,7 +158,7 @@ test "mending an emergency's reason doesn't reopen it" {
   with_server(() => {
     sign_up("reef", "2026-11", terms_at(["nassau", "ponce"]))
     sign_up("palm", "2026-11", terms_at(["kingston"]))
-    send_peak("12-28", 2100)
+    add_sample("nassau", Sent("2026-12-28T20:00:07Z", 2100))
     id = scene.declare(Break {}).text_at("id")
     path = "/emergencies/{id}"
     mended = admin().put(path, `{"start":"2026-12-20T18:00:00Z","reason":"storm"}`)

@@ -10,7 +10,7 @@ import ./pricing { Terms, Volume }
 import ./roles { OfCustomer }
 import ./scene {
   add_customer, admin, close_month, collector_at, engineer, issue_key, send, set_terms, sign_up,
-  signed_in_as, usual_terms, with_server, Break,
+  signed_in_as, usual_terms, with_server, Break, Sent,
 }
 
 // Makes a customer with some traffic, and sends the requests that can't be guessed.
@@ -19,12 +19,12 @@ fn set_up_customer(name: Str) -> Customer {
   // It isn't just their name, which any reply may repeat from the path.
   landing: StationId = "{name}-landing"
   sign_up(name, "2027-02", Terms { ..usual_terms(0), stations: ["nassau", landing] })
-  _ = send(collector_at(landing), name, [("02-10T00:00:00", 20)])
+  _ = send(collector_at(landing), [Sent("2027-02-10T00:00:00Z", 20, name)])
   (nassau, staff) = (collector_at("nassau"), engineer())
-  _ = send(nassau, name, [
-    ("02-10T00:00:00", 150),
-    ("03-01T01:00:00", 170),
-    ("03-01T02:00:00", 190),
+  _ = send(nassau, [
+    Sent("2027-02-10T00:00:00Z", 150, name),
+    Sent("2027-03-01T01:00:00Z", 170, name),
+    Sent("2027-03-01T02:00:00Z", 190, name),
   ])
   add_customer("{name}-reseller")
   hit = Break {
@@ -107,7 +107,7 @@ fn set_up_neighbors() -> TestClient {
   nassau = collector_at("nassau")
   for customer in ["palm", "reef"] {
     sign_up(customer, "2027-01", usual_terms(0))
-    expect send(nassau, customer, [("01-10T01:00:00", 170)]).int_at("stored") == 1
+    expect send(nassau, [Sent("2027-01-10T01:00:00Z", 170, customer)]).int_at("stored") == 1
   }
 
   _ = admin().delete("/customers/reef/contracts/2027-02")
@@ -127,7 +127,7 @@ test "a customer can't tell anything about another's traffic or prices" with sce
   two_worlds.run(with_server, worlds => {
     (palm, kingston) = (set_up_neighbors(), collector_at("kingston"))
     _ = worlds.secretly(owner: signed_in_as("reef"), outsiders: [palm], () => {
-      _ = send(kingston, "reef", [("01-10T01:00:00", 900), ("01-10T02:00:00", 900)])
+      _ = send(kingston, [Sent("2027-01-10T01:00:00Z", 900), Sent("2027-01-10T02:00:00Z", 900)])
       set_terms("reef", "2027-01", Terms {
         ..usual_terms(),
         monthly_fee: 9,

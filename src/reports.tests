@@ -1,7 +1,7 @@
 import server/scenarios { Reply, kill, start }
 import ./scene {
-  admin, bill_of, cable_break, collector_at, engineer, month_of, send, send_all, send_peak,
-  set_terms, sign_up, signed_in_as, usual_terms, volume_terms, with_server, Sent,
+  add_sample, admin, bill_of, cable_break, collector_at, engineer, month_of, send, set_terms,
+  sign_up, signed_in_as, usual_terms, volume_terms, with_server, Sent,
 }
 
 with scenarios
@@ -29,7 +29,7 @@ test "bursts count down, and then the lowest bill rises" {
       ("04:00", 150, 0, "600.00"),
       ("05:00", 900, 0, "900.00"),
     ] {
-      _ = send(nassau, "reef", [("03-01T{clock}:00", mbps)])
+      _ = send(nassau, [Sent("2027-03-01T{clock}:00Z", mbps)])
       expect standing(customer.get("/customers/reef/months/current")) == (remaining, total)
     }
   })
@@ -38,13 +38,16 @@ test "bursts count down, and then the lowest bill rises" {
 test "a month that has ended shows the interval that set its price" {
   with_server(() => {
     sign_up("reef", "2027-02", two_free_bursts())
-    _ = send(collector_at("nassau"), "reef", [
-      ("02-01T00:00:00", 900),
-      ("02-10T20:00:40", 80),
-      ("02-28T23:55:00", 800),
-      ("02-28T23:58:00", 700),
+    _ = send(collector_at("nassau"), [
+      Sent("2027-02-01T00:00:00Z", 900),
+      Sent("2027-02-10T20:00:40Z", 80),
+      Sent("2027-02-28T23:55:00Z", 800),
+      Sent("2027-02-28T23:58:00Z", 700),
     ])
-    _ = send(collector_at("kingston"), "reef", [("02-10T19:59:10", 70), ("02-11T20:00:00", 120)])
+    _ = send(collector_at("kingston"), [
+      Sent("2027-02-10T19:59:10Z", 70),
+      Sent("2027-02-11T20:00:00Z", 120),
+    ])
 
     february = month_of("reef", "2027-02")
     expect february.text_at("status") == "ended" and february.int_at("bursts_used") == 4
@@ -62,11 +65,11 @@ test "a month that has ended shows the interval that set its price" {
 test "an emergency gives back the bursts in it, in each month that it touches" {
   with_server(() => {
     sign_up("reef", "2027-02", two_free_bursts())
-    _ = send(collector_at("nassau"), "reef", [
-      ("02-28T22:00:00", 900),
-      ("02-28T23:57:00", 900),
-      ("03-01T02:00:00", 900),
-      ("03-01T08:00:00", 900),
+    _ = send(collector_at("nassau"), [
+      Sent("2027-02-28T22:00:00Z", 900),
+      Sent("2027-02-28T23:57:00Z", 900),
+      Sent("2027-03-01T02:00:00Z", 900),
+      Sent("2027-03-01T08:00:00Z", 900),
     ])
 
     staff = engineer()
@@ -87,7 +90,7 @@ test "each month has its own terms, and each customer their own traffic" {
   with_server(() => {
     sign_up("reef", "2027-02", two_free_bursts())
     sign_up("reef-2", "2027-02", usual_terms())
-    _ = send(collector_at("nassau"), "reef-2", [("03-01T01:00:00", 900)])
+    _ = send(collector_at("nassau"), [Sent("2027-03-01T01:00:00Z", 900, "reef-2")])
     _ = set_terms("reef", "2027-04", Terms { ..usual_terms(), monthly_fee: 750 })
 
     expect month_of("reef", "2027-01").text_at("error") == "no_contract"
@@ -104,8 +107,8 @@ test "accepted samples still count once their station is taken off the contract"
   with_server(() => {
     sign_up("reef", "2027-02", usual_terms(0))
     (nassau, kingston) = (collector_at("nassau"), collector_at("kingston"))
-    _ = send(nassau, "reef", [("02-10T20:00:00", 80)])
-    _ = send(kingston, "reef", [("02-10T20:00:00", 70), ("02-11T20:00:00", 120)])
+    _ = send(nassau, [Sent("2027-02-10T20:00:00Z", 80)])
+    _ = send(kingston, [Sent("2027-02-10T20:00:00Z", 70), Sent("2027-02-11T20:00:00Z", 120)])
     before = month_of("reef", "2027-02")
 
     nassau_only = Terms { ..usual_terms(0), stations: ["nassau"] }
@@ -119,8 +122,10 @@ test "accepted samples still count once their station is taken off the contract"
     // No more are expected from it, or accepted, but one that's sent again is still acknowledged.
     expect after.json_at("missing_samples") == `[{"station":"nassau","count":8063}]`
     expect not gaps_of("reef", "2027-02").contains("kingston")
-    expect send(kingston, "reef", [("02-11T20:00:00", 120), ("02-12T20:00:00", 900)]).body
-      == `{"stored":0,"duplicates":1,"rejected":[{"index":1,"reason":"not_contracted"}]}`
+    expect send(kingston, [
+      Sent("2027-02-11T20:00:00Z", 120),
+      Sent("2027-02-12T20:00:00Z", 900),
+    ]).body == `{"stored":0,"duplicates":1,"rejected":[{"index":1,"reason":"not_contracted"}]}`
 
     // They outlast the end of the service too, in case that was a mistake.
     expect admin().delete("/customers/reef/contracts/2027-02?confirm=true").status() == 204
@@ -134,7 +139,7 @@ test "samples that are due and haven't come are reported, until they come" {
   with_server(() => {
     sign_up("reef", "2027-02", two_free_bursts())
     nassau = collector_at("nassau")
-    _ = send(nassau, "reef", [("03-01T00:00:00", 0), ("03-01T00:10:00", 50)])
+    _ = send(nassau, [Sent("2027-03-01T00:00:00Z", 0), Sent("2027-03-01T00:10:00Z", 50)])
 
     // It's just after 09:00, so the 107 intervals up to 08:55 are due.
     expect month_of("reef", "current").json_at("missing_samples")
@@ -145,7 +150,7 @@ test "samples that are due and haven't come are reported, until they come" {
       == `{"station":"nassau","start":"2027-03-01T00:05:00.000Z","end":"2027-03-01T00:10:00.000Z","count":1}`
     expect gaps.text_at("gaps.2.end") == "2027-03-01T08:55:00.000Z"
 
-    _ = send(nassau, "reef", [("03-01T00:05:00", 50)])
+    _ = send(nassau, [Sent("2027-03-01T00:05:00Z", 50)])
     expect gaps_of("reef", "2027-03").text_at("gaps.0.start") == "2027-03-01T00:15:00.000Z"
     expect month_of("reef", "2027-02").int_at("missing_samples.0.count") == 8064
     expect gaps_of("reef", "2027-04").body == `{"gaps":[]}`
@@ -155,7 +160,10 @@ test "samples that are due and haven't come are reported, until they come" {
 test "a day tells a measured zero from a missing sample, and marks an emergency" {
   with_server(() => {
     sign_up("reef", "2027-02", two_free_bursts())
-    _ = send(collector_at("nassau"), "reef", [("03-01T00:00:00", 0), ("03-01T00:10:00", 50)])
+    _ = send(collector_at("nassau"), [
+      Sent("2027-03-01T00:00:00Z", 0),
+      Sent("2027-03-01T00:10:00Z", 50),
+    ])
     _ = engineer().post("/emergencies", cable_break("03-01T00:12:30", none))
 
     day = signed_in_as("reef").get("/customers/reef/days/2027-03-01")
@@ -172,9 +180,9 @@ test "a month that's billed above a volume price's threshold gets that price" {
   with_server(() => {
     sign_up("reef", "2026-11", volume_terms())
     expect bill_of("reef", "2026-12") == "500.00"
-    send_peak("12-10", 600)
+    add_sample("nassau", Sent("2026-12-10T20:00:07Z", 600))
     expect bill_of("reef", "2026-12") == "1500.00"
-    send_peak("12-20", 2100)
+    add_sample("nassau", Sent("2026-12-20T20:00:07Z", 2100))
     report = month_of("reef", "2026-12")
     expect report.json_at("lowest_possible_bill")
       == `{"monthly_fee":500.00,"burst_charge":3000.00,"total":3500.00}`
@@ -190,7 +198,7 @@ test "a month that's billed above a volume price's threshold gets that price" {
 test "stations are added up toward a volume price" {
   with_server(() => {
     sign_up("reef", "2026-11", volume_terms())
-    for station in ["nassau", "ponce"] { send_peak("12-10", 800, station) }
+    for station in ["nassau", "ponce"] { add_sample(station, Sent("2026-12-10T20:00:07Z", 800)) }
     expect bill_of("reef", "2026-12") == "2750.00"
   })
 }
@@ -198,10 +206,10 @@ test "stations are added up toward a volume price" {
 test "a forgiven burst doesn't count toward a volume price" {
   with_server(() => {
     sign_up("reef", "2026-11", Terms { ..volume_terms(), free_burst_percent: 0.02 })
-    send_peak("12-05", 5000)
-    send_peak("12-10", 600)
+    add_sample("nassau", Sent("2026-12-05T20:00:07Z", 5000))
+    add_sample("nassau", Sent("2026-12-10T20:00:07Z", 600))
     expect bill_of("reef", "2026-12") == "1500.00"
-    send_peak("12-20", 2100)
+    add_sample("nassau", Sent("2026-12-20T20:00:07Z", 2100))
     expect bill_of("reef", "2026-12") == "3500.00"
   })
 }
@@ -209,7 +217,7 @@ test "a forgiven burst doesn't count toward a volume price" {
 test "half a cent of a volume charge rounds up" {
   with_server(() => {
     sign_up("reef", "2026-11", volume_terms(1.2345))
-    send_peak("12-10", 2110)
+    add_sample("nassau", Sent("2026-12-10T20:00:07Z", 2110))
     expect month_of("reef", "2026-12").json_at("lowest_possible_bill")
       == `{"monthly_fee":500.00,"burst_charge":2481.35,"total":2981.35}`
   })
@@ -219,13 +227,13 @@ test "the lowest bill doesn't fall as traffic reaches a volume price" {
   with_server(() => {
     sign_up("reef", "2026-11", volume_terms())
     for (day, mbps, total) in [
-      ("12-10", 849, "1998.00"),
-      ("12-11", 850, "2000.00"),
-      ("12-12", 1099, "2000.00"),
-      ("12-13", 1100, "2000.00"),
-      ("12-14", 1101, "2001.50"),
+      ("2026-12-10", 849, "1998.00"),
+      ("2026-12-11", 850, "2000.00"),
+      ("2026-12-12", 1099, "2000.00"),
+      ("2026-12-13", 1100, "2000.00"),
+      ("2026-12-14", 1101, "2001.50"),
     ] {
-      send_peak(day, mbps)
+      add_sample("nassau", Sent("{day}T20:00:07Z", mbps))
       expect bill_of("reef", "2026-12") == total
     }
   })
@@ -234,9 +242,9 @@ test "the lowest bill doesn't fall as traffic reaches a volume price" {
 test "a leap day counts in February, and its last minutes are aligned to March" {
   with_server(() => {
     sign_up("reef", "2024-02", Terms { ..usual_terms(), stations: ["nassau", "ponce"] })
-    _ = send_all(collector_at("nassau"), [
-      Sent { start: "2024-02-29T20:00:07Z", bits_per_second: 2_100_000_000 },
-      Sent { start: "2024-02-29T23:57:30Z", bits_per_second: 2_100_000_000 },
+    _ = send(collector_at("nassau"), [
+      Sent("2024-02-29T20:00:07Z", 2100),
+      Sent("2024-02-29T23:57:30Z", 2100),
     ])
 
     for (month, free, remaining) in [("2024-02", 417, 416), ("2024-03", 446, 445)] {

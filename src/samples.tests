@@ -1,8 +1,8 @@
 import tasks
 import server/scenarios { TestClient, kill, start }
 import ./scene {
-  add_customer, admin, batch, bill_of, close_month, collector_at, engineer, month_of, send,
-  send_all, set_terms, sign_up, signed_in_as, terms_at, usual_terms, with_server, Sent,
+  add_customer, admin, bill_of, close_month, collector_at, engineer, month_of, send, set_terms,
+  sign_up, signed_in_as, terms_at, usual_terms, with_server, Sent,
 }
 
 with scenarios
@@ -13,12 +13,12 @@ test "a station has one sample in an interval, and the first stands" {
   with_server(() => {
     sign_up("reef", "2027-02", usual_terms())
     nassau = collector_at("nassau")
-    expect send(nassau, "reef", [("03-01T08:00:03", 70)]).body == one_stored
-    expect send(collector_at("kingston"), "reef", [("03-01T08:00:03", 70)]).body == one_stored
-    expect send(nassau, "reef", [
-      ("03-01T08:00:03", 71),
-      ("03-01T08:00:03", 70),
-      ("03-01T07:59:00", 70),
+    expect send(nassau, [Sent("2027-03-01T08:00:03Z", 70)]).body == one_stored
+    expect send(collector_at("kingston"), [Sent("2027-03-01T08:00:03Z", 70)]).body == one_stored
+    expect send(nassau, [
+      Sent("2027-03-01T08:00:03Z", 71),
+      Sent("2027-03-01T08:00:03Z", 70),
+      Sent("2027-03-01T07:59:00Z", 70),
     ]).body
       == `{"stored":0,"duplicates":1,"rejected":[{"index":0,"reason":"conflict"},{"index":2,"reason":"conflict"}]}`
   })
@@ -28,11 +28,11 @@ test "a sample needs a contract for its station, in the month that it's aligned 
   with_server(() => {
     sign_up("reef", "2027-02", usual_terms())
     nassau = collector_at("nassau")
-    expect send(nassau, "reef", [("01-31T23:58:00", 1)]).body == one_stored
+    expect send(nassau, [Sent("2027-01-31T23:58:00Z", 1)]).body == one_stored
     for reply in [
-      send(nassau, "reef", [("01-31T23:57:00", 1)]),
-      send(nassau, "palm", [("03-01T08:00:00", 1)]),
-      send(collector_at("castries"), "reef", [("03-01T08:00:00", 1)]),
+      send(nassau, [Sent("2027-01-31T23:57:00Z", 1)]),
+      send(nassau, [Sent("2027-03-01T08:00:00Z", 1, "palm")]),
+      send(collector_at("castries"), [Sent("2027-03-01T08:00:00Z", 1)]),
     ] {
       expect reply.text_at("rejected.0.reason") == "not_contracted"
     }
@@ -42,8 +42,12 @@ test "a sample needs a contract for its station, in the month that it's aligned 
 test "a sample is refused until its five minutes are over" {
   with_server(() => {
     sign_up("reef", "2027-02", usual_terms())
-    samples = [("03-01T08:59:00", 1), ("12-01T00:00:00", 1), ("03-01T08:55:50", 1)]
-    expect send(collector_at("nassau"), "reef", samples).body
+    samples = [
+      Sent("2027-03-01T08:59:00Z", 1),
+      Sent("2027-12-01T00:00:00Z", 1),
+      Sent("2027-03-01T08:55:50Z", 1),
+    ]
+    expect send(collector_at("nassau"), samples).body
       == `{"stored":1,"duplicates":0,"rejected":[{"index":0,"reason":"not_finished"},{"index":1,"reason":"not_finished"}]}`
   })
 }
@@ -52,13 +56,17 @@ test "a malformed batch stores nothing, and only a collector may send one" {
   with_server(() => {
     sign_up("reef", "2027-02", usual_terms())
     nassau = collector_at("nassau")
-    good = ("03-01T08:00:00", 1)
-    for bad in [("03-01T07:00:00", -1), ("03-01T07:00:00", 100_000_001), ("02-30T07:00:00", 1)] {
-      expect send(nassau, "reef", [good, bad]).status() == 400
+    good = Sent("2027-03-01T08:00:00Z", 1)
+    for bad in [
+      Sent("2027-03-01T07:00:00Z", -1),
+      Sent("2027-03-01T07:00:00Z", 100_000_001),
+      Sent("2027-02-30T07:00:00Z", 1),
+    ] {
+      expect send(nassau, [good, bad]).status() == 400
     }
 
-    expect send(admin(), "reef", [good]).status() == 403
-    expect send(nassau, "reef", [good]).body == one_stored
+    expect send(admin(), [good]).status() == 403
+    expect send(nassau, [good]).body == one_stored
   })
 }
 
@@ -66,13 +74,13 @@ test "a batch may be empty, and holds up to 5,000 samples" {
   with_server(() => {
     sign_up("reef", "2026-11", terms_at(["nassau", "ponce"]))
     nassau = collector_at("nassau")
-    empty = send_all(nassau, [])
+    empty = send(nassau, [])
     expect empty.status() == 200 and empty.body == `{"stored":0,"duplicates":0,"rejected":[]}`
 
-    repeated = Sent { start: "2026-12-10T20:00:07Z", bits_per_second: 150_000_000 }
-    expect send_all(nassau, List.filled(5001, repeated)).status() == 400
+    repeated = Sent("2026-12-10T20:00:07Z", 150)
+    expect send(nassau, List.filled(5001, repeated)).status() == 400
     expect bill_of("reef", "2026-12") == "500.00"
-    expect send_all(nassau, List.filled(5000, repeated)).body
+    expect send(nassau, List.filled(5000, repeated)).body
       == `{"stored":1,"duplicates":4999,"rejected":[]}`
     expect bill_of("reef", "2026-12") == "600.00"
   })
@@ -82,8 +90,8 @@ test "a wrong sample is discarded, and is missing until another is sent" {
   with_server(() => {
     sign_up("reef", "2027-02", usual_terms())
     (nassau, staff) = (collector_at("nassau"), engineer())
-    _ = send(nassau, "reef", [("02-01T00:00:03", 9000)])
-    _ = send(collector_at("kingston"), "reef", [("02-01T00:00:00", 20)])
+    _ = send(nassau, [Sent("2027-02-01T00:00:03Z", 9000)])
+    _ = send(collector_at("kingston"), [Sent("2027-02-01T00:00:00Z", 20)])
 
     sample = "/customers/reef/samples/nassau/2027-02-01T00:00:03Z?bits_per_second=9000000000"
     corrected = "/customers/reef/samples/nassau/2027-02-01T00:00:03Z?bits_per_second=90000000"
@@ -94,14 +102,14 @@ test "a wrong sample is discarded, and is missing until another is sent" {
     expect staff.get(day).int_at("intervals.0.bits_per_second") == 20_000_000
     expect staff.get("/customers/reef/months/2027-02").int_at("missing_samples.0.count") == 8064
 
-    expect send(nassau, "reef", [("02-01T00:00:03", 90)]).body == one_stored
+    expect send(nassau, [Sent("2027-02-01T00:00:03Z", 90)]).body == one_stored
     _ = close_month("2027-02")
     expect staff.delete(corrected).text_at("error") == "month_closed"
     expect staff.get(day).int_at("intervals.0.bits_per_second") == 110_000_000
   })
 }
 
-const wrong = Sent { start: "2026-12-10T20:00:07Z", bits_per_second: 9_000_000_000 }
+const wrong = Sent("2026-12-10T20:00:07Z", 9000)
 const right = Sent { ..wrong, bits_per_second: 150_000_000 }
 
 fn Sent.path(self, kind: Str, station: Str = "nassau") -> Text {
@@ -112,15 +120,15 @@ test "a discarded sample doesn't come back with its old batch" {
   with_server(() => {
     sign_up("reef", "2026-11", terms_at(["nassau"]))
     (nassau, staff) = (collector_at("nassau"), engineer())
-    _ = send_all(nassau, [wrong])
+    _ = send(nassau, [wrong])
     expect bill_of("reef", "2026-12") == "18300.00"
     expect staff.delete(wrong.path("samples")).status() == 204
     expect bill_of("reef", "2026-12") == "500.00"
 
     kill()
     start([])
-    quiet = Sent { start: "2026-12-10T20:05:07Z", bits_per_second: 50_000_000 }
-    receipt = send_all(nassau, [wrong, quiet])
+    quiet = Sent("2026-12-10T20:05:07Z", 50)
+    receipt = send(nassau, [wrong, quiet])
     expect bill_of("reef", "2026-12") == "500.00"
     expect receipt.body
       == `{"stored":1,"duplicates":0,"rejected":[{"index":0,"reason":"discarded"}]}`
@@ -135,7 +143,7 @@ fn with_discarded(samples: [Sent], scene: fn(TestClient, TestClient)) {
     sign_up("reef", "2026-11", terms_at(["nassau"]))
     (nassau, staff) = (collector_at("nassau"), engineer())
     for sample in samples {
-      expect send_all(nassau, [sample]).body == one_stored
+      expect send(nassau, [sample]).body == one_stored
       expect staff.delete(sample.path("samples")).status() == 204
     }
 
@@ -145,20 +153,20 @@ fn with_discarded(samples: [Sent], scene: fn(TestClient, TestClient)) {
 
 test "a repeated discard leaves the corrected sample" {
   with_discarded([wrong], (nassau, staff) => {
-    expect send_all(nassau, [right]).body == one_stored
+    expect send(nassau, [right]).body == one_stored
     expect bill_of("reef", "2026-12") == "600.00"
 
     repeated = staff.delete(wrong.path("samples"))
     expect bill_of("reef", "2026-12") == "600.00"
     expect repeated.status() == 404
-    expect send_all(nassau, [wrong]).text_at("rejected.0.reason") == "discarded"
+    expect send(nassau, [wrong]).text_at("rejected.0.reason") == "discarded"
     expect bill_of("reef", "2026-12") == "600.00"
   })
 }
 
 test "a discard needs its sample's rate, and its start at any offset" {
   with_discarded([wrong], (nassau, staff) => {
-    _ = send_all(nassau, [right])
+    _ = send(nassau, [right])
     (no_rate, _) = right.path("samples").cut('?')
     expect staff.delete(no_rate).status() == 400
     for rate in ["", "fast", "150000000.5", "-1", "100000000000001"] {
@@ -174,7 +182,7 @@ test "a discard needs its sample's rate, and its start at any offset" {
     expect bill_of("reef", "2026-12") == "500.00"
 
     // Both discards are remembered, and the one that got 404 isn't.
-    expect send_all(nassau, [wrong, right, on_the_mark]).body
+    expect send(nassau, [wrong, right, on_the_mark]).body
       == `{"stored":1,"duplicates":0,"rejected":[{"index":0,"reason":"discarded"},{"index":1,"reason":"discarded"}]}`
   })
 }
@@ -182,14 +190,14 @@ test "a discard needs its sample's rate, and its start at any offset" {
 test "a sample with a fraction of a second is discarded by its start, as sent or as shown" {
   with_discarded([], (nassau, staff) => {
     sent = Sent { ..wrong, start: "2026-12-10T21:00:07.123456789+01:00" }
-    _ = send_all(nassau, [sent])
+    _ = send(nassau, [sent])
     shown = Sent {
       ..sent,
       start: month_of("reef", "2026-12").text_at("price_setting_interval.samples.0.start"),
     }
 
     expect staff.delete(each(sent.path("samples"), shown.path("samples"))).status() == 204
-    expect send_all(nassau, [sent]).text_at("rejected.0.reason") == "discarded"
+    expect send(nassau, [sent]).text_at("rejected.0.reason") == "discarded"
   })
 }
 
@@ -203,7 +211,7 @@ test "an engineer takes a discard back, and the collector can then send its samp
     expect staff.delete(right.path("discards")).status() == 204
     expect bill_of("reef", "2026-12") == "500.00"
     expect staff.delete(right.path("discards")).status() == 404
-    expect send_all(nassau, [wrong, right]).body
+    expect send(nassau, [wrong, right]).body
       == `{"stored":1,"duplicates":0,"rejected":[{"index":0,"reason":"discarded"}]}`
     expect bill_of("reef", "2026-12") == "600.00"
 
@@ -215,7 +223,7 @@ test "an engineer takes a discard back, and the collector can then send its samp
 
     expect staff.delete(right.path("discards")).status() == 404
     expect staff.delete(wrong.path("samples")).status() == 404
-    expect send_all(nassau, [wrong]).text_at("rejected.0.reason") == "discarded"
+    expect send(nassau, [wrong]).text_at("rejected.0.reason") == "discarded"
     expect bill_of("reef", "2026-12") == "600.00"
   })
 }
@@ -239,19 +247,19 @@ test "a discard is of one customer's sample at one station, and outlasts their c
     palms = Sent { ..wrong, customer: "palm" }
     expect staff.delete(palms.path("discards")).status() == 404
     expect staff.delete(wrong.path("discards", "kingston")).status() == 404
-    expect send_all(nassau, [palms]).body == one_stored
-    expect send_all(collector_at("kingston"), [wrong]).body == one_stored
+    expect send(nassau, [palms]).body == one_stored
+    expect send(collector_at("kingston"), [wrong]).body == one_stored
 
     expect admin().delete("/customers/reef/contracts/2026-11?confirm=true").status() == 204
-    expect send_all(nassau, [wrong]).text_at("rejected.0.reason") == "discarded"
+    expect send(nassau, [wrong]).text_at("rejected.0.reason") == "discarded"
   })
 }
 
 test "discards that race with the old batch and its correction remove just the wrong sample" {
   with_discarded([], (nassau, staff) => {
-    _ = send_all(nassau, [wrong])
+    _ = send(nassau, [wrong])
     replies = simulate(only: [], () => tasks.map_index(3, at => {
-      if at == 0 { send_all(nassau, [wrong, right]) } else { staff.delete(wrong.path("samples")) }
+      if at == 0 { send(nassau, [wrong, right]) } else { staff.delete(wrong.path("samples")) }
     }))
 
     expect replies[1..].map(reply => reply.status()).sorted() == [204, 404]
@@ -268,13 +276,13 @@ test "when collectors send at once, each station's sample is stored once" {
     stored = simulate(only: [], () => {
       tasks.map_index(
         3,
-        at => send(collectors[at], "reef", [("03-01T08:00:00", 70)]).int_at("stored"),
+        at => send(collectors[at], [Sent("2027-03-01T08:00:00Z", 70)]).int_at("stored"),
       )
     })
 
     expect stored[0] + stored[1] == 1 and stored[2] == 1
     for collector in collectors {
-      expect send(collector, "reef", [("03-01T08:00:00", 70)]).int_at("duplicates") == 1
+      expect send(collector, [Sent("2027-03-01T08:00:00Z", 70)]).int_at("duplicates") == 1
     }
   })
 }
@@ -283,11 +291,11 @@ test "whatever fails, an acknowledged batch is kept, and no batch is kept in par
   with_server(() => {
     sign_up("reef", "2027-02", usual_terms())
     collectors = [collector_at("nassau"), collector_at("kingston")]
-    body = batch("reef", [("03-01T08:00:00", 70), ("03-01T08:05:00", 80)])
-    replies = simulate(() => tasks.map_index(2, at => collectors[at].post("/samples", body)))
+    batch = [Sent("2027-03-01T08:00:00Z", 70), Sent("2027-03-01T08:05:00Z", 80)]
+    replies = simulate(() => tasks.map_index(2, at => send(collectors[at], batch)))
 
     for at, reply in replies {
-      retry = collectors[at].post("/samples", body)
+      retry = send(collectors[at], batch)
       counts = (retry.int_at("stored"), retry.int_at("duplicates"))
       expect counts == (0, 2) or (counts == (2, 0) and reply.end is not :status(200))
     }

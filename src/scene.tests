@@ -73,38 +73,25 @@ pub fn sign_up(customer: Str, month: Str, terms: Terms) {
 }
 
 // A sample, just as a collector writes it.
-pub data Sent is Json { customer: Text = "reef", start: Text, bits_per_second: Int }
+pub data Sent is Json { customer: Text, start: Text, bits_per_second: Int }
 
-fn batch_of(samples: [Sent]) -> Text {
-  `{"samples":[` + samples.map(sample => json.encode(sample)).join(",") + "]}"
+pub fn Sent.new(start: Str, mbps: Int, customer: Str = "reef") -> Sent {
+  Sent { customer, start, bits_per_second: mbps * 1_000_000 }
 }
 
-pub fn send_all(collector: TestClient, samples: [Sent]) -> Reply {
-  collector.post("/samples", batch_of(samples))
+pub fn send(collector: TestClient, samples: [Sent]) -> Reply {
+  collector.post("/samples", json.object().put("samples", copy samples).finish())
 }
 
-// A batch of one customer's samples. Each is a time in 2027, such as "03-01T08:00:00", and its
-// Mbps.
-pub fn batch(customer: Str, samples: [(Str, Int)]) -> Text {
-  batch_of(samples.map(((start, mbps)) => {
-    Sent { customer, start: "2027-{start}Z", bits_per_second: mbps * 1_000_000 }
-  }))
+// Sends a sample that a test needs to have stored.
+pub fn add_sample(station: StationId, sample: Sent) {
+  expect send(collector_at(station), [sample]).int_at("stored") == 1
 }
 
-pub fn send(collector: TestClient, customer: Str, samples: [(Str, Int)]) -> Reply {
-  collector.post("/samples", batch(customer, samples))
-}
-
-// An emergency's body. Its times are written as a batch's are.
+// An emergency's body. Its times are in 2027, such as "03-01T08:00:00".
 pub fn cable_break(start: Str, end: Str?) -> Text {
   started = json.object().put("reason", "anchor").put("start", "2027-{start}Z")
   if end is some(time) { started.put("end", "2027-{time}Z").finish() } else { started.finish() }
-}
-
-// Sends one of Reef's samples, from 20:00:07 on a day in 2026, such as "12-10".
-pub fn send_peak(day: Str, mbps: Int, station: StationId = "nassau") {
-  sample = Sent { start: "2026-{day}T20:00:07Z", bits_per_second: mbps * 1_000_000 }
-  expect send_all(collector_at(station), [sample]).int_at("stored") == 1
 }
 
 // Three customers have had terms since November 2026. Each has 150 Mbps on December 10th, and a
@@ -117,9 +104,9 @@ pub fn set_up_islands() {
   ]
   for (customer, stations, peak) in islands {
     sign_up(customer, "2026-11", terms_at(stations))
-    expect send_all(collector_at(stations[0]), [
-      Sent { customer, start: "2026-12-10T20:00:07Z", bits_per_second: 150_000_000 },
-      Sent { customer, start: "2026-12-20T20:00:07Z", bits_per_second: peak * 1_000_000 },
+    expect send(collector_at(stations[0]), [
+      Sent("2026-12-10T20:00:07Z", 150, customer),
+      Sent("2026-12-20T20:00:07Z", peak, customer),
     ]).int_at("stored") == 2
   }
 }
