@@ -1,9 +1,9 @@
 import tasks
 import server/scenarios { move_clock, power_loss, start }
 import ./scene {
-  admin, amend, bill_of, cable_break, close_month, collector_at, costs_of, declare, engineer,
-  island_bills, month_of, refusal_of, send, set_terms, set_up_islands, sign_up, terms_at,
-  usual_terms, with_server, Break, Sent,
+  admin, amend, bill_of, close_month, collector_at, costs_of, declare, engineer, island_bills,
+  month_of, refusal_of, send, set_terms, set_up_islands, sign_up, terms_at, usual_terms,
+  with_server, Break, Sent,
 }
 
 with scenarios
@@ -25,9 +25,10 @@ test "nothing changes a closed month's bill" {
     sign_up("reef", "2027-02", usual_terms(0))
     (nassau, staff) = (collector_at("nassau"), engineer())
     _ = send(nassau, [Sent("2027-02-10T00:00:00Z", 150), Sent("2027-02-25T00:00:00Z", 900)])
-    id = staff.post("/emergencies", cable_break("02-20T00:00:00", "03-08T00:00:00")).text_at("id")
+    anchor = Break { start: "2027-02-20T00:00:00Z", end: :at("2027-03-08T00:00:00Z") }
+    id = declare(anchor, by: staff).text_at("id")
     _ = close_month("2027-02")
-    expect amend(id, Break { start: "2027-02-20T00:00:00Z", end: none }).json_at("end") == "null"
+    expect amend(id, Break { ..anchor, end: :null }).json_at("end") == "null"
     final = month_of("reef", "2027-02")
     expect final.text_at("status") == "closed"
       and final.json_at("lowest_possible_bill.total") == "600.00"
@@ -42,8 +43,8 @@ test "nothing changes a closed month's bill" {
     for reply in [
       set_terms("reef", "2027-02", usual_terms()),
       admin().delete("/customers/reef/contracts/2027-01"),
-      staff.post("/emergencies", cable_break("02-09T00:00:00", "02-11T00:00:00")),
-      staff.put("/emergencies/{id}", cable_break("02-20T00:00:00", "02-21T00:00:00")),
+      declare(Break { start: "2027-02-09T00:00:00Z", end: :at("2027-02-11T00:00:00Z") }, by: staff),
+      amend(id, Break { ..anchor, end: :at("2027-02-21T00:00:00Z") }, by: staff),
       staff.delete("/emergencies/{id}"),
     ] {
       expect reply.status() == 409 and reply.text_at("error") == "month_closed"
@@ -53,7 +54,7 @@ test "nothing changes a closed month's bill" {
 
     // What comes after February is still open.
     expect set_terms("reef", "2027-03", usual_terms()).status() == 200
-    expect staff.put("/emergencies/{id}", cable_break("02-20T00:00:00", "03-01T00:00:00")).status()
+    expect amend(id, Break { ..anchor, end: :at("2027-03-01T00:00:00Z") }, by: staff).status()
       == 200
     expect month_of("reef", "2027-02").json_at("lowest_possible_bill")
       == final.json_at("lowest_possible_bill")
@@ -81,8 +82,7 @@ test "a month doesn't close over an emergency that nobody ended" {
     sign_up("reef", "2026-11", terms_at(["nassau"]))
     (nassau, staff) = (collector_at("nassau"), engineer())
     _ = send(nassau, [Sent("2026-12-25T20:00:07Z", 900)])
-    forgotten = `{"start":"2026-12-20T18:00:00Z","reason":"anchor"}`
-    id = staff.post("/emergencies", forgotten).text_at("id")
+    id = declare(Break { end: :left_out }, by: staff).text_at("id")
 
     refused = close_month("2026-12")
     expect refused.status() == 409 and refused.text_at("error") == "emergency_not_ended"
@@ -91,8 +91,7 @@ test "a month doesn't close over an emergency that nobody ended" {
     expect month_of("reef", "2026-11").text_at("status") == "ended"
     expect close_month("2026-11").status() == 200
 
-    repaired = `{"start":"2026-12-20T18:00:00Z","end":"2026-12-22T00:00:00Z","reason":"anchor"}`
-    expect staff.put("/emergencies/{id}", repaired).status() == 200
+    expect amend(id, Break {}, by: staff).status() == 200
     expect close_month("2026-12").status() == 200
     expect bill_of("reef", "2026-12") == "2100.00"
   })
@@ -101,19 +100,20 @@ test "a month doesn't close over an emergency that nobody ended" {
 test "an estimated end is enough, and only an emergency in what's newly closed needs one" {
   with_server(() => {
     staff = engineer()
-    (in_margin, past_margin) = ("01-01T00:02:29", "01-01T00:02:30")
-    id = staff.post("/emergencies", cable_break(in_margin, none)).text_at("id")
-    later = staff.post("/emergencies", cable_break(past_margin, none)).text_at("id")
+    (in_margin, past_margin) = ("2027-01-01T00:02:29Z", "2027-01-01T00:02:30Z")
+    id = declare(Break { start: in_margin, end: :left_out }, by: staff).text_at("id")
+    later = declare(Break { start: past_margin, end: :left_out }, by: staff).text_at("id")
     refused = close_month("2026-12")
     expect refused.text_at("error") == "emergency_not_ended" and refused.contains(id)
     expect close_month("2027-03").text_at("error") == "month_not_over"
 
-    expect staff.put("/emergencies/{id}", cable_break(in_margin, "03-08T09:00:00")).status() == 200
+    estimated = Break { start: in_margin, end: :at("2027-03-08T09:00:00Z") }
+    expect amend(id, estimated, by: staff).status() == 200
     expect close_month("2026-12").status() == 200
     expect close_month("2027-02").text_at("message")
       == "Emergency {later} has no end. Give it one first, even an estimate."
 
-    expect amend(id, Break { start: "2027-{in_margin}Z", end: none }).json_at("end") == "null"
+    expect amend(id, Break { start: in_margin, end: :null }).json_at("end") == "null"
     expect close_month("2026-12").status() == 200
   })
 }
@@ -123,7 +123,7 @@ test "of a close and an unended emergency that race, just one is accepted" {
     staff = engineer()
     replies = simulate(only: [], () => tasks.map_index(2, at => {
       if at == 0 { return close_month("2027-02") }
-      staff.post("/emergencies", cable_break("02-20T00:00:00", none))
+      declare(Break { start: "2027-02-20T00:00:00Z", end: :left_out }, by: staff)
     }))
 
     expect (replies[0].status(), replies[1].status()) is (200, 409) | (409, 201)
@@ -133,14 +133,14 @@ test "of a close and an unended emergency that race, just one is accepted" {
 // Declares a break at Tortola and Ponce that runs on into January, and closes December over it.
 fn close_over_a_break() -> Text {
   set_up_islands()
-  id = declare(Break { end: none, stations: ["tortola", "ponce"] }).text_at("id")
+  id = declare(Break { end: :null, stations: ["tortola", "ponce"] }).text_at("id")
   expect refusal_of(close_month("2026-12")) == (409, "emergency_not_ended")
   expect amend(id, into_january).status() == 200
   expect close_month("2026-12").status() == 200
   id
 }
 
-const into_january = Break { end: "2027-01-03T00:00:00Z" }
+const into_january = Break { end: :at("2027-01-03T00:00:00Z") }
 
 test "an emergency's lists are fixed once it excuses some of a closed month" {
   with_server(() => {
@@ -157,10 +157,10 @@ test "an emergency's lists are fixed once it excuses some of a closed month" {
     expect refusal_of(amend(id, Break { ..into_january, customers: ["nobody"] }))
       == (400, "unknown_customer")
     expect refusal_of(declare(Break { stations: ["ponse"] })) == (400, "unknown_station")
-    expect amend(id, Break { end: "2027-01-04T00:00:00Z", stations: ["ponce", "tortola"] }).status()
-      == 200
+    reordered = Break { end: :at("2027-01-04T00:00:00Z"), stations: ["ponce", "tortola"] }
+    expect amend(id, reordered).status() == 200
 
-    second = Break { start: "2027-01-01T00:02:30Z", end: none, customers: ["palm"] }
+    second = Break { start: "2027-01-01T00:02:30Z", end: :null, customers: ["palm"] }
     expect amend(declare(second).text_at("id"), Break { ..second, customers: ["cay"] }).status()
       == 200
   })
@@ -171,7 +171,7 @@ test "after a close, a second emergency and new terms change only the open month
     first = close_over_a_break()
     second = Break {
       start: "2027-01-01T00:02:30Z",
-      end: "2027-01-04T00:00:00Z",
+      end: :at("2027-01-04T00:00:00Z"),
       customers: ["palm"],
     }
 

@@ -70,7 +70,7 @@ test "a customer with no service in the month has no item, even if they're named
     for customer in ["late", "never"] { add_customer(customer) }
     _ = set_terms("late", "2027-01", terms_at(["ponce"]))
     _ = admin().delete("/customers/cay/contracts/2026-12?confirm=true")
-    named = declare(Break { end: none, customers: ["cay", "late", "never", "palm"] }).text_at("id")
+    named = declare(Break { end: :null, customers: ["cay", "late", "never", "palm"] }).text_at("id")
     expect costs_of(named) == [palm]
     expect costs_of(named, "9999-12") == ["late 0 500.00 500.00 0.00", "palm 0 500.00 500.00 0.00"]
   })
@@ -80,7 +80,8 @@ test "a month has costs just if the emergency excuses some of it, if only by its
   with_server(() => {
     set_up_islands()
     for (began, ended, count) in [("00:02:29", "23:57:31", 3), ("00:02:30", "23:57:30", 0)] {
-      id = declare(Break { start: "2026-12-01T{began}Z", end: "2026-12-31T{ended}Z" }).text_at("id")
+      id = declare(Break { start: "2026-12-01T{began}Z", end: :at("2026-12-31T{ended}Z") })
+        .text_at("id")
       expect costs_of(id, "2026-11").size == count and costs_of(id, "2027-01").size == count
     }
   })

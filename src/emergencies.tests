@@ -1,25 +1,27 @@
 import server/scenarios { Reply, kill, start }
 import ./scene {
-  add_customer, add_sample, admin, bill_of, cable_break, close_month, collector_at, costs_of,
-  engineer, island_bills, refusal_of, send, set_terms, set_up_islands, sign_up, signed_in_as,
-  terms_at, usual_terms, with_server, Break, Sent,
+  add_customer, add_sample, admin, bill_of, close_month, collector_at, costs_of, engineer,
+  island_bills, refusal_of, send, set_terms, set_up_islands, sign_up, signed_in_as, terms_at,
+  usual_terms, with_server, Break, Sent,
 }
 
 with scenarios
 
+const this_morning = Break { start: "2027-03-01T06:00:00Z", end: :left_out }
+
 test "an emergency is declared, ended and withdrawn" {
   with_server(() => {
     staff = engineer()
-    id = staff.post("/emergencies", cable_break("03-01T06:00:00", none)).text_at("id")
+    id = scene.declare(this_morning, by: staff).text_at("id")
     expect staff.get("/emergencies").json_at("items.0.end") == "null"
 
-    ended = cable_break("03-01T06:00:00", "03-01T07:00:00")
-    expect staff.put("/emergencies/{id}", ended).status() == 200
+    ended = Break { ..this_morning, end: :at("2027-03-01T07:00:00Z") }
+    expect scene.amend(id, ended, by: staff).status() == 200
     expect staff.get("/emergencies").text_at("items.0.end") == "2027-03-01T07:00:00.000Z"
 
     expect staff.delete("/emergencies/{id}").status() == 204
     expect staff.get("/emergencies").int_at("items.size") == 0
-    expect staff.put("/emergencies/{id}", ended).status() == 404
+    expect scene.amend(id, ended, by: staff).status() == 404
     expect staff.delete("/emergencies/{id}").status() == 404
   })
 }
@@ -27,11 +29,13 @@ test "an emergency is declared, ended and withdrawn" {
 test "an emergency has started, and ends after that" {
   with_server(() => {
     staff = engineer()
-    expect staff.post("/emergencies", cable_break("03-01T10:00:00", none)).status() == 400
-    expect staff.post("/emergencies", cable_break("03-01T06:00:00", "03-01T06:00:00")).status()
-      == 400
-    expect staff.post("/emergencies", cable_break("03-01T06:00:00", "03-20T00:00:00")).status()
-      == 201
+    for (sent, status) in [
+      (Break { ..this_morning, start: "2027-03-01T10:00:00Z" }, 400),
+      (Break { ..this_morning, end: :at("2027-03-01T06:00:00Z") }, 400),
+      (Break { ..this_morning, end: :at("2027-03-20T00:00:00Z") }, 201),
+    ] {
+      expect scene.declare(sent, by: staff).status() == status
+    }
   })
 }
 
@@ -39,16 +43,17 @@ test "a customer or a collector can't declare an emergency" {
   with_server(() => {
     sign_up("reef", "2027-02", usual_terms())
     for client in [signed_in_as("reef"), collector_at("nassau")] {
-      expect client.post("/emergencies", cable_break("03-01T06:00:00", none)).status() == 403
+      expect scene.declare(this_morning, by: client).status() == 403
     }
   })
 }
 
 test "an emergency can't end after the year 9999 in UTC" {
   with_server(() => {
-    body = `{"start":"2027-03-01T06:00:00Z","end":"9999-12-31T23:59:59-05:00","reason":"anchor"}`
-    expect engineer().post("/emergencies", body).status() == 400
-    expect engineer().post("/emergencies", body.replace("-05:00", "Z")).status() == 201
+    for (offset, status) in [("-05:00", 400), ("Z", 201)] {
+      late = Break { ..this_morning, end: :at("9999-12-31T23:59:59{offset}") }
+      expect scene.declare(late, by: engineer()).status() == status
+    }
   })
 }
 
@@ -92,7 +97,7 @@ test "a typing slip in a list is refused, but an id that's already in it isn't c
     tortola = Break { stations: ["tortola"] }
     id = scene.declare(tortola).text_at("id")
     _ = set_terms("cay", "2026-11", terms_at(["nassau"]))
-    expect scene.amend(id, Break { ..tortola, end: "2026-12-23T00:00:00Z" }).status() == 200
+    expect scene.amend(id, Break { ..tortola, end: :at("2026-12-23T00:00:00Z") }).status() == 200
     expect island_bills() == ["600.00", "1100.00", "2100.00"]
     expect costs_of(id) == ["cay 1 600.00 900.00 300.00"]
     expect scene.amend(id, Break { stations: ["tortola", "ponce"] }).status() == 200
@@ -141,7 +146,8 @@ test "taking the last station off an emergency doesn't excuse everyone" {
       expect bill_of("palm", "2026-12") == "4500.00" and admin().get("/emergencies").body == before
     }
 
-    expect scene.amend(first, Break { ..no_lists, end: "2026-12-01T00:00:00Z" }).status() == 400
+    expect scene.amend(first, Break { ..no_lists, end: :at("2026-12-01T00:00:00Z") }).status()
+      == 400
     expect scene.amend(first, Break { stations: [], customers: ["reef"] }).status() == 200
     expect refusal_of(scene.amend(first, Break { customers: [] })) == (409, "would_cover_everyone")
 
@@ -160,23 +166,23 @@ test "mending an emergency's reason doesn't reopen it" {
     sign_up("palm", "2026-11", terms_at(["kingston"]))
     add_sample("nassau", Sent("2026-12-28T20:00:07Z", 2100))
     id = scene.declare(Break {}).text_at("id")
-    path = "/emergencies/{id}"
-    mended = admin().put(path, `{"start":"2026-12-20T18:00:00Z","reason":"storm"}`)
+    storm = Break { end: :left_out, reason: "storm" }
+    later_storm = Break { ..storm, start: "2026-12-22T00:00:00Z" }
+    mended = scene.amend(id, storm)
     expect mended.text_at("reason") == "storm"
     expect mended.json_at("end") == `"2026-12-22T00:00:00.000Z"`
       and bill_of("reef", "2026-12") == "4500.00"
-    expect admin().put(path, `{"start":"2026-12-22T00:00:00Z","reason":"storm"}`).status() == 400
+    expect scene.amend(id, later_storm).status() == 400
 
-    reopened = admin().put(path, `{"start":"2026-12-20T18:00:00Z","end":null,"reason":"storm"}`)
+    reopened = scene.amend(id, Break { ..storm, end: :null })
     expect reopened.json_at("end") == "null" and bill_of("reef", "2026-12") == "500.00"
     expect refusal_of(close_month("2026-12")) == (409, "emergency_not_ended")
-    expect admin().put(path, `{"start":"2026-12-22T00:00:00Z","reason":"storm"}`).json_at("end")
-      == "null"
+    expect scene.amend(id, later_storm).json_at("end") == "null"
 
     expect scene.amend(id, Break {}).status() == 200
     expect close_month("2026-12").status() == 200
-    expect admin().put(path, `{"start":"2026-12-20T18:00:00Z","reason":"flood"}`).status() == 200
-    expect refusal_of(scene.amend(id, Break { end: none })) == (409, "month_closed")
+    expect scene.amend(id, Break { ..storm, reason: "flood" }).status() == 200
+    expect refusal_of(scene.amend(id, Break { end: :null })) == (409, "month_closed")
     expect bill_of("reef", "2026-12") == "4500.00"
   })
 }
@@ -184,12 +190,12 @@ test "mending an emergency's reason doesn't reopen it" {
 test "a declaration that's repeated under its Idempotency-Key is saved once, even after a crash" {
   with_server(() => {
     retrying = admin().with_header("idempotency-key", "the-anchor-strike")
-    first = retrying.post("/emergencies", json.encode(Break {}))
+    first = scene.declare(Break {}, by: retrying)
     expect first.status() == 201
 
     kill()
     start([])
-    repeated = retrying.post("/emergencies", json.encode(Break {}))
+    repeated = scene.declare(Break {}, by: retrying)
     expect repeated.status() == 201 and repeated.body == first.body
     expect admin().get("/emergencies").int_at("items.size") == 1
   })

@@ -9,8 +9,8 @@ import ./names { StationId }
 import ./pricing { Terms, Volume }
 import ./roles { OfCustomer }
 import ./scene {
-  add_customer, admin, close_month, collector_at, engineer, issue_key, send, set_terms, sign_up,
-  signed_in_as, usual_terms, with_server, Break, Sent,
+  add_customer, admin, amend, close_month, collector_at, declare, engineer, issue_key, send,
+  set_terms, sign_up, signed_in_as, usual_terms, with_server, Break, Sent,
 }
 
 // Makes a customer with some traffic, and sends the requests that can't be guessed.
@@ -29,13 +29,13 @@ fn set_up_customer(name: Str) -> Customer {
   add_customer("{name}-reseller")
   hit = Break {
     start: "2027-03-01T05:00:00Z",
-    end: none,
+    end: :null,
     stations: ["nassau", landing],
     customers: [name, "{name}-reseller"],
   }
 
-  id = staff.post("/emergencies", json.encode(hit)).text_at("id")
-  _ = staff.put("/emergencies/{id}", json.encode(Break { ..hit, end: "2027-03-01T06:00:00Z" }))
+  id = declare(hit, by: staff).text_at("id")
+  _ = amend(id, Break { ..hit, end: :at("2027-03-01T06:00:00Z") }, by: staff)
   _ = staff.get("/emergencies/{id}/months/2027-03")
   _ = close_month("2027-01")
 
@@ -144,7 +144,7 @@ test "a customer can't tell an emergency's reason or its lists" with scenarios {
   set_time_limit(5m)
   two_worlds.run(with_server, worlds => {
     (palm, staff) = (set_up_neighbors(), engineer())
-    anchor = Break { start: "2027-01-10T01:00:00Z", end: none }
+    anchor = Break { start: "2027-01-10T01:00:00Z", end: :null }
     flood = Break {
       ..anchor,
       reason: "Reef flooded the link",
@@ -155,8 +155,8 @@ test "a customer can't tell an emergency's reason or its lists" with scenarios {
     _ = worlds.secretly_either(
       owner: staff,
       outsiders: [palm],
-      () => staff.post("/emergencies", json.encode(anchor)),
-      () => staff.post("/emergencies", json.encode(flood)),
+      () => declare(anchor, by: staff),
+      () => declare(flood, by: staff),
     )
     worlds.also_get(palms_pages)
   })
@@ -166,11 +166,11 @@ test "a customer can't tell that there's an emergency that doesn't cover them" w
   set_time_limit(5m)
   two_worlds.run(with_server, worlds => {
     (palm, staff) = (set_up_neighbors(), engineer())
-    for_reef = Break { start: "2027-01-10T01:00:00Z", end: none, customers: ["reef"] }
+    for_reef = Break { start: "2027-01-10T01:00:00Z", end: :null, customers: ["reef"] }
     _ = worlds.secretly(
       owner: signed_in_as("reef"),
       outsiders: [palm],
-      () => staff.post("/emergencies", json.encode(for_reef)),
+      () => declare(for_reef, by: staff),
     )
     worlds.also_get(palms_pages)
   })

@@ -1,7 +1,7 @@
 import server/scenarios { Reply, kill, start }
 import ./scene {
-  add_sample, admin, bill_of, cable_break, collector_at, engineer, month_of, send, set_terms,
-  sign_up, signed_in_as, usual_terms, volume_terms, with_server, Sent,
+  add_sample, admin, amend, bill_of, collector_at, declare, engineer, month_of, send, set_terms,
+  sign_up, signed_in_as, usual_terms, volume_terms, with_server, Break, Sent,
 }
 
 with scenarios
@@ -73,13 +73,14 @@ test "an emergency gives back the bursts in it, in each month that it touches" {
     ])
 
     staff = engineer()
-    id = staff.post("/emergencies", cable_break("03-01T00:01:00", none)).text_at("id")
+    id = declare(Break { start: "2027-03-01T00:01:00Z", end: :left_out }, by: staff).text_at("id")
     expect month_of("reef", "2027-02").int_at("bursts_used") == 1
       and month_of("reef", "current").int_at("bursts_used") == 0
     expect month_of("reef", "2027-02").json_at("emergencies")
       == `[{"start":"2027-03-01T00:01:00.000Z","end":null}]`
 
-    _ = staff.put("/emergencies/{id}", cable_break("03-01T01:00:00", "03-01T03:00:00"))
+    in_march = Break { start: "2027-03-01T01:00:00Z", end: :at("2027-03-01T03:00:00Z") }
+    _ = amend(id, in_march, by: staff)
     expect month_of("reef", "2027-02").int_at("bursts_used") == 2
       and month_of("reef", "current").int_at("bursts_used") == 1
     expect month_of("reef", "2027-02").int_at("emergencies.size") == 0
@@ -164,7 +165,7 @@ test "a day tells a measured zero from a missing sample, and marks an emergency"
       Sent("2027-03-01T00:00:00Z", 0),
       Sent("2027-03-01T00:10:00Z", 50),
     ])
-    _ = engineer().post("/emergencies", cable_break("03-01T00:12:30", none))
+    _ = declare(Break { start: "2027-03-01T00:12:30Z", end: :left_out }, by: engineer())
 
     day = signed_in_as("reef").get("/customers/reef/days/2027-03-01")
     expect day.int_at("intervals.size") == 288

@@ -88,12 +88,6 @@ pub fn add_sample(station: StationId, sample: Sent) {
   expect send(collector_at(station), [sample]).int_at("stored") == 1
 }
 
-// An emergency's body. Its times are in 2027, such as "03-01T08:00:00".
-pub fn cable_break(start: Str, end: Str?) -> Text {
-  started = json.object().put("reason", "anchor").put("start", "2027-{start}Z")
-  if end is some(time) { started.put("end", "2027-{time}Z").finish() } else { started.finish() }
-}
-
 // Three customers have had terms since November 2026. Each has 150 Mbps on December 10th, and a
 // higher peak on the 20th, at their first station.
 pub fn set_up_islands() {
@@ -111,18 +105,40 @@ pub fn set_up_islands() {
   }
 }
 
-// An emergency, just as an engineer writes it. By default it takes in the islands' peaks.
-pub data Break is Json {
+// How an emergency's `end` is sent. On a POST the last two both mean that it has none. On a PUT,
+// one that's left out stays as it was, and null takes it off.
+pub type End = at(Text) | left_out | null
+
+// An emergency, just as an engineer writes it. By default it takes in the islands' peaks, and its
+// lists are left out.
+pub data Break {
   start: Text = "2026-12-20T18:00:00Z",
-  end: Text? = "2026-12-22T00:00:00Z",
+  end: End = :at("2026-12-22T00:00:00Z"),
   reason: Text = "anchor",
   stations: List<Text>? = none,
   customers: List<Text>? = none,
 }
 
-pub fn declare(sent: Break) -> Reply { admin().post("/emergencies", json.encode(sent)) }
+fn Break.body(self) -> Text {
+  var body = json.object().put("start", @start).put("reason", @reason)
+  match @end {
+    :at(time) => body = body.put("end", time)
+    :null => body = body.raw("end", "null")
+    :left_out => {}
+  }
 
-pub fn amend(id: Str, sent: Break) -> Reply { admin().put("/emergencies/{id}", json.encode(sent)) }
+  if @stations is some(ids) { body = body.put("stations", ids) }
+  if @customers is some(ids) { body = body.put("customers", ids) }
+  body.finish()
+}
+
+pub fn declare(sent: Break, by: TestClient = admin()) -> Reply {
+  by.post("/emergencies", sent.body())
+}
+
+pub fn amend(id: Str, sent: Break, by: TestClient = admin()) -> Reply {
+  by.put("/emergencies/{id}", sent.body())
+}
 
 pub fn refusal_of(reply: Reply) -> (Int, Text) { (reply.status(), reply.text_at("error")) }
 
