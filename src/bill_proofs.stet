@@ -158,8 +158,9 @@ pub fn no_terms_bill_a_broken_station(
   claim result
 
   emergency = state.emergencies.get(id) else return proof_only(true)
-  spec applies = samples_give_cover(state, month)
-    and any station in emergency.scope.stations { state.has_sample_from(customer, month, station) }
+  spec applies = samples_give_cover(state, month) and any station in emergency.scope.stations {
+    state.has_sample_at_station(customer, month, station)
+  }
 
   shown = report(state, customer, month, now) catch _ { return proof_only(true) }
   service = MonthOfService { customer, month, terms: shown.terms }

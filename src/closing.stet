@@ -62,6 +62,7 @@ fn unended_emergency(state: State, month: YearMonth) -> Text? {
   none
 }
 
-pub fn refusal() -> error.Error {
+// The refusal that any route gives to a change that would reach a closed month.
+pub fn month_closed() -> error.Error {
   error.conflict("That would change a month that has been closed.", code: "month_closed")
 }

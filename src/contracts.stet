@@ -3,19 +3,16 @@ import error
 import json { Json }
 import time { YearMonth }
 import server/http { Request, Response }
-import server/store
 import server/verbs { Verbs }
 import ./access { Admin, User, Viewer }
 import ./closing
-import ./intervals { Interval }
 import ./paging { Wanted }
 import ./pricing { Terms }
-import ./state { database, Contract, State }
+import ./state { database, Contract }
 
 pub fn add_routes(edit router: http.Router<User>) {
   router.read("GET /customers/:customer/contracts", list)
   router.write("PUT /customers/:customer/contracts/:month", save_terms)
-  router.write("DELETE /customers/:customer/contracts/:month", end_service)
 }
 
 data Listed { from: YearMonth, terms: Terms? }
@@ -40,175 +37,8 @@ fn save_terms(
 ) -> Response {
   database.write(request, admin.by, (state, _) => {
     if not state.customers.has(customer) { fail error.not_found() }
-    if state.is_closed(month) { fail closing.refusal() }
+    if state.is_closed(month) { fail closing.month_closed() }
     state.contracts.put((customer, month), Contract { terms })
     http.json_of(200, Listed { from: month, terms })
   })
-}
-
-// A query's Bool would take other words too, such as "yes".
-type TrueOrFalse = Text where it == "true" or it == "false", "must be true or false"
-data Confirmation is http.Query { confirm: TrueOrFalse = "false" }
-
-fn end_service(
-  admin: Admin,
-  request: Request,
-  customer: Str,
-  month: YearMonth,
-  given: Confirmation,
-) -> Response {
-  database.write(request, admin.by, (state, _) => {
-    end_service_from(edit state, customer, month, given.confirm == "true")
-    http.empty(204)
-  })
-}
-
-spec fn has_sample_in(state: State, customer: Str, month: YearMonth) -> Bool {
-  any station: Text { state.has_sample_from(customer, month, station) }
-}
-
-spec fn has_terms_from(state: State, customer: Str, month: YearMonth) -> Bool {
-  any from: YearMonth {
-    from >= month
-      and state.contracts.row((customer, from)) is some(contract)
-      and contract.terms is not none
-  }
-}
-
-// This month or a later one has both service and a saved sample.
-spec fn bills_samples_from(state: State, customer: Str, month: YearMonth) -> Bool {
-  any billed: YearMonth {
-    billed >= month
-      and has_sample_in(state, customer, billed)
-      and any terms: Terms { state.has_terms(customer, billed, terms) }
-  }
-}
-
-// Returns whether ending the service from this month would drop terms, or leave a sample unbilled.
-fn needs_confirming(state: State, customer: Str, month: YearMonth) -> Bool {
-  claim result
-    == (has_terms_from(state, customer, month) or bills_samples_from(state, customer, month))
-
-  for row in state.contracts.all().under(customer) {
-    invariant every from: YearMonth {
-      if from >= month
-          and state.contracts.row((customer, from)) is some(contract)
-          and contract.terms is not none {
-        _rest.rows_left().get((customer, from)) is not none
-      }
-    }
-
-    if row.key().1 >= month and row.value().terms is not none { return true }
-  }
-
-  // With no terms to come, a service that has ended never starts again. So the first sample
-  // decides.
-  interval = state.first_sampled(customer, intervals.from_month(month)) else return false
-  sampled = interval.month()
-  proof first_sample_is_in(state, customer, month, interval, sampled)
-  proof service_stays_ended(state, customer, month, sampled)
-  state.terms_in(customer, sampled) is not none
-}
-
-proof fn first_sample_is_in(
-  state: State,
-  customer: Str,
-  month: YearMonth,
-  found: Interval,
-  sampled: YearMonth,
-) {
-  require intervals.of_month(sampled).first <= found < intervals.of_month(sampled).end
-  require intervals.of_month(month).first <= found, state.samples_at(customer, found).size > 0
-  require every interval: Interval {
-    if intervals.of_month(month).first <= interval < found {
-      state.samples_at(customer, interval).size == 0
-    }
-  }
-
-  claim month <= sampled and has_sample_in(state, customer, sampled)
-  claim every other: YearMonth {
-    if month <= other < sampled { not has_sample_in(state, customer, other) }
-  }
-
-  prove state.has_sample_from(customer, sampled, state.samples_at(customer, found)[0].station)
-}
-
-proof fn service_stays_ended(state: State, customer: Str, month: YearMonth, ended: YearMonth) {
-  require not has_terms_from(state, customer, month), month <= ended
-
-  claim every later: YearMonth {
-    every terms: Terms {
-      if ended <= later and state.has_terms(customer, ended, none) {
-        not state.has_terms(customer, later, terms)
-      }
-    }
-  }
-}
-
-// Terms that were set for later months go too, or the customer would be billed again when those
-// came.
-fn end_service_from(edit state: State, customer: Str, month: YearMonth, is_confirmed: Bool) {
-  claim succeeds
-    == ((old state).customers.row(customer) is not none
-      and not (old state).is_closed(month)
-      and (is_confirmed
-        or not (has_terms_from(old state, customer, month)
-          or bills_samples_from(old state, customer, month))))
-  claim if fails { identical(state, old state) }
-
-  // Unless it's confirmed, no terms are dropped, and a month that has a sample is billed as before.
-  claim every key: (Text, YearMonth) {
-    if not is_confirmed and (old state).contracts.row(key) is some(was) and was.terms is not none {
-      state.contracts.row(key) == was
-    }
-  }
-
-  claim every billed: YearMonth {
-    every terms: Terms {
-      if not is_confirmed
-          and has_sample_in(old state, customer, billed)
-          and (old state).has_terms(customer, billed, terms) {
-        state.has_terms(customer, billed, terms)
-      }
-    }
-  }
-
-  if not state.customers.has(customer) { fail error.not_found() }
-  if state.is_closed(month) { fail closing.refusal() }
-  if not is_confirmed and needs_confirming(state, customer, month) {
-    fail error.conflict(
-      "This call ends the service, which would drop terms or leave samples unbilled. A PUT corrects terms. To end the service anyway, add ?confirm=true.",
-      code: "confirm_needed",
-    )
-  }
-
-  remove_after(edit state.contracts, customer, month)
-  state.contracts.put((customer, month), Contract { terms: none })
-}
-
-fn remove_after(
-  edit contracts: store.Table<(Text, YearMonth), Contract>,
-  customer: Str,
-  month: YearMonth,
-) {
-  claim every key: (Text, YearMonth) {
-    if key.0 == customer and key.1 > month {
-      contracts.row(key) is none
-    } else {
-      contracts.row(key) == (old contracts).row(key)
-    }
-  }
-
-  keys = contracts.all().under(customer).keys()
-  for done, key in keys {
-    invariant every other: (Text, YearMonth) {
-      if other.1 > month and keys[..done].has(other) {
-        contracts.row(other) is none
-      } else {
-        contracts.row(other) == (old contracts).row(other)
-      }
-    }
-
-    if key.1 > month { contracts.remove(key) }
-  }
 }

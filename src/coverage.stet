@@ -33,7 +33,7 @@ pub spec fn is_covered(state: State, scope: Scope, service: MonthOfService) -> B
   opaque
   is_covered_without_samples(scope, service)
     or samples_give_cover(state, service.month) and any station in scope.stations {
-      state.has_sample_from(service.customer, service.month, station)
+      state.has_sample_at_station(service.customer, service.month, station)
     }
 }
 
@@ -147,7 +147,7 @@ fn needs_samples(state: State, scope: Scope, service: MonthOfService) -> Bool {
 // Returns the stations from which the customer has a saved sample in the month.
 fn read_sampled_stations(state: State, customer: Str, month: YearMonth) -> Set<StationId> {
   claim every station: StationId {
-    result.has(station) == state.has_sample_from(customer, month, station)
+    result.has(station) == state.has_sample_at_station(customer, month, station)
   }
 
   traffic = state.traffic_in(customer, intervals.of_month(month))

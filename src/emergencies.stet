@@ -115,7 +115,7 @@ fn in_nobodys_terms(state: State, stations: [StationId]) -> List<StationId> {
 // An emergency that reaches into a closed month can still be ended, or have its times changed after
 // that month. Its lists have to stay as they are.
 fn check_change(state: State, from: Emergency?, to: Emergency?) {
-  if state.closed_part(from) != state.closed_part(to) { fail closing.refusal() }
+  if state.closed_part(from) != state.closed_part(to) { fail closing.month_closed() }
 }
 
 fn list(_: Engineer, request: Request, wanted: Wanted) -> Response {

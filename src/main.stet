@@ -13,6 +13,7 @@ import ./contracts
 import ./costs
 import ./customers
 import ./emergencies
+import ./end_of_service
 import ./issued_keys
 import ./reports
 import ./samples
@@ -27,6 +28,7 @@ claim before http.json_of(_, _) inside saved_state.Database.read, saved_state.Da
 fn add_routes(edit router: http.Router<access.User>) {
   customers.add_routes(edit router)
   contracts.add_routes(edit router)
+  end_of_service.add_routes(edit router)
   samples.add_routes(edit router)
   emergencies.add_routes(edit router)
   costs.add_routes(edit router)

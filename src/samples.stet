@@ -240,7 +240,7 @@ fn discard_sample(edit state: State, customer: Str, named: Sample) {
   interval = intervals.nearest(named.start)
   var samples = error.found(state.traffic.get((customer, interval))).samples
   at = error.found(samples.find(named))
-  if not state.is_open(interval) { fail closing.refusal() }
+  if not state.is_open(interval) { fail closing.month_closed() }
   state.discards.put((customer, samples.remove(at)), Discard {})
   state.traffic.put((customer, interval), Measured { samples })
 }
@@ -273,6 +273,6 @@ fn forget_discard(edit state: State, customer: Str, named: Sample) {
   claim identical(state, State { ..old state, discards: state.discards })
 
   if not state.discards.has((customer, named)) { fail error.not_found() }
-  if not state.is_open(intervals.nearest(named.start)) { fail closing.refusal() }
+  if not state.is_open(intervals.nearest(named.start)) { fail closing.month_closed() }
   state.discards.remove((customer, named))
 }

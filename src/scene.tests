@@ -66,6 +66,8 @@ pub fn set_terms(customer: Str, month: Str, terms: Terms) -> Reply {
   admin().put("/customers/{customer}/contracts/{month}", json.encode(terms))
 }
 
+pub fn contracts_of(customer: Str) -> Reply { admin().get("/customers/{customer}/contracts") }
+
 // Adds a customer who has these terms from that month on.
 pub fn sign_up(customer: Str, month: Str, terms: Terms) {
   add_customer(customer)

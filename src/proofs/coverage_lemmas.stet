@@ -5,7 +5,7 @@ proof fn traffic_has_the_samples(state: State, customer: Str, month: YearMonth, 
   require state.has_traffic(customer, intervals.of_month(month), list)
 
   claim every station: StationId {
-    state.has_sample_from(customer, month, station) == any traffic in list {
+    state.has_sample_at_station(customer, month, station) == any traffic in list {
       any sample in traffic.samples { sample.station == station }
     }
   }
@@ -27,7 +27,7 @@ proof fn samples_settle_cover(
 ) {
   require every station: StationId {
     sampled.has(station)
-      == (state.has_sample_from(service.customer, service.month, station)
+      == (state.has_sample_at_station(service.customer, service.month, station)
         and any each in emergencies { needs_samples(state, each.scope, service) })
   }
 

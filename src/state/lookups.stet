@@ -32,7 +32,12 @@ pub spec fn State.samples_at(self, customer: Str, interval: Interval) -> [Sample
 }
 
 // Some interval of the month has a saved sample of the customer's from this station.
-pub spec fn State.has_sample_from(self, customer: Str, month: YearMonth, station: Str) -> Bool {
+pub spec fn State.has_sample_at_station(
+  self,
+  customer: Str,
+  month: YearMonth,
+  station: Str,
+) -> Bool {
   any interval: Interval {
     intervals.of_month(month).first <= interval < intervals.of_month(month).end
       and any sample in @samples_at(customer, interval) { sample.station == station }
