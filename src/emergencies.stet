@@ -56,33 +56,75 @@ data Declaration is Json {
   customers: HitCustomers? = none,
 }
 
-// An end may be an estimate, but a start in the future can only be a mistake. An end or a list
-// that's left out stays as it was in the `saved` emergency.
-fn Declaration.checked(self, state: State, saved: Emergency?, now: Moment) -> Emergency {
+fn list(_: Engineer, request: Request, wanted: Wanted) -> Response {
+  database.read(request, state => {
+    all = state.emergencies.all().reversed()
+    paging.reply(
+      all.page(wanted.cursor, wanted.limit, (id, emergency) => some(listed(id, emergency)))
+    )
+  })
+}
+
+fn declare(caller: Engineer, request: Request, declaration: Declaration) -> Response {
+  database.write(request, caller.by, (state, tx) => {
+    (id, emergency) = (tx.new_id(), declaration.merged_with(none))
+    check_times(emergency.period, tx.now)
+    check_new_ids(state, Scope {}, emergency.scope)
+    check_closed_months(state, none, emergency)
+    state.emergencies.insert(id, emergency)
+    http.json_of(201, listed(id, emergency))
+  })
+}
+
+fn amend(caller: Engineer, request: Request, id: Str, declaration: Declaration) -> Response {
+  database.write(request, caller.by, (state, tx) => {
+    was = error.found(state.emergencies.get(id))
+    emergency = declaration.merged_with(was)
+    check_times(emergency.period, tx.now)
+    check_new_ids(state, was.scope, emergency.scope)
+    check_closed_months(state, was, emergency)
+    check_not_widened_to_everyone(was.scope, emergency.scope)
+    state.emergencies.put(id, emergency)
+    http.json_of(200, listed(id, emergency))
+  })
+}
+
+fn withdraw(caller: Engineer, request: Request, id: Str) -> Response {
+  database.write(request, caller.by, (state, _) => {
+    check_closed_months(state, error.found(state.emergencies.get(id)), none)
+    state.emergencies.remove(id)
+    http.empty(204)
+  })
+}
+
+// An end or a list that's left out stays as it was in the `saved` emergency, if there is one.
+fn Declaration.merged_with(self, saved: Emergency?) -> Emergency {
   // An edit changes nothing that it leaves out, and only a null takes an end off.
-  claim if succeeds and saved is some(was) {
+  claim if saved is some(was) {
     (if @end is none { result.period.end == was.period.end })
       and (if @stations is none { result.scope.stations == was.scope.stations })
       and (if @customers is none { result.scope.customers == was.scope.customers })
       and if was.period.end is not none and result.period.end is none { @end is some(none) }
   }
 
-  claim if succeeds and result.period.end is some(end) { result.period.start < end }
-
-  error.check(not intervals.is_future(@start, now), "An emergency can't start in the future.")
   period = Period { start: @start, end: if @end is some(sent) { sent } else { saved?.period.end } }
-  if period.end is some(end) {
-    error.check(@start < end, "An emergency has to end after it starts.")
-  }
-
   was = saved?.scope else Frozen.of(Scope {})
   scope = Scope {
     stations: if @stations is some(sent) { sent.sorted() } else { was.stations },
     customers: if @customers is some(sent) { sent.sorted() } else { was.customers },
   }
 
-  check_new_ids(state, was, scope)
   Emergency { period, reason: @reason, scope: Frozen.of(scope) }
+}
+
+// An end may be an estimate, but a start in the future can only be a mistake.
+fn check_times(period: Period, now: Moment) {
+  claim if succeeds and period.end is some(end) { period.start < end }
+
+  error.check(not intervals.is_future(period.start, now), "An emergency can't start in the future.")
+  if period.end is some(end) {
+    error.check(period.start < end, "An emergency has to end after it starts.")
+  }
 }
 
 // A typing slip would leave someone unexcused. An id is a slug, so it's safe to show and to log.
@@ -114,49 +156,15 @@ fn in_nobodys_terms(state: State, stations: [StationId]) -> List<StationId> {
 
 // An emergency that reaches into a closed month can still be ended, or have its times changed after
 // that month. Its lists have to stay as they are.
-fn check_change(state: State, from: Emergency?, to: Emergency?) {
-  if state.closed_part(from) != state.closed_part(to) { fail closing.month_closed() }
+fn check_closed_months(state: State, was: Emergency?, emergency: Emergency?) {
+  if state.closed_part(was) != state.closed_part(emergency) { fail closing.month_closed() }
 }
 
-fn list(_: Engineer, request: Request, wanted: Wanted) -> Response {
-  database.read(request, state => {
-    all = state.emergencies.all().reversed()
-    paging.reply(
-      all.page(wanted.cursor, wanted.limit, (id, emergency) => some(listed(id, emergency)))
+fn check_not_widened_to_everyone(was: Scope, scope: Scope) {
+  if scope.is_everyone() and not was.is_everyone() {
+    fail error.conflict(
+      "With both lists empty, this would cover everyone. Withdraw the emergency, or declare a new one for everyone.",
+      code: "would_cover_everyone",
     )
-  })
-}
-
-fn declare(caller: Engineer, request: Request, declaration: Declaration) -> Response {
-  database.write(request, caller.by, (state, tx) => {
-    (id, emergency) = (tx.new_id(), declaration.checked(state, none, tx.now))
-    check_change(state, none, emergency)
-    state.emergencies.insert(id, emergency)
-    http.json_of(201, listed(id, emergency))
-  })
-}
-
-fn amend(caller: Engineer, request: Request, id: Str, declaration: Declaration) -> Response {
-  database.write(request, caller.by, (state, tx) => {
-    was = error.found(state.emergencies.get(id))
-    emergency = declaration.checked(state, was, tx.now)
-    check_change(state, was, emergency)
-    if emergency.scope.is_everyone() and not was.scope.is_everyone() {
-      fail error.conflict(
-        "With both lists empty, this would cover everyone. Withdraw the emergency, or declare a new one for everyone.",
-        code: "would_cover_everyone",
-      )
-    }
-
-    state.emergencies.put(id, emergency)
-    http.json_of(200, listed(id, emergency))
-  })
-}
-
-fn withdraw(caller: Engineer, request: Request, id: Str) -> Response {
-  database.write(request, caller.by, (state, _) => {
-    check_change(state, error.found(state.emergencies.get(id)), none)
-    state.emergencies.remove(id)
-    http.empty(204)
-  })
+  }
 }
