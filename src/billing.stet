@@ -1,4 +1,6 @@
 // Ranks a month's intervals, and works out its bill.
+part proofs/bill_theorems, proofs/bill_lemmas
+
 import ./pricing { exact_burst_cost, Terms, Usd }
 import ./traffic { reaches, Period, Traffic }
 
@@ -72,6 +74,7 @@ pub spec fn is_right(bill: Bill, month: [Traffic], emergencies: [Period], terms:
 
 // `month` has each of the month's intervals in order, including those that are still to come.
 pub fn bill_for(month: [Traffic], emergencies: [Period], terms: Terms) -> Bill {
+  // Rules 1 and 2.
   claim is_right(result, month, emergencies, terms)
 
   // Nobody who stays within their free bursts pays more than the fee, and nobody pays less.
@@ -126,306 +129,4 @@ fn busiest_after(ranked: [Traffic], forgiven: Size) -> Traffic? {
   proof sorting_keeps_counts(ranked, totals, rate)
   proof sorting_keeps_counts(ranked, totals, rate - 1)
   ranked.first_where(traffic => traffic.total() == rate)
-}
-
-proof fn sorting_keeps_counts(ranked: [Traffic], totals: [Int], rate: Int) {
-  require is_permutation(totals, ranked.map(traffic => summed(traffic)))
-
-  claim ranked.count(traffic => summed(traffic) > rate) == totals.count(total => total > rate)
-}
-
-// In a rising list, only later items are larger than a given one, and no later item is smaller.
-proof fn place_is_rank(rising: [Int], at: Int) {
-  require 0 <= at < rising.size
-  require every i in 0..rising.size {
-    every j in i..rising.size { rising[i] <= rising[j] }
-  }
-
-  claim rising.count(item => item > rising[at]) <= rising.size - 1 - at
-  claim rising.count(item => item > rising[at] - 1) >= rising.size - at
-}
-
-// Holds if every interval that counts in `smaller` counts in `larger` too, with at least its total.
-spec fn is_within(
-  smaller: [Traffic],
-  emergencies: [Period],
-  larger: [Traffic],
-  larger_emergencies: [Period],
-) -> Bool {
-  smaller.size == larger.size and every at in 0..smaller.size {
-    if counts(smaller[at], emergencies) {
-      counts(larger[at], larger_emergencies) and summed(larger[at]) >= summed(smaller[at])
-    }
-  }
-}
-
-proof fn fewer_are_busier(
-  smaller: [Traffic],
-  emergencies: [Period],
-  larger: [Traffic],
-  larger_emergencies: [Period],
-  low: Int,
-  high: Int,
-) {
-  require is_within(smaller, emergencies, larger, larger_emergencies)
-
-  claim if low <= high {
-    busier_than(smaller, emergencies, high) <= busier_than(larger, larger_emergencies, low)
-  }
-
-  if smaller.size > 0 {
-    last = smaller.size - 1
-    fewer_are_busier(smaller[..last], emergencies, larger[..last], larger_emergencies, low, high)
-  }
-}
-
-proof fn bill_grows(
-  smaller: [Traffic],
-  emergencies: [Period],
-  larger: [Traffic],
-  larger_emergencies: [Period],
-  terms: Terms,
-  low: Bill,
-  high: Bill,
-) {
-  require is_within(smaller, emergencies, larger, larger_emergencies)
-  require is_right(low, smaller, emergencies, terms),
-    is_right(high, larger, larger_emergencies, terms)
-
-  claim low.total <= high.total and low.bursts <= high.bursts
-
-  if low.price_setter is some(first) {
-    if high.price_setter is some(second) {
-      fewer_are_busier(
-        smaller,
-        emergencies,
-        larger,
-        larger_emergencies,
-        summed(second),
-        summed(first) - 1,
-      )
-    }
-  }
-}
-
-// However much traffic is added to a month, its bill doesn't go down, and no burst is given back.
-pub proof fn lowest_bill_is_a_floor(
-  now: [Traffic],
-  later: [Traffic],
-  emergencies: [Period],
-  terms: Terms,
-) {
-  require later.size == now.size
-  require every at in 0..now.size {
-    later[at].interval == now[at].interval
-      and later[at].samples.size >= now[at].samples.size
-      and summed(later[at]) >= summed(now[at])
-  }
-
-  claim bill_for(later, emergencies, terms).total >= bill_for(now, emergencies, terms).total
-  claim bill_for(later, emergencies, terms).bursts >= bill_for(now, emergencies, terms).bursts
-  claim bill_for(later, emergencies, terms).bursts_remaining()
-    <= bill_for(now, emergencies, terms).bursts_remaining()
-
-  bill_grows(
-    now,
-    emergencies,
-    later,
-    emergencies,
-    terms,
-    bill_for(now, emergencies, terms),
-    bill_for(later, emergencies, terms),
-  )
-}
-
-// To excuse more intervals never raises a bill, or uses up a burst.
-pub proof fn excuses_never_raise_a_bill(
-  month: [Traffic],
-  more: [Period],
-  fewer: [Period],
-  terms: Terms,
-  low: Bill,
-  high: Bill,
-) {
-  require every traffic in month {
-    if any period in fewer { reaches(period, traffic.interval) } {
-      any period in more { reaches(period, traffic.interval) }
-    }
-  }
-
-  require is_right(low, month, more, terms), is_right(high, month, fewer, terms)
-
-  claim low.total <= high.total and low.bursts <= high.bursts
-
-  bill_grows(month, more, month, fewer, terms, low, high)
-}
-
-// A volume price never raises a bill, and changes nothing in it but the charge.
-pub proof fn volume_price_never_raises_a_bill(
-  month: [Traffic],
-  emergencies: [Period],
-  terms: Terms,
-  bill: Bill,
-  without: Bill,
-) {
-  require is_right(bill, month, emergencies, terms)
-  require is_right(without, month, emergencies, Terms { ..terms, volume: none })
-
-  claim bill.total <= without.total
-  claim bill == Bill { ..without, burst_charge: bill.burst_charge, total: bill.total }
-
-  spec rate = if bill.price_setter is some(setter) { summed(setter) } else { 0 }
-  spec other_rate = if without.price_setter is some(setter) { summed(setter) } else { 0 }
-  ranked_alike(month, emergencies, month, emergencies, rate - 1)
-  ranked_alike(month, emergencies, month, emergencies, other_rate - 1)
-  fewer_are_busier(month, emergencies, month, emergencies, other_rate, rate - 1)
-  fewer_are_busier(month, emergencies, month, emergencies, rate, other_rate - 1)
-}
-
-// With no volume price, all of the billed rate above the commitment is at the burst price. This
-// doesn't use `exact_burst_cost`, so that a change to that can't alter these bills unnoticed.
-pub proof fn plain_terms_pay_the_burst_price(
-  month: [Traffic],
-  emergencies: [Period],
-  terms: Terms,
-  bill: Bill,
-) {
-  require terms.volume is none, is_right(bill, month, emergencies, terms)
-
-  claim if bill.price_setter is some(setter) {
-    above = max(summed(setter) - terms.committed_mbps * 1_000_000, 0)
-    bill.burst_charge.units == (above * terms.burst_price_per_mbps.units + 50_000_000) / 100_000_000
-  } else {
-    bill.burst_charge == 0
-  }
-}
-
-// Two months that differ only during emergencies have the same bill, with the same bursts, and the
-// same interval that sets its price.
-pub proof fn emergency_traffic_is_free(
-  calm: [Traffic],
-  stormy: [Traffic],
-  emergencies: [Period],
-  terms: Terms,
-) {
-  require stormy.size == calm.size
-  require every at in 0..calm.size {
-    stormy[at].interval == calm[at].interval
-      and (stormy[at] == calm[at]
-        or any period in emergencies { reaches(period, calm[at].interval) })
-  }
-
-  claim bill_for(stormy, emergencies, terms) == bill_for(calm, emergencies, terms)
-
-  only_one_bill_is_right(
-    calm,
-    emergencies,
-    bill_for(calm, emergencies, terms),
-    stormy,
-    emergencies,
-    bill_for(stormy, emergencies, terms),
-    terms,
-  )
-}
-
-// Holds if the same intervals count in both months, and have the same samples.
-spec fn count_alike(
-  month: [Traffic],
-  emergencies: [Period],
-  other: [Traffic],
-  other_emergencies: [Period],
-) -> Bool {
-  month.size == other.size and every at in 0..month.size {
-    counts(month[at], emergencies) == counts(other[at], other_emergencies)
-      and if counts(month[at], emergencies) { month[at] == other[at] }
-  }
-}
-
-// `is_right` leaves no choice, so code that meets it can't change a bill.
-pub proof fn only_one_bill_is_right(
-  month: [Traffic],
-  emergencies: [Period],
-  bill: Bill,
-  other: [Traffic],
-  other_emergencies: [Period],
-  other_bill: Bill,
-  terms: Terms,
-) {
-  require count_alike(month, emergencies, other, other_emergencies)
-  require is_right(bill, month, emergencies, terms)
-  require is_right(other_bill, other, other_emergencies, terms)
-
-  claim bill == other_bill
-
-  ranked_alike(month, emergencies, other, other_emergencies, terms.committed_mbps * 1_000_000)
-  spec rate = if bill.price_setter is some(setter) { summed(setter) } else { 0 }
-  spec other_rate = if other_bill.price_setter is some(setter) { summed(setter) } else { 0 }
-  ranked_alike(month, emergencies, other, other_emergencies, rate)
-  ranked_alike(month, emergencies, other, other_emergencies, rate - 1)
-  fewer_are_busier(other, other_emergencies, other, other_emergencies, other_rate, rate - 1)
-  fewer_are_busier(other, other_emergencies, other, other_emergencies, rate, other_rate - 1)
-
-  // If either rate were lower, too many intervals would be busier than it. And both bills show the
-  // earliest interval at that rate.
-  prove rate == other_rate
-}
-
-proof fn ranked_alike(
-  month: [Traffic],
-  emergencies: [Period],
-  other: [Traffic],
-  other_emergencies: [Period],
-  rate: Int,
-) {
-  require count_alike(month, emergencies, other, other_emergencies)
-
-  claim month.filter(traffic => counts(traffic, emergencies))
-    == other.filter(traffic => counts(traffic, other_emergencies))
-  claim busier_than(month, emergencies, rate) == busier_than(other, other_emergencies, rate)
-  claim busier_than(month, emergencies, rate)
-    <= month.count(traffic => counts(traffic, emergencies))
-  claim month.count(traffic => counts(traffic, emergencies))
-    == other.count(traffic => counts(traffic, other_emergencies))
-
-  if month.size > 0 {
-    last = month.size - 1
-    ranked_alike(month[..last], emergencies, other[..last], other_emergencies, rate)
-  }
-}
-
-// A customer who is shown that some bursts remain can have any traffic at all in that many
-// intervals, and still pay only the fee.
-pub proof fn remaining_bursts_are_free(
-  now: [Traffic],
-  later: [Traffic],
-  emergencies: [Period],
-  terms: Terms,
-) {
-  require later.size == now.size
-
-  claim if 0 < differences(now, later) <= bill_for(now, emergencies, terms).bursts_remaining() {
-    bill_for(later, emergencies, terms).total == terms.monthly_fee
-  }
-
-  each_difference_is_one_burst(now, later, emergencies, terms.committed_mbps * 1_000_000)
-}
-
-spec fn differences(now: [Traffic], later: [Traffic]) -> Int {
-  range_list(0, now.size).count(at => now.get(at) != later.get(at))
-}
-
-proof fn each_difference_is_one_burst(
-  now: [Traffic],
-  later: [Traffic],
-  emergencies: [Period],
-  rate: Int,
-) {
-  require later.size == now.size
-
-  claim busier_than(later, emergencies, rate)
-    <= busier_than(now, emergencies, rate) + differences(now, later)
-
-  if now.size > 0 {
-    each_difference_is_one_burst(now[..now.size - 1], later[..now.size - 1], emergencies, rate)
-  }
 }

@@ -1,5 +1,5 @@
 // The routes that show a customer their month.
-part bill_proofs, privacy_proofs
+part proofs/report_theorems, proofs/privacy_theorems
 
 import error
 import json { Json }

@@ -36,7 +36,7 @@ pub State is saved_state.Stored {
     only_staff_forgive(before, after, role, loses_no_sample, edit tx)
     only_collectors_add_samples(before, after, role, edit tx)
 
-    // src/bill_proofs.stet starts from these.
+    // src/proofs/report_theorems.stet starts from these.
     if not tx.skips_proof {
       proved require after.keeps_closed_months(before)
       proved require if before.is_aligned() { after.is_aligned() }
