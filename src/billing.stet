@@ -72,9 +72,9 @@ pub spec fn is_right(bill: Bill, month: [Traffic], emergencies: [Period], terms:
     }
 }
 
-// `month` has each of the month's intervals in order, including those that are still to come.
+// Rules 1 and 2. `month` has each of the month's intervals in order, including those that are still
+// to come.
 pub fn bill_for(month: [Traffic], emergencies: [Period], terms: Terms) -> Bill {
-  // Rules 1 and 2.
   claim is_right(result, month, emergencies, terms)
 
   // Nobody who stays within their free bursts pays more than the fee, and nobody pays less.

@@ -44,7 +44,7 @@ spec fn holds_up(state: State, id: Str, month: YearMonth) -> Bool {
     }
 }
 
-// Returns the id of an emergency that keeps the month from closing, if there is one.
+// Rule 9. Returns the id of an emergency that keeps the month from closing, if there is one.
 fn unended_emergency(state: State, month: YearMonth) -> Text? {
   claim if result is some(id) { holds_up(state, id, month) }
   claim if result is none {

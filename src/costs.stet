@@ -59,8 +59,8 @@ pub spec fn compares(
   }
 }
 
-// Returns none unless the emergency excuses some of the month, and the customer has service in it
-// and is covered.
+// Rule 10. Returns none unless the emergency excuses some of the month, and the customer has
+// service in it and is covered.
 pub fn cost_for(state: State, id: Str, customer: Str, month: YearMonth) -> Cost? {
   claim (result is not none)
     == (state.emergencies.row(id) is some(saved)

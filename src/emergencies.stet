@@ -97,7 +97,8 @@ fn withdraw(caller: Engineer, request: Request, id: Str) -> Response {
   })
 }
 
-// An end or a list that's left out stays as it was in the `saved` emergency, if there is one.
+// Rule 13. An end or a list that's left out stays as it was in the `saved` emergency, if there is
+// one.
 fn Declaration.merged_with(self, saved: Emergency?) -> Emergency {
   // An edit changes nothing that it leaves out, and only a null takes an end off.
   claim if saved is some(was) {

@@ -33,8 +33,8 @@ fn end_service(
   })
 }
 
-// `month` is the first without service. Terms that were set for later months go too, or the
-// customer would be billed again when those came.
+// Rule 12. `month` is the first without service. Terms that were set for later months go too, or
+// the customer would be billed again when those came.
 fn record_end(edit state: State, customer: Str, month: YearMonth, is_confirmed: Bool) {
   claim succeeds
     == ((old state).customers.row(customer) is not none

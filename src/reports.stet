@@ -1,5 +1,5 @@
 // The routes that show a customer their month.
-part proofs/report_theorems, proofs/privacy_theorems
+part proofs/report_theorems, proofs/privacy_theorems, proofs/report_lemmas
 
 import error
 import json { Json }

@@ -77,7 +77,7 @@ spec fn saves_no_rejected(
   }
 }
 
-// One refused sample doesn't hold up the rest, which may be other customers'.
+// Rule 3. One refused sample doesn't hold up the rest, which may be other customers'.
 fn record_all(edit state: State, station: StationId, readings: [Reading], now: Moment) -> Receipt {
   // Every sample that the receipt doesn't list as rejected is saved, just as it was sent.
   claim every index, reading in readings {
@@ -214,7 +214,7 @@ fn discard(
   })
 }
 
-// The sample then counts as missing, until the collector sends another.
+// Rule 8. The sample then counts as missing, until the collector sends another.
 fn discard_sample(edit state: State, customer: Str, named: Sample) {
   claim succeeds
     == (is_saved(old state, customer, named)
@@ -260,7 +260,7 @@ fn take_back(
   })
 }
 
-// The collector can then send the sample again.
+// Rule 8. The collector can then send the sample again.
 fn forget_discard(edit state: State, customer: Str, named: Sample) {
   claim succeeds
     == ((old state).is_discarded(customer, named)

@@ -1,5 +1,5 @@
 // The tables of stored data, and which months are closed.
-part state/lookups, state/rules, state/invariants
+part state/lookups, state/rules, state/invariants, proofs/state_theorems
 
 import error
 import time { YearMonth }

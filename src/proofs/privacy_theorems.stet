@@ -22,8 +22,9 @@ spec fn look_alike(one: State, other: State, customer: Str, month: YearMonth) ->
     }
 }
 
-// A state looks the same without an emergency that doesn't cover the customer in that month. So by
-// the proofs below, that emergency changes nothing that they're billed or shown for it.
+// Rule 4. A state looks the same without an emergency that doesn't cover the customer in that
+// month. So by the proofs below, that emergency changes nothing that they're billed or shown for
+// it.
 pub fn uncovering_emergency_is_hidden(
   state: State,
   id: Str,
@@ -55,7 +56,8 @@ pub fn uncovering_emergency_is_hidden(
   proof_only(is_their_emergency or look_alike(state, withdrawn, customer, month))
 }
 
-// Cover goes by the customer's own samples, so nobody else's traffic changes what they're shown.
+// Rule 7. Cover goes by the customer's own samples, so nobody else's traffic changes what they're
+// shown.
 pub proof fn others_traffic_is_hidden(one: State, other: State, customer: Str, month: YearMonth) {
   require other.differs_only_in_traffic(one)
   require every interval: Interval {
@@ -83,7 +85,7 @@ inline fn outcome<T>(reply: fn() -> T fails error.Error) -> Outcome<T> {
   :replied(reply() catch refusal { return :refused(refusal) })
 }
 
-// In two such states, a customer gets the same reply, or the same refusal. Each route in
+// Rule 7. In two such states, a customer gets the same reply, or the same refusal. Each route in
 // src/reports.stet needs one of these.
 pub fn hidden_data_changes_no_report(
   one: State,
@@ -114,6 +116,7 @@ pub fn hidden_data_changes_no_report(
   proof_only(if look_alike(one, other, customer, month) { identical(first, second) })
 }
 
+// Rule 7. The same goes for their gaps.
 pub fn hidden_data_changes_no_gap(
   one: State,
   other: State,
@@ -129,6 +132,7 @@ pub fn hidden_data_changes_no_gap(
   proof_only(if look_alike(one, other, customer, month) { identical(first, second) })
 }
 
+// Rule 7. The same goes for their days.
 pub fn hidden_data_changes_no_day(
   one: State,
   other: State,
@@ -141,22 +145,4 @@ pub fn hidden_data_changes_no_day(
   first = outcome(() => day_of(one, customer, day))
   second = outcome(() => day_of(other, customer, day))
   proof_only(if look_alike(one, other, customer, day.year_month()) { identical(first, second) })
-}
-
-proof fn lookups_agree(one: State, other: State, customer: Str, month: YearMonth, span: Span) {
-  claim if look_alike(one, other, customer, month) {
-    every a: Terms? {
-      every b: Terms? {
-        if one.has_terms(customer, month, a) and other.has_terms(customer, month, b) { a == b }
-      }
-    }
-  }
-
-  claim if look_alike(one, other, customer, month) {
-    every a: List<Traffic> {
-      every b: List<Traffic> {
-        if one.has_traffic(customer, span, a) and other.has_traffic(customer, span, b) { a == b }
-      }
-    }
-  }
 }

@@ -1,5 +1,5 @@
-// Proves what can change the bill in a report, by making the report from two states. Nothing calls
-// this code.
+// What can change the bill in a report, in the order of the rules in NOTES.md. Each theorem is a
+// function that makes the reports, and claims its result. Nothing calls this code.
 part of reports
 
 spec fn have_same_bill(first: Report, second: Report) -> Bool {
@@ -11,90 +11,10 @@ spec fn have_same_bill(first: Report, second: Report) -> Bool {
     and first.price_setting_interval == second.price_setting_interval
 }
 
-// Once a month is closed, its bill is still shown after any changes, and is the same in every part.
-// `State.rules` proves `keeps_closed_months` of every change.
-pub fn closed_bill_never_changes(
-  before: State,
-  after: State,
-  customer: Str,
-  month: YearMonth,
-  earlier: Moment,
-  later: Moment,
-) -> ProofOnly<Bool> fails nothing {
-  claim result
-
-  spec is_final = before.is_closed(month) and after.keeps_closed_months(before)
-  first = report(before, customer, month, earlier) catch _ { return proof_only(true) }
-  service = MonthOfService { customer, month, terms: first.terms }
-  span = intervals.of_month(month)
-  traffic = before.traffic_in(customer, span)
-  periods = coverage.excuses_in(before, service, span)
-  bill = billing.bill_for(traffic, periods, first.terms)
-  proof shows_the_right_bill(first, before, customer, month, traffic, periods, bill)
-  proof closed_month_is_kept(before, after, service, traffic, periods)
-
-  second = report(after, customer, month, later) catch _ { return proof_only(not is_final) }
-  proof shows_the_right_bill(second, after, customer, month, traffic, periods, bill)
-  proof one_way_to_show(first, second, bill)
-  proof_only(if is_final { second.status is :closed and have_same_bill(first, second) })
-}
-
-proof fn closed_month_is_kept(
-  before: State,
-  after: State,
-  service: MonthOfService,
-  traffic: [Traffic],
-  periods: [Period],
-) {
-  require before.serves(service)
-  require before.has_traffic(service.customer, intervals.of_month(service.month), traffic)
-  require has_excuses(before, service, intervals.of_month(service.month), periods)
-
-  claim if before.is_closed(service.month) and after.keeps_closed_months(before) {
-    after.serves(service)
-      and after.has_traffic(service.customer, intervals.of_month(service.month), traffic)
-      and has_excuses(after, service, intervals.of_month(service.month), periods)
-  }
-}
-
-// Some moment of the sample's five minutes is in a saved emergency that covers the customer.
-spec fn is_in_emergency(state: State, service: MonthOfService, sample: Sample) -> Bool {
-  any id: Text {
-    any moment: Moment {
-      state.emergencies.row(id) is some(emergency)
-        and is_covered(state, emergency.scope, service)
-        and sample.start.micros() <= moment.micros() < sample.start.micros() + 300_000_000
-        and emergency.period.start <= moment
-        and if emergency.period.end is some(end) { moment < end }
-    }
-  }
-}
-
-// The customer's samples differ only in intervals that have one from an emergency, in either state.
-spec fn differ_in_emergencies(calm: State, stormy: State, service: MonthOfService) -> Bool {
-  every interval: Interval {
-    calm.samples_at(service.customer, interval) == stormy.samples_at(service.customer, interval)
-      or (any sample in calm.samples_at(service.customer, interval) {
-        is_in_emergency(calm, service, sample)
-      })
-      or any sample in stormy.samples_at(service.customer, interval) {
-        is_in_emergency(stormy, service, sample)
-      }
-  }
-}
-
-// Each emergency covers the customer in both states, or in neither.
-spec fn cover_alike(one: State, other: State, service: MonthOfService) -> Bool {
-  every id: Text {
-    if one.emergencies.row(id) is some(emergency) {
-      is_covered(one, emergency.scope, service) == is_covered(other, emergency.scope, service)
-    }
-  }
-}
-
-// Adding, changing or removing samples that overlap an emergency changes no part of the bill of a
-// customer whom it covers in that month, unless it changes which emergencies cover them. A discard
-// can do that, and a batch can't. `State.rules` proves that every change keeps `is_aligned` true.
+// Rule 4. Adding, changing or removing samples that overlap an emergency changes no part of the
+// bill of a customer whom it covers in that month, unless it changes which emergencies cover them.
+// A discard can do that, and a batch can't. `State.rules` proves that every change keeps
+// `is_aligned` true.
 pub fn emergency_samples_change_no_bill(
   calm: State,
   stormy: State,
@@ -133,21 +53,43 @@ pub fn emergency_samples_change_no_bill(
   proof_only(if applies { have_same_bill(first, second) })
 }
 
-proof fn differences_are_excused(calm: State, stormy: State, service: MonthOfService) {
-  claim if calm.is_aligned()
-      and stormy.is_aligned()
-      and stormy.differs_only_in_traffic(calm)
-      and differ_in_emergencies(calm, stormy, service)
-      and cover_alike(calm, stormy, service) {
-    every interval: Interval {
-      calm.samples_at(service.customer, interval) == stormy.samples_at(service.customer, interval)
-        or is_excused(calm, service, interval)
+// The customer's samples differ only in intervals that have one from an emergency, in either state.
+spec fn differ_in_emergencies(calm: State, stormy: State, service: MonthOfService) -> Bool {
+  every interval: Interval {
+    calm.samples_at(service.customer, interval) == stormy.samples_at(service.customer, interval)
+      or (any sample in calm.samples_at(service.customer, interval) {
+        is_in_emergency(calm, service, sample)
+      })
+      or any sample in stormy.samples_at(service.customer, interval) {
+        is_in_emergency(stormy, service, sample)
+      }
+  }
+}
+
+// Some moment of the sample's five minutes is in a saved emergency that covers the customer.
+spec fn is_in_emergency(state: State, service: MonthOfService, sample: Sample) -> Bool {
+  any id: Text {
+    any moment: Moment {
+      state.emergencies.row(id) is some(emergency)
+        and is_covered(state, emergency.scope, service)
+        and sample.start.micros() <= moment.micros() < sample.start.micros() + 300_000_000
+        and emergency.period.start <= moment
+        and if emergency.period.end is some(end) { moment < end }
     }
   }
 }
 
-// Whatever a customer's terms have been changed to, an emergency at a station where they have a
-// sample that month never uses up a burst, and never sets their price.
+// Each emergency covers the customer in both states, or in neither.
+spec fn cover_alike(one: State, other: State, service: MonthOfService) -> Bool {
+  every id: Text {
+    if one.emergencies.row(id) is some(emergency) {
+      is_covered(one, emergency.scope, service) == is_covered(other, emergency.scope, service)
+    }
+  }
+}
+
+// Rule 4. Whatever a customer's terms have been changed to, an emergency at a station where they
+// have a sample that month never uses up a burst, and never sets their price.
 pub fn no_terms_bill_a_broken_station(
   state: State,
   id: Str,
@@ -193,8 +135,9 @@ spec fn bills_nothing_in(shown: Report, month: [Traffic], period: Period) -> Boo
     }
 }
 
-// Whatever samples are added, the lowest possible bill doesn't go down, and no burst is given back.
-// `samples.record_all` proves `only_adds_samples_to` and `adds_under_contract_to` of every batch.
+// Rule 5. Whatever samples are added, the lowest possible bill doesn't go down, and no burst is
+// given back. `samples.record_all` proves `only_adds_samples_to` and `adds_under_contract_to` of
+// every batch.
 pub fn more_samples_never_lower_a_bill(
   before: State,
   after: State,
@@ -243,50 +186,36 @@ pub fn more_samples_never_lower_a_bill(
   )
 }
 
-// A new sample's station is in the terms, so its emergencies covered the customer already.
-proof fn batch_changes_no_cover(before: State, after: State, service: MonthOfService) {
-  require before.serves(service)
+// Rule 6. Once a month is closed, its bill is still shown after any changes, and is the same in
+// every part. `State.rules` proves `keeps_closed_months` of every change.
+pub fn closed_bill_never_changes(
+  before: State,
+  after: State,
+  customer: Str,
+  month: YearMonth,
+  earlier: Moment,
+  later: Moment,
+) -> ProofOnly<Bool> fails nothing {
+  claim result
 
-  claim if after.only_adds_samples_to(before) and after.adds_under_contract_to(before) {
-    cover_alike(before, after, service)
-  }
+  spec is_final = before.is_closed(month) and after.keeps_closed_months(before)
+  first = report(before, customer, month, earlier) catch _ { return proof_only(true) }
+  service = MonthOfService { customer, month, terms: first.terms }
+  span = intervals.of_month(month)
+  traffic = before.traffic_in(customer, span)
+  periods = coverage.excuses_in(before, service, span)
+  bill = billing.bill_for(traffic, periods, first.terms)
+  proof shows_the_right_bill(first, before, customer, month, traffic, periods, bill)
+  proof closed_month_is_kept(before, after, service, traffic, periods)
+
+  second = report(after, customer, month, later) catch _ { return proof_only(not is_final) }
+  proof shows_the_right_bill(second, after, customer, month, traffic, periods, bill)
+  proof one_way_to_show(first, second, bill)
+  proof_only(if is_final { second.status is :closed and have_same_bill(first, second) })
 }
 
-proof fn same_cover_same_excuses(one: State, other: State, service: MonthOfService) {
-  claim if other.differs_only_in_traffic(one) and cover_alike(one, other, service) {
-    every interval: Interval {
-      is_excused(one, service, interval) == is_excused(other, service, interval)
-    }
-  }
-}
-
-proof fn interval_grows(before: State, after: State, customer: Str, fewer: Traffic, more: Traffic) {
-  require after.only_adds_samples_to(before), more.interval == fewer.interval
-  require fewer.samples == before.samples_at(customer, fewer.interval)
-  require more.samples == after.samples_at(customer, more.interval)
-
-  claim more.samples.size >= fewer.samples.size and summed(more) >= summed(fewer)
-
-  part_is_smaller(fewer.samples, more.samples)
-}
-
-proof fn part_is_smaller(few: [Sample], all: [Sample]) {
-  require every j in 0..few.size {
-    every i in 0..j { few[i] != few[j] }
-  }
-
-  require every sample in few { all.has(sample) }
-
-  claim few.size <= all.size
-  claim few.sum(sample => sample.bits_per_second) <= all.sum(sample => sample.bits_per_second)
-
-  if few.last() is some(last) {
-    if all.find(last) is some(at) { part_is_smaller(few[..few.size - 1], all.without(at)) }
-  }
-}
-
-// A cost's two bills are those of the customer's report, as things are and once the emergency has
-// been withdrawn. So are the bursts that it compares.
+// Rule 10. A cost's two bills are those of the customer's report, as things are and once the
+// emergency has been withdrawn. So are the bursts that it compares.
 pub fn cost_is_what_withdrawing_adds(
   state: State,
   id: Str,
@@ -311,59 +240,4 @@ pub fn cost_is_what_withdrawing_adds(
       and item.bill_without == second.lowest_possible_bill.total
       and item.bursts_excused == second.bursts_used - first.bursts_used
   )
-}
-
-proof fn shows_their_bill(shown: Report, state: State, customer: Str, month: YearMonth) {
-  spec service = MonthOfService { customer, month, terms: shown.terms }
-
-  require is_billed(shown, state, customer, month)
-
-  claim every bill: Bill {
-    if is_their_bill(bill, state, customer, month) { shows_bill(shown, bill) }
-  }
-
-  prove every bill: Bill {
-    every traffic: List<Traffic> {
-      every periods: List<Period> {
-        if is_bill_of(bill, state, service, traffic, periods) { shows_bill(shown, bill) }
-      }
-    }
-  } by {
-    shows_the_right_bill(shown, state, customer, month, traffic, periods, bill)
-  }
-}
-
-// `is_billed` says that a report shows some right bill. There's only one, so it shows this one.
-proof fn shows_the_right_bill(
-  shown: Report,
-  state: State,
-  customer: Str,
-  month: YearMonth,
-  traffic: [Traffic],
-  periods: [Period],
-  bill: Bill,
-) {
-  spec service = MonthOfService { customer, month, terms: shown.terms }
-
-  require is_billed(shown, state, customer, month)
-
-  claim if is_bill_of(bill, state, service, traffic, periods) { shows_bill(shown, bill) }
-
-  if is_bill_of(bill, state, service, traffic, periods) {
-    prove every other: List<Traffic> {
-      every others: List<Period> {
-        every other_bill: Bill {
-          if is_bill_of(other_bill, state, service, other, others) { other_bill == bill }
-        }
-      }
-    } by {
-      billing.only_one_bill_is_right(traffic, periods, bill, other, others, other_bill, shown.terms)
-    }
-  }
-}
-
-proof fn one_way_to_show(first: Report, second: Report, bill: Bill) {
-  claim if shows_bill(first, bill) and shows_bill(second, bill) and first.terms == second.terms {
-    have_same_bill(first, second)
-  }
 }

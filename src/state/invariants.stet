@@ -48,8 +48,6 @@ pub spec fn State.is_aligned(self) -> Bool {
   }
 }
 
-pub proof fn new_state_is_aligned() { claim State {}.is_aligned() }
-
 // No discarded sample is among those that reports are made from.
 pub spec fn State.omits_discarded(self) -> Bool {
   every customer: Text {
@@ -57,11 +55,6 @@ pub spec fn State.omits_discarded(self) -> Bool {
       every sample in @samples_at(customer, interval) { not @is_discarded(customer, sample) }
     }
   }
-}
-
-// This covers a new store, and one from a release that remembered no discards.
-pub proof fn starts_with_none_discarded(state: State) {
-  claim State { ..state, discards: store.Table() }.omits_discarded()
 }
 
 // All that a bill is made from is as it was `before`, in each month that was closed then.
@@ -84,11 +77,4 @@ pub spec fn State.keeps_closed_months(self, before: State) -> Bool {
         }
       }
     }
-}
-
-// Each change keeps the closed months, so any number of changes do.
-pub proof fn closed_months_stay_kept(first: State, second: State, third: State) {
-  require second.keeps_closed_months(first), third.keeps_closed_months(second)
-
-  claim third.keeps_closed_months(first)
 }
