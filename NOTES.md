@@ -27,8 +27,8 @@
 These are the ones that neither SPEC.md nor README.md gives.
 
 ### Bills
-- Months and days are in UTC. The free bursts are a share of the calendar month's intervals, rounded down.
-  Emergencies and missing samples don't shrink them.
+- Months and days are in UTC. The number of free bursts is rounded down, and emergencies and missing samples
+  don't shrink it.
 - An interval counts even if only some of its stations reported, at the sum of the samples that arrived.
 - A burst is a ranked interval strictly above the committed rate. `bursts_used` goes on counting past
   `free_bursts`, and `bursts_remaining` stops at 0.
@@ -62,8 +62,8 @@ These are the ones that neither SPEC.md nor README.md gives.
   microsecond. Every discard is remembered, even several in one interval.
 
 ### Emergencies
-- A rejected or discarded sample gives no cover. So once the last one from a station that has left the terms is
-  discarded, the cover is gone until the station is back on the terms, and the sample can't be sent till then.
+- A rejected or discarded sample gives no cover. So discarding the last one from a station that has left the
+  terms can raise a bill, and it can't be sent again until the station is back on them.
 - Customers see only the emergencies that cover them in that month, and only their times.
 - On a POST, an `end` or a list that's left out or null means none. On a PUT, a null list stays as it was, and
   the start has to be before the end, even one that's left out.
