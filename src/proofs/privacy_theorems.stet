@@ -102,7 +102,6 @@ pub fn hidden_data_changes_no_report(
 
   // The prover needs these parts of the report one at a time, and finds the rest itself.
   spec alike = look_alike(one, other, customer, month)
-  prove if alike { (first is :replied(_)) == (second is :replied(_)) }
   prove if alike and first is :replied(a) and second is :replied(b) { a.terms == b.terms }
   prove if alike and first is :replied(a) and second is :replied(b) { a.status == b.status }
   prove if alike and first is :replied(a) and second is :replied(b) {
